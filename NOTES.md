@@ -1,0 +1,19 @@
+# Notes
+
+## Open questions about the spec
+- **What is a timetable's score?** The spec doesn't say. Here the caller gives a penalty for each gap
+  between two slots, and each student pays it for each pair of their exams. Lower is better. Rooms
+  and seats aren't counted.
+- **What does "least connected" count?** Here it's the courses that a course is still linked to, as
+  in the usual degeneracy order, and not the students on those links.
+- **Which groups are wanted?** Here it's a largest group, or every group that no course could join.
+  A group's pairs each share a student, but no one student has to take all of its courses.
+
+## Rules that must always hold
+1. The shared count is exactly the number of students who take both courses.
+2. The shared count is the same whichever course I name first.
+3. A move's predicted change is the full score after it, minus the full score before it.
+4. Every pair of courses in a reported group really shares a student.
+5. Each link is stored once, with the course that was removed first, and the course removed next is
+   always a least connected one. So a giant course's list stays short.
+6. A search never passes off a smaller group as the largest, and never silently misses a group.
