@@ -1,0 +1,93 @@
+// Enrollments, grouped both by student and by course. A graph is built from a roster, and doesn't
+// keep it.
+
+// Says that a student takes a course. Any number can stand for a student, and courses are numbered
+// from 0.
+pub data Enrollment { student: Int, course: Int }
+
+// Courses, enrollments and links are each counted in 32 bits.
+pub const max_count = 0xffff_ffff
+
+pub type BadEnrollments = unknown_course(Enrollment) | too_many_courses | too_many_enrollments
+
+BadEnrollments is Shown {
+  fn text(self) -> Text {
+    match self {
+      :unknown_course(row) => "student {row.student} takes course {row.course}, which doesn't exist"
+      :too_many_courses => "there are more than {max_count} courses"
+      :too_many_enrollments => "there are more than {max_count} enrollments"
+    }
+  }
+}
+
+// Many lists of numbers, laid end to end. List i ends where list i + 1 starts.
+type Lists { starts: List<u32>, items: List<u32> }
+
+fn Lists.count(self) -> Int { @starts.size - 1 }
+
+fn Lists.at(self, index: Int) -> [u32] { @items[@starts[index]..@starts[index + 1]] }
+
+// Returns, for each number below item_limit, the lists that have it.
+fn Lists.inverted(self, item_limit: Size) -> Lists {
+  var starts = List.filled(item_limit + 1, u32(0))
+  for item in @items { starts[item] += 1 }
+  for item in 0..item_limit { starts[item + 1] += starts[item] }
+
+  // Each list is filled from its end, which leaves its cursor at its start.
+  var items = List.filled(@items.size, u32(0))
+  for index in reverse 0..@count() {
+    for item in @at(index) {
+      starts[item] -= 1
+      items[starts[item]] = u32(index)
+    }
+  }
+
+  Lists { starts, items }
+}
+
+// Students are renumbered from 0, in the order of their own numbers.
+pub type Roster { by_student: Lists, by_course: Lists }
+
+// The enrollments may be in any order, and one that's repeated counts once.
+pub fn Roster.new(course_count: Size, enrollments: [Enrollment]) -> Roster fails BadEnrollments {
+  if course_count > max_count { fail :too_many_courses }
+  if enrollments.size > max_count { fail :too_many_enrollments }
+  for row in enrollments {
+    if not 0 <= row.course < course_count { fail :unknown_course(row) }
+  }
+
+  by_student = if enrollments.is_sorted_by(row => row.student) {
+    courses_by_student(enrollments)
+  } else {
+    var sorted = copy enrollments
+    sorted.sort_by_int(row => row.student)
+    courses_by_student(sorted)
+  }
+
+  by_course = by_student.inverted(course_count)
+  Roster { by_student, by_course }
+}
+
+// Each student's enrollments have to be next to each other.
+fn courses_by_student(enrollments: [Enrollment]) -> Lists {
+  var lists = Lists { starts: [0], items: [] }, courses = List<u32>()
+  for at, row in enrollments {
+    courses.push(u32(row.course))
+    if enrollments.get(at + 1) is some(next) and next.student == row.student { continue }
+
+    courses.sort()
+    courses.dedup()
+    lists.items.extend(courses)
+    lists.starts.push(u32(lists.items.size))
+    courses.clear()
+  }
+
+  lists
+}
+
+pub fn Roster.course_count(self) -> Size { @by_course.count() }
+
+pub fn Roster.students_in(self, course: Int) -> [u32] { @by_course.at(course) }
+
+// The courses are in rising order.
+pub fn Roster.courses_of(self, student: Int) -> [u32] { @by_student.at(student) }
