@@ -1,0 +1,90 @@
+// The packed links. Here a course goes by its rank, which is its place in the order of removal, and
+// each link is in the list of its earlier course only.
+//
+// The lists lie end to end with no gaps, each sorted by a hash of the later course. That hash also
+// picks one bit in a small bitmap that each list has. A clear bit, which is the usual answer, means
+// that there's no link. For a set bit, the number of set bits before it says where to look.
+
+// With 32 bits to a block, under a tenth of the bits are set, and the blocks take a third as much
+// memory as the links.
+const links_per_block = 3
+
+pub data Link { later: u32, students: u32 }
+
+// 32 bits of a list's bitmap, and where the links that hash to those bits begin.
+data Block { bits: u32, first_link: u32 }
+
+// Where a list's bitmap is. It has at least one block.
+data Bitmap { first_block: Size, block_count: u32 }
+
+pub type Links {
+  links: List<Link>,
+  bitmaps: List<Bitmap>,
+  // A block's links end where the next block's begin, so there's an extra block at the end.
+  blocks: List<Block>,
+}
+
+// Fibonacci hashing, which spreads neighboring ranks evenly. Those are the common case, since most
+// links lead to the last few courses.
+fn hash(rank: u32) -> u32 { rank *% 0x9e37_79b1 }
+
+// Which of the bitmap's bits stands for a course. It never falls as the hash rises.
+fn Bitmap.bit_for(self, rank: u32) -> Int { Int((u64(hash(rank)) * u64(@block_count)) >> 27) }
+
+// Takes all the lists end to end, and the size of each. A list may be in any order.
+pub fn Links.new(take links: List<Link>, list_sizes: [u32]) -> Links {
+  var bitmaps = List<Bitmap>(), blocks = List<Block>(), start: u32 = 0
+  for size in list_sizes {
+    bitmap = Bitmap { first_block: blocks.size, block_count: size / links_per_block + 1 }
+    end = start + size
+    links[start..end].sort_by_int(link => hash(link.later))
+
+    var at = start
+    for block in 0..Int(bitmap.block_count) {
+      var bits: u32 = 0
+      first_link = at
+      while at < end and bitmap.bit_for(links[at].later) >> 5 == block {
+        bits |= u32(1) << (bitmap.bit_for(links[at].later) & 31)
+        at += 1
+      }
+
+      blocks.push(Block { bits, first_link })
+    }
+
+    bitmaps.push(bitmap)
+    start = end
+  }
+
+  blocks.push(Block { bits: 0, first_link: start })
+  Links { links, bitmaps, blocks }
+}
+
+pub fn Links.course_count(self) -> Size { @bitmaps.size }
+
+pub fn Links.count(self) -> Size { @links.size }
+
+// A course's links to later courses.
+pub fn Links.list(self, rank: Int) -> [Link] {
+  bitmap = @bitmaps[rank]
+  start = @blocks[bitmap.first_block].first_link
+  end = @blocks[bitmap.first_block + bitmap.block_count].first_link
+  @links[start..end]
+}
+
+// The number of students on a link, or 0 if there's no such link.
+pub inline fn Links.students(self, earlier: u32, later: u32) -> u32 {
+  bitmap = @bitmaps[earlier]
+  bit = bitmap.bit_for(later)
+  at = bitmap.first_block + (bit >> 5)
+  block = @blocks[at]
+  mask = u32(1) << (bit & 31)
+  if (block.bits & mask) == 0 { return 0 }
+
+  // The link is at start unless two links in this block share a bit, which can only push it on.
+  start = Int(block.first_link) + (block.bits & (mask - 1)).count_ones()
+  for link in @links[start..@blocks[at + 1].first_link] {
+    if link.later == later { return link.students }
+  }
+
+  0
+}
