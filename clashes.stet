@@ -1,3 +1,67 @@
 // A graph of the students that courses share, for timetabling exams.
+//
+// The courses are put in order by repeatedly removing a least connected one, and each link is
+// stored only with the earlier of its two courses. A course that overlaps with nearly every other
+// is removed late, so its own list stays short.
 
 pub module
+
+import ./core/links { Links }
+import ./core/peeling { Peeled, peel }
+import ./core/roster { Roster }
+
+pub type Enrollment = roster.Enrollment
+pub type BadEnrollments = roster.BadEnrollments
+
+// The far end of a link, and the number of students that the two courses share.
+pub data Overlap { course: Int, students: Int }
+
+// Courses are numbered from 0. A course's rank is its place in the order of removal.
+pub type Graph {
+  courses_by_rank: List<u32>,
+  ranks: List<u32>,
+  class_sizes: List<u32>,
+  links: Links,
+  // The size of the longest list of links.
+  pub readonly degeneracy: Size,
+}
+
+// The enrollments may be in any order, and one that's repeated counts once.
+pub fn Graph.new(course_count: Size, enrollments: [Enrollment]) -> Graph fails BadEnrollments {
+  classes = Roster.new(course_count, enrollments)
+  Peeled { order, ranks, links } = take peel(classes)
+  class_sizes = List.filled_by(course_count, course => u32(classes.students_in(course).size))
+  degeneracy = List.filled_by(course_count, rank => links.list(rank).size).max() else 0
+  Graph { courses_by_rank: order, ranks, class_sizes, links, degeneracy }
+}
+
+pub fn Graph.course_count(self) -> Size { @ranks.size }
+
+// The number of pairs of courses that share a student.
+pub fn Graph.link_count(self) -> Size { @links.count() }
+
+// The number of students who take both courses. A course shares its whole class with itself.
+pub inline fn Graph.shared(self, a: Int, b: Int) -> Int {
+  require 0 <= a < @course_count(), 0 <= b < @course_count()
+
+  if a == b { return @class_sizes[a] }
+  @links.students(min(@ranks[a], @ranks[b]), max(@ranks[a], @ranks[b]))
+}
+
+pub proof fn shared_is_symmetric(graph: Graph, a: Int, b: Int) {
+  require 0 <= a < graph.course_count(), 0 <= b < graph.course_count()
+  claim graph.shared(a, b) == graph.shared(b, a)
+}
+
+// The courses in the order of their removal. Each had the fewest links to those that were left.
+pub fn Graph.order(self) -> List<Int> { @courses_by_rank.map(course => Int(course)) }
+
+// The links that are stored with a course, in no particular order. Those are its links to later
+// courses only, so going through every course's list meets each link once.
+pub fn Graph.stored_links(self, course: Int) -> List<Overlap> {
+  require 0 <= course < @course_count()
+
+  @links.list(@ranks[course]).map(link => {
+    Overlap { course: @courses_by_rank[link.later], students: link.students }
+  })
+}

@@ -8,7 +8,11 @@ pub data Enrollment { student: Int, course: Int }
 // Courses, enrollments and links are each counted in 32 bits.
 pub const max_count = 0xffff_ffff
 
-pub type BadEnrollments = unknown_course(Enrollment) | too_many_courses | too_many_enrollments
+pub type BadEnrollments =
+  | unknown_course(Enrollment)
+  | too_many_courses
+  | too_many_enrollments
+  | too_many_links
 
 BadEnrollments is Shown {
   fn text(self) -> Text {
@@ -16,6 +20,7 @@ BadEnrollments is Shown {
       :unknown_course(row) => "student {row.student} takes course {row.course}, which doesn't exist"
       :too_many_courses => "there are more than {max_count} courses"
       :too_many_enrollments => "there are more than {max_count} enrollments"
+      :too_many_links => "more than {max_count} pairs of courses share a student"
     }
   }
 }

@@ -1,0 +1,78 @@
+import clashes { Enrollment, Graph, Overlap }
+import ./plain { Model, SmallSchool, enroll, small_course_count, small_enrollments }
+
+fn expect_exact_counts(graph: Graph, model: Model) {
+  for a in model.courses() {
+    for b in model.courses() { expect graph.shared(a, b) == model.shared(a, b) }
+  }
+}
+
+// Each course has to be a least connected one of those from it on, and hold just its links to them.
+fn expect_stored_once_in_order(graph: Graph, model: Model) {
+  order = graph.order()
+  expect order.sorted() == model.courses()
+
+  var degrees = model.courses().map(a => order.count(b => model.are_linked(a, b)))
+  var link_count = 0, longest = 0
+  for rank, course in order {
+    later = order[rank + 1..]
+    expect later.all(other => degrees[course] <= degrees[other])
+
+    linked = later.filter(other => model.are_linked(course, other)).sorted()
+    expected = linked.map(other => Overlap { course: other, students: model.shared(course, other) })
+    expect graph.stored_links(course).sorted_by(link => link.course) == expected
+
+    for other in linked { degrees[other] -= 1 }
+    link_count += linked.size
+    longest = max(longest, linked.size)
+  }
+
+  expect graph.link_count() == link_count and graph.degeneracy == longest
+}
+
+test "shared counts the students who take both courses" {
+  graph = Graph.new(4, enroll([[0, 1, 2], [1, 0], [2, 2]]))
+  expect graph.shared(0, 1) == 2 and graph.shared(1, 0) == 2
+  expect graph.shared(0, 2) == 1 and graph.shared(0, 3) == 0
+  expect graph.shared(2, 2) == 2 and graph.shared(3, 3) == 0
+}
+
+test "any small school agrees with the model" (school: SmallSchool) {
+  enrollments = small_enrollments(school)
+  graph = Graph.new(small_course_count, enrollments)
+  model = Model.new(small_course_count, enrollments)
+  expect_exact_counts(graph, model)
+  expect_stored_once_in_order(graph, model)
+}
+
+test "the order of the enrollments makes no difference" (school: SmallSchool) {
+  forward = Graph.new(small_course_count, small_enrollments(school))
+  backward = Graph.new(small_course_count, small_enrollments(school.reversed() + school))
+  expect forward.order() == backward.order()
+}
+
+test "a course that everyone takes keeps a short list" {
+  graph = Graph.new(1001, enroll(List.filled_by(1000, student => [0, student + 1])))
+  expect graph.link_count() == 1000 and graph.degeneracy == 1
+  expect graph.stored_links(0).size <= 1
+  expect graph.shared(0, 1000) == 1
+}
+
+test "a count can pass 16 bits" {
+  graph = Graph.new(2, enroll(List.filled(70_000, [0, 1])))
+  expect graph.shared(1, 0) == 70_000
+}
+
+test "a school may have no courses" {
+  graph = Graph.new(0, [])
+  expect graph.order().is_empty() and graph.link_count() == 0 and graph.degeneracy == 0
+}
+
+test "a refusal names the enrollment" {
+  _ = Graph.new(2, [Enrollment { student: 7, course: 2 }]) catch e {
+    expect "{e}" == "student 7 takes course 2, which doesn't exist"
+    return
+  }
+
+  expect false
+}

@@ -1,0 +1,41 @@
+// A slow and obvious model, written from the spec's words. It calls none of the package's code.
+
+import clashes { Enrollment }
+
+// A small school, in which generated enrollments often overlap and repeat.
+pub const small_course_count = 8
+
+pub type SmallStudent = Int where 0 <= it < 10
+pub type SmallCourse = Int where 0 <= it < small_course_count
+pub type SmallSchool = List<(SmallStudent, SmallCourse)>
+
+pub fn small_enrollments(school: SmallSchool) -> List<Enrollment> {
+  school.map(((student, course)) => Enrollment { student, course })
+}
+
+// Takes each student's courses.
+pub fn enroll(students: [List<Int>]) -> List<Enrollment> {
+  var enrollments = List<Enrollment>()
+  for student, courses in students {
+    for course in courses { enrollments.push(Enrollment { student, course }) }
+  }
+
+  enrollments
+}
+
+// The students in each course.
+pub type Model { classes: List<Set<Int>> }
+
+pub fn Model.new(course_count: Size, enrollments: [Enrollment]) -> Model {
+  var classes = List.filled(course_count, Set<Int>())
+  for row in enrollments { classes[row.course].add(row.student) }
+  Model { classes }
+}
+
+pub fn Model.courses(self) -> List<Int> { List.filled_by(@classes.size, course => course) }
+
+pub fn Model.shared(self, a: Int, b: Int) -> Int {
+  @classes[a].count(student => @classes[b].has(student))
+}
+
+pub fn Model.are_linked(self, a: Int, b: Int) -> Bool { a != b and @shared(a, b) > 0 }
