@@ -1,4 +1,5 @@
 import clashes { Enrollment, Graph, Overlap }
+import clashes/made_up { Campus }
 import ./plain { Model, SmallSchool, enroll, small_course_count, small_enrollments }
 
 fn expect_exact_counts(graph: Graph, model: Model) {
@@ -43,6 +44,23 @@ test "any small school agrees with the model" (school: SmallSchool) {
   model = Model.new(small_course_count, enrollments)
   expect_exact_counts(graph, model)
   expect_stored_once_in_order(graph, model)
+}
+
+test "a made-up campus agrees with the model" (seed: Int) {
+  campus = Campus { course_count: 70, student_count: 150, department_size: 10 }
+  enrollments = made_up.enrollments(campus, seed)
+  graph = Graph.new(campus.course_count, enrollments)
+  model = Model.new(campus.course_count, enrollments)
+  expect_exact_counts(graph, model)
+  expect_stored_once_in_order(graph, model)
+}
+
+test "a campus's introductory course meets most others, and stores few of those links" {
+  campus = Campus { course_count: 1000, student_count: 10_000 }
+  graph = Graph.new(campus.course_count, made_up.enrollments(campus, 1))
+  giant = made_up.introductory_course
+  expect graph.order().count(course => graph.shared(giant, course) > 0) > 900
+  expect graph.stored_links(giant).size <= graph.degeneracy < 100
 }
 
 test "the order of the enrollments makes no difference" (school: SmallSchool) {
