@@ -6,8 +6,11 @@
 
 pub module
 
+part timetables
+
 import ./core/links { Links }
 import ./core/peeling { Peeled, peel }
+import ./core/penalties { Penalties }
 import ./core/roster { Roster }
 
 pub type Enrollment = roster.Enrollment
@@ -22,6 +25,8 @@ pub type Graph {
   ranks: List<u32>,
   class_sizes: List<u32>,
   links: Links,
+  // The students on all the links, added up.
+  exam_pair_count: Int,
   // The size of the longest list of links.
   pub readonly degeneracy: Size,
 }
@@ -32,7 +37,8 @@ pub fn Graph.new(course_count: Size, enrollments: [Enrollment]) -> Graph fails B
   Peeled { order, ranks, links } = take peel(classes)
   class_sizes = List.filled_by(course_count, course => u32(classes.students_in(course).size))
   degeneracy = List.filled_by(course_count, rank => links.list(rank).size).max() else 0
-  Graph { courses_by_rank: order, ranks, class_sizes, links, degeneracy }
+  exam_pair_count = links.total_students()
+  Graph { courses_by_rank: order, ranks, class_sizes, links, exam_pair_count, degeneracy }
 }
 
 pub fn Graph.course_count(self) -> Size { @ranks.size }

@@ -63,6 +63,8 @@ pub fn Links.course_count(self) -> Size { @bitmaps.size }
 
 pub fn Links.count(self) -> Size { @links.size }
 
+pub fn Links.total_students(self) -> Int { @links.sum(link => Int(link.students)) }
+
 // A course's links to later courses.
 pub fn Links.list(self, rank: Int) -> [Link] {
   bitmap = @bitmaps[rank]

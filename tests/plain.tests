@@ -39,3 +39,19 @@ pub fn Model.shared(self, a: Int, b: Int) -> Int {
 }
 
 pub fn Model.are_linked(self, a: Int, b: Int) -> Bool { a != b and @shared(a, b) > 0 }
+
+// Goes through each student's exams in pairs, with no graph.
+pub fn plain_score(enrollments: [Enrollment], penalties: [u32], slots: [Int]) -> Int {
+  var total = 0
+  for _, rows in enrollments.group_by(row => row.student) {
+    courses = Set.of(rows.map(row => row.course))
+    for a in courses {
+      for b in courses {
+        gap = (slots[a] - slots[b]).abs()
+        if a < b and gap < penalties.size { total += penalties[gap] }
+      }
+    }
+  }
+
+  total
+}

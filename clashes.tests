@@ -1,0 +1,22 @@
+// These tests reach states that would take too many enrollments to build. The rest are in tests/.
+
+import ./core/links { Link }
+
+// Two courses with the same students.
+fn twin_courses(students: u32) -> Graph {
+  links = Links.new([Link { later: 1, students }], [1, 0])
+  Graph {
+    courses_by_rank: [0, 1],
+    ranks: [0, 1],
+    class_sizes: [students, students],
+    exam_pair_count: links.total_students(),
+    links,
+    degeneracy: 1,
+  }
+}
+
+test "penalties are refused only if a score could overflow" {
+  period = Period { slot_count: 2, penalties: [0xffff_ffff] }
+  expect twin_courses(1 << 31).score(period, [0, 0]) == 0xffff_ffff << 31
+  expect twin_courses((1 << 31) + 1).score(period, [0, 1]) fails :penalties_too_large
+}

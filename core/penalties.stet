@@ -1,0 +1,32 @@
+// What it costs a student to have two exams in given slots.
+
+import ./links { Link }
+
+pub type Penalties {
+  pub readonly slot_count: Size,
+  // The penalty for each signed gap, from 1 - slot_count up. Any one slot's penalties against all
+  // the slots are then a slice of it, and a lookup needs no subtraction or absolute value.
+  by_offset: List<u32>,
+}
+
+// by_gap starts at a gap of 0. Gaps past its end cost nothing.
+pub fn Penalties.new(slot_count: Size, by_gap: [u32]) -> Penalties {
+  by_offset = List.filled_by(max(2 * slot_count - 1, 0), at => {
+    by_gap.get((at - (slot_count - 1)).abs()) else 0
+  })
+
+  Penalties { slot_count, by_offset }
+}
+
+pub fn Penalties.largest(self) -> u32 { @by_offset.max() else 0 }
+
+// The penalty between this slot and each slot.
+fn Penalties.against(self, slot: Int) -> [u32] {
+  @by_offset[@slot_count - 1 - slot..][..@slot_count]
+}
+
+// What a course's links cost if its exam is in this slot. slots has each course's slot, by rank.
+pub fn Penalties.cost_of_links(self, links: [Link], slots: [u32], slot: Int) -> Int {
+  penalties = @against(slot)
+  links.sum(link => Int(link.students) * penalties[slots[link.later]])
+}
