@@ -1,4 +1,4 @@
-// Scores timetables.
+// Scores timetables, and prices the move of one exam.
 
 part of clashes
 
@@ -57,4 +57,81 @@ fn Graph.total_cost(self, penalties: Penalties, slots_by_rank: [u32]) -> Int {
   }
 
   total
+}
+
+// A timetable whose exams can be moved one at a time.
+//
+// A move's price depends on all of a course's links, but those from earlier courses are in other
+// courses' lists. So each course adds its students to a table of loads, in the row of each later
+// course that it's linked to. Pricing a move then reads one list and one row, and making it walks
+// the same list, however many links the course has.
+pub type Timetable {
+  graph: read Graph,
+  penalties: Penalties,
+  slots_by_rank: List<u32>,
+  // A row for each rank, with the students that it shares with earlier courses in each slot. Each
+  // of those is a different enrollment, so a load fits in 32 bits.
+  loads: List<u32>,
+  pub readonly score: Int,
+}
+
+// slots lists each course's slot. This takes 4 bytes for each pair of a course and a slot.
+pub fn Timetable.new(graph: Graph, period: Period, slots: [Int]) -> Timetable fails BadTimetable {
+  from graph
+
+  penalties = graph.checked_penalties(period)
+  slots_by_rank = graph.checked_slots(period, slots)
+  var loads = List.filled(graph.course_count() * period.slot_count, u32(0))
+  for rank, slot in slots_by_rank {
+    for link in graph.links.list(rank) {
+      loads[Int(link.later) * period.slot_count + slot] += link.students
+    }
+  }
+
+  score = graph.total_cost(penalties, slots_by_rank)
+  Timetable { graph, penalties, slots_by_rank, loads, score }
+}
+
+pub fn Timetable.course_count(self) -> Size { @graph.course_count() }
+
+pub fn Timetable.slot_count(self) -> Size { @penalties.slot_count }
+
+pub fn Timetable.slot_of(self, course: Int) -> Int {
+  require 0 <= course < @course_count()
+
+  @slots_by_rank[@graph.ranks[course]]
+}
+
+// Each course's slot.
+pub fn Timetable.slots(self) -> List<Int> { @graph.ranks.map(rank => Int(@slots_by_rank[rank])) }
+
+// How much the score would rise if this exam moved to that slot. An improvement is negative.
+pub fn Timetable.price_move(self, course: Int, to: Int) -> Int {
+  require 0 <= course < @course_count(), 0 <= to < @slot_count()
+
+  rank = Int(@graph.ranks[course])
+  from = Int(@slots_by_rank[rank])
+  if to == from { return 0 }
+
+  loads = @loads.chunk(rank, @slot_count())
+  with_earlier = @penalties.cost_of_loads(loads, to) - @penalties.cost_of_loads(loads, from)
+  with_later = @penalties.change_for_links(@graph.links.list(rank), @slots_by_rank, from, to)
+  with_earlier + with_later
+}
+
+// Moves one exam, and updates the score.
+pub fn Timetable.move_exam(edit self, course: Int, to: Int) {
+  require 0 <= course < @course_count(), 0 <= to < @slot_count()
+  claim @slot_of(course) == to
+  claim @score == old @score + (old self).price_move(course, to)
+
+  @score += @price_move(course, to)
+  rank = @graph.ranks[course]
+  from = replace(edit @slots_by_rank[rank], u32(to))
+  slot_count = @slot_count()
+  for link in @graph.links.list(rank) {
+    row = Int(link.later) * slot_count
+    @loads[row + from] -= link.students
+    @loads[row + to] += link.students
+  }
 }

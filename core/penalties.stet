@@ -7,6 +7,8 @@ pub type Penalties {
   // The penalty for each signed gap, from 1 - slot_count up. Any one slot's penalties against all
   // the slots are then a slice of it, and a lookup needs no subtraction or absolute value.
   by_offset: List<u32>,
+  // A gap of this size or more costs nothing.
+  reach: Size,
 }
 
 // by_gap starts at a gap of 0. Gaps past its end cost nothing.
@@ -15,7 +17,7 @@ pub fn Penalties.new(slot_count: Size, by_gap: [u32]) -> Penalties {
     by_gap.get((at - (slot_count - 1)).abs()) else 0
   })
 
-  Penalties { slot_count, by_offset }
+  Penalties { slot_count, by_offset, reach: by_gap.size }
 }
 
 pub fn Penalties.largest(self) -> u32 { @by_offset.max() else 0 }
@@ -29,4 +31,25 @@ fn Penalties.against(self, slot: Int) -> [u32] {
 pub fn Penalties.cost_of_links(self, links: [Link], slots: [u32], slot: Int) -> Int {
   penalties = @against(slot)
   links.sum(link => Int(link.students) * penalties[slots[link.later]])
+}
+
+// How cost_of_links changes between two slots, in one pass over the links.
+pub fn Penalties.change_for_links(self, links: [Link], slots: [u32], from: Int, to: Int) -> Int {
+  before = @against(from)
+  after = @against(to)
+  links.sum(link => {
+    slot = slots[link.later]
+    Int(link.students) * (Int(after[slot]) - before[slot])
+  })
+}
+
+// What an exam in this slot costs, given how many of its students' other exams are in each slot.
+pub fn Penalties.cost_of_loads(self, loads: [u32], slot: Int) -> Int {
+  penalties = @against(slot)
+  var total = 0
+  for near in max(slot + 1 - @reach, 0)..min(slot + @reach, @slot_count) {
+    total += Int(loads[near]) * penalties[near]
+  }
+
+  total
 }

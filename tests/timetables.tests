@@ -1,5 +1,9 @@
-import clashes { Graph, Period, Placement }
-import ./plain { SmallSchool, enroll, plain_score, small_course_count, small_enrollments }
+import clashes { Graph, Period, Placement, Timetable }
+import random
+import clashes/made_up { Campus }
+import ./plain {
+  SmallCourse, SmallSchool, enroll, plain_score, small_course_count, small_enrollments,
+}
 
 const small_slot_count = 5
 
@@ -38,4 +42,68 @@ test "a timetable has to put each course in a slot of the period" {
   expect graph.score(period, [0, 3]) fails :unknown_slot(Placement { course: 1, slot: 3 })
   expect graph.score(period, [-1, 0]) fails :unknown_slot(Placement { course: 0, slot: -1 })
   expect graph.score(Period { ..period, slot_count: 1 << 32 }, [0, 0]) fails :too_many_slots
+}
+
+test "a new Timetable refuses what score does" {
+  graph = Graph.new(2, enroll([[0, 1]]))
+  period = Period { slot_count: 3, penalties: [1] }
+  expect Timetable.new(graph, period, [0]) fails :wrong_size(2)
+  expect Timetable.new(graph, period, [0, 3]) fails :unknown_slot(Placement { course: 1, slot: 3 })
+}
+
+test "a giant course's price counts the links that other courses store" {
+  graph = Graph.new(101, enroll(List.filled_by(100, student => [0, student + 1])))
+  period = Period { slot_count: 3, penalties: [10, 1] }
+  var timetable = Timetable.new(graph, period, List.filled(101, 0))
+  expect timetable.score == 1000
+  expect timetable.price_move(0, 0) == 0
+  expect timetable.price_move(0, 1) == -900 and timetable.price_move(0, 2) == -1000
+
+  timetable.move_exam(7, 2)
+  expect timetable.slot_of(7) == 2 and timetable.price_move(0, 2) == -980
+}
+
+test "after any moves, every move's price is the difference between two full scores" (
+  school: SmallSchool,
+  penalties: List<u32>,
+  start: SmallTimetable,
+  moves: List<(SmallCourse, SmallSlot)>,
+) {
+  enrollments = small_enrollments(school)
+  graph = Graph.new(small_course_count, enrollments)
+  period = Period { slot_count: small_slot_count, penalties }
+  var slots = start.map(slot => Int(slot))
+  var timetable = Timetable.new(graph, period, slots)
+  for (course, to) in moves {
+    timetable.move_exam(course, to)
+    slots[course] = to
+    expect timetable.slots() == slots
+    expect timetable.score == plain_score(enrollments, penalties, slots)
+  }
+
+  for course in 0..small_course_count {
+    for to in 0..small_slot_count {
+      var moved = copy slots
+      moved[course] = to
+      change = graph.score(period, moved) - graph.score(period, slots)
+      expect timetable.price_move(course, to) == change
+    }
+  }
+}
+
+test "prices stay right through a run of moves on a made-up campus" (seed: Int) {
+  campus = Campus { course_count: 60, student_count: 150, department_size: 10 }
+  enrollments = made_up.enrollments(campus, seed)
+  graph = Graph.new(campus.course_count, enrollments)
+  period = Period { slot_count: 20, penalties: [1000, 16, 8, 0, 2, 1] }
+  var rng = random.new(seed)
+  var timetable = Timetable.new(graph, period, List.filled_by(60, _ => rng.below(20)))
+  for _ in 0..100 {
+    (course, to) = (rng.below(60), rng.below(20))
+    predicted = graph.score(period, timetable.slots()) + timetable.price_move(course, to)
+    timetable.move_exam(course, to)
+    expect graph.score(period, timetable.slots()) == predicted
+  }
+
+  expect timetable.score == plain_score(enrollments, period.penalties, timetable.slots())
 }
