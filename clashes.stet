@@ -6,8 +6,9 @@
 
 pub module
 
-part timetables
+part groups, timetables
 
+import ./core/largest_group
 import ./core/links { Links }
 import ./core/peeling { Peeled, peel }
 import ./core/penalties { Penalties }

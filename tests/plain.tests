@@ -55,3 +55,20 @@ pub fn plain_score(enrollments: [Enrollment], penalties: [u32], slots: [Int]) ->
 
   total
 }
+
+pub fn Model.is_group(self, courses: [Int]) -> Bool {
+  Set.of(courses).size == courses.size
+    and courses.all(a => courses.all(b => a == b or @are_linked(a, b)))
+}
+
+// Every group, even the empty one, each in rising order.
+pub fn Model.groups(self) -> List<List<Int>> {
+  var groups: List<List<Int>> = [[]]
+  for course in @courses() {
+    is_linked = @courses().map(other => @are_linked(course, other))
+    joinable = groups.filter(group => group.all(other => is_linked[other]))
+    groups.append(joinable.map(group => group + [course]))
+  }
+
+  groups
+}

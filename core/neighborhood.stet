@@ -1,0 +1,107 @@
+// One course's later neighbors, with the links among them as a matrix of bits.
+//
+// Every group lies in the neighborhood of its earliest course, so a search takes one at a time.
+// None has more members than the graph's degeneracy, and a set of members is a few words of bits.
+
+import ./links { Links }
+
+pub type Neighborhood {
+  // The members' ranks, latest first. Coloring the best connected ones first takes fewer colors.
+  pub readonly ranks: List<u32> = [],
+  // The number of words in a set of members.
+  pub readonly width: Size = 0,
+  // For each rank, its place among the members plus 1, or 0 if it isn't one.
+  numbers: List<u32>,
+  // For each member, the set of members that it's linked to.
+  rows: List<u64> = [],
+}
+
+pub fn Neighborhood.new(course_count: Size) -> Neighborhood {
+  Neighborhood { numbers: List.filled(course_count, u32(0)) }
+}
+
+// Makes this the neighborhood of another course.
+pub fn Neighborhood.load(edit self, links: Links, center: Int) {
+  for rank in @ranks { @numbers[rank] = 0 }
+  @ranks.clear()
+  for link in links.list(center) { @ranks.push(link.later) }
+  @ranks.sort_by_int(rank => -Int(rank))
+  for member, rank in @ranks { @numbers[rank] = u32(member + 1) }
+  @width = @ranks.size.ceil_div(64)
+
+  @rows.clear()
+  @rows.grow_by(@ranks.size * @width, 0)
+  for member, rank in @ranks {
+    for link in links.list(rank) {
+      other = Int(@numbers[link.later]) - 1
+      if other < 0 { continue }
+      add_member(edit @rows[member * @width..], other)
+      add_member(edit @rows[other * @width..], member)
+    }
+  }
+}
+
+pub fn Neighborhood.row(self, member: Int) -> [u64] { @rows[member * @width..][..@width] }
+
+fn add_member(edit set: [u64], member: Int) { set[member >> 6] |= u64(1) << (member & 63) }
+
+fn remove_member(edit set: [u64], member: Int) { set[member >> 6] &= ~(u64(1) << (member & 63)) }
+
+// At each depth of a search, the members that could still join the group chosen so far.
+pub type Candidates {
+  width: Size = 0,
+  sets: List<u64> = [],
+  // Scratch space for coloring.
+  uncolored: List<u64> = [],
+  allowed: List<u64> = [],
+}
+
+pub fn Candidates.new() -> Candidates { Candidates {} }
+
+// Starts a search, with every member a candidate at depth 0.
+pub fn Candidates.reset(edit self, around: Neighborhood) {
+  @width = around.width
+  @sets.grow_to((around.ranks.size + 1) * @width, 0)
+  @sets[..@width].fill(0)
+  for member in 0..around.ranks.size { add_member(edit @sets, member) }
+  @uncolored.grow_to(@width, 0)
+  @allowed.grow_to(@width, 0)
+}
+
+pub fn Candidates.at(self, depth: Int) -> [u64] { @sets[depth * @width..][..@width] }
+
+pub fn Candidates.is_empty_at(self, depth: Int) -> Bool { @at(depth).all(word => word == 0) }
+
+// Uses up a candidate at this depth, and makes those that are linked to it the next depth's.
+pub fn Candidates.choose(edit self, around: Neighborhood, depth: Int, member: Int) {
+  start = depth * @width
+  remove_member(edit @sets[start..], member)
+  for at, word in around.row(member) { @sets[start + @width + at] = @sets[start + at] & word }
+}
+
+// Colors the candidates greedily, so that linked ones differ, and visits each with its color. The
+// colors start at 1 and never fall. A group has at most one member of each color, so those visited
+// up to any point have no group that's larger than the last color.
+pub inline fn Candidates.color(edit self, around: Neighborhood, depth: Int, visit: fn(Int, Int)) {
+  width = @width
+  edit uncolored = @uncolored[..width]
+  edit allowed = @allowed[..width]
+  uncolored.copy_from(@sets[depth * width..][..width])
+
+  var color = 0
+  while uncolored.find_where(word => word != 0) is some(first) {
+    color += 1
+    for at in first..width { allowed[at] = uncolored[at] }
+    for at in first..width {
+      var word = allowed[at]
+      while word != 0 {
+        member = at * 64 + word.trailing_zeros()
+        row = around.row(member)
+        remove_member(edit uncolored, member)
+        word &= (word - 1) & ~row[at]
+        for later in at + 1..width { allowed[later] &= ~row[later] }
+        visit(member, color)
+      }
+    }
+  }
+}

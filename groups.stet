@@ -1,0 +1,26 @@
+// Searches for groups of courses that all clash: each pair in a group shares a student. A group is
+// reported as its courses in rising order.
+//
+// No known search is quick on every graph, so each takes a limit on its steps. A step tries adding
+// one course to a group.
+
+part of clashes
+
+const no_step_limit = 1 << 56
+
+// The search used up max_steps. This is a real group, but there may be a larger one.
+pub data Unconfirmed { largest_found: List<Int> }
+
+Unconfirmed is Shown {
+  fn text(self) -> Text {
+    "the search reached max_steps, and there may be a group of more than {@largest_found.size}"
+  }
+}
+
+// A largest group. A timetable with no clashes needs at least as many slots as it has courses.
+pub fn Graph.largest_group(self, max_steps: Size = no_step_limit) -> List<Int> fails Unconfirmed {
+  outcome = largest_group.search(@links, max_steps)
+  group = outcome.ranks.map(rank => Int(@courses_by_rank[rank])).sorted()
+  if not outcome.is_complete { fail Unconfirmed { largest_found: group } }
+  group
+}

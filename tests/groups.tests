@@ -1,0 +1,87 @@
+import clashes { Enrollment, Graph, Unconfirmed }
+import random
+import ./plain { Model, SmallSchool, enroll, small_course_count, small_enrollments }
+
+// Links each pair of courses by chance, with a student of its own.
+fn random_pairs(course_count: Size, chance: F64, seed: Int) -> List<Enrollment> {
+  var rng = random.new(seed), students = List<List<Int>>()
+  for a in 0..course_count {
+    for b in 0..a {
+      if rng.chance(chance) { students.push([a, b]) }
+    }
+  }
+
+  enroll(students)
+}
+
+// Links each course on one side to each on the other, and adds a few links inside the sides. That
+// makes neighborhoods of more than 64 courses, with few enough groups for the model to list.
+fn two_sides(side_size: Size, seed: Int) -> List<Enrollment> {
+  var rng = random.new(seed), students = List<List<Int>>()
+  for a in 0..side_size {
+    for b in 0..side_size { students.push([a, side_size + b]) }
+  }
+
+  for first in [0, 0, side_size, side_size] {
+    students.push(List.filled_by(rng.between(2, 4), _ => first + rng.below(side_size)))
+  }
+
+  enroll(students)
+}
+
+fn expect_same_groups(course_count: Size, enrollments: [Enrollment]) {
+  graph = Graph.new(course_count, enrollments)
+  model = Model.new(course_count, enrollments)
+  groups = model.groups()
+
+  largest = graph.largest_group()
+  expect model.is_group(largest) and largest.is_sorted()
+  expect groups.map(group => group.size).max() == largest.size
+}
+
+test "a group needs no one student who takes all of it" {
+  graph = Graph.new(5, enroll([[4, 1], [1, 2], [2, 4], [0, 1]]))
+  expect graph.largest_group() == [1, 2, 4]
+}
+
+test "with no links the largest group is one course, and with no courses it's empty" {
+  expect Graph.new(3, []).largest_group().size == 1
+  expect Graph.new(0, []).largest_group().is_empty()
+}
+
+test "any small school's groups agree with the model" (school: SmallSchool) {
+  expect_same_groups(small_course_count, small_enrollments(school))
+}
+
+test "random graphs' groups agree with the model" (seed: Int) {
+  expect_same_groups(30, random_pairs(30, 0.2, seed))
+  expect_same_groups(22, random_pairs(22, 0.5, seed))
+  expect_same_groups(14, random_pairs(14, 0.8, seed))
+}
+
+test "groups agree with the model where a set of neighbors takes more than one word" {
+  side_size = each(63, 64, 65, 70)
+  expect_same_groups(2 * side_size, two_sides(side_size, side_size))
+}
+
+test "a group that's wider than two words is found outside the densest part" {
+  // The last 300 courses have 150 links each, but no three of them are a group.
+  var students = [List.filled_by(140, course => course)].list()
+  for a in 140..290 {
+    for b in 290..440 { students.push([a, b]) }
+  }
+
+  expect Graph.new(440, enroll(students)).largest_group() == students[0]
+}
+
+test "a search that runs out of steps says so, and still gives a real group" {
+  enrollments = random_pairs(60, 0.6, 1)
+  graph = Graph.new(60, enrollments)
+  _ = graph.largest_group(max_steps: each(0, 5)) catch Unconfirmed { largest_found } {
+    expect largest_found.size >= 2 and Model.new(60, enrollments).is_group(largest_found)
+    expect graph.largest_group(max_steps: 100_000) == graph.largest_group()
+    return
+  }
+
+  expect false
+}
