@@ -1,6 +1,8 @@
 // Enrollments, grouped both by student and by course. A graph is built from a roster, and doesn't
 // keep it.
 
+import ./lists { Lists }
+
 // Says that a student takes a course. Any number can stand for a student, and courses are numbered
 // from 0.
 pub data Enrollment { student: Int, course: Int }
@@ -23,31 +25,6 @@ BadEnrollments is Shown {
       :too_many_links => "more than {max_count} pairs of courses share a student"
     }
   }
-}
-
-// Many lists of numbers, laid end to end. List i ends where list i + 1 starts.
-type Lists { starts: List<u32>, items: List<u32> }
-
-fn Lists.count(self) -> Int { @starts.size - 1 }
-
-fn Lists.at(self, index: Int) -> [u32] { @items[@starts[index]..@starts[index + 1]] }
-
-// Returns, for each number below item_limit, the lists that have it.
-fn Lists.inverted(self, item_limit: Size) -> Lists {
-  var starts = List.filled(item_limit + 1, u32(0))
-  for item in @items { starts[item] += 1 }
-  for item in 0..item_limit { starts[item + 1] += starts[item] }
-
-  // Each list is filled from its end, which leaves its cursor at its start.
-  var items = List.filled(@items.size, u32(0))
-  for index in reverse 0..@count() {
-    for item in @at(index) {
-      starts[item] -= 1
-      items[starts[item]] = u32(index)
-    }
-  }
-
-  Lists { starts, items }
 }
 
 // Students are renumbered from 0, in the order of their own numbers.
@@ -75,15 +52,14 @@ pub fn Roster.new(course_count: Size, enrollments: [Enrollment]) -> Roster fails
 
 // Each student's enrollments have to be next to each other.
 fn courses_by_student(enrollments: [Enrollment]) -> Lists {
-  var lists = Lists { starts: [0], items: [] }, courses = List<u32>()
+  var lists = Lists.new(), courses = List<u32>()
   for at, row in enrollments {
     courses.push(u32(row.course))
     if enrollments.get(at + 1) is some(next) and next.student == row.student { continue }
 
     courses.sort()
     courses.dedup()
-    lists.items.extend(courses)
-    lists.starts.push(u32(lists.items.size))
+    lists.push(courses)
     courses.clear()
   }
 
