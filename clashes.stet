@@ -10,6 +10,7 @@ part groups, timetables
 
 import ./core/largest_group
 import ./core/links { Links }
+import ./core/maximal_groups
 import ./core/peeling { Peeled, peel }
 import ./core/penalties { Penalties }
 import ./core/roster { Roster }

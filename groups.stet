@@ -24,3 +24,23 @@ pub fn Graph.largest_group(self, max_steps: Size = no_step_limit) -> List<Int> f
   if not outcome.is_complete { fail Unconfirmed { largest_found: group } }
   group
 }
+
+// each_group used up max_steps. The groups that it visited are right, but there may be more.
+pub type OutOfSteps = maximal_groups.OutOfSteps
+
+// Visits, once each, the groups of at least min_size that no other course could join. There can be
+// very many, so they aren't collected, and the search stops if visit fails.
+pub fn Graph.each_group<E>(
+  self,
+  min_size: Size,
+  visit: fn([Int]) fails E,
+  max_steps: Size = no_step_limit,
+) fails E | OutOfSteps {
+  var group = List<Int>()
+  maximal_groups.each(@links, min_size, max_steps, ranks => {
+    group.clear()
+    for rank in ranks { group.push(@courses_by_rank[rank]) }
+    group.sort()
+    visit(group)
+  })
+}

@@ -18,7 +18,8 @@ pub fn search(links: Links, max_steps: Size) -> Outcome {
   // The densest part of the graph comes last, and a large group from it rules out most of the rest.
   for center in reverse 0..links.course_count() {
     if 1 + links.list(center).size <= best.size { continue }
-    around.load(links, center)
+    around.move_to(links, center)
+    around.link_members(links)
     candidates.reset(around)
     group.clear()
     group.push(u32(center))

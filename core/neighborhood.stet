@@ -12,25 +12,31 @@ pub type Neighborhood {
   pub readonly width: Size = 0,
   // For each rank, its place among the members plus 1, or 0 if it isn't one.
   numbers: List<u32>,
-  // For each member, the set of members that it's linked to.
+  // For each member and then each outsider, the set of members that it's linked to. An outsider is
+  // an earlier course, which is never searched but can show that a group isn't maximal.
   rows: List<u64> = [],
+  pub readonly row_count: Size = 0,
 }
 
 pub fn Neighborhood.new(course_count: Size) -> Neighborhood {
   Neighborhood { numbers: List.filled(course_count, u32(0)) }
 }
 
-// Makes this the neighborhood of another course.
-pub fn Neighborhood.load(edit self, links: Links, center: Int) {
+// Makes this the neighborhood of another course. Its members' rows are empty until link_members.
+pub fn Neighborhood.move_to(edit self, links: Links, center: Int) {
   for rank in @ranks { @numbers[rank] = 0 }
   @ranks.clear()
   for link in links.list(center) { @ranks.push(link.later) }
   @ranks.sort_by_int(rank => -Int(rank))
   for member, rank in @ranks { @numbers[rank] = u32(member + 1) }
-  @width = @ranks.size.ceil_div(64)
 
+  @width = @ranks.size.ceil_div(64)
+  @row_count = @ranks.size
   @rows.clear()
-  @rows.grow_by(@ranks.size * @width, 0)
+  @rows.grow_by(@row_count * @width, 0)
+}
+
+pub fn Neighborhood.link_members(edit self, links: Links) {
   for member, rank in @ranks {
     for link in links.list(rank) {
       other = Int(@numbers[link.later]) - 1
@@ -41,7 +47,25 @@ pub fn Neighborhood.load(edit self, links: Links, center: Int) {
   }
 }
 
-pub fn Neighborhood.row(self, member: Int) -> [u64] { @rows[member * @width..][..@width] }
+// Adds a row for a course that's earlier than the center, and returns how many members it's linked
+// to.
+pub fn Neighborhood.add_outsider(edit self, links: Links, rank: Int) -> Int {
+  start = @rows.size
+  @rows.grow_by(@width, 0)
+  @row_count += 1
+  for link in links.list(rank) {
+    member = Int(@numbers[link.later]) - 1
+    if member >= 0 { add_member(edit @rows[start..], member) }
+  }
+
+  @rows[start..].sum(word => word.count_ones())
+}
+
+pub fn Neighborhood.row(self, index: Int) -> [u64] { @rows[index * @width..][..@width] }
+
+pub fn Neighborhood.is_linked(self, index: Int, member: Int) -> Bool {
+  ((@rows[index * @width + (member >> 6)] >> (member & 63)) & 1) == 1
+}
 
 fn add_member(edit set: [u64], member: Int) { set[member >> 6] |= u64(1) << (member & 63) }
 
@@ -68,9 +92,26 @@ pub fn Candidates.reset(edit self, around: Neighborhood) {
   @allowed.grow_to(@width, 0)
 }
 
-pub fn Candidates.at(self, depth: Int) -> [u64] { @sets[depth * @width..][..@width] }
+fn Candidates.at(self, depth: Int) -> [u64] { @sets[depth * @width..][..@width] }
 
-pub fn Candidates.is_empty_at(self, depth: Int) -> Bool { @at(depth).all(word => word == 0) }
+pub fn Candidates.count(self, depth: Int) -> Int { @at(depth).sum(word => word.count_ones()) }
+
+// How many candidates are in a row of the neighborhood.
+pub fn Candidates.count_in(self, depth: Int, row: [u64]) -> Int {
+  var count = 0
+  for at, word in @at(depth) { count += (word & row[at]).count_ones() }
+  count
+}
+
+pub fn Candidates.each(self, depth: Int, visit: fn(Int)) {
+  for at, whole_word in @at(depth) {
+    var word = whole_word
+    while word != 0 {
+      visit(at * 64 + word.trailing_zeros())
+      word &= word - 1
+    }
+  }
+}
 
 // Uses up a candidate at this depth, and makes those that are linked to it the next depth's.
 pub fn Candidates.choose(edit self, around: Neighborhood, depth: Int, member: Int) {

@@ -1,6 +1,6 @@
-import clashes { Enrollment, Graph, Unconfirmed }
+import clashes { Enrollment, Graph, OutOfSteps, Unconfirmed }
 import random
-import ./plain { Model, SmallSchool, enroll, small_course_count, small_enrollments }
+import ./plain { Model, SmallSchool, enroll, maximal_among, small_course_count, small_enrollments }
 
 // Links each pair of courses by chance, with a student of its own.
 fn random_pairs(course_count: Size, chance: F64, seed: Int) -> List<Enrollment> {
@@ -29,6 +29,12 @@ fn two_sides(side_size: Size, seed: Int) -> List<Enrollment> {
   enroll(students)
 }
 
+fn listed_groups(graph: Graph, min_size: Size) -> List<List<Int>> {
+  var groups = List<List<Int>>()
+  graph.each_group(min_size, group => groups.push(copy group))
+  groups.sorted()
+}
+
 fn expect_same_groups(course_count: Size, enrollments: [Enrollment]) {
   graph = Graph.new(course_count, enrollments)
   model = Model.new(course_count, enrollments)
@@ -37,16 +43,23 @@ fn expect_same_groups(course_count: Size, enrollments: [Enrollment]) {
   largest = graph.largest_group()
   expect model.is_group(largest) and largest.is_sorted()
   expect groups.map(group => group.size).max() == largest.size
+
+  maximal = maximal_among(groups).sorted()
+  for min_size in 0..=largest.size + 1 {
+    expect listed_groups(graph, min_size) == maximal.filter(group => group.size >= min_size)
+  }
 }
 
 test "a group needs no one student who takes all of it" {
   graph = Graph.new(5, enroll([[4, 1], [1, 2], [2, 4], [0, 1]]))
   expect graph.largest_group() == [1, 2, 4]
+  expect listed_groups(graph, 1) == [[0, 1], [1, 2, 4], [3]]
 }
 
 test "with no links the largest group is one course, and with no courses it's empty" {
   expect Graph.new(3, []).largest_group().size == 1
   expect Graph.new(0, []).largest_group().is_empty()
+  expect listed_groups(Graph.new(0, []), 0).is_empty()
 }
 
 test "any small school's groups agree with the model" (school: SmallSchool) {
@@ -71,7 +84,9 @@ test "a group that's wider than two words is found outside the densest part" {
     for b in 290..440 { students.push([a, b]) }
   }
 
-  expect Graph.new(440, enroll(students)).largest_group() == students[0]
+  graph = Graph.new(440, enroll(students))
+  expect graph.largest_group() == students[0]
+  expect listed_groups(graph, 3) == [students[0]]
 }
 
 test "a search that runs out of steps says so, and still gives a real group" {
@@ -84,4 +99,23 @@ test "a search that runs out of steps says so, and still gives a real group" {
   }
 
   expect false
+}
+
+test "a listing that runs out of steps says so" {
+  graph = Graph.new(60, random_pairs(60, 0.6, 1))
+  expect graph.each_group(2, _ => {}, max_steps: 100) fails OutOfSteps {}
+  expect graph.each_group(2, _ => {}, max_steps: 100_000) succeeds
+}
+
+data Enough {}
+
+test "a listing stops at its closure's first failure" {
+  graph = Graph.new(6, enroll([[0, 1], [2, 3], [4, 5]]))
+  var visits = 0
+  graph.each_group(2, _ => {
+    visits += 1
+    if visits == 2 { fail Enough {} }
+  }) catch Enough {} {}
+
+  expect visits == 2
 }

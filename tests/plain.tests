@@ -72,3 +72,13 @@ pub fn Model.groups(self) -> List<List<Int>> {
 
   groups
 }
+
+// Takes all the groups, and returns those that aren't another group less one course.
+pub fn maximal_among(groups: [List<Int>]) -> List<List<Int>> {
+  var extendable = Set<List<Int>>()
+  for group in groups {
+    for left_out in group { extendable.add(group.filter(course => course != left_out)) }
+  }
+
+  groups.filter(group => not extendable.has(group))
+}

@@ -1,0 +1,142 @@
+// Lists the maximal cliques, by Bron and Kerbosch's search with a pivot, started from each course
+// in degeneracy order (Eppstein, Löffler and Strash, 2010). A coloring cuts off those that are too
+// small.
+
+import ./links { Links }
+import ./lists { Lists }
+import ./neighborhood { Candidates, Neighborhood }
+
+pub data OutOfSteps {}
+
+OutOfSteps is Shown {
+  fn text(self) -> Text {
+    "the search reached max_steps before it had listed every group"
+  }
+}
+
+// Visits each maximal group of at least min_size once, as ranks.
+pub fn each<E>(links: Links, min_size: Size, max_steps: Size, visit: fn([u32]) fails E)
+    fails E | OutOfSteps {
+  earlier = earlier_neighbors(links)
+  var search = Search.new(links.course_count(), min_size), steps_left = max_steps
+  for center in 0..links.course_count() {
+    if not search.start(links, center, earlier.at(center)) { continue }
+    if search.examine() { visit(search.group) }
+
+    while search.branches.pop() is some(branch) {
+      if steps_left == 0 { fail OutOfSteps {} }
+      steps_left -= 1
+      search.take_branch(branch)
+      if search.examine() { visit(search.group) }
+    }
+  }
+}
+
+// Whether a group is maximal depends on earlier courses too. The graph doesn't store that
+// direction, so it's worked out for the length of one search.
+fn earlier_neighbors(links: Links) -> Lists {
+  var later = Lists.new()
+  for rank in 0..links.course_count() { later.push(links.list(rank).map(link => link.later)) }
+  later.inverted(links.course_count())
+}
+
+// A member that's still to be tried at a depth.
+data Branch { depth: Int, member: Int }
+
+type Search {
+  min_size: Size,
+  around: Neighborhood,
+  candidates: Candidates,
+  // The center, and then the member that was chosen at each depth.
+  group: List<u32> = [],
+  branches: List<Branch> = [],
+  // At each depth, the rows that are linked to the whole group but whose groups are listed
+  // elsewhere.
+  excluded: List<List<u32>> = [],
+}
+
+fn Search.new(course_count: Size, min_size: Size) -> Search {
+  Search { min_size, around: Neighborhood.new(course_count), candidates: Candidates.new() }
+}
+
+// Sets up the search for the groups whose earliest course is center, or returns false if it's plain
+// that there are none to report.
+fn Search.start(edit self, links: Links, center: Int, earlier: [u32]) -> Bool {
+  member_count = links.list(center).size
+  if 1 + member_count < @min_size { return false }
+
+  @around.move_to(links, center)
+  @excluded.grow_to(member_count + 1, [])
+  @excluded[0].clear()
+  for rank in earlier {
+    linked_count = @around.add_outsider(links, rank)
+    if linked_count == member_count { return false }  // It could join any group here.
+    if 1 + linked_count >= @min_size { @excluded[0].push(u32(@around.row_count - 1)) }
+  }
+
+  @around.link_members(links)
+  @candidates.reset(@around)
+  @group.clear()
+  @group.push(u32(center))
+  true
+}
+
+fn Search.take_branch(edit self, branch: Branch) {
+  Branch { depth, member } = branch
+  @candidates.choose(@around, depth, member)
+  @group.truncate(1 + depth)
+  @group.push(@around.ranks[member])
+
+  @excluded.edit_two(depth, depth + 1, (edit here, edit deeper) => {
+    deeper.clear()
+    for row in here {
+      if @around.is_linked(row, member) { deeper.push(row) }
+    }
+
+    here.push(u32(member))
+  })
+}
+
+// Returns true if the group is one to report. If it can still grow, this pushes its branches.
+fn Search.examine(edit self) -> Bool {
+  depth = @group.size - 1
+  needed = @min_size - @group.size
+  count = @candidates.count(depth)
+  if count < needed { return false }
+  if count == 0 { return @excluded[depth].is_empty() }
+
+  // There are two sets of branches that miss nothing, and the smaller is kept. The first is the
+  // candidates whose color is at least the number needed, since the rest can't supply that many.
+  start = @branches.size
+  if needed > 1 {
+    @candidates.color(@around, depth, (member, color) => {
+      if color >= needed { @branches.push(Branch { depth, member }) }
+    })
+
+    if @branches.size == start { return false }
+  }
+
+  // The second is those that aren't linked to a pivot, since it could join any group of the rest.
+  (pivot, linked_count) = @best_pivot(depth)
+  if needed > 1 and @branches.size - start < count - linked_count { return false }
+  @branches.truncate(start)
+  @candidates.each(depth, member => {
+    if not @around.is_linked(pivot, member) { @branches.push(Branch { depth, member }) }
+  })
+
+  false
+}
+
+// The candidate or excluded row that's linked to the most candidates, and how many that is. There
+// has to be a candidate.
+fn Search.best_pivot(self, depth: Int) -> (Int, Int) {
+  var best = (0, -1)
+  @candidates.each(depth, member => @offer_pivot(edit best, depth, member))
+  for row in @excluded[depth] { @offer_pivot(edit best, depth, row) }
+  best
+}
+
+fn Search.offer_pivot(self, edit best: (Int, Int), depth: Int, row: Int) {
+  linked_count = @candidates.count_in(depth, @around.row(row))
+  if linked_count > best.1 { best = (row, linked_count) }
+}
