@@ -1,0 +1,98 @@
+// Times each operation on made-up campuses, and times lookups beside a Map of pairs.
+
+import clashes { Graph, Period, Timetable }
+import random
+import clashes/made_up { Campus }
+
+const lookup_count = 5_000_000
+const move_count = 1_000_000
+
+// The answer is printed so that the work can't be optimized away.
+fn time<E>(name: Str, call_count: Int, work: fn() -> Int fails E) fails E {
+  start = Clock.monotonic()
+  answer = work()
+  elapsed = Clock.monotonic() - start
+  per_call = if call_count == 1 {
+    "{elapsed.ms()} ms"
+  } else {
+    "{elapsed.micros() * 1000 / call_count} ns"
+  }
+
+  Console.print("  {name.pad_end(32)}{per_call.pad_start(9)}   (answer {answer})")
+}
+
+fn time_lookups(graph: Graph, edit rng: random.Rng) {
+  count = graph.course_count()
+  var by_pair = Map<(u32, u32), u32>(), linked = List<(u32, u32)>()
+  for a in 0..count {
+    if graph.shared(a, a) > 0 { by_pair[(u32(a), u32(a))] = u32(graph.shared(a, a)) }
+    for link in graph.stored_links(a) {
+      by_pair[(u32(min(a, link.course)), u32(max(a, link.course)))] = u32(link.students)
+      linked.push((u32(a), u32(link.course)))
+      linked.push((u32(link.course), u32(a)))
+    }
+  }
+
+  any_pairs = List.filled_by(lookup_count, _ => (u32(rng.below(count)), u32(rng.below(count))))
+  linked_pairs = List.filled_by(lookup_count, _ => linked[rng.below(linked.size)])
+  for (kind, pairs) in [("any pair", any_pairs), ("a linked pair", linked_pairs)] {
+    time("shared, {kind}", lookup_count, () => pairs.sum(((a, b)) => graph.shared(a, b)))
+    time("  the same from a Map", lookup_count, () => {
+      pairs.sum(((a, b)) => Int(by_pair.get((min(a, b), max(a, b))) else 0))
+    })
+  }
+}
+
+fn time_timetables(graph: Graph, edit rng: random.Rng) {
+  period = Period { slot_count: 40, penalties: [1000, 16, 8, 4, 2, 1] }
+  slots = List.filled_by(graph.course_count(), _ => rng.below(period.slot_count))
+  moves = List.filled_by(move_count, _ => (rng.below(slots.size), rng.below(period.slot_count)))
+  time("score", 1, () => graph.score(period, slots))
+
+  var timetable = Timetable.new(graph, period, slots)
+  time(
+    "price_move",
+    move_count,
+    () => moves.sum(((course, to)) => timetable.price_move(course, to)),
+  )
+  time("  for the introductory course", move_count, () => {
+    moves.sum(((_, to)) => timetable.price_move(made_up.introductory_course, to))
+  })
+
+  time("move_exam", move_count, () => {
+    for (course, to) in moves { timetable.move_exam(course, to) }
+    timetable.score
+  })
+}
+
+fn time_groups(graph: Graph) {
+  var largest = 0
+  time("largest_group", 1, () => {
+    largest = graph.largest_group().size
+    largest
+  })
+
+  time("each_group, of {largest - 2} or more", 1, () => {
+    var count = 0
+    graph.each_group(largest - 2, _ => { count += 1 })
+    count
+  })
+}
+
+fn main() {
+  var rng = random.new(1)
+  for (course_count, student_count) in [(5000, 60_000), (100_000, 1_000_000)] {
+    Console.print("{course_count.with_commas()} courses, {student_count.with_commas()} students")
+    enrollments = made_up.enrollments(Campus { course_count, student_count }, 1)
+    var graph = Graph.new(0, [])
+    time("Graph.new", 1, () => {
+      graph = Graph.new(course_count, enrollments)
+      graph.link_count()
+    })
+
+    Console.print("  the longest list has {graph.degeneracy} links")
+    time_lookups(graph, edit rng)
+    time_timetables(graph, edit rng)
+    time_groups(graph)
+  }
+}
