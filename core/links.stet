@@ -8,6 +8,7 @@
 // With 32 bits to a block, under a tenth of the bits are set, and the blocks take a third as much
 // memory as the links.
 const links_per_block = 3
+const links_per_cache_line = 8
 
 pub data Link { later: u32, students: u32 }
 
@@ -19,6 +20,9 @@ data Bitmap { first_block: Size, block_count: u32 }
 
 pub type Links {
   links: List<Link>,
+  // Where each list starts, and then where the last one ends. The blocks say that too, but reading
+  // them would cost each walk of a list two more cache misses.
+  starts: List<u32>,
   bitmaps: List<Bitmap>,
   // A block's links end where the next block's begin, so there's an extra block at the end.
   blocks: List<Block>,
@@ -33,9 +37,10 @@ fn Bitmap.bit_for(self, rank: u32) -> Int { Int((u64(hash(rank)) * u64(@block_co
 
 // Takes all the lists end to end, and the size of each. A list may be in any order.
 pub fn Links.new(take links: List<Link>, list_sizes: [u32]) -> Links {
-  var bitmaps = List<Bitmap>(), blocks = List<Block>(), start: u32 = 0
-  for size in list_sizes {
+  var starts: List<u32> = [0], bitmaps = List<Bitmap>(), blocks = List<Block>()
+  for rank, size in list_sizes {
     bitmap = Bitmap { first_block: blocks.size, block_count: size / links_per_block + 1 }
+    start = starts[rank]
     end = start + size
     links[start..end].sort_by_int(link => hash(link.later))
 
@@ -52,11 +57,11 @@ pub fn Links.new(take links: List<Link>, list_sizes: [u32]) -> Links {
     }
 
     bitmaps.push(bitmap)
-    start = end
+    starts.push(end)
   }
 
-  blocks.push(Block { bits: 0, first_link: start })
-  Links { links, bitmaps, blocks }
+  blocks.push(Block { bits: 0, first_link: u32(links.size) })
+  Links { links, starts, bitmaps, blocks }
 }
 
 pub fn Links.course_count(self) -> Size { @bitmaps.size }
@@ -66,11 +71,13 @@ pub fn Links.count(self) -> Size { @links.size }
 pub fn Links.total_students(self) -> Int { @links.sum(link => Int(link.students)) }
 
 // A course's links to later courses.
-pub fn Links.list(self, rank: Int) -> [Link] {
-  bitmap = @bitmaps[rank]
-  start = @blocks[bitmap.first_block].first_link
-  end = @blocks[bitmap.first_block + bitmap.block_count].first_link
-  @links[start..end]
+pub fn Links.list(self, rank: Int) -> [Link] { @links[@starts[rank]..@starts[rank + 1]] }
+
+// Starts loading a list that's about to be walked.
+pub inline fn Links.prefetch(self, rank: Int) {
+  for at in Int(@starts[rank])..Int(@starts[rank + 1]) by links_per_cache_line {
+    @links.prefetch(at)
+  }
 }
 
 // The number of students on a link, or 0 if there's no such link.

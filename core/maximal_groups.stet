@@ -68,7 +68,8 @@ fn Search.start(edit self, links: Links, center: Int, earlier: [u32]) -> Bool {
   @around.move_to(links, center)
   @excluded.grow_to(member_count + 1, [])
   @excluded[0].clear()
-  for rank in earlier {
+  for at, rank in earlier {
+    if earlier.get(at + 2) is some(soon) { links.prefetch(soon) }
     linked_count = @around.add_outsider(links, rank)
     if linked_count == member_count { return false }  // It could join any group here.
     if 1 + linked_count >= @min_size { @excluded[0].push(u32(@around.row_count - 1)) }

@@ -3,7 +3,7 @@
 // Every group lies in the neighborhood of its earliest course, so a search takes one at a time.
 // None has more members than the graph's degeneracy, and a set of members is a few words of bits.
 
-import ./links { Links }
+import ./links { Link, Links }
 
 pub type Neighborhood {
   // The members' ranks, latest first. Coloring the best connected ones first takes fewer colors.
@@ -16,6 +16,8 @@ pub type Neighborhood {
   // an earlier course, which is never searched but can show that a group isn't maximal.
   rows: List<u64> = [],
   pub readonly row_count: Size = 0,
+  // Scratch space for find_members.
+  found: List<u32> = [],
 }
 
 pub fn Neighborhood.new(course_count: Size) -> Neighborhood {
@@ -30,6 +32,7 @@ pub fn Neighborhood.move_to(edit self, links: Links, center: Int) {
   @ranks.sort_by_int(rank => -Int(rank))
   for member, rank in @ranks { @numbers[rank] = u32(member + 1) }
 
+  @found.grow_to(@ranks.size + 1, 0)
   @width = @ranks.size.ceil_div(64)
   @row_count = @ranks.size
   @rows.clear()
@@ -38,9 +41,10 @@ pub fn Neighborhood.move_to(edit self, links: Links, center: Int) {
 
 pub fn Neighborhood.link_members(edit self, links: Links) {
   for member, rank in @ranks {
-    for link in links.list(rank) {
-      other = Int(@numbers[link.later]) - 1
-      if other < 0 { continue }
+    if @ranks.get(member + 2) is some(soon) { links.prefetch(soon) }
+    count = find_members(links.list(rank), @numbers, edit @found)
+    for number in @found[..count] {
+      other = Int(number) - 1
       add_member(edit @rows[member * @width..], other)
       add_member(edit @rows[other * @width..], member)
     }
@@ -53,12 +57,22 @@ pub fn Neighborhood.add_outsider(edit self, links: Links, rank: Int) -> Int {
   start = @rows.size
   @rows.grow_by(@width, 0)
   @row_count += 1
-  for link in links.list(rank) {
-    member = Int(@numbers[link.later]) - 1
-    if member >= 0 { add_member(edit @rows[start..], member) }
+  count = find_members(links.list(rank), @numbers, edit @found)
+  for number in @found[..count] { add_member(edit @rows[start..], Int(number) - 1) }
+  count
+}
+
+// Writes the numbers of the members that a list leads to, and returns how many there are. Which
+// links those are is hard to predict, so every number is written and only a member's is kept.
+fn find_members(list: [Link], numbers: [u32], edit found: [u32]) -> Int {
+  var count = 0
+  for link in list {
+    number = numbers[link.later]
+    found[count] = number
+    count += Int(number != 0)
   }
 
-  @rows[start..].sum(word => word.count_ones())
+  count
 }
 
 pub fn Neighborhood.row(self, index: Int) -> [u64] { @rows[index * @width..][..@width] }
