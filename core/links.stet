@@ -15,17 +15,22 @@ pub data Link { later: u32, students: u32 }
 // 32 bits of a list's bitmap, and where the links that hash to those bits begin.
 data Block { bits: u32, first_link: u32 }
 
-// Where a list's bitmap is. It has at least one block.
-data Bitmap { first_block: Size, block_count: u32 }
-
 pub type Links {
   links: List<Link>,
-  // Where each list starts, and then where the last one ends. The blocks say that too, but reading
-  // them would cost each walk of a list two more cache misses.
+  // Where each list starts, and then where the last one ends.
   starts: List<u32>,
-  bitmaps: List<Bitmap>,
   // A block's links end where the next block's begin, so there's an extra block at the end.
   blocks: List<Block>,
+}
+
+// Which blocks are a list's bitmap.
+data Bitmap { first_block: Int, block_count: u32 }
+
+// Working this out is quicker than loading it. Adding the rank gives every list at least one block.
+inline fn bitmap_of(starts: [u32], rank: Int) -> Bitmap {
+  low = starts[rank] / links_per_block
+  high = starts[rank + 1] / links_per_block
+  Bitmap { first_block: rank + low, block_count: high - low + 1 }
 }
 
 // Fibonacci hashing, which spreads neighboring ranks evenly. Those are the common case, since most
@@ -37,13 +42,14 @@ fn Bitmap.bit_for(self, rank: u32) -> Int { Int((u64(hash(rank)) * u64(@block_co
 
 // Takes all the lists end to end, and the size of each. A list may be in any order.
 pub fn Links.new(take links: List<Link>, list_sizes: [u32]) -> Links {
-  var starts: List<u32> = [0], bitmaps = List<Bitmap>(), blocks = List<Block>()
+  var starts: List<u32> = [0], blocks = List<Block>()
   for rank, size in list_sizes {
-    bitmap = Bitmap { first_block: blocks.size, block_count: size / links_per_block + 1 }
     start = starts[rank]
     end = start + size
+    starts.push(end)
     links[start..end].sort_by_int(link => hash(link.later))
 
+    bitmap = bitmap_of(starts, rank)
     var at = start
     for block in 0..Int(bitmap.block_count) {
       var bits: u32 = 0
@@ -55,16 +61,13 @@ pub fn Links.new(take links: List<Link>, list_sizes: [u32]) -> Links {
 
       blocks.push(Block { bits, first_link })
     }
-
-    bitmaps.push(bitmap)
-    starts.push(end)
   }
 
   blocks.push(Block { bits: 0, first_link: u32(links.size) })
-  Links { links, starts, bitmaps, blocks }
+  Links { links, starts, blocks }
 }
 
-pub fn Links.course_count(self) -> Size { @bitmaps.size }
+pub fn Links.course_count(self) -> Size { @starts.size - 1 }
 
 pub fn Links.count(self) -> Size { @links.size }
 
@@ -82,9 +85,12 @@ pub inline fn Links.prefetch(self, rank: Int) {
 
 // The number of students on a link, or 0 if there's no such link.
 pub inline fn Links.students(self, earlier: u32, later: u32) -> u32 {
-  bitmap = @bitmaps[earlier]
+  bitmap = bitmap_of(@starts, earlier)
   bit = bitmap.bit_for(later)
   at = bitmap.first_block + (bit >> 5)
+
+  // If there's a link, it's likely to be near here, so load that while waiting for the block.
+  @links.prefetch((at - earlier) * links_per_block)
   block = @blocks[at]
   mask = u32(1) << (bit & 31)
   if (block.bits & mask) == 0 { return 0 }
