@@ -1,0 +1,89 @@
+// Checks the rules at a large university's size, and on shapes that could make a search slow or
+// deep.
+
+import clashes { Enrollment, Graph, Period, Timetable }
+import random
+import clashes/made_up { Campus }
+
+fn check(holds: Bool, rule: Str) {
+  if not holds { panic("{rule}") }
+}
+
+fn is_group(graph: Graph, courses: [Int]) -> Bool {
+  courses.all(a => courses.all(b => graph.shared(a, b) > 0))
+}
+
+// Compares all 25 million ordered pairs with a plain table.
+fn check_counts(graph: Graph, enrollments: [Enrollment]) {
+  count = graph.course_count()
+  var table = List.filled(count * count, u32(0))
+  for _, rows in enrollments.group_by(row => row.student) {
+    for a in rows {
+      for b in rows { table[a.course * count + b.course] += 1 }
+    }
+  }
+
+  for a in 0..count {
+    for b in 0..count {
+      check(graph.shared(a, b) == table[a * count + b], "counts are exact")
+    }
+  }
+}
+
+fn check_moves(graph: Graph) {
+  period = Period { slot_count: 40, penalties: [1000, 16, 8, 4, 2, 1] }
+  var rng = random.new(1)
+  start = List.filled_by(graph.course_count(), _ => rng.below(period.slot_count))
+  var timetable = Timetable.new(graph, period, start), predicted = graph.score(period, start)
+  for moved in 1..=1_000_000 {
+    (course, to) = (rng.below(graph.course_count()), rng.below(period.slot_count))
+    predicted += timetable.price_move(course, to)
+    timetable.move_exam(course, to)
+    if moved % 10_000 == 0 {
+      check(graph.score(period, timetable.slots()) == predicted, "prices add up to the full score")
+    }
+  }
+}
+
+fn check_groups(graph: Graph) {
+  largest = graph.largest_group()
+  var is_listed = false
+  graph.each_group(largest.size - 3, group => {
+    check(is_group(graph, group), "every pair in a group shares a student")
+    check(group.size <= largest.size, "no group is larger than the largest")
+    if group == largest { is_listed = true }
+  })
+
+  check(is_listed, "the largest group is maximal")
+}
+
+fn check_one_student_takes_everything() {
+  count = 2000
+  graph = Graph.new(count, List.filled_by(count, course => Enrollment { student: 0, course }))
+  var sizes = List<Int>()
+  graph.each_group(1, group => sizes.push(group.size))
+  check(sizes == [count] and graph.largest_group().size == count, "all the courses are one group")
+}
+
+fn check_everyone_takes_one_course() {
+  count = 1_000_000
+  enrollments = List.filled_by(2 * count, at => {
+    Enrollment { student: at % count, course: if at < count { at } else { count } }
+  })
+
+  graph = Graph.new(count + 1, enrollments)
+  var group_count = 0
+  graph.each_group(1, _ => { group_count += 1 })
+  check(graph.degeneracy == 1 and group_count == count, "each course is paired with the giant")
+}
+
+fn main() {
+  campus = Campus { course_count: 5000, student_count: 60_000 }
+  enrollments = made_up.enrollments(campus, 1)
+  graph = Graph.new(campus.course_count, enrollments)
+  check_counts(graph, enrollments)
+  check_moves(graph)
+  check_groups(graph)
+  check_one_student_takes_everything()
+  check_everyone_takes_one_course()
+}
