@@ -1,4 +1,4 @@
-import clashes { Graph, Period, Placement, Timetable }
+import clashes { BadTimetable, Graph, Period, Placement, Timetable }
 import random
 import clashes/made_up { Campus }
 import ./plain {
@@ -106,4 +106,10 @@ test "prices stay right through a run of moves on a made-up campus" (seed: Int) 
   }
 
   expect timetable.score == plain_score(enrollments, period.penalties, timetable.slots())
+}
+
+test "a refusal says what's wrong with the timetable" {
+  expect "{BadTimetable.wrong_size(2)}" == "a timetable needs one slot for each of 2 courses"
+  misplaced = BadTimetable.unknown_slot(Placement { course: 1, slot: 3 })
+  expect "{misplaced}" == "course 1 is in slot 3, which doesn't exist"
 }
