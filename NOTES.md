@@ -17,3 +17,16 @@
 5. Each link is stored once, with the course that was removed first, and the course removed next is
    always a least connected one. So a giant course's list stays short.
 6. A search never passes off a smaller group as the largest, and never silently misses a group.
+
+## Other rules
+- A course shares its whole class with itself, but has no link to itself.
+- The order depends only on which enrollments there are, and not on the order of their rows. Which
+  of two equally connected courses goes first isn't promised, and nor is which largest group is found.
+- A course with no links, even one with no students, is a group of one. With no courses, the largest
+  group is empty and none is listed.
+- A group's courses are in rising order. The groups themselves come in no promised order.
+- A timetable gives every course a slot, even a course with no students.
+- A gap is the difference between two slots' numbers. To make a night count as a longer gap, leave
+  some numbers unused between the days.
+- There can be at most 2^32 - 1 each of courses, enrollments, links and slots, and more are refused.
+- Penalties are refused if charging the largest for every pair of exams would overflow a 64-bit score.

@@ -1,2 +1,89 @@
 # clashes
-A Stet package for timetabling exams. It keeps a graph of the students that courses share.
+A Stet package for timetabling exams. It builds a graph of the students that courses share, scores
+timetables, prices the move of one exam, and finds groups of courses that all clash.
+
+Add it to your program with `stet add DIR school/clashes`, where DIR is this folder.
+
+```stet
+import school/clashes { Enrollment, Graph, Period, Timetable }
+
+fn main() {
+  // Any number can stand for a student. Courses and slots are numbered from 0.
+  rows = [(501, 0), (501, 1), (501, 2), (502, 0), (502, 1), (503, 2), (503, 3)]
+  graph = Graph.new(4, rows.map(((student, course)) => Enrollment { student, course }))
+  Console.print("{graph.shared(0, 1)}")  // 2
+
+  // A student's two exams cost 1,000 in the same slot, and 10 in neighboring slots.
+  period = Period { slot_count: 5, penalties: [1000, 10] }
+  var timetable = Timetable.new(graph, period, [0, 0, 1, 3])
+  Console.print("{timetable.score}")  // 2020
+  Console.print("{timetable.price_move(1, 4)}")  // -2010
+  timetable.move_exam(1, 4)
+  Console.print("{timetable.score}")  // 10
+
+  Console.print("{graph.largest_group()}")  // [0, 1, 2]
+  graph.each_group(2, group => Console.print("{group}"))  // [2, 3] and [0, 1, 2]
+}
+```
+
+| Call | What it does |
+|-|-|
+| `Graph.new(course_count, enrollments)` | Builds the graph. The rows may be in any order, and a repeated one counts once. |
+| `graph.shared(a, b)` | Counts the students who take both courses. |
+| `graph.order()`, `graph.stored_links(course)`, `graph.degeneracy` | Give the order of removal, the links that one course stores, and the longest such list's size. |
+| `graph.score(period, slots)` | Adds up `penalties[gap]` for each pair of each student's exams. With `[1]`, that counts the clashes. |
+| `Timetable.new(graph, period, slots)` | Makes a timetable that keeps its `score` up to date. `slots()` reads it back. |
+| `timetable.price_move(course, to)` | Says how much a move would change the score. |
+| `timetable.move_exam(course, to)` | Makes the move. |
+| `graph.largest_group()` | Finds a largest group, in which each pair of courses shares a student. |
+| `graph.each_group(min_size, visit)` | Visits each group of at least that size that no other course could join. |
+| `made_up.enrollments(campus, seed)` | Makes up a university. Import it as `school/clashes/made_up`. |
+
+Bad enrollments and timetables are refused with a failure that says what's wrong. Asking about a
+course or a slot that doesn't exist is the caller's bug, and panics. On a dense graph a search for
+groups can take very long, so both searches accept `max_steps`, and fail if they reach it.
+
+demo/main.stet improves a timetable for a made-up university: `stet run demo/main.stet`.
+
+## How it works
+The courses are ordered by repeatedly removing a least connected one, and each link is stored only
+with the earlier of its two courses, in about 11 bytes. In the demo, the introductory course clashes
+with 387 others and stores 7 links.
+
+- **A lookup** goes to the earlier course, and tests one bit of a small hashed bitmap. If that's set,
+  counting the bits before it says where to look (core/links.stet).
+- **A price** needs the links at both ends of a course. A `Timetable` sums up those that earlier
+  courses store in a table of 4 bytes for each course and slot, so it only walks the course's own
+  short list (timetables.stet).
+- **A search** takes each course's later neighbors in turn, as a matrix of bits
+  (core/neighborhood.stet). While it runs, `each_group` also holds a reversed list of the links.
+
+These times are from one core of a Xeon server, with 40 slots. To get your own, run
+`stet build bench/main.stet -o tmp/bench && tmp/bench`.
+
+| | 5,000 courses, 60,000 students | 100,000 courses, 1,000,000 students |
+|-|-:|-:|
+| Links, and the longest list | 243,783 and 62 | 4,301,969 and 55 |
+| `Graph.new` | 30 ms | 1.4 s |
+| `shared`, for any pair (and from a Map of pairs) | 11 ns (20) | 45 ns (48) |
+| `shared`, for a linked pair (and from a Map of pairs) | 17 ns (59) | 76 ns (92) |
+| `score` | under 1 ms | 8 ms |
+| `price_move` | 140 ns | 600 ns |
+| `move_exam` | 270 ns | 1.4 µs |
+| `largest_group` | 28 ms | 0.8 s |
+
+## What's proved and what's tested
+Proved, for calls that return:
+- The shared count is the same whichever course is named first.
+- `move_exam` puts the exam in the slot that was asked for, and changes the timetable's running score
+  by just what `price_move` said. That the running score is the full score is only tested.
+
+Only tested, against a plain model on generated schools (tests/):
+- The shared count is exact.
+- Each link is stored once, with the earlier course, and each course removed is a least connected one.
+- A score is right, and a move's price is the difference between the two full scores.
+- Every pair in a reported group shares a student, the largest group is a largest one, and
+  `each_group` misses and repeats none.
+
+test/full_size.stet also checks every count, a million moves and the largest groups at 5,000 courses.
+Indexes and sums that the compiler can't show to be safe are checked at run time.
