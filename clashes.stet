@@ -8,9 +8,11 @@ pub module
 
 part groups, timetables
 
+import hint
 import ./core/largest_group
 import ./core/links { Links }
 import ./core/maximal_groups
+import ./core/order { Order }
 import ./core/peeling { Peeled, peel }
 import ./core/penalties { Penalties }
 import ./core/roster { Roster }
@@ -21,39 +23,55 @@ pub type BadEnrollments = roster.BadEnrollments
 // The far end of a link, and the number of students that the two courses share.
 pub data Overlap { course: Int, students: Int }
 
-// Courses are numbered from 0. A course's rank is its place in the order of removal.
+// Courses are numbered from 0.
 pub type Graph {
-  courses_by_rank: List<u32>,
-  ranks: List<u32>,
+  removal: Order,
   class_sizes: List<u32>,
   links: Links,
+  total_links: Size,
   // The students on all the links, added up.
   exam_pair_count: Int,
   // The size of the longest list of links.
   pub readonly degeneracy: Size,
-}
+} where removal.ranks.size == links.course_count() <= roster.max_count
 
 // The enrollments may be in any order, and one that's repeated counts once.
 pub fn Graph.new(course_count: Size, enrollments: [Enrollment]) -> Graph fails BadEnrollments {
   classes = Roster.new(course_count, enrollments)
-  Peeled { order, ranks, links } = take peel(classes)
+  Peeled { order, links } = take peel(classes)
   class_sizes = List.filled_by(course_count, course => u32(classes.students_in(course).size))
-  degeneracy = List.filled_by(course_count, rank => links.list(rank).size).max() else 0
-  exam_pair_count = links.total_students()
-  Graph { courses_by_rank: order, ranks, class_sizes, links, exam_pair_count, degeneracy }
+  Graph.of_parts(order, class_sizes, links)
 }
 
-pub fn Graph.course_count(self) -> Size { @ranks.size }
+fn Graph.of_parts(take removal: Order, take class_sizes: List<u32>, take links: Links) -> Graph {
+  var total_links = 0, exam_pair_count = 0, degeneracy = 0
+  for course in 0..links.course_count() {
+    total_links += links.count_of(course)
+    degeneracy = max(degeneracy, links.count_of(course))
+    links.each_cell(course, link => { exam_pair_count += link.students })
+  }
+
+  Graph { removal, class_sizes, links, total_links, exam_pair_count, degeneracy }
+}
+
+pub fn Graph.course_count(self) -> Size { @removal.ranks.size }
 
 // The number of pairs of courses that share a student.
-pub fn Graph.link_count(self) -> Size { @links.count() }
+pub fn Graph.link_count(self) -> Size { @total_links }
 
 // The number of students who take both courses. A course shares its whole class with itself.
 pub inline fn Graph.shared(self, a: Int, b: Int) -> Int {
   require 0 <= a < @course_count(), 0 <= b < @course_count()
 
-  if a == b { return @class_sizes[a] }
-  @links.students(min(@ranks[a], @ranks[b]), max(@ranks[a], @ranks[b]))
+  if a == b {
+    hint.cold_path()
+    return @class_sizes[a]
+  }
+
+  is_in_order = @removal.ranks[a] < @removal.ranks[b]
+  earlier = if is_in_order { a } else { b }
+  later = if is_in_order { b } else { a }
+  @links.students(earlier, u32(later))
 }
 
 pub proof fn shared_is_symmetric(graph: Graph, a: Int, b: Int) {
@@ -62,14 +80,17 @@ pub proof fn shared_is_symmetric(graph: Graph, a: Int, b: Int) {
 }
 
 // The courses in the order of their removal. Each had the fewest links to those that were left.
-pub fn Graph.order(self) -> List<Int> { @courses_by_rank.map(course => Int(course)) }
+pub fn Graph.order(self) -> List<Int> { @removal.courses.map(course => Int(course)) }
 
 // The links that are stored with a course, in no particular order. Those are its links to later
 // courses only, so going through every course's list meets each link once.
 pub fn Graph.stored_links(self, course: Int) -> List<Overlap> {
   require 0 <= course < @course_count()
 
-  @links.list(@ranks[course]).map(link => {
-    Overlap { course: @courses_by_rank[link.later], students: link.students }
+  var overlaps = List<Overlap>()
+  @links.each_link(course, link => {
+    overlaps.push(Overlap { course: link.course, students: link.students })
   })
+
+  overlaps
 }

@@ -1,18 +1,14 @@
 // These tests reach states that would take too many enrollments to build. The rest are in tests/.
 
-import ./core/links { Link }
+import ./core/cells { Link }
 
 // Two courses with the same students.
 fn twin_courses(students: u32) -> Graph {
-  links = Links.new([Link { later: 1, students }], [1, 0])
-  Graph {
-    courses_by_rank: [0, 1],
-    ranks: [0, 1],
-    class_sizes: [students, students],
-    exam_pair_count: links.total_students(),
-    links,
-    degeneracy: 1,
-  }
+  links = Links.new(2, false, (course, edit list) => {
+    if course == 0 { list.push(Link { course: 1, students }) }
+  })
+
+  Graph.of_parts(Order.new([0, 1]), [students, students], links)
 }
 
 test "penalties are refused only if a score could overflow" {

@@ -19,8 +19,8 @@ Unconfirmed is Shown {
 
 // A largest group. A timetable with no clashes needs at least as many slots as it has courses.
 pub fn Graph.largest_group(self, max_steps: Size = no_step_limit) -> List<Int> fails Unconfirmed {
-  outcome = largest_group.search(@links, max_steps)
-  group = outcome.ranks.map(rank => Int(@courses_by_rank[rank])).sorted()
+  outcome = largest_group.search(@links, @removal, max_steps)
+  group = outcome.courses.map(course => Int(course)).sorted()
   if not outcome.is_complete { fail Unconfirmed { largest_found: group } }
   group
 }
@@ -37,9 +37,9 @@ pub fn Graph.each_group<E>(
   max_steps: Size = no_step_limit,
 ) fails E | OutOfSteps {
   var group = List<Int>()
-  maximal_groups.each(@links, min_size, max_steps, ranks => {
+  maximal_groups.each(@links, @removal, min_size, max_steps, courses => {
     group.clear()
-    for rank in ranks { group.push(@courses_by_rank[rank]) }
+    for course in courses { group.push(course) }
     group.sort()
     visit(group)
   })

@@ -40,20 +40,19 @@ fn Graph.checked_penalties(self, period: Period) -> Penalties fails BadTimetable
   penalties
 }
 
-// Takes the slots by course, and returns them by rank.
 fn Graph.checked_slots(self, period: Period, slots: [Int]) -> List<u32> fails BadTimetable {
   if slots.size != @course_count() { fail :wrong_size(@course_count()) }
   for course, slot in slots {
     if not 0 <= slot < period.slot_count { fail :unknown_slot(Placement { course, slot }) }
   }
 
-  @courses_by_rank.map(course => u32(slots[course]))
+  slots.map(slot => u32(slot))
 }
 
-fn Graph.total_cost(self, penalties: Penalties, slots_by_rank: [u32]) -> Int {
+fn Graph.total_cost(self, penalties: Penalties, slots: [u32]) -> Int {
   var total = 0
-  for rank, slot in slots_by_rank {
-    total += penalties.cost_of_links(@links.list(rank), slots_by_rank, slot)
+  for course, slot in slots {
+    total += penalties.cost_of_links(@links, course, slots, slot)
   }
 
   total
@@ -68,8 +67,8 @@ fn Graph.total_cost(self, penalties: Penalties, slots_by_rank: [u32]) -> Int {
 pub type Timetable {
   graph: read Graph,
   penalties: Penalties,
-  slots_by_rank: List<u32>,
-  // A row for each rank, with the students that it shares with earlier courses in each slot. Each
+  exam_slots: List<u32>,
+  // A row for each course, with the students that it shares with earlier courses in each slot. Each
   // of those is a different enrollment, so a load fits in 32 bits.
   loads: List<u32>,
   pub readonly score: Int,
@@ -80,16 +79,16 @@ pub fn Timetable.new(graph: Graph, period: Period, slots: [Int]) -> Timetable fa
   from graph
 
   penalties = graph.checked_penalties(period)
-  slots_by_rank = graph.checked_slots(period, slots)
+  exam_slots = graph.checked_slots(period, slots)
   var loads = List.filled(graph.course_count() * period.slot_count, u32(0))
-  for rank, slot in slots_by_rank {
-    for link in graph.links.list(rank) {
-      loads[Int(link.later) * period.slot_count + slot] += link.students
-    }
+  for course, slot in exam_slots {
+    graph.links.each_cell(course, link => {
+      loads[Int(link.course) * period.slot_count + slot] += link.students
+    })
   }
 
-  score = graph.total_cost(penalties, slots_by_rank)
-  Timetable { graph, penalties, slots_by_rank, loads, score }
+  score = graph.total_cost(penalties, exam_slots)
+  Timetable { graph, penalties, exam_slots, loads, score }
 }
 
 pub fn Timetable.course_count(self) -> Size { @graph.course_count() }
@@ -99,23 +98,22 @@ pub fn Timetable.slot_count(self) -> Size { @penalties.slot_count }
 pub fn Timetable.slot_of(self, course: Int) -> Int {
   require 0 <= course < @course_count()
 
-  @slots_by_rank[@graph.ranks[course]]
+  @exam_slots[course]
 }
 
 // Each course's slot.
-pub fn Timetable.slots(self) -> List<Int> { @graph.ranks.map(rank => Int(@slots_by_rank[rank])) }
+pub fn Timetable.slots(self) -> List<Int> { @exam_slots.map(slot => Int(slot)) }
 
 // How much the score would rise if this exam moved to that slot. An improvement is negative.
 pub fn Timetable.price_move(self, course: Int, to: Int) -> Int {
   require 0 <= course < @course_count(), 0 <= to < @slot_count()
 
-  rank = Int(@graph.ranks[course])
-  from = Int(@slots_by_rank[rank])
+  from = Int(@exam_slots[course])
   if to == from { return 0 }
 
-  loads = @loads.chunk(rank, @slot_count())
+  loads = @loads.chunk(course, @slot_count())
   with_earlier = @penalties.cost_of_loads(loads, to) - @penalties.cost_of_loads(loads, from)
-  with_later = @penalties.change_for_links(@graph.links.list(rank), @slots_by_rank, from, to)
+  with_later = @penalties.change_for_links(@graph.links, course, @exam_slots, to)
   with_earlier + with_later
 }
 
@@ -126,12 +124,11 @@ pub fn Timetable.move_exam(edit self, course: Int, to: Int) {
   claim @score == old @score + (old self).price_move(course, to)
 
   @score += @price_move(course, to)
-  rank = @graph.ranks[course]
-  from = replace(edit @slots_by_rank[rank], u32(to))
+  from = replace(edit @exam_slots[course], u32(to))
   slot_count = @slot_count()
-  for link in @graph.links.list(rank) {
-    row = Int(link.later) * slot_count
+  @graph.links.each_cell(course, link => {
+    row = Int(link.course) * slot_count
     @loads[row + from] -= link.students
     @loads[row + to] += link.students
-  }
+  })
 }

@@ -2,43 +2,44 @@
 
 import ./links { Links }
 import ./neighborhood { Candidates, Neighborhood }
+import ./order { Order }
 
-// The ranks of the largest group that was found, and whether the search ruled out a larger one.
-pub data Outcome { ranks: List<u32>, is_complete: Bool }
+// The courses of the largest group that was found, and whether the search ruled out a larger one.
+pub data Outcome { courses: List<u32>, is_complete: Bool }
 
 // A member that's still to be tried at a depth, and the largest size of group that it could lead
 // to.
 data Branch { depth: Int, member: Int, bound: Int }
 
-pub fn search(links: Links, max_steps: Size) -> Outcome {
-  var best = greedy_group(links), steps_left = max_steps
+pub fn search(links: Links, order: Order, max_steps: Size) -> Outcome {
+  var best = greedy_group(links, order), steps_left = max_steps
   var around = Neighborhood.new(links.course_count()), candidates = Candidates.new()
   var group = List<u32>(), branches = List<Branch>()
 
   // The densest part of the graph comes last, and a large group from it rules out most of the rest.
-  for center in reverse 0..links.course_count() {
-    if 1 + links.list(center).size <= best.size { continue }
-    around.move_to(links, center)
+  for center in reverse order.courses {
+    if 1 + links.count_of(center) <= best.size { continue }
+    around.move_to(links, order, center)
     around.link_members(links)
     candidates.reset(around)
     group.clear()
-    group.push(u32(center))
+    group.push(center)
     push_branches(edit branches, edit candidates, around, 0, best.size)
 
     while branches.pop() is some(Branch { depth, member, bound }) {
       if bound <= best.size { continue }
-      if steps_left == 0 { return Outcome { ranks: best, is_complete: false } }
+      if steps_left == 0 { return Outcome { courses: best, is_complete: false } }
       steps_left -= 1
 
       candidates.choose(around, depth, member)
       group.truncate(1 + depth)
-      group.push(around.ranks[member])
+      group.push(around.courses[member])
       if group.size > best.size { best = copy group }
       push_branches(edit branches, edit candidates, around, depth + 1, best.size)
     }
   }
 
-  Outcome { ranks: best, is_complete: true }
+  Outcome { courses: best, is_complete: true }
 }
 
 // At this depth the group has its center and depth members. The highest color is pushed last, so
@@ -57,10 +58,10 @@ fn push_branches(
 }
 
 // A quick first answer, for the search to beat.
-fn greedy_group(links: Links) -> List<u32> {
+fn greedy_group(links: Links, order: Order) -> List<u32> {
   var group = List<u32>()
-  for rank in reverse 0..links.course_count() {
-    if group.all(later => links.students(u32(rank), later) > 0) { group.push(u32(rank)) }
+  for course in reverse order.courses {
+    if group.all(later => links.students(course, later) > 0) { group.push(course) }
   }
 
   group

@@ -1,105 +1,78 @@
-// The packed links. Here a course goes by its rank, which is its place in the order of removal, and
-// each link is in the list of its earlier course only.
+// The packed links. Each is in the list of its earlier course only.
 //
-// The lists lie end to end with no gaps, each sorted by a hash of the later course. That hash also
-// picks one bit in a small bitmap that each list has. A clear bit, which is the usual answer, means
-// that there's no link. For a set bit, the number of set bits before it says where to look.
+// The lists lie end to end, and each is a perfect hash table (perfect_hash.stet), so a lookup takes
+// no branch that depends on its answer. A few of a list's cells are holes, which are links of no
+// students from the course to itself. Sums can include those, and needn't test for them.
 
-// With 32 bits to a block, under a tenth of the bits are set, and the blocks take a third as much
-// memory as the links.
-const links_per_block = 3
-const links_per_cache_line = 8
+import ./cells { Cells, Link }
+import ./perfect_hash { Table, max_short_size, short_pilot_count }
 
-pub data Link { later: u32, students: u32 }
+// Where a course's list is. A long list's pilots don't fit here, so this holds their place in
+// long_pilots instead.
+data Head { pilots: [u8; short_pilot_count], start: Size, size: u32, link_count: u32 }
 
-// 32 bits of a list's bitmap, and where the links that hash to those bits begin.
-data Block { bits: u32, first_link: u32 }
+pub type Links { heads: List<Head>, cells: Cells, long_pilots: List<u8> }
 
-pub type Links {
-  links: List<Link>,
-  // Where each list starts, and then where the last one ends.
-  starts: List<u32>,
-  // A block's links end where the next block's begin, so there's an extra block at the end.
-  blocks: List<Block>,
-}
-
-// Which blocks are a list's bitmap.
-data Bitmap { first_block: Int, block_count: u32 }
-
-// Working this out is quicker than loading it. Adding the rank gives every list at least one block.
-inline fn bitmap_of(starts: [u32], rank: Int) -> Bitmap {
-  low = starts[rank] / links_per_block
-  high = starts[rank + 1] / links_per_block
-  Bitmap { first_block: rank + low, block_count: high - low + 1 }
-}
-
-// Fibonacci hashing, which spreads neighboring ranks evenly. Those are the common case, since most
-// links lead to the last few courses.
-fn hash(rank: u32) -> u32 { rank *% 0x9e37_79b1 }
-
-// Which of the bitmap's bits stands for a course. It never falls as the hash rises.
-fn Bitmap.bit_for(self, rank: u32) -> Int { Int((u64(hash(rank)) * u64(@block_count)) >> 27) }
-
-// Takes all the lists end to end, and the size of each. A list may be in any order.
-pub fn Links.new(take links: List<Link>, list_sizes: [u32]) -> Links {
-  var starts: List<u32> = [0], blocks = List<Block>()
-  for rank, size in list_sizes {
-    start = starts[rank]
-    end = start + size
-    starts.push(end)
-    links[start..end].sort_by_int(link => hash(link.later))
-
-    bitmap = bitmap_of(starts, rank)
-    var at = start
-    for block in 0..Int(bitmap.block_count) {
-      var bits: u32 = 0
-      first_link = at
-      while at < end and bitmap.bit_for(links[at].later) >> 5 == block {
-        bits |= u32(1) << (bitmap.bit_for(links[at].later) & 31)
-        at += 1
-      }
-
-      blocks.push(Block { bits, first_link })
-    }
+// list_of has to add a course's links, in any order, to the empty list that it's given. With
+// is_narrow, no course or count can be above max_narrow.
+pub fn Links.new(course_count: Size, is_narrow: Bool, list_of: fn(Int, edit List<Link>)) -> Links {
+  var links = Links { heads: [], cells: Cells.new(is_narrow), long_pilots: [] }
+  var table = Table.new(), list = List<Link>()
+  for course in 0..course_count {
+    list.clear()
+    list_of(course, edit list)
+    table.lay_out(u32(course), list)
+    links.push(table, u32(list.size))
   }
 
-  blocks.push(Block { bits: 0, first_link: u32(links.size) })
-  Links { links, starts, blocks }
+  links
 }
 
-pub fn Links.course_count(self) -> Size { @starts.size - 1 }
-
-pub fn Links.count(self) -> Size { @links.size }
-
-pub fn Links.total_students(self) -> Int { @links.sum(link => Int(link.students)) }
-
-// A course's links to later courses.
-pub fn Links.list(self, rank: Int) -> [Link] { @links[@starts[rank]..@starts[rank + 1]] }
-
-// Starts loading a list that's about to be walked.
-pub inline fn Links.prefetch(self, rank: Int) {
-  for at in Int(@starts[rank])..Int(@starts[rank + 1]) by links_per_cache_line {
-    @links.prefetch(at)
+fn Links.push(edit self, table: Table, link_count: u32) {
+  var pilots = [u8(0); short_pilot_count]
+  if table.cells.size <= max_short_size {
+    pilots.copy_from(table.pilots)
+  } else {
+    pilots.store_le64(0, u64(@long_pilots.size))
+    @long_pilots.extend(table.pilots)
   }
+
+  @heads.push(Head { pilots, start: @cells.count(), size: u32(table.cells.size), link_count })
+  @cells.extend(table.cells)
+}
+
+pub fn Links.course_count(self) -> Size { @heads.size }
+
+// The number of links that a course stores.
+pub fn Links.count_of(self, course: Int) -> Size { @heads[course].link_count }
+
+// Visits a course's links to later courses, and its holes too.
+pub inline fn Links.each_cell(self, course: Int, visit: fn(Link)) {
+  head = @heads[course]
+  @cells.each(head.start, head.start + head.size, visit)
+}
+
+// Visits a course's links to later courses.
+pub inline fn Links.each_link(self, course: Int, visit: fn(Link)) {
+  @each_cell(course, link => {
+    if link.students != 0 { visit(link) }
+  })
 }
 
 // The number of students on a link, or 0 if there's no such link.
-pub inline fn Links.students(self, earlier: u32, later: u32) -> u32 {
-  bitmap = bitmap_of(@starts, earlier)
-  bit = bitmap.bit_for(later)
-  at = bitmap.first_block + (bit >> 5)
-
-  // If there's a link, it's likely to be near here, so load that while waiting for the block.
-  @links.prefetch((at - earlier) * links_per_block)
-  block = @blocks[at]
-  mask = u32(1) << (bit & 31)
-  if (block.bits & mask) == 0 { return 0 }
-
-  // The link is at start unless two links in this block share a bit, which can only push it on.
-  start = Int(block.first_link) + (block.bits & (mask - 1)).count_ones()
-  for link in @links[start..@blocks[at + 1].first_link] {
-    if link.later == later { return link.students }
+pub inline fn Links.students(self, earlier: Int, later: u32) -> u32 {
+  head = @heads[earlier]
+  cell = if head.size <= max_short_size {
+    perfect_hash.short_cell(later, head.pilots[perfect_hash.short_bucket(later)], head.size)
+  } else {
+    @cell_in_long_list(head, later)
   }
 
-  0
+  link = @cells.at(head.start + cell)
+  if link.course == later { link.students } else { 0 }
+}
+
+inline fn Links.cell_in_long_list(self, head: Head, later: u32) -> Int {
+  pilot = @long_pilots[Int(head.pilots.load_le64(0)) + perfect_hash.long_bucket(later, head.size)]
+  perfect_hash.long_cell(later, pilot, head.size)
 }

@@ -5,6 +5,7 @@
 import ./links { Links }
 import ./lists { Lists }
 import ./neighborhood { Candidates, Neighborhood }
+import ./order { Order }
 
 pub data OutOfSteps {}
 
@@ -14,13 +15,18 @@ OutOfSteps is Shown {
   }
 }
 
-// Visits each maximal group of at least min_size once, as ranks.
-pub fn each<E>(links: Links, min_size: Size, max_steps: Size, visit: fn([u32]) fails E)
-    fails E | OutOfSteps {
-  earlier = earlier_neighbors(links)
+// Visits each maximal group of at least min_size once.
+pub fn each<E>(
+  links: Links,
+  order: Order,
+  min_size: Size,
+  max_steps: Size,
+  visit: fn([u32]) fails E,
+) fails E | OutOfSteps {
+  earlier = earlier_neighbors(links, order)
   var search = Search.new(links.course_count(), min_size), steps_left = max_steps
-  for center in 0..links.course_count() {
-    if not search.start(links, center, earlier.at(center)) { continue }
+  for center in order.courses {
+    if not search.start(links, order, center, earlier.at(center)) { continue }
     if search.examine() { visit(search.group) }
 
     while search.branches.pop() is some(branch) {
@@ -33,10 +39,15 @@ pub fn each<E>(links: Links, min_size: Size, max_steps: Size, visit: fn([u32]) f
 }
 
 // Whether a group is maximal depends on earlier courses too. The graph doesn't store that
-// direction, so it's worked out for the length of one search.
-fn earlier_neighbors(links: Links) -> Lists {
-  var later = Lists.new()
-  for rank in 0..links.course_count() { later.push(links.list(rank).map(link => link.later)) }
+// direction, so it's worked out for the length of one search. This lists their ranks, by course.
+fn earlier_neighbors(links: Links, order: Order) -> Lists {
+  var later = Lists.new(), list = List<u32>()
+  for course in order.courses {
+    list.clear()
+    links.each_link(course, link => list.push(link.course))
+    later.push(list)
+  }
+
   later.inverted(links.course_count())
 }
 
@@ -61,16 +72,15 @@ fn Search.new(course_count: Size, min_size: Size) -> Search {
 
 // Sets up the search for the groups whose earliest course is center, or returns false if it's plain
 // that there are none to report.
-fn Search.start(edit self, links: Links, center: Int, earlier: [u32]) -> Bool {
-  member_count = links.list(center).size
+fn Search.start(edit self, links: Links, order: Order, center: Int, earlier: [u32]) -> Bool {
+  member_count = links.count_of(center)
   if 1 + member_count < @min_size { return false }
 
-  @around.move_to(links, center)
+  @around.move_to(links, order, center)
   @excluded.grow_to(member_count + 1, [])
   @excluded[0].clear()
-  for at, rank in earlier {
-    if earlier.get(at + 2) is some(soon) { links.prefetch(soon) }
-    linked_count = @around.add_outsider(links, rank)
+  for rank in earlier {
+    linked_count = @around.add_outsider(links, order.courses[rank])
     if linked_count == member_count { return false }  // It could join any group here.
     if 1 + linked_count >= @min_size { @excluded[0].push(u32(@around.row_count - 1)) }
   }
@@ -86,7 +96,7 @@ fn Search.take_branch(edit self, branch: Branch) {
   Branch { depth, member } = branch
   @candidates.choose(@around, depth, member)
   @group.truncate(1 + depth)
-  @group.push(@around.ranks[member])
+  @group.push(@around.courses[member])
 
   @excluded.edit_two(depth, depth + 1, (edit here, edit deeper) => {
     deeper.clear()

@@ -3,14 +3,15 @@
 // Every group lies in the neighborhood of its earliest course, so a search takes one at a time.
 // None has more members than the graph's degeneracy, and a set of members is a few words of bits.
 
-import ./links { Link, Links }
+import ./links { Links }
+import ./order { Order }
 
 pub type Neighborhood {
-  // The members' ranks, latest first. Coloring the best connected ones first takes fewer colors.
-  pub readonly ranks: List<u32> = [],
+  // The members' courses, latest first. Coloring the best connected ones first takes fewer colors.
+  pub readonly courses: List<u32> = [],
   // The number of words in a set of members.
   pub readonly width: Size = 0,
-  // For each rank, its place among the members plus 1, or 0 if it isn't one.
+  // For each course, its place among the members plus 1, or 0 if it isn't one.
   numbers: List<u32>,
   // For each member and then each outsider, the set of members that it's linked to. An outsider is
   // an earlier course, which is never searched but can show that a group isn't maximal.
@@ -25,24 +26,23 @@ pub fn Neighborhood.new(course_count: Size) -> Neighborhood {
 }
 
 // Makes this the neighborhood of another course. Its members' rows are empty until link_members.
-pub fn Neighborhood.move_to(edit self, links: Links, center: Int) {
-  for rank in @ranks { @numbers[rank] = 0 }
-  @ranks.clear()
-  for link in links.list(center) { @ranks.push(link.later) }
-  @ranks.sort_by_int(rank => -Int(rank))
-  for member, rank in @ranks { @numbers[rank] = u32(member + 1) }
+pub fn Neighborhood.move_to(edit self, links: Links, order: Order, center: Int) {
+  for course in @courses { @numbers[course] = 0 }
+  @courses.clear()
+  links.each_link(center, link => @courses.push(link.course))
+  @courses.sort_by_int(course => -Int(order.ranks[course]))
+  for member, course in @courses { @numbers[course] = u32(member + 1) }
 
-  @found.grow_to(@ranks.size + 1, 0)
-  @width = @ranks.size.ceil_div(64)
-  @row_count = @ranks.size
+  @found.grow_to(@courses.size + 1, 0)
+  @width = @courses.size.ceil_div(64)
+  @row_count = @courses.size
   @rows.clear()
   @rows.grow_by(@row_count * @width, 0)
 }
 
 pub fn Neighborhood.link_members(edit self, links: Links) {
-  for member, rank in @ranks {
-    if @ranks.get(member + 2) is some(soon) { links.prefetch(soon) }
-    count = find_members(links.list(rank), @numbers, edit @found)
+  for member, course in @courses {
+    count = find_members(links, course, @numbers, edit @found)
     for number in @found[..count] {
       other = Int(number) - 1
       add_member(edit @rows[member * @width..], other)
@@ -53,24 +53,24 @@ pub fn Neighborhood.link_members(edit self, links: Links) {
 
 // Adds a row for a course that's earlier than the center, and returns how many members it's linked
 // to.
-pub fn Neighborhood.add_outsider(edit self, links: Links, rank: Int) -> Int {
+pub fn Neighborhood.add_outsider(edit self, links: Links, course: Int) -> Int {
   start = @rows.size
   @rows.grow_by(@width, 0)
   @row_count += 1
-  count = find_members(links.list(rank), @numbers, edit @found)
+  count = find_members(links, course, @numbers, edit @found)
   for number in @found[..count] { add_member(edit @rows[start..], Int(number) - 1) }
   count
 }
 
 // Writes the numbers of the members that a list leads to, and returns how many there are. Which
 // links those are is hard to predict, so every number is written and only a member's is kept.
-fn find_members(list: [Link], numbers: [u32], edit found: [u32]) -> Int {
+fn find_members(links: Links, course: Int, numbers: [u32], edit found: [u32]) -> Int {
   var count = 0
-  for link in list {
-    number = numbers[link.later]
+  links.each_cell(course, link => {
+    number = numbers[link.course]
     found[count] = number
-    count += Int(number != 0)
-  }
+    count += Int((number != 0) & (link.students != 0))
+  })
 
   count
 }
@@ -99,9 +99,9 @@ pub fn Candidates.new() -> Candidates { Candidates {} }
 // Starts a search, with every member a candidate at depth 0.
 pub fn Candidates.reset(edit self, around: Neighborhood) {
   @width = around.width
-  @sets.grow_to((around.ranks.size + 1) * @width, 0)
+  @sets.grow_to((around.courses.size + 1) * @width, 0)
   @sets[..@width].fill(0)
-  for member in 0..around.ranks.size { add_member(edit @sets, member) }
+  for member in 0..around.courses.size { add_member(edit @sets, member) }
   @uncolored.grow_to(@width, 0)
   @allowed.grow_to(@width, 0)
 }

@@ -3,12 +3,13 @@
 // When a course is removed, the links that it still has are exactly those to later courses. They're
 // worked out from the roster at that moment, so even the build never holds a link twice.
 
-import ./links { Link, Links }
+import ./cells { Link, max_narrow }
+import ./links { Links }
+import ./order { Order }
 import ./removal_queue { RemovalQueue }
 import ./roster { BadEnrollments, Roster, max_count }
 
-// order lists the courses by rank, and ranks is its inverse.
-pub data Peeled { order: List<u32>, ranks: List<u32>, links: Links }
+pub data Peeled { order: Order, links: Links }
 
 pub fn peel(roster: Roster) -> Peeled fails BadEnrollments {
   course_count = roster.course_count()
@@ -24,26 +25,28 @@ pub fn peel(roster: Roster) -> Peeled fails BadEnrollments {
     if link_count > max_count { fail :too_many_links }
   }
 
-  var queue = RemovalQueue.new(degrees), order = List<u32>()
-  var links = List<Link>(), list_sizes = List<u32>()
+  var queue = RemovalQueue.new(degrees), removed = List<u32>()
+  var links = List<Link>(), starts: List<u32> = [0]
   links.reserve(link_count)
   while queue.remove_least() is some(course) {
-    start = links.size
     tally.each_overlap(roster, course, 0, (other, students) => {
       if not queue.is_waiting(other) { return }
       queue.drop_link(other)
-      links.push(Link { later: other, students })
+      links.push(Link { course: other, students })
     })
 
-    order.push(course)
-    list_sizes.push(u32(links.size - start))
+    removed.push(course)
+    starts.push(u32(links.size))
   }
 
-  // Only now is it known what rank each link leads to.
-  var ranks = List.filled(course_count, u32(0))
-  for rank, course in order { ranks[course] = u32(rank) }
-  for edit link in links { link.later = ranks[link.later] }
-  Peeled { order, ranks, links: Links.new(links, list_sizes) }
+  order = Order.new(removed)
+  is_narrow = links.all(link => max(link.course, link.students) <= max_narrow)
+    and course_count <= max_narrow + 1
+  packed = Links.new(course_count, is_narrow, (course, edit list) => {
+    list.extend(links[starts[order.ranks[course]]..starts[order.ranks[course] + 1]])
+  })
+
+  Peeled { order, links: packed }
 }
 
 // Scratch space for counting one course's overlaps. Between calls, every count is 0.

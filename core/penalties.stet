@@ -1,6 +1,6 @@
 // What it costs a student to have two exams in given slots.
 
-import ./links { Link }
+import ./links { Links }
 
 pub type Penalties {
   pub readonly slot_count: Size,
@@ -27,20 +27,25 @@ fn Penalties.against(self, slot: Int) -> [u32] {
   @by_offset[@slot_count - 1 - slot..][..@slot_count]
 }
 
-// What a course's links cost if its exam is in this slot. slots has each course's slot, by rank.
-pub fn Penalties.cost_of_links(self, links: [Link], slots: [u32], slot: Int) -> Int {
+// What a course's links cost if its exam is in this slot. slots has each course's slot.
+pub fn Penalties.cost_of_links(self, links: Links, course: Int, slots: [u32], slot: Int) -> Int {
   penalties = @against(slot)
-  links.sum(link => Int(link.students) * penalties[slots[link.later]])
+  var total = 0
+  links.each_cell(course, link => { total += Int(link.students) * penalties[slots[link.course]] })
+  total
 }
 
-// How cost_of_links changes between two slots, in one pass over the links.
-pub fn Penalties.change_for_links(self, links: [Link], slots: [u32], from: Int, to: Int) -> Int {
-  before = @against(from)
+// How cost_of_links changes if the exam moves, in one pass over the links.
+pub fn Penalties.change_for_links(self, links: Links, course: Int, slots: [u32], to: Int) -> Int {
+  before = @against(slots[course])
   after = @against(to)
-  links.sum(link => {
-    slot = slots[link.later]
-    Int(link.students) * (Int(after[slot]) - before[slot])
+  var total = 0
+  links.each_cell(course, link => {
+    slot = slots[link.course]
+    total += Int(link.students) * (Int(after[slot]) - before[slot])
   })
+
+  total
 }
 
 // What an exam in this slot costs, given how many of its students' other exams are in each slot.
