@@ -11,11 +11,13 @@ part groups, timetables
 import hint
 import ./core/largest_group
 import ./core/links { Links }
+import ./core/loads { Loads }
 import ./core/maximal_groups
 import ./core/order { Order }
 import ./core/peeling { Peeled, peel }
 import ./core/penalties { Penalties }
 import ./core/roster { Roster }
+import ./core/window { Window }
 
 pub type Enrollment = roster.Enrollment
 pub type BadEnrollments = roster.BadEnrollments

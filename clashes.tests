@@ -1,6 +1,6 @@
 // These tests reach states that would take too many enrollments to build. The rest are in tests/.
 
-import ./core/cells { Link }
+import ./core/cells { Link, max_narrow }
 
 // Two courses with the same students.
 fn twin_courses(students: u32) -> Graph {
@@ -23,4 +23,26 @@ test "the largest score that's allowed can be moved away and back" {
   var timetable = Timetable.new(graph, Period { slot_count: 2, penalties: [0xffff_ffff] }, [0, 0])
   timetable.move_exam(course, 1)
   expect timetable.score == 0 and timetable.price_move(course, 0) == 0xffff_ffff << 31
+}
+
+// Every pair of the courses has the most students that a narrow cell can hold.
+fn full_courses(count: Size) -> Graph {
+  links = Links.new(count, true, (course, edit list) => {
+    for later in course + 1..count { list.push(Link { course: u32(later), students: max_narrow }) }
+  })
+
+  Graph.of_parts(Order.new(List.filled_by(count, c => u32(c))), List.filled(count, u32(0)), links)
+}
+
+test "the largest counts and loads give exact prices, with or without vectors" {
+  penalty: u32 = each(0x7fff, 0x8000)
+  graph = full_courses(40)
+  period = Period { slot_count: 2, penalties: [penalty] }
+  pair_cost = max_narrow * Int(penalty)
+  var timetable = Timetable.new(graph, period, List.filled(40, 0))
+  expect timetable.score == 40 * 39 / 2 * pair_cost
+  for course in 0..40 {
+    expect timetable.price_move(course, 1) == (course - (39 - course)) * pair_cost
+    timetable.move_exam(course, 1)
+  }
 }

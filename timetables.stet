@@ -29,7 +29,7 @@ BadTimetable is Shown {
 // The total penalty of a timetable, which lists each course's slot. Lower is better.
 pub fn Graph.score(self, period: Period, slots: [Int]) -> Int fails BadTimetable {
   penalties = @checked_penalties(period)
-  @total_cost(penalties, @checked_slots(period, slots))
+  @total_cost(penalties, @window(period), @checked_slots(period, slots))
 }
 
 // Checking the worst score here means that no later sum, score or price can overflow.
@@ -40,19 +40,32 @@ fn Graph.checked_penalties(self, period: Period) -> Penalties fails BadTimetable
   penalties
 }
 
+// Returns the slots padded to a power of two. Vector code can then index them by the bits that a
+// course's number takes, with no test.
 fn Graph.checked_slots(self, period: Period, slots: [Int]) -> List<u32> fails BadTimetable {
   if slots.size != @course_count() { fail :wrong_size(@course_count()) }
+  var padded = List.filled(1 << max(slots.size - 1, 0).bit_width(), u32(0))
   for course, slot in slots {
     if not 0 <= slot < period.slot_count { fail :unknown_slot(Placement { course, slot }) }
+    padded[course] = u32(slot)
   }
 
-  slots.map(slot => u32(slot))
+  padded
 }
 
-fn Graph.total_cost(self, penalties: Penalties, slots: [u32]) -> Int {
+// The penalties as a vector, or none if this graph and period need the general code.
+fn Graph.window(self, period: Period) -> Window? {
+  if @links.is_narrow() { Window.of(period.penalties) } else { none }
+}
+
+fn Graph.total_cost(self, penalties: Penalties, window: Window?, slots: [u32]) -> Int {
+  if window is some(vector) {
+    return vector.cost_of_lists(@links, slots, 0, @course_count())
+  }
+
   var total = 0
-  for course, slot in slots {
-    total += penalties.cost_of_links(@links, course, slots, slot)
+  for course in 0..@course_count() {
+    total += penalties.cost_of_links(@links, course, slots, slots[course])
   }
 
   total
@@ -67,28 +80,27 @@ fn Graph.total_cost(self, penalties: Penalties, slots: [u32]) -> Int {
 pub type Timetable {
   graph: read Graph,
   penalties: Penalties,
+  window: Window?,
   exam_slots: List<u32>,
-  // A row for each course, with the students that it shares with earlier courses in each slot. Each
-  // of those is a different enrollment, so a load fits in 32 bits.
-  loads: List<u32>,
+  loads: Loads,
   pub readonly score: Int,
 }
 
-// slots lists each course's slot. This takes 4 bytes for each pair of a course and a slot.
+// slots lists each course's slot. This takes 2 bytes for each pair of a course and a slot, or 4
+// once a course has shared more than 65,535 students with one slot.
 pub fn Timetable.new(graph: Graph, period: Period, slots: [Int]) -> Timetable fails BadTimetable {
   from graph
 
   penalties = graph.checked_penalties(period)
   exam_slots = graph.checked_slots(period, slots)
-  var loads = List.filled(graph.course_count() * period.slot_count, u32(0))
-  for course, slot in exam_slots {
-    graph.links.each_cell(course, link => {
-      loads[Int(link.course) * period.slot_count + slot] += link.students
-    })
+  var loads = Loads.new(graph.course_count(), u32(period.slot_count))
+  for course, slot in slots {
+    graph.links.each_cell(course, link => loads.add(link.course, slot, link.students))
   }
 
-  score = graph.total_cost(penalties, exam_slots)
-  Timetable { graph, penalties, exam_slots, loads, score }
+  window = graph.window(period)
+  score = graph.total_cost(penalties, window, exam_slots)
+  Timetable { graph, penalties, window, exam_slots, loads, score }
 }
 
 pub fn Timetable.course_count(self) -> Size { @graph.course_count() }
@@ -102,33 +114,48 @@ pub fn Timetable.slot_of(self, course: Int) -> Int {
 }
 
 // Each course's slot.
-pub fn Timetable.slots(self) -> List<Int> { @exam_slots.map(slot => Int(slot)) }
+pub fn Timetable.slots(self) -> List<Int> { @exam_slots[..@course_count()].map(slot => Int(slot)) }
 
 // How much the score would rise if this exam moved to that slot. An improvement is negative.
-pub fn Timetable.price_move(self, course: Int, to: Int) -> Int {
+pub inline fn Timetable.price_move(self, course: Int, to: Int) -> Int {
   require 0 <= course < @course_count(), 0 <= to < @slot_count()
 
-  from = Int(@exam_slots[course])
+  if @window is some(window) and not @loads.has_high() {
+    window.change(@graph.links, @loads, @exam_slots, u16(course), u32(to))
+  } else {
+    @price_any_move(course, to)
+  }
+}
+
+fn Timetable.price_any_move(self, course: Int, to: Int) -> Int {
+  from = @exam_slots[course]
   if to == from { return 0 }
 
-  loads = @loads.chunk(course, @slot_count())
-  with_earlier = @penalties.cost_of_loads(loads, to) - @penalties.cost_of_loads(loads, from)
+  with_high_halves = if @loads.has_high() {
+    @penalties.change_for_loads(@loads.high_row(course), from, to) * (1 << 16)
+  } else {
+    0
+  }
+
+  if @window is some(window) {
+    return with_high_halves + window.change(@graph.links, @loads, @exam_slots, u16(course), u32(to))
+  }
+
+  with_low_halves = @penalties.change_for_loads(@loads.low_row(course), from, to)
   with_later = @penalties.change_for_links(@graph.links, course, @exam_slots, to)
-  with_earlier + with_later
+  with_high_halves + with_low_halves + with_later
 }
 
 // Moves one exam, and updates the score.
 pub fn Timetable.move_exam(edit self, course: Int, to: Int) {
   require 0 <= course < @course_count(), 0 <= to < @slot_count()
-  claim @slot_of(course) == to
-  claim @score == old @score + (old self).price_move(course, to)
+  tested claim @slot_of(course) == to
+  tested claim @score == old @score + (old self).price_move(course, to)
 
   @score += @price_move(course, to)
   from = replace(edit @exam_slots[course], u32(to))
-  slot_count = @slot_count()
   @graph.links.each_cell(course, link => {
-    row = Int(link.course) * slot_count
-    @loads[row + from] -= link.students
-    @loads[row + to] += link.students
+    @loads.add(link.course, from, -Int(link.students))
+    @loads.add(link.course, to, link.students)
   })
 }

@@ -9,6 +9,9 @@ pub type Narrow = u32
 // The largest course and count that fit in a narrow cell.
 pub const max_narrow = 0xffff
 
+// Vector code reads this many narrow cells at a time.
+pub const lane_count = 16
+
 pub inline fn widen(cell: Narrow) -> Link {
   Link { course: cell & max_narrow, students: cell >> 16 }
 }

@@ -4,12 +4,15 @@
 // no branch that depends on its answer. A few of a list's cells are holes, which are links of no
 // students from the course to itself. Sums can include those, and needn't test for them.
 
-import ./cells { Cells, Link }
+import ./cells { Cells, Link, Narrow, lane_count }
 import ./perfect_hash { Table, max_short_size, short_pilot_count }
+
+// A list of n links means that at least n * n / 2 exist in all, so none comes anywhere near this.
+pub type ListSize = u32 where it < 1 << 30
 
 // Where a course's list is. A long list's pilots don't fit here, so this holds their place in
 // long_pilots instead.
-data Head { pilots: [u8; short_pilot_count], start: Size, size: u32, link_count: u32 }
+data Head { pilots: [u8; short_pilot_count], start: Size, size: ListSize, link_count: u32 }
 
 pub type Links { heads: List<Head>, cells: Cells, long_pilots: List<u8> }
 
@@ -25,6 +28,8 @@ pub fn Links.new(course_count: Size, is_narrow: Bool, list_of: fn(Int, edit List
     links.push(table, u32(list.size))
   }
 
+  // This lets a vector start at any cell.
+  links.cells.extend([Link { course: 0, students: 0 }; lane_count])
   links
 }
 
@@ -45,6 +50,14 @@ pub fn Links.course_count(self) -> Size { @heads.size }
 
 // The number of links that a course stores.
 pub fn Links.count_of(self, course: Int) -> Size { @heads[course].link_count }
+
+pub fn Links.is_narrow(self) -> Bool { @cells.is_narrow }
+
+// A course's narrow cells and then a vector's worth of others, and how many are its own.
+pub inline fn Links.padded_cells(self, course: Int) -> ([Narrow], ListSize) {
+  head = @heads[course]
+  (@cells.narrow[head.start..head.start + head.size + lane_count], head.size)
+}
 
 // Visits a course's links to later courses, and its holes too.
 pub inline fn Links.each_cell(self, course: Int, visit: fn(Link)) {

@@ -48,8 +48,13 @@ pub fn Penalties.change_for_links(self, links: Links, course: Int, slots: [u32],
   total
 }
 
+// How cost_of_loads changes between two slots.
+pub fn Penalties.change_for_loads(self, loads: [u16], from: Int, to: Int) -> Int {
+  @cost_of_loads(loads, to) - @cost_of_loads(loads, from)
+}
+
 // What an exam in this slot costs, given how many of its students' other exams are in each slot.
-pub fn Penalties.cost_of_loads(self, loads: [u32], slot: Int) -> Int {
+fn Penalties.cost_of_loads(self, loads: [u16], slot: Int) -> Int {
   penalties = @against(slot)
   var total = 0
   for near in max(slot + 1 - @reach, 0)..min(slot + @reach, @slot_count) {

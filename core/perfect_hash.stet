@@ -3,7 +3,7 @@
 // The links are hashed into buckets of one or two, and each bucket has a byte called its pilot,
 // which is chosen so that the bucket's links hash to free cells (Pibiri and Trani, 2021).
 
-import ./cells { Link }
+import ./cells { Link, lane_count }
 
 // A table of up to this many cells is short. It has a fixed number of pilots and a very cheap hash.
 pub const max_short_size = 96
@@ -58,7 +58,11 @@ pub fn Table.new() -> Table { Table {} }
 pub fn Table.lay_out(edit self, owner: u32, links: [Link]) {
   // Even an empty list needs a cell, for lookups to read.
   var size = u32(links.size + links.size / 32 + 1)
-  while not @try_size(owner, links, size) { size += size / 32 + 1 }
+  while not @try_size(owner, links, size) {
+    // The last size that fits in a number of vectors is worth a try, as it's quicker to walk.
+    grown = size + size / 32 + 1
+    size = if size < max_short_size { min(grown, (size + 1).round_up(lane_count)) } else { grown }
+  }
 }
 
 fn Table.try_size(edit self, owner: u32, links: [Link], size: u32) -> Bool {

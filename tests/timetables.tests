@@ -1,4 +1,4 @@
-import clashes { BadTimetable, Graph, Period, Placement, Timetable }
+import clashes { BadTimetable, Enrollment, Graph, Period, Placement, Timetable }
 import random
 import clashes/made_up { Campus }
 import ./plain {
@@ -112,4 +112,53 @@ test "a refusal says what's wrong with the timetable" {
   expect "{BadTimetable.wrong_size(2)}" == "a timetable needs one slot for each of 2 courses"
   misplaced = BadTimetable.unknown_slot(Placement { course: 1, slot: 3 })
   expect "{misplaced}" == "course 1 is in slot 3, which doesn't exist"
+}
+
+// Makes random moves, and compares each price and score with the model's.
+fn expect_right_prices(course_count: Size, enrollments: [Enrollment], period: Period, seed: Int) {
+  graph = Graph.new(course_count, enrollments)
+  var rng = random.new(seed)
+  var slots = List.filled_by(course_count, _ => rng.below(period.slot_count))
+  var timetable = Timetable.new(graph, period, slots)
+  for _ in 0..4 {
+    (course, to) = (enrollments[rng.below(enrollments.size)].course, rng.below(period.slot_count))
+    predicted = timetable.score + timetable.price_move(course, to)
+    timetable.move_exam(course, to)
+    slots[course] = to
+    expect predicted == plain_score(enrollments, period.penalties, slots)
+    expect predicted == graph.score(period, slots)
+  }
+}
+
+test "prices are right on both sides of what fits in a vector" {
+  penalties: List<u32> = match each(0..5) {
+    0 => [9, 8, 7, 6, 5, 4, 3, 2]
+    1 => [9, 8, 7, 6, 5, 4, 3, 2, 1]
+    2 => [32_767, 0, 32_767, 0, 0, 0, 0, 0, 0, 0]
+    3 => [32_768, 1]
+    else => []
+  }
+
+  slot_count = each(1, 2, 8, 9, 16, 17, 40)
+  enrollments = enroll(List.filled_by(3, first => List.filled_by(35, i => first * 4 + i)))
+  expect_right_prices(45, enrollments, Period { slot_count, penalties }, slot_count)
+}
+
+type SmallPenalty = u32 where it < 1 << 15
+type FewSlots = Int where 1 <= it <= 24
+
+test "prices are right for any penalties that fit in a vector" (
+  penalties: [SmallPenalty; 8],
+  slot_count: FewSlots,
+  seed: Int,
+) {
+  enrollments = made_up.enrollments(Campus { course_count: 40, student_count: 80 }, seed)
+  period = Period { slot_count, penalties: penalties.map(penalty => u32(penalty)) }
+  expect_right_prices(40, enrollments, period, seed)
+}
+
+test "prices are right where a course's number doesn't fit in 16 bits" {
+  course_count = each(65_536, 65_537)
+  enrollments = enroll([[0, 1, course_count - 1], [1, course_count - 1, course_count - 2]])
+  expect_right_prices(course_count, enrollments, Period { slot_count: 2, penalties: [10, 1] }, 1)
 }
