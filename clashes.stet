@@ -9,6 +9,7 @@ pub module
 part groups, timetables
 
 import hint
+import parallel
 import ./core/largest_group
 import ./core/links { Links }
 import ./core/loads { Loads }
@@ -17,6 +18,7 @@ import ./core/order { Order }
 import ./core/peeling { Peeled, peel }
 import ./core/penalties { Penalties }
 import ./core/roster { Roster }
+import ./core/shares { Shares }
 import ./core/window { Window }
 
 pub type Enrollment = roster.Enrollment

@@ -59,16 +59,16 @@ fn Graph.window(self, period: Period) -> Window? {
 }
 
 fn Graph.total_cost(self, penalties: Penalties, window: Window?, slots: [u32]) -> Int {
-  if window is some(vector) {
-    return vector.cost_of_lists(@links, slots, 0, @course_count())
-  }
-
-  var total = 0
-  for course in 0..@course_count() {
-    total += penalties.cost_of_links(@links, course, slots, slots[course])
-  }
-
-  total
+  shares = Shares.new(@course_count(), @link_count(), most: 12)
+  parallel
+    .filled_by(shares.count, share => {
+      (start, end) = (shares.start(share), shares.start(share + 1))
+      match window {
+        some(vector) => vector.cost_of_lists(@links, slots, start, end)
+        none => penalties.cost_of_lists(@links, slots, start, end)
+      }
+    })
+    .sum()
 }
 
 // A timetable whose exams can be moved one at a time.

@@ -27,15 +27,18 @@ fn Penalties.against(self, slot: Int) -> [u32] {
   @by_offset[@slot_count - 1 - slot..][..@slot_count]
 }
 
-// What a course's links cost if its exam is in this slot. slots has each course's slot.
-pub fn Penalties.cost_of_links(self, links: Links, course: Int, slots: [u32], slot: Int) -> Int {
-  penalties = @against(slot)
+// What the links of the courses from start up to end cost. slots has each course's slot.
+pub fn Penalties.cost_of_lists(self, links: Links, slots: [u32], start: Int, end: Int) -> Int {
   var total = 0
-  links.each_cell(course, link => { total += Int(link.students) * penalties[slots[link.course]] })
+  for course in start..end {
+    penalties = @against(slots[course])
+    links.each_cell(course, link => { total += Int(link.students) * penalties[slots[link.course]] })
+  }
+
   total
 }
 
-// How cost_of_links changes if the exam moves, in one pass over the links.
+// How the cost of a course's own links changes if its exam moves.
 pub fn Penalties.change_for_links(self, links: Links, course: Int, slots: [u32], to: Int) -> Int {
   before = @against(slots[course])
   after = @against(to)

@@ -162,3 +162,11 @@ test "prices are right where a course's number doesn't fit in 16 bits" {
   enrollments = enroll([[0, 1, course_count - 1], [1, course_count - 1, course_count - 2]])
   expect_right_prices(course_count, enrollments, Period { slot_count: 2, penalties: [10, 1] }, 1)
 }
+
+test "a score that's worked out in several shares counts every link" {
+  penalty: u32 = each(1000, 100_000)
+  graph = Graph.new(300, enroll([List.filled_by(300, course => course)]))
+  slots = List.filled_by(300, course => course % 2)
+  expect graph.score(Period { slot_count: 2, penalties: [penalty, 1] }, slots)
+    == 150 * 149 * Int(penalty) + 150 * 150
+}
