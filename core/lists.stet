@@ -14,20 +14,65 @@ pub fn Lists.count(self) -> Int { @starts.size - 1 }
 
 pub fn Lists.at(self, index: Int) -> [u32] { @items[@starts[index]..@starts[index + 1]] }
 
-// Returns, for each number below item_limit, the lists that have it.
-pub fn Lists.inverted(self, item_limit: Size) -> Lists {
-  var starts = List.filled(item_limit + 1, u32(0))
-  for item in @items { starts[item] += 1 }
-  for item in 0..item_limit { starts[item + 1] += starts[item] }
+pub fn Lists.item_count(self) -> Size { @items.size }
 
-  // Each list is filled from its end, which leaves its cursor at its start.
-  var items = List.filled(@items.size, u32(0))
-  for index in reverse 0..@count() {
-    for item in @at(index) {
-      starts[item] -= 1
-      items[starts[item]] = u32(index)
-    }
+// Takes the size of each list, and fill has to push just that many items to it.
+pub inline fn Lists.scattered(take sizes: List<u32>, fill: fn(edit Filling)) -> Lists {
+  var ends = take sizes, total: u32 = 0
+  for edit end in ends {
+    total += end
+    end = total
   }
 
+  // Each list is filled from its end, which leaves its cursor at its start.
+  var filling = Filling { cursors: ends, items: List.filled(total, u32(0)) }
+  fill(edit filling)
+  Filling { cursors, items } = take filling
+  var starts = take cursors
+  starts.push(total)
   Lists { starts, items }
+}
+
+pub type Filling { cursors: List<u32>, items: List<u32> }
+
+pub inline fn Filling.push_front(edit self, list: Int, item: u32) {
+  at = @cursors[list] - 1
+  @cursors[list] = at
+  @items[at] = item
+}
+
+// Returns, for each number below item_limit, the lists that have it, in rising order.
+pub fn Lists.inverted(self, item_limit: Size) -> Lists {
+  var sizes = zeros(item_limit)
+  for item in @items { sizes[item] += 1 }
+  Lists.scattered(sizes, (edit filling) => {
+    for index in reverse 0..@count() {
+      for item in @at(index) { filling.push_front(item, u32(index)) }
+    }
+  })
+}
+
+// Sizes to count up from. There's room for the item that scattered adds.
+pub fn zeros(count: Size) -> List<u32> {
+  var sizes = List.filled(count + 1, u32(0))
+  sizes.truncate(count)
+  sizes
+}
+
+// Removes each item that's the same as the one before it in its list.
+pub fn Lists.dedup(edit self) {
+  var kept: u32 = 0, start: u32 = 0
+  for edit end in @starts[1..] {
+    var previous = -1
+    for at in start..end {
+      item = @items[at]
+      @items[kept] = item
+      kept += u32(item != previous)
+      previous = item
+    }
+
+    start = replace(edit end, kept)
+  }
+
+  @items.truncate(kept)
 }

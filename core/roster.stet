@@ -27,18 +27,34 @@ BadEnrollments is Shown {
   }
 }
 
-// Students are renumbered from 0, in the order of their own numbers.
+// Students are renumbered from 0, in the order of their own numbers. Some of the new numbers may
+// stand for nobody, and have no courses.
 pub type Roster { by_student: Lists, by_course: Lists }
 
 // The enrollments may be in any order, and one that's repeated counts once.
 pub fn Roster.new(course_count: Size, enrollments: [Enrollment]) -> Roster fails BadEnrollments {
   if course_count > max_count { fail :too_many_courses }
   if enrollments.size > max_count { fail :too_many_enrollments }
+
+  var class_sizes = lists.zeros(course_count), lowest = Int.max_value(), highest = Int.min_value()
   for row in enrollments {
     if not 0 <= row.course < course_count { fail :unknown_course(row) }
+    class_sizes[row.course] += 1
+    lowest = min(lowest, row.student)
+    highest = max(highest, row.student)
   }
 
-  by_student = if enrollments.is_sorted_by(row => row.student) {
+  // Students whose numbers are close together can be counted into place, with no sort.
+  spread = i128(highest) - i128(lowest)
+  by_student = if 0 <= spread < min(2 * enrollments.size, max_count) {
+    by_course = Lists.scattered(class_sizes, (edit classes) => {
+      for row in enrollments { classes.push_front(row.course, u32(row.student - lowest)) }
+    })
+
+    var inverted = by_course.inverted(Int(spread) + 1)
+    inverted.dedup()
+    inverted
+  } else if enrollments.is_sorted_by(row => row.student) {
     courses_by_student(enrollments)
   } else {
     var sorted = copy enrollments
@@ -46,24 +62,23 @@ pub fn Roster.new(course_count: Size, enrollments: [Enrollment]) -> Roster fails
     courses_by_student(sorted)
   }
 
-  by_course = by_student.inverted(course_count)
-  Roster { by_student, by_course }
+  Roster { by_course: by_student.inverted(course_count), by_student }
 }
 
 // Each student's enrollments have to be next to each other.
 fn courses_by_student(enrollments: [Enrollment]) -> Lists {
-  var lists = Lists.new(), courses = List<u32>()
+  var by_student = Lists.new(), courses = List<u32>()
   for at, row in enrollments {
     courses.push(u32(row.course))
     if enrollments.get(at + 1) is some(next) and next.student == row.student { continue }
 
     courses.sort()
     courses.dedup()
-    lists.push(courses)
+    by_student.push(courses)
     courses.clear()
   }
 
-  lists
+  by_student
 }
 
 pub fn Roster.course_count(self) -> Size { @by_course.count() }

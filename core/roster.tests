@@ -27,3 +27,27 @@ test "a course that doesn't exist is refused" {
 test "more courses than 32 bits can count are refused" {
   expect Roster.new(1 << 32, []) fails :too_many_courses
 }
+
+type Few = Int where 0 <= it < 6
+
+// Each student's courses, and each course's students' courses, which don't depend on the numbering.
+fn Roster.contents(self) -> (List<List<u32>>, List<List<List<u32>>>) {
+  students = List.filled_by(@by_student.count(), student => @courses_of(student).list())
+  classes = List.filled_by(@course_count(), course => @students_in(course).map(s => students[s]))
+  (students.filter(courses => not courses.is_empty()), classes)
+}
+
+test "students are grouped the same whether their numbers are close or far apart" (
+  pairs: List<(Few, Few)>,
+  first: i32,
+) {
+  close = Roster.new(6, rows(pairs.map(((student, course)) => (Int(first) + student, Int(course)))))
+  apart = Roster.new(6, rows(pairs.map(((student, course)) => (Int(student) << 40, Int(course)))))
+  expect close.contents() == apart.contents()
+}
+
+test "close numbers may be at either end of the range" {
+  first = each(Int.min_value(), Int.max_value() - 2)
+  roster = Roster.new(2, rows([(first + 2, 0), (first, 1), (first + 2, 1), (first + 2, 0)]))
+  expect roster.contents().0 == [[1], [0, 1]]
+}
