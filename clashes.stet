@@ -15,6 +15,7 @@ import ./core/links { Links }
 import ./core/loads { Loads }
 import ./core/maximal_groups
 import ./core/order { Order }
+import ./core/overlaps { Overlaps }
 import ./core/peeling { Peeled, peel }
 import ./core/penalties { Penalties }
 import ./core/roster { Roster }
@@ -41,10 +42,17 @@ pub type Graph {
 
 // The enrollments may be in any order, and one that's repeated counts once.
 pub fn Graph.new(course_count: Size, enrollments: [Enrollment]) -> Graph fails BadEnrollments {
-  classes = Roster.new(course_count, enrollments)
-  Peeled { order, links } = take peel(classes)
-  class_sizes = List.filled_by(course_count, course => u32(classes.students_in(course).size))
+  (class_sizes, counted) = count_students(course_count, enrollments)
+  Peeled { order, links } = take peel(course_count, counted)
   Graph.of_parts(order, class_sizes, links)
+}
+
+// This is a function of its own so that the roster is freed before the links are packed.
+fn count_students(course_count: Size, enrollments: [Enrollment]) -> (List<u32>, Overlaps)
+    fails BadEnrollments {
+  classes = Roster.new(course_count, enrollments)
+  class_sizes = List.filled_by(course_count, course => u32(classes.students_in(course).size))
+  (class_sizes, Overlaps.new(classes))
 }
 
 fn Graph.of_parts(take removal: Order, take class_sizes: List<u32>, take links: Links) -> Graph {

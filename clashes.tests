@@ -4,7 +4,8 @@ import ./core/cells { Link, max_narrow }
 
 // Two courses with the same students.
 fn twin_courses(students: u32) -> Graph {
-  links = Links.new(2, false, (course, edit list) => {
+  links = Links.new(2, 1, false, (course, edit list) => {
+    list.clear()
     if course == 0 { list.push(Link { course: 1, students }) }
   })
 
@@ -27,7 +28,8 @@ test "the largest score that's allowed can be moved away and back" {
 
 // Every pair of the courses has the most students that a narrow cell can hold.
 fn full_courses(count: Size) -> Graph {
-  links = Links.new(count, true, (course, edit list) => {
+  links = Links.new(count, count * count / 2, true, (course, edit list) => {
+    list.clear()
     for later in course + 1..count { list.push(Link { course: u32(later), students: max_narrow }) }
   })
 

@@ -49,3 +49,14 @@ pub fn Cells.extend(edit self, links: [Link]) {
     @wide.extend(links)
   }
 }
+
+pub fn Cells.append(edit self, more: Cells) {
+  require more.is_narrow == @is_narrow
+
+  @narrow.extend(more.narrow)
+  @wide.extend(more.wide)
+}
+
+pub fn Cells.reserve(edit self, more: Int) {
+  if @is_narrow { @narrow.reserve_exact(more) } else { @wide.reserve_exact(more) }
+}

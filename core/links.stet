@@ -4,8 +4,10 @@
 // no branch that depends on its answer. A few of a list's cells are holes, which are links of no
 // students from the course to itself. Sums can include those, and needn't test for them.
 
+import parallel
 import ./cells { Cells, Link, Narrow, lane_count }
 import ./perfect_hash { Table, max_short_size, short_pilot_count }
+import ./shares { Shares }
 
 // A list of n links means that at least n * n / 2 exist in all, so none comes anywhere near this.
 pub type ListSize = u32 where it < 1 << 30
@@ -16,21 +18,52 @@ data Head { pilots: [u8; short_pilot_count], start: Size, size: ListSize, link_c
 
 pub type Links { heads: List<Head>, cells: Cells, long_pilots: List<u8> }
 
-// list_of has to add a course's links, in any order, to the empty list that it's given. With
-// is_narrow, no course or count can be above max_narrow.
-pub fn Links.new(course_count: Size, is_narrow: Bool, list_of: fn(Int, edit List<Link>)) -> Links {
-  var links = Links { heads: [], cells: Cells.new(is_narrow), long_pilots: [] }
-  var table = Table.new(), list = List<Link>()
-  for course in 0..course_count {
-    list.clear()
-    list_of(course, edit list)
-    table.lay_out(u32(course), list)
-    links.push(table, u32(list.size))
-  }
+// list_of has to replace what's in a list with a course's links, in any order. With is_narrow, no
+// course or count can be above max_narrow. link_count need only be roughly right.
+pub fn Links.new(
+  course_count: Size,
+  link_count: Int,
+  is_narrow: Bool,
+  list_of: pure fn(Int, edit List<Link>),
+) -> Links {
+  shares = Shares.new(course_count, link_count, most: 16)
+  parts = parallel.filled_by(shares.count, share => {
+    var part = Links.empty(is_narrow), table = Table.new(), list = List<Link>()
+    for course in shares.start(share)..shares.start(share + 1) {
+      list_of(course, edit list)
+      table.lay_out(u32(course), list)
+      part.push(table, u32(list.size))
+    }
+
+    part
+  })
+
+  var links = Links.empty(is_narrow)
+  links.heads.reserve_exact(course_count)
+  links.cells.reserve(parts.sum(part => part.cells.count()) + lane_count)
+  for part in take parts { links.append(part) }
 
   // This lets a vector start at any cell.
   links.cells.extend([Link { course: 0, students: 0 }; lane_count])
   links
+}
+
+fn Links.empty(is_narrow: Bool) -> Links {
+  Links { heads: [], cells: Cells.new(is_narrow), long_pilots: [] }
+}
+
+fn Links.append(edit self, more: Links) {
+  for head in more.heads {
+    var moved = Head { ..head, start: head.start + @cells.count() }
+    if head.size > max_short_size {
+      moved.pilots.store_le64(0, head.pilots.load_le64(0) + u64(@long_pilots.size))
+    }
+
+    @heads.push(moved)
+  }
+
+  @cells.append(more.cells)
+  @long_pilots.extend(more.long_pilots)
 }
 
 fn Links.push(edit self, table: Table, link_count: u32) {

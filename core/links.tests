@@ -15,7 +15,8 @@ fn numbered(lists: [List<u32>]) -> List<List<Link>> {
 }
 
 fn packed(lists: [List<Link>], is_narrow: Bool) -> Links {
-  Links.new(lists.size, is_narrow, (course, edit list) => list.extend(lists[course]))
+  // Overstating the number of links has even these few lists packed in several shares.
+  Links.new(lists.size, 50_000, is_narrow, (course, edit list) => { list = lists[course] })
 }
 
 fn expect_exact_lookups(lists: [List<u32>], probes: [u32], is_narrow: Bool = false) {

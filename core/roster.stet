@@ -83,6 +83,17 @@ fn courses_by_student(enrollments: [Enrollment]) -> Lists {
 
 pub fn Roster.course_count(self) -> Size { @by_course.count() }
 
+// The number of pairs of one student's courses, for all the students.
+pub fn Roster.exam_pair_count(self) -> Int {
+  var total = 0
+  for student in 0..@by_student.count() {
+    count = @courses_of(student).size
+    total += Int(i128(count) * (count - 1) / 2)
+  }
+
+  total
+}
+
 pub fn Roster.students_in(self, course: Int) -> [u32] { @by_course.at(course) }
 
 // The courses are in rising order.

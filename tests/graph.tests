@@ -81,6 +81,22 @@ test "a count can pass 16 bits" {
   expect graph.shared(1, 0) == 70_000
 }
 
+test "a count is exact whether one class or two are too large for 16 bits" {
+  both = each(65_535, 65_536)
+  graph = Graph.new(2, enroll(List.filled(both, [0, 1]) + List.filled(9, [0])))
+  expect graph.shared(1, 0) == both and graph.shared(0, 0) == both + 9
+}
+
+test "a campus that's built in several shares agrees with the model" {
+  campus = Campus { course_count: 90, student_count: 300, picks_per_student: 24 }
+  enrollments = made_up.enrollments(campus, 1)
+  expect enrollments.chunks_by(row => row.student).sum(rows => rows.size.pow(2)) > 80_000
+  graph = Graph.new(campus.course_count, enrollments)
+  model = Model.new(campus.course_count, enrollments)
+  expect_exact_counts(graph, model)
+  expect_stored_once_in_order(graph, model)
+}
+
 test "a school may have no courses" {
   graph = Graph.new(0, [])
   expect graph.order().is_empty() and graph.link_count() == 0 and graph.degeneracy == 0
