@@ -1,7 +1,8 @@
 // Finds a largest clique by branch and bound, with a coloring as the bound (Tomita and Seki, 2003).
 
+import ./candidates { Candidates }
 import ./links { Links }
-import ./neighborhood { Candidates, Neighborhood }
+import ./neighborhood { Neighborhood }
 import ./order { Order }
 
 // The courses of the largest group that was found, and whether the search ruled out a larger one.

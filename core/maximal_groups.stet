@@ -2,9 +2,10 @@
 // in degeneracy order (Eppstein, Löffler and Strash, 2010). A coloring cuts off those that are too
 // small.
 
+import ./candidates { Candidates }
 import ./links { Links }
 import ./lists { Lists }
-import ./neighborhood { Candidates, Neighborhood }
+import ./neighborhood { Neighborhood }
 import ./order { Order }
 
 pub data OutOfSteps {}

@@ -1,0 +1,79 @@
+// The sets of members that a search within one neighborhood works on.
+
+import ./neighborhood { Neighborhood, add_member, remove_member }
+
+// At each depth of a search, the members that could still join the group chosen so far.
+pub type Candidates {
+  width: Size = 0,
+  sets: List<u64> = [],
+  // Scratch space for coloring.
+  uncolored: List<u64> = [],
+  allowed: List<u64> = [],
+}
+
+pub fn Candidates.new() -> Candidates { Candidates {} }
+
+// Starts a search, with every member a candidate at depth 0.
+pub fn Candidates.reset(edit self, around: Neighborhood) {
+  @width = around.width
+  @sets.grow_to((around.courses.size + 1) * @width, 0)
+  @sets[..@width].fill(0)
+  for member in 0..around.courses.size { add_member(edit @sets, member) }
+  @uncolored.grow_to(@width, 0)
+  @allowed.grow_to(@width, 0)
+}
+
+fn Candidates.at(self, depth: Int) -> [u64] { @sets[depth * @width..][..@width] }
+
+pub fn Candidates.count(self, depth: Int) -> Int { @at(depth).sum(word => word.count_ones()) }
+
+// How many candidates are in a row of the neighborhood.
+pub fn Candidates.count_in(self, depth: Int, row: [u64]) -> Int {
+  var count = 0
+  for at, word in @at(depth) { count += (word & row[at]).count_ones() }
+  count
+}
+
+pub fn Candidates.each(self, depth: Int, visit: fn(Int)) {
+  for at, whole_word in @at(depth) {
+    var word = whole_word
+    while word != 0 {
+      visit(at * 64 + word.trailing_zeros())
+      word &= word - 1
+    }
+  }
+}
+
+// Uses up a candidate at this depth, and makes those that are linked to it the next depth's.
+pub fn Candidates.choose(edit self, around: Neighborhood, depth: Int, member: Int) {
+  start = depth * @width
+  remove_member(edit @sets[start..], member)
+  for at, word in around.row(member) { @sets[start + @width + at] = @sets[start + at] & word }
+}
+
+// Colors the candidates greedily, so that linked ones differ, and visits each with its color. The
+// colors start at 1 and never fall. A group has at most one member of each color, so those visited
+// up to any point have no group that's larger than the last color.
+pub inline fn Candidates.color(edit self, around: Neighborhood, depth: Int, visit: fn(Int, Int)) {
+  width = @width
+  edit uncolored = @uncolored[..width]
+  edit allowed = @allowed[..width]
+  uncolored.copy_from(@sets[depth * width..][..width])
+
+  var color = 0
+  while uncolored.find_where(word => word != 0) is some(first) {
+    color += 1
+    for at in first..width { allowed[at] = uncolored[at] }
+    for at in first..width {
+      var word = allowed[at]
+      while word != 0 {
+        member = at * 64 + word.trailing_zeros()
+        row = around.row(member)
+        remove_member(edit uncolored, member)
+        word &= (word - 1) & ~row[at]
+        for later in at + 1..width { allowed[later] &= ~row[later] }
+        visit(member, color)
+      }
+    }
+  }
+}
