@@ -10,6 +10,7 @@ part groups, timetables
 
 import hint
 import parallel
+import ./core/cells
 import ./core/largest_group
 import ./core/links { Links }
 import ./core/loads { Loads }

@@ -40,11 +40,10 @@ fn Graph.checked_penalties(self, period: Period) -> Penalties fails BadTimetable
   penalties
 }
 
-// Returns the slots padded to a power of two. Vector code can then index them by the bits that a
-// course's number takes, with no test.
+// Returns the slots, padded for vector code to index.
 fn Graph.checked_slots(self, period: Period, slots: [Int]) -> List<u32> fails BadTimetable {
   if slots.size != @course_count() { fail :wrong_size(@course_count()) }
-  var padded = List.filled(1 << max(slots.size - 1, 0).bit_width(), u32(0))
+  var padded = List.filled(cells.index_limit(slots.size), u32(0))
   for course, slot in slots {
     if not 0 <= slot < period.slot_count { fail :unknown_slot(Placement { course, slot }) }
     padded[course] = u32(slot)

@@ -12,6 +12,10 @@ pub const max_narrow = 0xffff
 // Vector code reads this many narrow cells at a time.
 pub const lane_count = 16
 
+// The size for a table that vector code indexes by course. It's a power of two, so that the bits
+// which a course's number takes are always in range, and a gather needs no test.
+pub fn index_limit(course_count: Size) -> Int { 1 << max(course_count - 1, 0).bit_width() }
+
 pub inline fn widen(cell: Narrow) -> Link {
   Link { course: cell & max_narrow, students: cell >> 16 }
 }

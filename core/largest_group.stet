@@ -21,7 +21,7 @@ pub fn search(links: Links, order: Order, max_steps: Size) -> Outcome {
   for center in reverse order.courses {
     if 1 + links.count_of(center) <= best.size { continue }
     around.move_to(links, order, center)
-    around.link_members(links)
+    around.link_members(links, around.courses.size)
     candidates.reset(around)
     group.clear()
     group.push(center)

@@ -86,7 +86,7 @@ fn Search.start(edit self, links: Links, order: Order, center: Int, earlier: [u3
     if 1 + linked_count >= @min_size { @excluded[0].push(u32(@around.row_count - 1)) }
   }
 
-  @around.link_members(links)
+  @around.link_members(links, member_count)
   @candidates.reset(@around)
   @group.clear()
   @group.push(u32(center))

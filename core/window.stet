@@ -60,7 +60,6 @@ inline fn sum_over_links(
   var sums = [0; half]
   for k in 0..half { sums[k] = Int(first_terms[k]) + Int(first_terms[k + half]) }
 
-  // There's a slot for every number of this many bits, so the gather needs no test.
   course_bits = u32(min(slots.size - 1, max_narrow))
   (cells, size) = links.padded_cells(course)
   var at = 0

@@ -119,3 +119,14 @@ test "a listing stops at its closure's first failure" {
 
   expect visits == 2
 }
+
+test "groups agree with the model where a course's number doesn't fit in 16 bits" {
+  enrollments = random_pairs(22, 0.5, 1)
+  shifted = enrollments.map(row => Enrollment { ..row, course: row.course + 65_536 })
+  graph = Graph.new(65_536 + 22, shifted)
+  maximal = maximal_among(Model.new(22, enrollments).groups()).filter(group => group.size >= 3)
+  expected = maximal.map(group => group.map(course => course + 65_536))
+  expect listed_groups(graph, 3) == expected.sorted()
+  largest = graph.largest_group()
+  expect expected.has(largest) and expected.all(group => group.size <= largest.size)
+}
