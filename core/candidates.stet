@@ -1,6 +1,6 @@
 // The sets of members that a search within one neighborhood works on.
 
-import ./neighborhood { Neighborhood, add_member, remove_member }
+import ./neighborhood { Neighborhood, remove_member }
 
 // At each depth of a search, the members that could still join the group chosen so far.
 pub type Candidates {
@@ -17,8 +17,8 @@ pub fn Candidates.new() -> Candidates { Candidates {} }
 pub fn Candidates.reset(edit self, around: Neighborhood) {
   @width = around.width
   @sets.grow_to((around.courses.size + 1) * @width, 0)
-  @sets[..@width].fill(0)
-  for member in 0..around.courses.size { add_member(edit @sets, member) }
+  @sets[..@width].fill(u64.max_value())
+  if @width > 0 { @sets[@width - 1] >>= 64 * @width - around.courses.size }
   @uncolored.grow_to(@width, 0)
   @allowed.grow_to(@width, 0)
 }

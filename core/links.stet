@@ -81,6 +81,9 @@ fn Links.push(edit self, table: Table, link_count: u32) {
 
 pub fn Links.course_count(self) -> Size { @heads.size }
 
+// The number of links and holes, which is what a walk over all the lists visits.
+pub fn Links.cell_count(self) -> Int { @cells.count() }
+
 // The number of links that a course stores.
 pub fn Links.count_of(self, course: Int) -> Size { @heads[course].link_count }
 

@@ -148,7 +148,7 @@ pub fn Neighborhood.is_linked(self, index: Int, member: Int) -> Bool {
   ((@rows[index * @width + (member >> 6)] >> (member & 63)) & 1) == 1
 }
 
-pub fn add_member(edit set: [u64], member: Int) { set[member >> 6] |= u64(1) << (member & 63) }
+fn add_member(edit set: [u64], member: Int) { set[member >> 6] |= u64(1) << (member & 63) }
 
 pub fn remove_member(edit set: [u64], member: Int) {
   set[member >> 6] &= ~(u64(1) << (member & 63))

@@ -11,8 +11,10 @@ pub type Shares {
 }
 
 // work is roughly how many links the job visits. A small job gets one share, and so no threads.
+pub fn count_for(work: Int, most: Int) -> Int { max(min(work / least_work, most), 1) }
+
 pub fn Shares.new(item_count: Size, work: Int, most: Int) -> Shares {
-  count = max(min(work / least_work, most), 1)
+  count = count_for(work, most)
   Shares { item_count, run_length: max(item_count.ceil_div(count), 1), count }
 }
 

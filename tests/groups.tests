@@ -130,3 +130,31 @@ test "groups agree with the model where a course's number doesn't fit in 16 bits
   largest = graph.largest_group()
   expect expected.has(largest) and expected.all(group => group.size <= largest.size)
 }
+
+const copy_size = 22
+const copy_count = 300
+
+// Enough separate copies of a small graph that the searches share them out. The last may differ.
+fn copies_of(usual: [Enrollment], last: [Enrollment]) -> Graph {
+  var enrollments = List<Enrollment>()
+  for at in 0..copy_count {
+    for row in if at == copy_count - 1 { last } else { usual } {
+      enrollments.push(Enrollment {
+        student: row.student * copy_count + at,
+        course: at * copy_size + row.course,
+      })
+    }
+  }
+
+  graph = Graph.new(copy_count * copy_size, enrollments)
+  expect graph.link_count() > 32_768
+  graph
+}
+
+test "the largest group is found in a late round of a large search" {
+  // These ten courses have fewer links than any others, so they're searched last.
+  graph = copies_of(random_pairs(copy_size, 0.7, 3), enroll([List.filled_by(10, course => course)]))
+  expect Graph.new(copy_size, random_pairs(copy_size, 0.7, 3)).largest_group().size < 10
+  expect graph.order().find((copy_count - 1) * copy_size) is some(rank) and rank < 1000
+  expect graph.largest_group() == List.filled_by(10, at => (copy_count - 1) * copy_size + at)
+}
