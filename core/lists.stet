@@ -39,10 +39,15 @@ pub inline fn Filling.push_front(edit self, list: Int, item: u32) {
   @items[at] = item
 }
 
+// Adds 1 to the count of each item.
+pub fn Lists.count_items(self, edit counts: [u32]) {
+  for item in @items { counts[item] += 1 }
+}
+
 // Returns, for each number below item_limit, the lists that have it, in rising order.
 pub fn Lists.inverted(self, item_limit: Size) -> Lists {
   var sizes = zeros(item_limit)
-  for item in @items { sizes[item] += 1 }
+  @count_items(edit sizes)
   Lists.scattered(sizes, (edit filling) => {
     for index in reverse 0..@count() {
       for item in @at(index) { filling.push_front(item, u32(index)) }

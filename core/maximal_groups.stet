@@ -4,9 +4,9 @@
 
 import ./candidates { Candidates }
 import ./links { Links }
-import ./lists { Lists }
 import ./neighborhood { Neighborhood }
 import ./order { Order }
+import ./screening { Screened, screen }
 
 pub data OutOfSteps {}
 
@@ -24,10 +24,10 @@ pub fn each<E>(
   max_steps: Size,
   visit: fn([u32]) fails E,
 ) fails E | OutOfSteps {
-  earlier = earlier_neighbors(links, order)
+  Screened { centers, outsiders } = take screen(links, order, min_size)
   var search = Search.new(links.course_count(), min_size), steps_left = max_steps
-  for center in order.courses {
-    if not search.start(links, order, center, earlier.at(center)) { continue }
+  for center in centers {
+    if not search.start(links, order, center, outsiders.at(center)) { continue }
     if search.examine() { visit(search.group) }
 
     while search.branches.pop() is some(branch) {
@@ -37,19 +37,6 @@ pub fn each<E>(
       if search.examine() { visit(search.group) }
     }
   }
-}
-
-// Whether a group is maximal depends on earlier courses too. The graph doesn't store that
-// direction, so it's worked out for the length of one search. This lists their ranks, by course.
-fn earlier_neighbors(links: Links, order: Order) -> Lists {
-  var later = Lists.new(), list = List<u32>()
-  for course in order.courses {
-    list.clear()
-    links.each_link(course, link => list.push(link.course))
-    later.push(list)
-  }
-
-  later.inverted(links.course_count())
 }
 
 // A member that's still to be tried at a depth.
@@ -73,15 +60,13 @@ fn Search.new(course_count: Size, min_size: Size) -> Search {
 
 // Sets up the search for the groups whose earliest course is center, or returns false if it's plain
 // that there are none to report.
-fn Search.start(edit self, links: Links, order: Order, center: Int, earlier: [u32]) -> Bool {
+fn Search.start(edit self, links: Links, order: Order, center: Int, outsiders: [u32]) -> Bool {
   member_count = links.count_of(center)
-  if 1 + member_count < @min_size { return false }
-
   @around.move_to(links, order, center)
   @excluded.grow_to(member_count + 1, [])
   @excluded[0].clear()
-  for rank in earlier {
-    linked_count = @around.add_outsider(links, order.courses[rank])
+  for outsider in outsiders {
+    linked_count = @around.add_outsider(links, outsider)
     if linked_count == member_count { return false }  // It could join any group here.
     if 1 + linked_count >= @min_size { @excluded[0].push(u32(@around.row_count - 1)) }
   }
