@@ -40,7 +40,6 @@ pub fn Graph.each_group<E>(
   maximal_groups.each(@links, @removal, min_size, max_steps, courses => {
     group.clear()
     for course in courses { group.push(course) }
-    group.sort()
     visit(group)
   })
 }

@@ -10,6 +10,11 @@ pub fn Lists.push(edit self, list: [u32]) {
   @starts.push(u32(@items.size))
 }
 
+pub fn Lists.clear(edit self) {
+  @starts.truncate(1)
+  @items.clear()
+}
+
 pub fn Lists.count(self) -> Int { @starts.size - 1 }
 
 pub fn Lists.at(self, index: Int) -> [u32] { @items[@starts[index]..@starts[index + 1]] }

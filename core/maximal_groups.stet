@@ -1,12 +1,16 @@
-// Lists the maximal cliques, by Bron and Kerbosch's search with a pivot, started from each course
-// in degeneracy order (Eppstein, Löffler and Strash, 2010). A coloring cuts off those that are too
-// small.
+// Lists the maximal cliques, by a search from each course in degeneracy order (Eppstein, Löffler
+// and Strash, 2010).
+//
+// The caller's function has to run on the caller's own thread. So other cores search a round of
+// centers ahead of it, and their groups are then visited in order. A center that they didn't finish
+// is searched in its turn, so what's visited doesn't depend on the cores.
 
-import ./candidates { Candidates }
+import ./group_search { Search }
 import ./links { Links }
-import ./neighborhood { Neighborhood }
+import ./lists { Lists }
 import ./order { Order }
 import ./screening { Screened, screen }
+import ./shares
 
 pub data OutOfSteps {}
 
@@ -16,7 +20,13 @@ OutOfSteps is Shown {
   }
 }
 
-// Visits each maximal group of at least min_size once.
+const round_size = 512
+
+// A scout stops after this many steps in a round. That bounds the groups that it holds, and the
+// work that's wasted if the caller stops early.
+const scout_steps = 16_384
+
+// Visits each maximal group of at least min_size once, as its courses in rising order.
 pub fn each<E>(
   links: Links,
   order: Order,
@@ -25,115 +35,77 @@ pub fn each<E>(
   visit: fn([u32]) fails E,
 ) fails E | OutOfSteps {
   Screened { centers, outsiders } = take screen(links, order, min_size)
-  var search = Search.new(links.course_count(), min_size), steps_left = max_steps
-  for center in centers {
-    if not search.start(links, order, center, outsiders.at(center)) { continue }
-    if search.examine() { visit(search.group) }
+  scout_count = shares.count_for(links.cell_count(), most: 8)
+  var scouts =
+    List.filled_by(scout_count, _ => Scout { search: Search.new(links.course_count(), min_size) })
+  var search = Search.new(links.course_count(), min_size), steps_left: Size = max_steps
+  for round in centers.chunks(round_size) {
+    allowed = min(steps_left, scout_steps)
+    if scout_count > 1 {
+      scouts.parallel_each((first, edit scout) => {
+        scout.search_ahead(
+          links,
+          order,
+          outsiders,
+          round[min(first, round.size)..],
+          scout_count,
+          allowed,
+        )
+      })
+    }
 
-    while search.branches.pop() is some(branch) {
-      if steps_left == 0 { fail OutOfSteps {} }
-      steps_left -= 1
-      search.take_branch(branch)
-      if search.examine() { visit(search.group) }
+    for at, center in round {
+      scout = scouts[at % scout_count]
+      if scout.reports.get(at / scout_count) is some(report) and report.steps <= steps_left {
+        steps_left -= report.steps
+        for index in report.first_group..report.end_group { visit(scout.groups.at(index)) }
+      } else if not search.each(
+        links,
+        order,
+        center,
+        outsiders.at(center),
+        edit steps_left,
+        visit,
+      ) {
+        fail OutOfSteps {}
+      }
     }
   }
 }
 
-// A member that's still to be tried at a depth.
-data Branch { depth: Int, member: Int }
+// What a scout found for one center.
+data Report { first_group: Int, end_group: Int, steps: Int }
 
-type Search {
-  min_size: Size,
-  around: Neighborhood,
-  candidates: Candidates,
-  // The center, and then the member that was chosen at each depth.
-  group: List<u32> = [],
-  branches: List<Branch> = [],
-  // At each depth, the rows that are linked to the whole group but whose groups are listed
-  // elsewhere.
-  excluded: List<List<u32>> = [],
-}
+type Scout { search: Search, reports: List<Report> = [], groups: Lists = Lists.new() }
 
-fn Search.new(course_count: Size, min_size: Size) -> Search {
-  Search { min_size, around: Neighborhood.new(course_count), candidates: Candidates.new() }
-}
-
-// Sets up the search for the groups whose earliest course is center, or returns false if it's plain
-// that there are none to report.
-fn Search.start(edit self, links: Links, order: Order, center: Int, outsiders: [u32]) -> Bool {
-  member_count = links.count_of(center)
-  @around.move_to(links, order, center)
-  @excluded.grow_to(member_count + 1, [])
-  @excluded[0].clear()
-  for outsider in outsiders {
-    linked_count = @around.add_outsider(links, outsider)
-    if linked_count == member_count { return false }  // It could join any group here.
-    if 1 + linked_count >= @min_size { @excluded[0].push(u32(@around.row_count - 1)) }
-  }
-
-  @around.link_members(links, member_count)
-  @candidates.reset(@around)
-  @group.clear()
-  @group.push(u32(center))
-  true
-}
-
-fn Search.take_branch(edit self, branch: Branch) {
-  Branch { depth, member } = branch
-  @candidates.choose(@around, depth, member)
-  @group.truncate(1 + depth)
-  @group.push(@around.courses[member])
-
-  @excluded.edit_two(depth, depth + 1, (edit here, edit deeper) => {
-    deeper.clear()
-    for row in here {
-      if @around.is_linked(row, member) { deeper.push(row) }
-    }
-
-    here.push(u32(member))
-  })
-}
-
-// Returns true if the group is one to report. If it can still grow, this pushes its branches.
-fn Search.examine(edit self) -> Bool {
-  depth = @group.size - 1
-  needed = @min_size - @group.size
-  count = @candidates.count(depth)
-  if count < needed { return false }
-  if count == 0 { return @excluded[depth].is_empty() }
-
-  // There are two sets of branches that miss nothing, and the smaller is kept. The first is the
-  // candidates whose color is at least the number needed, since the rest can't supply that many.
-  start = @branches.size
-  if needed > 1 {
-    @candidates.color(@around, depth, (member, color) => {
-      if color >= needed { @branches.push(Branch { depth, member }) }
+// Searches the first center and those at each stride after it, until the steps run out.
+fn Scout.search_ahead(
+  edit self,
+  links: Links,
+  order: Order,
+  outsiders: Lists,
+  centers: [u32],
+  stride: Int,
+  max_steps: Size,
+) {
+  @reports.clear()
+  @groups.clear()
+  var steps_left: Size = max_steps
+  for at in 0..centers.size by stride {
+    (center, first_group, steps_before) = (centers[at], @groups.count(), steps_left)
+    is_finished = @search.each(
+      links,
+      order,
+      center,
+      outsiders.at(center),
+      edit steps_left,
+      group => @groups.push(group),
+    )
+    if not is_finished { return }
+    @reports.push(Report {
+      first_group,
+      end_group: @groups.count(),
+      steps: steps_before - steps_left,
     })
-
-    if @branches.size == start { return false }
   }
-
-  // The second is those that aren't linked to a pivot, since it could join any group of the rest.
-  (pivot, linked_count) = @best_pivot(depth)
-  if needed > 1 and @branches.size - start < count - linked_count { return false }
-  @branches.truncate(start)
-  @candidates.each(depth, member => {
-    if not @around.is_linked(pivot, member) { @branches.push(Branch { depth, member }) }
-  })
-
-  false
-}
-
-// The candidate or excluded row that's linked to the most candidates, and how many that is. There
-// has to be a candidate.
-fn Search.best_pivot(self, depth: Int) -> (Int, Int) {
-  var best = (0, -1)
-  @candidates.each(depth, member => @offer_pivot(edit best, depth, member))
-  for row in @excluded[depth] { @offer_pivot(edit best, depth, row) }
-  best
-}
-
-fn Search.offer_pivot(self, edit best: (Int, Int), depth: Int, row: Int) {
-  linked_count = @candidates.count_in(depth, @around.row(row))
-  if linked_count > best.1 { best = (row, linked_count) }
 }

@@ -158,3 +158,20 @@ test "the largest group is found in a late round of a large search" {
   expect graph.order().find((copy_count - 1) * copy_size) is some(rank) and rank < 1000
   expect graph.largest_group() == List.filled_by(10, at => (copy_count - 1) * copy_size + at)
 }
+
+test "a large listing has every group, in one order however far the other cores got" {
+  usual = random_pairs(copy_size, 0.55, 1)
+  graph = copies_of(usual, usual)
+  maximal = maximal_among(Model.new(copy_size, usual).groups()).filter(group => group.size >= 5)
+  var expected = List<List<Int>>(), whole = List<List<Int>>(), partial = List<List<Int>>()
+  for at in 0..copy_count {
+    expected.append(maximal.map(group => group.map(course => at * copy_size + course)))
+  }
+
+  graph.each_group(5, group => whole.push(copy group))
+  expect whole.sorted() == expected.sorted()
+
+  // A low limit also cuts short the searches that run ahead.
+  graph.each_group(5, group => partial.push(copy group), max_steps: 3000) catch OutOfSteps {} {}
+  expect 0 < partial.size < whole.size and whole.starts_with(partial)
+}
