@@ -111,26 +111,13 @@ fn Search.examine(edit self) -> Bool {
   }
 
   // The second is those that aren't linked to a pivot, since it could join any group of the rest.
-  (pivot, linked_count) = @best_pivot(depth)
+  (pivot, linked_count) = @candidates.best_linked(@around, depth, @excluded[depth])
   if needed > 1 and @branches.size - start < count - linked_count { return false }
   @branches.truncate(start)
-  @candidates.each(depth, member => {
-    if not @around.is_linked(pivot, member) { @branches.push(Branch { depth, member }) }
-  })
+  @candidates.each_outside(depth, @around.row(pivot), member => @branches.push(Branch {
+    depth,
+    member,
+  }))
 
   false
-}
-
-// The candidate or excluded row that's linked to the most candidates, and how many that is. There
-// has to be a candidate.
-fn Search.best_pivot(self, depth: Int) -> (Int, Int) {
-  var best = (0, -1)
-  @candidates.each(depth, member => @offer_pivot(edit best, depth, member))
-  for row in @excluded[depth] { @offer_pivot(edit best, depth, row) }
-  best
-}
-
-fn Search.offer_pivot(self, edit best: (Int, Int), depth: Int, row: Int) {
-  linked_count = @candidates.count_in(depth, @around.row(row))
-  if linked_count > best.1 { best = (row, linked_count) }
 }

@@ -23,7 +23,7 @@ pub type Neighborhood {
   numbers: List<u32>,
   // For each member and then each outsider, the set of members that it's linked to. An outsider is
   // an earlier course, which is never searched but can show that a group isn't maximal.
-  rows: List<u64> = [],
+  pub readonly rows: List<u64> = [],
   pub readonly row_count: Size = 0,
   // Scratch space for fill_row_singly.
   found: List<u32> = [],
