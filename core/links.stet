@@ -12,11 +12,15 @@ import ./shares { Shares }
 // A list of n links means that at least n * n / 2 exist in all, so none comes anywhere near this.
 pub type ListSize = u32 where it < 1 << 30
 
-// Where a course's list is. A long list's pilots don't fit here, so this holds their place in
-// long_pilots instead.
-data Head { pilots: [u8; short_pilot_count], start: Size, size: ListSize, link_count: u32 }
+// Where a course's list is.
+data Head { start: Size, size: ListSize, link_count: u32 }
 
-pub type Links { heads: List<Head>, cells: Cells, long_pilots: List<u8> }
+// A long list's pilots don't fit in one of these, which holds their place in long_pilots instead.
+type Pilots = [u8; short_pilot_count]
+
+// Only lookups read the pilots, so they're kept apart from the heads, which every walk reads.
+pub type Links { heads: List<Head>, pilots: List<Pilots>, cells: Cells, long_pilots: List<u8> }
+  where pilots.size == heads.size
 
 // list_of has to replace what's in a list with a course's links, in any order. With is_narrow, no
 // course or count can be above max_narrow. link_count need only be roughly right.
@@ -40,6 +44,7 @@ pub fn Links.new(
 
   var links = Links.empty(is_narrow)
   links.heads.reserve_exact(course_count)
+  links.pilots.reserve_exact(course_count)
   links.cells.reserve(parts.sum(part => part.cells.count()) + lane_count)
   for part in take parts { links.append(part) }
 
@@ -49,17 +54,18 @@ pub fn Links.new(
 }
 
 fn Links.empty(is_narrow: Bool) -> Links {
-  Links { heads: [], cells: Cells.new(is_narrow), long_pilots: [] }
+  Links { heads: [], pilots: [], cells: Cells.new(is_narrow), long_pilots: [] }
 }
 
 fn Links.append(edit self, more: Links) {
-  for head in more.heads {
-    var moved = Head { ..head, start: head.start + @cells.count() }
+  for at, head in more.heads {
+    var pilots = more.pilots[at]
     if head.size > max_short_size {
-      moved.pilots.store_le64(0, head.pilots.load_le64(0) + u64(@long_pilots.size))
+      pilots.store_le64(0, pilots.load_le64(0) + u64(@long_pilots.size))
     }
 
-    @heads.push(moved)
+    @heads.push(Head { ..head, start: head.start + @cells.count() })
+    @pilots.push(pilots)
   }
 
   @cells.append(more.cells)
@@ -75,7 +81,8 @@ fn Links.push(edit self, table: Table, link_count: u32) {
     @long_pilots.extend(table.pilots)
   }
 
-  @heads.push(Head { pilots, start: @cells.count(), size: u32(table.cells.size), link_count })
+  @heads.push(Head { start: @cells.count(), size: u32(table.cells.size), link_count })
+  @pilots.push(pilots)
   @cells.extend(table.cells)
 }
 
@@ -112,16 +119,16 @@ pub inline fn Links.each_link(self, course: Int, visit: fn(Link)) {
 pub inline fn Links.students(self, earlier: Int, later: u32) -> u32 {
   head = @heads[earlier]
   cell = if head.size <= max_short_size {
-    perfect_hash.short_cell(later, head.pilots[perfect_hash.short_bucket(later)], head.size)
+    perfect_hash.short_cell(later, @pilots[earlier][perfect_hash.short_bucket(later)], head.size)
   } else {
-    @cell_in_long_list(head, later)
+    @cell_in_long_list(earlier, head.size, later)
   }
 
   link = @cells.at(head.start + cell)
   if link.course == later { link.students } else { 0 }
 }
 
-inline fn Links.cell_in_long_list(self, head: Head, later: u32) -> Int {
-  pilot = @long_pilots[Int(head.pilots.load_le64(0)) + perfect_hash.long_bucket(later, head.size)]
-  perfect_hash.long_cell(later, pilot, head.size)
+inline fn Links.cell_in_long_list(self, earlier: Int, size: u32, later: u32) -> Int {
+  pilot = @long_pilots[Int(@pilots[earlier].load_le64(0)) + perfect_hash.long_bucket(later, size)]
+  perfect_hash.long_cell(later, pilot, size)
 }
