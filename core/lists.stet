@@ -19,6 +19,11 @@ pub fn Lists.count(self) -> Int { @starts.size - 1 }
 
 pub fn Lists.at(self, index: Int) -> [u32] { @items[@starts[index]..@starts[index + 1]] }
 
+pub inline fn Lists.prefetch(self, soon: Int, later: Int) {
+  @starts.prefetch(later)
+  @items.prefetch(@starts[soon])
+}
+
 // Takes the size of each list, and fill has to push just that many items to it.
 pub inline fn Lists.scattered(take sizes: List<u32>, fill: fn(edit Filling)) -> Lists {
   var ends = take sizes, total: u32 = 0

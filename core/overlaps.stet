@@ -103,7 +103,8 @@ fn Tally.find_links(edit self, roster: Roster, course: Int, edit links: List<Lin
 // Counts the students' courses, lists each whose count was 0, and returns how many those are.
 fn count_courses(roster: Roster, students: [u32], edit counts: [u32], edit seen: [u32]) -> Int {
   var seen_count = 0
-  for student in students {
+  for at, student in students {
+    if at + 16 < students.size { roster.prefetch(students[at + 8], students[at + 16]) }
     for course in reverse roster.courses_of(student) {
       // Whether a course is new is hard to predict, so it's always written and only then kept.
       seen[seen_count] = course

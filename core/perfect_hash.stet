@@ -46,11 +46,18 @@ pub type Table {
   buckets: List<Bucket> = [],
   next_links: List<u32> = [],
   last_of_size: List<u32> = [],
+  // The links of the bucket that's being placed.
+  placing: List<Link> = [],
+  // For each cell, the last attempt that wanted it.
+  wanted_by: List<Int> = [],
 }
 
 data Bucket { size: u32 = 0, last_link: u32 = 0, next: u32 = 0 }
 
 const no_bucket: u32 = 0xffff_ffff
+
+// A cell that has its link counts as wanted by every attempt.
+const taken = Int.max_value()
 
 pub fn Table.new() -> Table { Table {} }
 
@@ -68,12 +75,14 @@ pub fn Table.lay_out(edit self, owner: u32, links: [Link]) {
 fn Table.try_size(edit self, owner: u32, links: [Link], size: u32) -> Bool {
   @cells.clear()
   @cells.grow_by(size, Link { course: owner, students: 0 })
+  @wanted_by.clear()
+  @wanted_by.grow_by(size, 0)
   if size <= max_short_size {
     @fill_buckets(links, short_pilot_count, course => short_bucket(course))
-    @choose_pilots(owner, links, (course, pilot) => short_cell(course, pilot, size))
+    @choose_pilots(links, (course, pilot) => short_cell(course, pilot, size))
   } else {
     @fill_buckets(links, long_pilot_count(size), course => long_bucket(course, size))
-    @choose_pilots(owner, links, (course, pilot) => long_cell(course, pilot, size))
+    @choose_pilots(links, (course, pilot) => long_cell(course, pilot, size))
   }
 }
 
@@ -98,56 +107,61 @@ inline fn Table.fill_buckets(edit self, links: [Link], count: Int, bucket_of: fn
 }
 
 // The largest buckets go first, while there's the most room. Returns false if one doesn't fit.
-inline fn Table.choose_pilots(
-  edit self,
-  owner: u32,
-  links: [Link],
-  cell_of: fn(u32, u8) -> Int,
-) -> Bool {
+inline fn Table.choose_pilots(edit self, links: [Link], cell_of: fn(u32, u8) -> Int) -> Bool {
   @pilots.clear()
   @pilots.grow_by(@buckets.size, 0)
+  var first_attempt = 0
+  @placing.grow_to(@last_of_size.size, Link { course: 0, students: 0 })
   for size in reverse 1..@last_of_size.size {
+    edit placing = @placing[..size]
     var at = @last_of_size[size]
     while at != no_bucket {
-      bucket = @buckets[at]
-      var pilot: u8 = 1
-      while not @place(owner, links, bucket, course => cell_of(course, pilot)) {
-        if pilot == 255 { return false }
-        pilot += 1
+      var next = @buckets[at].last_link
+      for edit link in placing { link = links[replace(edit next, @next_links[next])] }
+
+      pilot = find_pilot(placing, edit @wanted_by, first_attempt, cell_of) else return false
+      first_attempt += pilot
+      for link in placing {
+        cell = cell_of(link.course, pilot)
+        @cells[cell] = link
+        @wanted_by[cell] = taken
       }
 
       @pilots[at] = pilot
-      at = bucket.next
+      at = @buckets[at].next
     }
   }
 
   true
 }
 
-// Puts all of a bucket's links in their cells, or none of them if one's cell is taken.
-inline fn Table.place(
-  edit self,
-  owner: u32,
-  links: [Link],
-  bucket: Bucket,
-  cell_of: fn(u32) -> Int,
-) -> Bool {
-  var at = bucket.last_link
-  for placed in 0..bucket.size {
-    edit cell = @cells[cell_of(links[at].course)]
-    if cell.students != 0 {
-      at = bucket.last_link
-      for _ in 0..placed {
-        @cells[cell_of(links[at].course)] = Link { course: owner, students: 0 }
-        at = @next_links[at]
-      }
-
-      return false
+// A pilot that sends a bucket's links to different free cells. Each attempt has a number of its
+// own, counted from first_attempt, so one that fails has nothing to undo.
+inline fn find_pilot(
+  bucket: [Link],
+  edit wanted_by: [Int],
+  first_attempt: Int,
+  cell_of: fn(u32, u8) -> Int,
+) -> u8? {
+  if bucket is [only] {
+    for pilot in 1..256 {
+      if wanted_by[cell_of(only.course, u8(pilot))] != taken { return u8(pilot) }
     }
 
-    cell = links[at]
-    at = @next_links[at]
+    return none
   }
 
-  true
+  for pilot in 1..256 {
+    attempt = first_attempt + pilot
+    var clashes = 0
+    for link in bucket {
+      edit wanted = wanted_by[cell_of(link.course, u8(pilot))]
+      clashes += Int(wanted >= attempt)
+      wanted = max(wanted, attempt)
+    }
+
+    if clashes == 0 { return u8(pilot) }
+  }
+
+  none
 }

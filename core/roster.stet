@@ -96,5 +96,8 @@ pub fn Roster.exam_pair_count(self) -> Int {
 
 pub fn Roster.students_in(self, course: Int) -> [u32] { @by_course.at(course) }
 
+// Starts loading the courses of a student who's needed soon, and the place of a later one's.
+pub inline fn Roster.prefetch(self, soon: Int, later: Int) { @by_student.prefetch(soon, later) }
+
 // The courses are in rising order.
 pub fn Roster.courses_of(self, student: Int) -> [u32] { @by_student.at(student) }
