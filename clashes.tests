@@ -4,7 +4,7 @@ import ./core/cells { Link, max_narrow }
 
 // Two courses with the same students.
 fn twin_courses(students: u32) -> Graph {
-  links = Links.new(2, 1, false, (course, edit list) => {
+  links = Links.new([1, 0], false, (course, edit list) => {
     list.clear()
     if course == 0 { list.push(Link { course: 1, students }) }
   })
@@ -28,10 +28,16 @@ test "the largest score that's allowed can be moved away and back" {
 
 // Every pair of the courses has the most students that a narrow cell can hold.
 fn full_courses(count: Size) -> Graph {
-  links = Links.new(count, count * count / 2, true, (course, edit list) => {
-    list.clear()
-    for later in course + 1..count { list.push(Link { course: u32(later), students: max_narrow }) }
-  })
+  links = Links.new(
+    List.filled_by(count, course => u32(count - 1 - course)),
+    true,
+    (course, edit list) => {
+      list.clear()
+      for later in course + 1..count {
+        list.push(Link { course: u32(later), students: max_narrow })
+      }
+    },
+  )
 
   Graph.of_parts(Order.new(List.filled_by(count, c => u32(c))), List.filled(count, u32(0)), links)
 }

@@ -30,7 +30,12 @@ pub type Cells {
   wide: List<Link> = [],
 }
 
-pub fn Cells.new(is_narrow: Bool) -> Cells { Cells { is_narrow } }
+// Makes an empty list, with room for this many cells.
+pub fn Cells.new(is_narrow: Bool, room: Int) -> Cells {
+  var cells = Cells { is_narrow }
+  if is_narrow { cells.narrow.reserve_exact(room) } else { cells.wide.reserve_exact(room) }
+  cells
+}
 
 pub fn Cells.count(self) -> Int { @narrow.size + @wide.size }
 
@@ -59,8 +64,4 @@ pub fn Cells.append(edit self, more: Cells) {
 
   @narrow.extend(more.narrow)
   @wide.extend(more.wide)
-}
-
-pub fn Cells.reserve(edit self, more: Int) {
-  if @is_narrow { @narrow.reserve_exact(more) } else { @wide.reserve_exact(more) }
 }

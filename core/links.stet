@@ -4,7 +4,6 @@
 // no branch that depends on its answer. A few of a list's cells are holes, which are links of no
 // students from the course to itself. Sums can include those, and needn't test for them.
 
-import parallel
 import ./cells { Cells, Link, Narrow, lane_count }
 import ./perfect_hash { Table, max_short_size, short_pilot_count }
 import ./shares { Shares }
@@ -22,30 +21,32 @@ type Pilots = [u8; short_pilot_count]
 pub type Links { heads: List<Head>, pilots: List<Pilots>, cells: Cells, long_pilots: List<u8> }
   where pilots.size == heads.size
 
-// list_of has to replace what's in a list with a course's links, in any order. With is_narrow, no
-// course or count can be above max_narrow. link_count need only be roughly right.
+// list_of has to replace what's in a list with a course's links, in any order, and link_counts says
+// how many those are. With is_narrow, no course or count can be above max_narrow.
 pub fn Links.new(
-  course_count: Size,
-  link_count: Int,
+  link_counts: [u32],
   is_narrow: Bool,
   list_of: pure fn(Int, edit List<Link>),
 ) -> Links {
-  shares = Shares.new(course_count, link_count, most: 16)
-  parts = parallel.filled_by(shares.count, share => {
-    var part = Links.empty(is_narrow), table = Table.new(), list = List<Link>()
+  shares = Shares.new(link_counts.size, link_counts.sum(count => Int(count)), most: 16)
+
+  // The room is made here, because a thread that allocates memory keeps it after it's freed.
+  var parts = List.filled_by(shares.count, share => {
+    counts = link_counts[shares.start(share)..shares.start(share + 1)]
+    Links.empty(is_narrow, counts.size, counts.sum(count => perfect_hash.likely_size(count)))
+  })
+
+  parts.parallel_each((share, edit part) => {
+    var table = Table.new(), list = List<Link>()
     for course in shares.start(share)..shares.start(share + 1) {
       list_of(course, edit list)
       table.lay_out(u32(course), list)
       part.push(table, u32(list.size))
     }
-
-    part
   })
 
-  var links = Links.empty(is_narrow)
-  links.heads.reserve_exact(course_count)
-  links.pilots.reserve_exact(course_count)
-  links.cells.reserve(parts.sum(part => part.cells.count()) + lane_count)
+  cell_count = parts.sum(part => part.cell_count())
+  var links = Links.empty(is_narrow, link_counts.size, cell_count + lane_count)
   for part in take parts { links.append(part) }
 
   // This lets a vector start at any cell.
@@ -53,8 +54,18 @@ pub fn Links.new(
   links
 }
 
-fn Links.empty(is_narrow: Bool) -> Links {
-  Links { heads: [], pilots: [], cells: Cells.new(is_narrow), long_pilots: [] }
+// No lists yet, but room for this many lists and cells.
+fn Links.empty(is_narrow: Bool, list_count: Size, cell_count: Int) -> Links {
+  var links = Links {
+    heads: [],
+    pilots: [],
+    cells: Cells.new(is_narrow, cell_count),
+    long_pilots: [],
+  }
+
+  links.heads.reserve_exact(list_count)
+  links.pilots.reserve_exact(list_count)
+  links
 }
 
 fn Links.append(edit self, more: Links) {

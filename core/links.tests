@@ -15,8 +15,8 @@ fn numbered(lists: [List<u32>]) -> List<List<Link>> {
 }
 
 fn packed(lists: [List<Link>], is_narrow: Bool) -> Links {
-  // Overstating the number of links has even these few lists packed in several shares.
-  Links.new(lists.size, 50_000, is_narrow, (course, edit list) => { list = lists[course] })
+  counts = lists.map(list => u32(list.size))
+  Links.new(counts, is_narrow, (course, edit list) => { list = lists[course] })
 }
 
 fn expect_exact_lookups(lists: [List<u32>], probes: [u32], is_narrow: Bool = false) {
@@ -62,4 +62,20 @@ test "links that all hash to one bucket are told apart" {
 test "a narrow cell holds the largest course and count" {
   links = packed([[Link { course: max_narrow, students: max_narrow }].list()], true)
   expect links.students(0, max_narrow) == max_narrow
+}
+
+test "long and short lists that are packed in several shares are all found" {
+  lists = List.filled_by(400, course => {
+    List.filled_by(course % 200, at => Link {
+      course: u32(400 + 3 * at),
+      students: u32(course + at),
+    })
+  })
+
+  links = packed(lists, is_narrow: each(false, true))
+  expect shares.count_for(links.cell_count(), most: 16) > 1
+  for course, list in lists {
+    expect list.all(link => links.students(course, link.course) == link.students)
+    expect list.all(link => links.students(course, link.course + 1) == 0)
+  }
 }

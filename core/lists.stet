@@ -19,6 +19,9 @@ pub fn Lists.count(self) -> Int { @starts.size - 1 }
 
 pub fn Lists.at(self, index: Int) -> [u32] { @items[@starts[index]..@starts[index + 1]] }
 
+pub fn Lists.item_count(self) -> Size { @items.size }
+
+// Starts loading a list that's needed soon, and the place of one that's needed later.
 pub inline fn Lists.prefetch(self, soon: Int, later: Int) {
   @starts.prefetch(later)
   @items.prefetch(@starts[soon])

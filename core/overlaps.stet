@@ -12,37 +12,46 @@ pub type Overlaps { shares: Shares, parts: List<Part> }
 type Part { starts: List<Size>, cells: Cells }
 
 pub fn Overlaps.new(roster: Roster) -> Overlaps fails BadEnrollments {
-  // Too many links have to be refused before any memory is spent on them.
-  pair_count = roster.exam_pair_count()
-  if pair_count > max_count and has_more_links(roster, max_count) { fail :too_many_links }
-
   course_count = roster.course_count()
+  shares = Shares.new(course_count, roster.enrollment_count(), most: 16)
+  end_counts = count_link_ends(roster, shares, max_count)
+
+  // The room is made here, because a thread that allocates memory keeps it after it's freed.
   is_narrow = fits_narrow(roster)
-  shares = Shares.new(course_count, pair_count, most: 16)
-  parts = parallel.filled_by(shares.count, share => {
+  var parts = end_counts.map(count => Part { starts: [0], cells: Cells.new(is_narrow, count) })
+  parts.parallel_each((share, edit part) => {
     var tally = Tally.new(course_count), links = List<Link>()
-    var part = Part { starts: [0], cells: Cells.new(is_narrow) }
     for course in shares.start(share)..shares.start(share + 1) {
       tally.find_links(roster, course, edit links)
       part.cells.extend(links)
       part.starts.push(part.cells.count())
     }
-
-    part
   })
 
   Overlaps { shares, parts }
 }
 
-fn has_more_links(roster: Roster, limit: Int) -> Bool {
-  var tally = Tally.new(roster.course_count()), links = List<Link>(), end_count = 0
-  for course in 0..roster.course_count() {
-    tally.find_links(roster, course, edit links)
-    end_count += links.size
-    if end_count > 2 * limit { return true }
-  }
+// For each share, its courses' numbers of links, added up.
+fn count_link_ends(roster: Roster, shares: Shares, max_links: Int) -> List<Int>
+    fails BadEnrollments {
+  end_counts = parallel.filled_by(shares.count, share => {
+    // This has the last course that was linked to each one, plus 1.
+    var marks = List.filled(roster.course_count(), u32(0)), end_count = 0
+    for course in shares.start(share)..shares.start(share + 1) {
+      mark = u32(course + 1)
+      marks[course] = mark
+      roster.each_course_taken_with(course, other => {
+        end_count += Int(replace(edit marks[other], mark) != mark)
+      })
 
-  false
+      if end_count > 2 * max_links { fail BadEnrollments.too_many_links }
+    }
+
+    end_count
+  })
+
+  if end_counts.sum() > 2 * max_links { fail :too_many_links }
+  end_counts
 }
 
 // Two courses can't share more students than the smaller has, so one giant course does no harm.
@@ -56,8 +65,6 @@ fn fits_narrow(roster: Roster) -> Bool {
 }
 
 pub fn Overlaps.is_narrow(self) -> Bool { @parts[0].cells.is_narrow }
-
-pub fn Overlaps.link_count(self) -> Int { @parts.sum(part => part.cells.count()) / 2 }
 
 // The number of links that a course has.
 pub fn Overlaps.degree(self, course: Int) -> u32 {
@@ -92,7 +99,7 @@ fn Tally.new(course_count: Size) -> Tally {
 fn Tally.find_links(edit self, roster: Roster, course: Int, edit links: List<Link>) {
   // Starting its own count above 0 keeps the course from being seen.
   @counts[course] = 1
-  seen_count = count_courses(roster, roster.students_in(course), edit @counts, edit @seen)
+  seen_count = count_courses(roster, course, edit @counts, edit @seen)
   @counts[course] = 0
   links.clear()
   for other in @seen[..seen_count] {
@@ -100,18 +107,16 @@ fn Tally.find_links(edit self, roster: Roster, course: Int, edit links: List<Lin
   }
 }
 
-// Counts the students' courses, lists each whose count was 0, and returns how many those are.
-fn count_courses(roster: Roster, students: [u32], edit counts: [u32], edit seen: [u32]) -> Int {
+// Counts the courses that a course's students take. It lists each whose count was 0, and returns
+// how many those are.
+fn count_courses(roster: Roster, course: Int, edit counts: [u32], edit seen: [u32]) -> Int {
   var seen_count = 0
-  for at, student in students {
-    if at + 16 < students.size { roster.prefetch(students[at + 8], students[at + 16]) }
-    for course in reverse roster.courses_of(student) {
-      // Whether a course is new is hard to predict, so it's always written and only then kept.
-      seen[seen_count] = course
-      seen_count += Int(counts[course] == 0)
-      counts[course] += 1
-    }
-  }
+  roster.each_course_taken_with(course, other => {
+    // Whether a course is new is hard to predict, so it's always written and only then kept.
+    seen[seen_count] = other
+    seen_count += Int(counts[other] == 0)
+    counts[other] += 1
+  })
 
   seen_count
 }

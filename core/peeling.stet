@@ -12,22 +12,19 @@ pub data Peeled { order: Order, links: Links }
 pub fn peel(course_count: Size, overlaps: Overlaps) -> Peeled {
   var queue = RemovalQueue.new(List.filled_by(course_count, course => overlaps.degree(course)))
   var removed = List<u32>(), remaining = List<Link>()
+  var link_counts = List.filled(course_count, u32(0))
   while queue.remove_least() is some(course) {
     overlaps.select(course, edit remaining, other => queue.is_waiting(other))
     for link in remaining { queue.drop_link(link.course) }
+    link_counts[course] = u32(remaining.size)
     removed.push(course)
   }
 
   order = Order.new(removed)
-  links = Links.new(
-    course_count,
-    overlaps.link_count(),
-    overlaps.is_narrow(),
-    (course, edit list) => {
-      rank = order.ranks[course]
-      overlaps.select(course, edit list, other => order.ranks[other] > rank)
-    },
-  )
+  links = Links.new(link_counts, overlaps.is_narrow(), (course, edit list) => {
+    rank = order.ranks[course]
+    overlaps.select(course, edit list, other => order.ranks[other] > rank)
+  })
 
   Peeled { order, links }
 }

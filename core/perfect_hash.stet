@@ -59,6 +59,9 @@ const no_bucket: u32 = 0xffff_ffff
 // A cell that has its link counts as wanted by every attempt.
 const taken = Int.max_value()
 
+// A few more cells than a list of this many links takes on average.
+pub fn likely_size(link_count: Int) -> Int { link_count + link_count / 16 + 1 }
+
 pub fn Table.new() -> Table { Table {} }
 
 // The links have to lead to different courses, none of them the owner, and each have a student.

@@ -83,21 +83,18 @@ fn courses_by_student(enrollments: [Enrollment]) -> Lists {
 
 pub fn Roster.course_count(self) -> Size { @by_course.count() }
 
-// The number of pairs of one student's courses, for all the students.
-pub fn Roster.exam_pair_count(self) -> Int {
-  var total = 0
-  for student in 0..@by_student.count() {
-    count = @courses_of(student).size
-    total += Int(i128(count) * (count - 1) / 2)
-  }
-
-  total
-}
+pub fn Roster.enrollment_count(self) -> Size { @by_course.item_count() }
 
 pub fn Roster.students_in(self, course: Int) -> [u32] { @by_course.at(course) }
 
-// Starts loading the courses of a student who's needed soon, and the place of a later one's.
-pub inline fn Roster.prefetch(self, soon: Int, later: Int) { @by_student.prefetch(soon, later) }
-
 // The courses are in rising order.
 pub fn Roster.courses_of(self, student: Int) -> [u32] { @by_student.at(student) }
+
+// Visits each course of each student in a course, including that one.
+pub inline fn Roster.each_course_taken_with(self, course: Int, visit: fn(u32)) {
+  students = @students_in(course)
+  for at, student in students {
+    if at + 16 < students.size { @by_student.prefetch(students[at + 8], students[at + 16]) }
+    for other in reverse @courses_of(student) { visit(other) }
+  }
+}

@@ -88,9 +88,9 @@ test "a count is exact whether one class or two are too large for 16 bits" {
 }
 
 test "a campus that's built in several shares agrees with the model" {
-  campus = Campus { course_count: 90, student_count: 300, picks_per_student: 24 }
+  campus = Campus { course_count: 90, student_count: 18_000, picks_per_student: 2 }
   enrollments = made_up.enrollments(campus, 1)
-  expect enrollments.chunks_by(row => row.student).sum(rows => rows.size.pow(2)) > 80_000
+  expect enrollments.size > 32_768
   graph = Graph.new(campus.course_count, enrollments)
   model = Model.new(campus.course_count, enrollments)
   expect_exact_counts(graph, model)
