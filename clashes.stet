@@ -32,6 +32,7 @@ pub data Overlap { course: Int, students: Int }
 // Courses are numbered from 0.
 pub type Graph {
   removal: Order,
+  // By rank.
   class_sizes: List<u32>,
   links: Links,
   total_links: Size,
@@ -45,7 +46,8 @@ pub type Graph {
 pub fn Graph.new(course_count: Size, enrollments: [Enrollment]) -> Graph fails BadEnrollments {
   (class_sizes, counted) = count_students(course_count, enrollments)
   Peeled { order, links } = take peel(course_count, counted)
-  Graph.of_parts(order, class_sizes, links)
+  sizes_by_rank = order.courses.map(course => class_sizes[course])
+  Graph.of_parts(order, sizes_by_rank, links)
 }
 
 // This is a function of its own so that the roster is freed before the links are packed.
@@ -76,12 +78,13 @@ pub fn Graph.link_count(self) -> Size { @total_links }
 pub inline fn Graph.shared(self, a: Int, b: Int) -> Int {
   require 0 <= a < @course_count(), 0 <= b < @course_count()
 
-  if a == b {
+  (rank_a, rank_b) = (@removal.ranks[a], @removal.ranks[b])
+  if rank_a == rank_b {
     hint.cold_path()
-    return @class_sizes[a]
+    return @class_sizes[rank_a]
   }
 
-  is_in_order = @removal.ranks[a] < @removal.ranks[b]
+  is_in_order = rank_a < rank_b
   earlier = if is_in_order { a } else { b }
   later = if is_in_order { b } else { a }
   @links.students(earlier, u32(later))

@@ -148,8 +148,8 @@ fn Timetable.price_any_move(self, course: Int, to: Int) -> Int {
 // Moves one exam, and updates the score.
 pub fn Timetable.move_exam(edit self, course: Int, to: Int) {
   require 0 <= course < @course_count(), 0 <= to < @slot_count()
-  tested claim @slot_of(course) == to
-  tested claim @score == old @score + (old self).price_move(course, to)
+  claim @slot_of(course) == to
+  claim @score == old @score + (old self).price_move(course, to)
 
   @score += @price_move(course, to)
   from = replace(edit @exam_slots[course], u32(to))
