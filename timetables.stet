@@ -54,7 +54,7 @@ fn Graph.checked_slots(self, period: Period, slots: [Int]) -> List<u32> fails Ba
 
 // The penalties as a vector, or none if this graph and period need the general code.
 fn Graph.window(self, period: Period) -> Window? {
-  if @links.is_narrow() { Window.of(period.penalties) } else { none }
+  if @links.is_narrow() { Window.of(period.slot_count, period.penalties) } else { none }
 }
 
 fn Graph.total_cost(self, penalties: Penalties, window: Window?, slots: [u32]) -> Int {

@@ -22,9 +22,10 @@ OutOfSteps is Shown {
 
 const round_size = 512
 
-// A scout stops after this many steps in a round. That bounds the groups that it holds, and the
-// work that's wasted if the caller stops early.
+// A scout stops for the round at either of these. They bound the work that's wasted if the caller
+// stops early, and the courses in the groups that it holds.
 const scout_steps = 16_384
+const scout_room = 131_072
 
 // Visits each maximal group of at least min_size once, as its courses in rising order.
 pub fn each<E>(
@@ -76,9 +77,11 @@ pub fn each<E>(
 // What a scout found for one center.
 data Report { first_group: Int, end_group: Int, steps: Int }
 
+data OutOfRoom {}
+
 type Scout { search: Search, reports: List<Report> = [], groups: Lists = Lists.new() }
 
-// Searches the first center and those at each stride after it, until the steps run out.
+// Searches the first center and those at each stride after it, until its steps or its room run out.
 fn Scout.search_ahead(
   edit self,
   links: Links,
@@ -99,8 +102,14 @@ fn Scout.search_ahead(
       center,
       outsiders.at(center),
       edit steps_left,
-      group => @groups.push(group),
-    )
+      group => {
+        if @groups.item_count() + group.size > scout_room { fail OutOfRoom {} }
+        @groups.push(group)
+      },
+    ) catch OutOfRoom {} {
+      false
+    }
+
     if not is_finished { return }
     @reports.push(Report {
       first_group,

@@ -20,8 +20,10 @@ type Cost = i32 where -max_penalty <= it <= max_penalty
 // The penalty for each signed gap from -max_gap up. The last is 0, and stands for all other gaps.
 pub type Window { penalties: [Penalty; lane_count] }
 
-// by_gap starts at a gap of 0. Returns none if its penalties don't fit.
-pub fn Window.of(by_gap: [u32]) -> Window? {
+// by_gap starts at a gap of 0. Returns none if the period doesn't fit.
+pub fn Window.of(slot_count: Size, by_gap: [u32]) -> Window? {
+  // Gaps are worked out modulo 2^32, so the first and last slots mustn't come near each other.
+  if slot_count > 1 << 31 { return none }
   var penalties: [Penalty; lane_count] = [0; lane_count]
   for gap, penalty in by_gap {
     if penalty == 0 { continue }

@@ -57,6 +57,74 @@ fn check_groups(graph: Graph) {
   check(is_listed, "the largest group is maximal")
 }
 
+// Bron and Kerbosch's search with a pivot, on plain lists, by way of the counts that were checked.
+fn plain_groups(
+  graph: Graph,
+  min_size: Size,
+  group: [Int],
+  take candidates: List<Int>,
+  take excluded: List<Int>,
+  edit found: List<List<Int>>,
+) {
+  if group.size + candidates.size < min_size { return }
+  pivot = (candidates + excluded).max_by(
+    course => linked_among(graph, course, candidates).size
+  ) else {
+    found.push(group.sorted())
+    return
+  }
+
+  for course in candidates.filter(other => other == pivot or graph.shared(pivot, other) == 0) {
+    (joinable, barred) =
+      (linked_among(graph, course, candidates), linked_among(graph, course, excluded))
+    plain_groups(graph, min_size, group.list() + [course], joinable, barred, edit found)
+    candidates.retain(other => other != course)
+    excluded.push(course)
+  }
+}
+
+fn linked_among(graph: Graph, course: Int, others: [Int]) -> List<Int> {
+  others.filter(other => other != course and graph.shared(course, other) > 0)
+}
+
+// The other tests run parallel loops in order, and this one has them on real threads.
+fn check_every_group(graph: Graph, min_size: Size) {
+  var expected = List<List<Int>>(), listed = List<List<Int>>()
+  order = graph.order()
+  for rank, course in order {
+    (later, earlier) =
+      (linked_among(graph, course, order[rank + 1..]), linked_among(graph, course, order[..rank]))
+    plain_groups(graph, min_size, [course], later, earlier, edit expected)
+  }
+
+  graph.each_group(min_size, group => listed.push(copy group))
+  check(listed.sorted() == expected.sorted(), "the groups are those of a plain search")
+  check(expected.map(group => group.size).max() == graph.largest_group().size, "none is larger")
+}
+
+// Each of 10 pairs of courses has no student in common, and every other pair has. So there are
+// 1,024 groups of 290 courses, which is more than the other cores will hold.
+fn check_many_large_groups() {
+  var enrollments = List<Enrollment>()
+  for student in 0..1024 {
+    for course in 0..300 {
+      if course >= 20 or ((student >> (course / 2)) & 1) == course % 2 {
+        enrollments.push(Enrollment { student, course })
+      }
+    }
+  }
+
+  var groups = Set<List<Int>>(), visit_count = 0
+  graph = Graph.new(300, enrollments)
+  graph.each_group(3, group => {
+    check(group.size == 290 and is_group(graph, group[..20]), "a group has one of each pair")
+    groups.add(copy group)
+    visit_count += 1
+  })
+
+  check(groups.size == 1024 and visit_count == 1024, "each choice is listed once")
+}
+
 fn check_one_student_takes_everything() {
   count = 2000
   graph = Graph.new(count, List.filled_by(count, course => Enrollment { student: 0, course }))
@@ -84,6 +152,8 @@ fn main() {
   check_counts(graph, enrollments)
   check_moves(graph)
   check_groups(graph)
+  check_every_group(graph, 15)
+  check_many_large_groups()
   check_one_student_takes_everything()
   check_everyone_takes_one_course()
 }
