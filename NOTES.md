@@ -6,6 +6,10 @@
   and seats aren't counted.
 - **What does "least connected" count?** Here it's the courses that a course is still linked to, as
   in the usual degeneracy order, and not the students on those links.
+- **Does "stored once" cover working memory too?** Here the graph and a `Timetable` never hold a link
+  at its later end, and only `Graph.new` and `each_group` do, until they return. If a `Timetable`
+  could, a price would be two reads and not a walk of a list, but moving a giant course would visit
+  all its links.
 - **Which groups are wanted?** Here it's a largest group, or every group that no course could join.
   A group's pairs each share a student, but no one student has to take all of its courses.
 
@@ -22,6 +26,7 @@
 - A course shares its whole class with itself, but has no link to itself.
 - The order depends only on which enrollments there are, and not on the order of their rows. Which
   of two equally connected courses goes first isn't promised, and nor is which largest group is found.
+- No answer depends on the number of cores, and nor does the point at which `max_steps` runs out.
 - A course with no links, even one with no students, is a group of one. With no courses, the largest
   group is empty and none is listed.
 - A group's courses are in rising order. The groups themselves come in no promised order.

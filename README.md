@@ -47,30 +47,40 @@ demo/main.stet improves a timetable for a made-up university: `stet run demo/mai
 
 ## How it works
 The courses are ordered by repeatedly removing a least connected one, and each link is stored only
-with the earlier of its two courses, in about 11 bytes. In the demo, the introductory course clashes
-with 387 others and stores 7 links.
+with the earlier of its two courses. In the demo, the introductory course clashes with 387 others and
+stores 7 links. A graph takes about 4 bytes for each link and 60 for each course. A link takes 8 if
+there are over 65,536 courses, or two with over 65,535 students.
 
-- **A lookup** goes to the earlier course, and tests one bit of a small hashed bitmap. If that's set,
-  counting the bits before it says where to look (core/links.stet).
+- **A lookup** goes to the earlier course, whose list is a perfect hash table, and reads one cell of
+  it (core/links.stet).
 - **A price** needs the links at both ends of a course. A `Timetable` sums up those that earlier
-  courses store in a table of 4 bytes for each course and slot, so it only walks the course's own
-  short list (timetables.stet).
+  courses store in a table of 2 bytes for each course and slot, so it only walks the course's own
+  short list (timetables.stet). Prices and scores take 16 links at a time if links take 4 bytes, no
+  penalty is above 32,767 and no gap above 7 has one (core/window.stet). Otherwise they take one at
+  a time, and are about three times slower.
 - **A search** takes each course's later neighbors in turn, as a matrix of bits
-  (core/neighborhood.stet). While it runs, `each_group` also holds a reversed list of the links.
+  (core/neighborhood.stet). While it runs, `each_group` also holds a reversed list of the links that
+  could extend a large enough group.
+- **Building, scoring and searching** use several cores on a large graph, with the same answers as on
+  one. `visit` always runs on the caller's thread. While it runs, `Graph.new` holds each link at both
+  ends.
 
-These times are from one core of a Xeon server, with 40 slots. To get your own, run
-`stet build bench/main.stet -o tmp/bench && tmp/bench`.
+These times are from four cores of a Xeon server with AVX-512, with 40 slots, and vary there by up to
+2x. To get your own, run `stet build bench/main.stet -o tmp/bench && tmp/bench`.
 
 | | 5,000 courses, 60,000 students | 100,000 courses, 1,000,000 students |
 |-|-:|-:|
 | Links, and the longest list | 243,783 and 62 | 4,301,969 and 55 |
-| `Graph.new` | 30 ms | 1.4 s |
-| `shared`, for any pair (and from a Map of pairs) | 11 ns (20) | 45 ns (48) |
-| `shared`, for a linked pair (and from a Map of pairs) | 17 ns (59) | 76 ns (92) |
-| `score` | under 1 ms | 8 ms |
-| `price_move` | 140 ns | 600 ns |
-| `move_exam` | 270 ns | 1.4 µs |
-| `largest_group` | 28 ms | 0.8 s |
+| `Graph.new` | 17 ms | 0.5 s |
+| `shared`, for any pair (and from a Map of pairs) | 7 ns (19) | 36 ns (38) |
+| `shared`, for a linked pair (and from a Map of pairs) | 8 ns (30) | 38 ns (66) |
+| `score` | under 0.1 ms | 3 ms |
+| `price_move` | 45 ns | 400 ns |
+| `move_exam` | 190 ns | 800 ns |
+| `largest_group` | 3 ms | 0.25 s |
+
+bench/terms.stet is a registrar's work for ten terms of the smaller size. The package's part of it
+takes 2.1 s, and the whole program peaks at 16 MB.
 
 ## What's proved and what's tested
 Proved, for calls that return:
@@ -85,5 +95,6 @@ Only tested, against a plain model on generated schools (tests/):
 - Every pair in a reported group shares a student, the largest group is a largest one, and
   `each_group` misses and repeats none.
 
-test/full_size.stet also checks every count, a million moves and the largest groups at 5,000 courses.
+test/full_size.stet also checks every count, a million moves and every group of 15 or more at 5,000
+courses, on real threads.
 Indexes and sums that the compiler can't show to be safe are checked at run time.

@@ -77,6 +77,8 @@ fn plain_groups(
   for course in candidates.filter(other => other == pivot or graph.shared(pivot, other) == 0) {
     (joinable, barred) =
       (linked_among(graph, course, candidates), linked_among(graph, course, excluded))
+
+    // allow(may-not-terminate): each call has fewer candidates than its caller.
     plain_groups(graph, min_size, group.list() + [course], joinable, barred, edit found)
     candidates.retain(other => other != course)
     excluded.push(course)
