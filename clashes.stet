@@ -8,7 +8,6 @@ pub module
 
 part groups, timetables
 
-import hint
 import parallel
 import ./core/cells
 import ./core/largest_group
@@ -79,10 +78,7 @@ pub inline fn Graph.shared(self, a: Int, b: Int) -> Int {
   require 0 <= a < @course_count(), 0 <= b < @course_count()
 
   (rank_a, rank_b) = (@removal.ranks[a], @removal.ranks[b])
-  if rank_a == rank_b {
-    hint.cold_path()
-    return @class_sizes[rank_a]
-  }
+  if rank_a == rank_b { return @class_sizes[rank_a] }
 
   is_in_order = rank_a < rank_b
   earlier = if is_in_order { a } else { b }

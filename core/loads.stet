@@ -3,8 +3,6 @@
 // Each of those is a different enrollment, so a load fits in 32 bits. Nearly all fit in 16, and the
 // table is quicker for being small, so the high halves are only kept once one isn't 0.
 
-import hint
-
 // The low halves have this many spare items at each end, so that a vector can be centered on any.
 pub const margin = 8
 
@@ -35,7 +33,6 @@ pub inline fn Loads.add(edit self, course: Int, slot: Int, change: Int) {
 }
 
 fn Loads.carry(edit self, at: Int, sum: Int) {
-  hint.no_inline()
   @high.grow_to(@low.size, 0)
   @low[at] = u16(sum.floor_mod(1 << 16))
   @high[at] = u16(sum.floor_div(1 << 16) + @high[at])
