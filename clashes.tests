@@ -1,6 +1,8 @@
 // These tests reach states that would take too many enrollments to build. The rest are in tests/.
 
 import ./core/cells { Link, max_narrow }
+import ./core/shares { ShareCount }
+import ./made_up { Campus }
 
 // Two courses with the same students.
 fn twin_courses(students: u32) -> Graph {
@@ -53,4 +55,57 @@ test "the largest counts and loads give exact prices, with or without vectors" {
     expect timetable.price_move(course, 1) == (course - (39 - course)) * pair_cost
     timetable.move_exam(course, 1)
   }
+}
+
+fn crowded_campus(seed: Int) -> Graph {
+  Graph.new(
+    40,
+    made_up.enrollments(Campus { course_count: 40, student_count: 70, department_size: 8 }, seed),
+  )
+}
+
+// The groups in the order of their visits, and whether the listing finished.
+fn Graph.listing(self, max_steps: Size, scout_count: ShareCount) -> (List<List<Int>>, Bool) {
+  var groups = List<List<Int>>()
+  maximal_groups.each(@links, @removal, 3, max_steps, scout_count, group => {
+    groups.push(group.map(course => Int(course)))
+  }) catch OutOfSteps {} {
+    return (groups, false)
+  }
+
+  (groups, true)
+}
+
+test "a listing stops at the same group under every limit, however many scouts run ahead" {
+  graph = crowded_campus(1)
+  scout_count: ShareCount = each(2, 7)
+  for max_steps in 0..10_000 {
+    (groups, is_complete) = graph.listing(max_steps, 1)
+    expect graph.listing(max_steps, scout_count) == (groups, is_complete)
+    if is_complete {
+      expect max_steps > 100
+      return
+    }
+  }
+
+  expect false
+}
+
+test "the largest group is the same under every limit, however many searches rule out centers" {
+  var cut_short_count = 0
+  for seed in 0..20 {
+    graph = crowded_campus(seed)
+    for max_steps in 0..10_000 {
+      alone = largest_group.search(graph.links, graph.removal, max_steps, 1)
+      expect largest_group.search(graph.links, graph.removal, max_steps, 2 + seed % 7) == alone
+      if alone.is_complete {
+        expect alone.courses.size == graph.largest_group().size
+        break
+      }
+
+      cut_short_count += 1
+    }
+  }
+
+  expect 20 < cut_short_count < 10_000
 }

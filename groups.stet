@@ -8,6 +8,9 @@ part of clashes
 
 const no_step_limit = 1 << 56
 
+// How many searches run side by side. No answer depends on it.
+fn Graph.search_count(self) -> shares.ShareCount { shares.count_for(@links.cell_count(), most: 8) }
+
 // The search used up max_steps. This is a real group, but there may be a larger one.
 pub data Unconfirmed { largest_found: List<Int> }
 
@@ -19,7 +22,7 @@ Unconfirmed is Shown {
 
 // A largest group. A timetable with no clashes needs at least as many slots as it has courses.
 pub fn Graph.largest_group(self, max_steps: Size = no_step_limit) -> List<Int> fails Unconfirmed {
-  outcome = largest_group.search(@links, @removal, max_steps)
+  outcome = largest_group.search(@links, @removal, max_steps, @search_count())
   group = outcome.courses.map(course => Int(course)).sorted()
   if not outcome.is_complete { fail Unconfirmed { largest_found: group } }
   group
@@ -37,7 +40,7 @@ pub fn Graph.each_group<E>(
   max_steps: Size = no_step_limit,
 ) fails E | OutOfSteps {
   var group = List<Int>()
-  maximal_groups.each(@links, @removal, min_size, max_steps, courses => {
+  maximal_groups.each(@links, @removal, min_size, max_steps, @search_count(), courses => {
     group.clear()
     for course in courses { group.push(course) }
     visit(group)

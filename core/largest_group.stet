@@ -4,7 +4,7 @@ import ./candidates { Candidates }
 import ./links { Links }
 import ./neighborhood { Neighborhood }
 import ./order { Order }
-import ./shares
+import ./shares { ShareCount }
 
 // The courses of the largest group that was found, and whether the search ruled out a larger one.
 pub data Outcome { courses: List<u32>, is_complete: Bool }
@@ -18,13 +18,9 @@ data Branch { depth: Int, member: Int, bound: Int }
 // steps don't depend on the cores.
 const round_size = 256
 
-pub fn search(links: Links, order: Order, max_steps: Size) -> Outcome {
+pub fn search(links: Links, order: Order, max_steps: Size, search_count: ShareCount) -> Outcome {
   var best = greedy_group(links, order), steps_left: Size = max_steps
-  var searches = List.filled_by(
-    shares.count_for(links.cell_count(), most: 8),
-    _ => Search.new(links.course_count()),
-  )
-  search_count = searches.size
+  var searches = List.filled_by(search_count, _ => Search.new(links.course_count()))
 
   // The densest part of the graph comes last, and a large group from it rules out most of the rest.
   centers = order.courses.reversed().into_filtered(center => 1 + links.count_of(center) > best.size)

@@ -10,7 +10,7 @@ import ./links { Links }
 import ./lists { Lists }
 import ./order { Order }
 import ./screening { Screened, screen }
-import ./shares
+import ./shares { ShareCount }
 
 pub data OutOfSteps {}
 
@@ -33,10 +33,10 @@ pub fn each<E>(
   order: Order,
   min_size: Size,
   max_steps: Size,
+  scout_count: ShareCount,
   visit: fn([u32]) fails E,
 ) fails E | OutOfSteps {
   Screened { centers, outsiders } = take screen(links, order, min_size)
-  scout_count = shares.count_for(links.cell_count(), most: 8)
   var scouts =
     List.filled_by(scout_count, _ => Scout { search: Search.new(links.course_count(), min_size) })
   var search = Search.new(links.course_count(), min_size), steps_left: Size = max_steps
@@ -88,7 +88,7 @@ fn Scout.search_ahead(
   order: Order,
   outsiders: Lists,
   centers: [u32],
-  stride: Int,
+  stride: ShareCount,
   max_steps: Size,
 ) {
   @reports.clear()

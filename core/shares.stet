@@ -3,17 +3,15 @@
 // Starting a share on another core costs about as much as visiting a few thousand links.
 const least_work = 16_384
 
+pub type ShareCount = Int where 1 <= it <= 255
+
 // A job's items from 0 up to item_count, in runs of equal length. The last ones may be shorter.
-pub type Shares {
-  item_count: Size,
-  run_length: Int where it >= 1,
-  pub readonly count: Int where it >= 1,
-}
+pub type Shares { item_count: Size, run_length: Int where it >= 1, pub readonly count: ShareCount }
 
 // work is roughly how many links the job visits. A small job gets one share, and so no threads.
-pub fn count_for(work: Int, most: Int) -> Int { max(min(work / least_work, most), 1) }
+pub fn count_for(work: Int, most: u8) -> ShareCount { max(min(work / least_work, most), 1) }
 
-pub fn Shares.new(item_count: Size, work: Int, most: Int) -> Shares {
+pub fn Shares.new(item_count: Size, work: Int, most: u8) -> Shares {
   count = count_for(work, most)
   Shares { item_count, run_length: max(item_count.ceil_div(count), 1), count }
 }

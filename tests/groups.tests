@@ -175,3 +175,17 @@ test "a large listing has every group, in one order however far the other cores 
   graph.each_group(5, group => partial.push(copy group), max_steps: 3000) catch OutOfSteps {} {}
   expect 0 < partial.size < whole.size and whole.starts_with(partial)
 }
+
+test "a large listing stops at exactly its limit of steps" {
+  // Each student takes 16 courses that nobody else does, so each group takes 15 steps to grow.
+  graph = Graph.new(9600, enroll(List.filled_by(600, at => List.filled_by(16, k => at * 16 + k))))
+  expect graph.link_count() > 4 * 16_384
+  for max_steps in [0, 14, 15, 4507, 512 * 15, 513 * 15 - 1, 600 * 15 - 1, 600 * 15] {
+    var group_count = 0, is_complete = true
+    graph.each_group(16, _ => { group_count += 1 }, max_steps) catch OutOfSteps {} {
+      is_complete = false
+    }
+
+    expect group_count == max_steps / 15 and is_complete == (group_count == 600)
+  }
+}
