@@ -30,6 +30,33 @@ fn check_counts(graph: Graph, enrollments: [Enrollment]) {
   }
 }
 
+// Each course has to be a least connected one of those from it on, and hold just its links to them.
+fn check_order(graph: Graph) {
+  order = graph.order()
+  var degrees = List.filled_by(order.size, course => linked_among(graph, course, order).size)
+  for rank, course in order {
+    later = order[rank + 1..]
+    check(later.all(other => degrees[course] <= degrees[other]), "a least connected course is next")
+    linked = linked_among(graph, course, later).sorted()
+    stored = graph.stored_links(course).map(link => link.course).sorted()
+    check(stored == linked, "each link is stored once, with its earlier course")
+    for other in linked { degrees[other] -= 1 }
+  }
+}
+
+fn check_shuffled_rows(graph: Graph, enrollments: [Enrollment]) {
+  var rng = random.new(1)
+  for spacing in [1, 1 << 40] {
+    var rows = enrollments.map(row => Enrollment { ..row, student: row.student * spacing })
+    for _ in 0..50_000 { rows.push(rows[rng.below(rows.size)]) }
+    rng.shuffle(edit rows)
+    check(
+      Graph.new(graph.course_count(), rows).order() == graph.order(),
+      "the rows' order is ignored",
+    )
+  }
+}
+
 fn check_moves(graph: Graph) {
   period = Period { slot_count: 40, penalties: [1000, 16, 8, 4, 2, 1] }
   var rng = random.new(1)
@@ -152,6 +179,8 @@ fn main() {
   enrollments = made_up.enrollments(campus, 1)
   graph = Graph.new(campus.course_count, enrollments)
   check_counts(graph, enrollments)
+  check_order(graph)
+  check_shuffled_rows(graph, enrollments)
   check_moves(graph)
   check_groups(graph)
   check_every_group(graph, 15)

@@ -1,4 +1,5 @@
 import clashes { Enrollment, Graph, Overlap }
+import random
 import clashes/made_up { Campus }
 import ./plain { Model, SmallSchool, enroll, small_course_count, small_enrollments }
 
@@ -67,6 +68,37 @@ test "the order of the enrollments makes no difference" (school: SmallSchool) {
   forward = Graph.new(small_course_count, small_enrollments(school))
   backward = Graph.new(small_course_count, small_enrollments(school.reversed() + school))
   expect forward.order() == backward.order()
+}
+
+// Shuffles the rows, and repeats some of them.
+fn jumbled(rows: [Enrollment], repeat_count: Size, seed: Int) -> List<Enrollment> {
+  var rng = random.new(seed), mixed = copy rows
+  for _ in 0..repeat_count { mixed.push(rows[rng.below(rows.size)]) }
+  rng.shuffle(edit mixed)
+  mixed
+}
+
+// Students whose numbers are close are counted into place, and others are sorted. With a spacing of
+// 12, repeating the rows switches from one way to the other.
+fn expect_same_graph_from_any_rows(campus: Campus, spacing: Int, seed: Int) {
+  rows = made_up.enrollments(campus, seed)
+    .map(row => Enrollment { ..row, student: row.student * spacing })
+  graph = Graph.new(campus.course_count, rows)
+  for repeat_count in [0, rows.size] {
+    other = Graph.new(campus.course_count, jumbled(rows, repeat_count, seed))
+    expect other.order() == graph.order()
+    expect graph.order().all(course => other.stored_links(course) == graph.stored_links(course))
+  }
+}
+
+test "shuffling a campus's rows makes no difference" (seed: Int) {
+  campus = Campus { course_count: 70, student_count: 150, department_size: 10 }
+  for spacing in [1, 12, 1 << 40] { expect_same_graph_from_any_rows(campus, spacing, seed) }
+}
+
+test "shuffling the rows makes no difference to a campus that's built in several shares" {
+  campus = Campus { course_count: 1000, student_count: 12_000 }
+  expect_same_graph_from_any_rows(campus, each(1, 12, 1 << 40), 1)
 }
 
 test "a course that everyone takes keeps a short list" {
