@@ -3,6 +3,7 @@
 // The links are hashed into buckets of one or two, and each bucket has a byte called its pilot,
 // which is chosen so that the bucket's links hash to free cells (Pibiri and Trani, 2021).
 
+import ./buckets { Buckets, no_bucket }
 import ./cells { Link, lane_count }
 
 // A table of up to this many cells is short. It has a fixed number of pilots and a very cheap hash.
@@ -34,131 +35,271 @@ inline fn mixed(course: u32, pilot: u8) -> u32 {
 }
 
 // Maps a hash evenly to a number below the limit.
-inline fn scaled(hash: u32, limit: u32) -> Int { Int((u64(hash) * u64(limit)) >> 32) }
+inline fn scaled(hash: u32, limit: u32) -> Int {
+  claim 0 <= result and (result < limit or limit == 0)
+
+  Int((u64(hash) * u64(limit)) >> 32)
+}
+
+pub fn pilot_count(size: u32) -> u32 {
+  if size <= max_short_size { short_pilot_count } else { long_pilot_count(size) }
+}
+
+inline fn bucket_of(course: u32, size: u32) -> Int {
+  claim result == bucket_for(course, size)
+
+  if size <= max_short_size { short_bucket(course) } else { long_bucket(course, size) }
+}
+
+inline fn cell_of(course: u32, pilot: u8, size: u32) -> Int {
+  claim result == cell_for(course, pilot, size)
+
+  if size <= max_short_size {
+    short_cell(course, pilot, size)
+  } else {
+    long_cell(course, pilot, size)
+  }
+}
+
+// These two hide the hashes from proofs, which only need their ranges.
+pub spec fn bucket_for(course: u32, size: u32) -> Int {
+  opaque
+
+  claim 0 <= result < pilot_count(size)
+
+  if size <= max_short_size { short_bucket(course) } else { long_bucket(course, size) }
+}
+
+pub spec fn cell_for(course: u32, pilot: u8, size: u32) -> Int {
+  opaque
+
+  claim 0 <= result and (result < size or size == 0)
+
+  if size <= max_short_size {
+    short_cell(course, pilot, size)
+  } else {
+    long_cell(course, pilot, size)
+  }
+}
+
+// The one cell that a lookup of this course reads.
+pub spec fn home(course: u32, pilots: [u8], size: u32) -> Int {
+  require pilots.size == pilot_count(size)
+
+  cell_for(course, pilots[bucket_for(course, size)], size)
+}
+
+// Every link is in its home cell, and every other cell is a hole.
+pub spec fn is_table_of(cells: [Link], pilots: [u8], owner: u32, links: [Link]) -> Bool {
+  0 < cells.size <= u32.max_value()
+    and has_no_strays(cells, pilots, u32(cells.size), owner, links)
+    and every link in links {
+      link == hole(owner) or cells[home(link.course, pilots, u32(cells.size))] == link
+    }
+}
+
+spec fn has_no_strays(cells: [Link], pilots: [u8], size: u32, owner: u32, links: [Link]) -> Bool {
+  pilots.size == pilot_count(size) and every at, cell in cells {
+    cell == hole(owner) or (links.has(cell) and home(cell.course, pilots, size) == at)
+  }
+}
+
+// A cell that holds no link names the list's own course, and has no students.
+pub fn hole(owner: u32) -> Link { Link { course: owner, students: 0 } }
 
 // Lays out one list at a time.
 pub type Table {
-  // A cell that holds no link names the list's own course, and has no students.
   pub readonly cells: List<Link> = [],
   pub readonly pilots: List<u8> = [],
-  // The rest is scratch space. A bucket's links are chained together, as are the buckets of each
-  // size.
-  buckets: List<Bucket> = [],
-  next_links: List<u32> = [],
-  last_of_size: List<u32> = [],
+  // The rest is scratch space.
+  buckets: Buckets = Buckets.new(),
   // The links of the bucket that's being placed.
   placing: List<Link> = [],
   // For each cell, the last attempt that wanted it.
   wanted_by: List<Int> = [],
 }
 
-data Bucket { size: u32 = 0, last_link: u32 = 0, next: u32 = 0 }
-
-const no_bucket: u32 = 0xffff_ffff
-
 // A cell that has its link counts as wanted by every attempt.
 const taken = Int.max_value()
 
 // A few more cells than a list of this many links takes on average.
-pub fn likely_size(link_count: Int) -> Int { link_count + link_count / 16 + 1 }
+pub fn likely_size(link_count: u32) -> Int { Int(link_count) + link_count / 16 + 1 }
 
 pub fn Table.new() -> Table { Table {} }
 
 // The links have to lead to different courses, none of them the owner, and each have a student.
 pub fn Table.lay_out(edit self, owner: u32, links: [Link]) {
+  require links.size < 1 << 30
+  claim is_table_of(@cells, @pilots, owner, links)
+
   // Even an empty list needs a cell, for lookups to read.
   var size = u32(links.size + links.size / 32 + 1)
   while not @try_size(owner, links, size) {
+    invariant size > 0
+    decreases u32.max_value() - size
+
     // The last size that fits in a number of vectors is worth a try, as it's quicker to walk.
-    grown = size + size / 32 + 1
-    size = if size < max_short_size { min(grown, (size + 1).round_up(lane_count)) } else { grown }
+    step = size / 32 + 1
+    size += if size < max_short_size { min(step, lane_count - size % lane_count) } else { step }
   }
 }
 
-fn Table.try_size(edit self, owner: u32, links: [Link], size: u32) -> Bool {
-  @cells.clear()
-  @cells.grow_by(size, Link { course: owner, students: 0 })
-  @wanted_by.clear()
-  @wanted_by.grow_by(size, 0)
-  if size <= max_short_size {
-    @fill_buckets(links, short_pilot_count, course => short_bucket(course))
-    @choose_pilots(links, (course, pilot) => short_cell(course, pilot, size))
-  } else {
-    @fill_buckets(links, long_pilot_count(size), course => long_bucket(course, size))
-    @choose_pilots(links, (course, pilot) => long_cell(course, pilot, size))
-  }
-}
-
-inline fn Table.fill_buckets(edit self, links: [Link], count: Int, bucket_of: fn(u32) -> Int) {
-  @buckets.clear()
-  @buckets.grow_by(count, Bucket {})
-  @next_links.grow_to(links.size, 0)
-  var largest: u32 = 0
-  for at, link in links {
-    edit bucket = @buckets[bucket_of(link.course)]
-    @next_links[at] = replace(edit bucket.last_link, u32(at))
-    bucket.size += 1
-    largest = max(largest, bucket.size)
-  }
-
-  @last_of_size.clear()
-  @last_of_size.grow_by(Int(largest) + 1, no_bucket)
-  for at in 0..count {
-    edit bucket = @buckets[at]
-    bucket.next = replace(edit @last_of_size[bucket.size], u32(at))
-  }
+// Whether a bucket's turn came before this point in the chain of those with this many links.
+spec fn is_past(members: [List<u32>], bucket: Int, link_count: Int, at: u32) -> Bool {
+  0 <= bucket < members.size
+    and (members[bucket].size > link_count
+      or (members[bucket].size == link_count and (at == no_bucket or bucket > at)))
 }
 
 // The largest buckets go first, while there's the most room. Returns false if one doesn't fit.
-inline fn Table.choose_pilots(edit self, links: [Link], cell_of: fn(u32, u8) -> Int) -> Bool {
-  @pilots.clear()
-  @pilots.grow_by(@buckets.size, 0)
-  var first_attempt = 0
-  @placing.grow_to(@last_of_size.size, Link { course: 0, students: 0 })
-  for size in reverse 1..@last_of_size.size {
-    edit placing = @placing[..size]
-    var at = @last_of_size[size]
-    while at != no_bucket {
-      var next = @buckets[at].last_link
-      for edit link in placing { link = links[replace(edit next, @next_links[next])] }
+fn Table.try_size(edit self, owner: u32, links: [Link], size: u32) -> Bool {
+  require size > 0, links.size < 1 << 30
+  claim if result { is_table_of(@cells, @pilots, owner, links) }
 
-      pilot = find_pilot(placing, edit @wanted_by, first_attempt, cell_of) else return false
-      first_attempt += pilot
-      for link in placing {
-        cell = cell_of(link.course, pilot)
-        @cells[cell] = link
-        @wanted_by[cell] = taken
+  @cells.clear()
+  @cells.grow_by(size, hole(owner))
+  @wanted_by.clear()
+  @wanted_by.grow_by(size, 0)
+  @pilots.clear()
+  @pilots.grow_by(pilot_count(size), 0)
+  @buckets.fill(links, pilot_count(size), course => bucket_of(course, size))
+  @placing.grow_to(@buckets.last_of_size.size, hole(owner))
+
+  spec members = @buckets.members
+  prove members.size == pilot_count(size)
+  prove every at, list in members {
+    every k in list { k < links.size and bucket_for(links[k].course, size) == at }
+  }
+
+  prove every k, link in links { members[bucket_for(link.course, size)].has(u32(k)) }
+  var first_attempt = 0
+  for count in reverse 1..@buckets.last_of_size.size {
+    invariant @cells.size == size and @wanted_by.size == size
+    invariant has_no_strays(@cells, @pilots, size, owner, links)
+    invariant every k, cell in @cells {
+      cell == hole(owner)
+        or (@wanted_by[k] == taken and members[bucket_for(cell.course, size)].size >= count)
+    }
+
+    invariant every link in links {
+      if link != hole(owner) and members[bucket_for(link.course, size)].size >= count {
+        @cells[home(link.course, @pilots, size)] == link
+      }
+    }
+
+    edit placing = @placing[..count]
+    var at = @buckets.last_of_size[count]
+    while at != no_bucket {
+      invariant @cells.size == size and @wanted_by.size == size
+      invariant at == no_bucket or (at < members.size and members[at].size == count)
+      invariant has_no_strays(@cells, @pilots, size, owner, links)
+      invariant every k, cell in @cells {
+        cell == hole(owner)
+          or (@wanted_by[k] == taken and is_past(members, bucket_for(cell.course, size), count, at))
       }
 
+      invariant every link in links {
+        if link != hole(owner) and is_past(members, bucket_for(link.course, size), count, at) {
+          @cells[home(link.course, @pilots, size)] == link
+        }
+      }
+
+      decreases at +% 1
+
+      @buckets.copy_links(at, links, edit placing)
+      prove every link in placing { links.has(link) and bucket_for(link.course, size) == at }
+      prove every link in links {
+        if bucket_for(link.course, size) == at { placing.has(link) }
+      }
+
+      pilot = find_pilot(placing, edit @wanted_by, first_attempt, size) else return false
+      first_attempt += pilot
+      spec cells_before = @cells
+      spec pilots_before = @pilots
+      place(placing, pilot, size, edit @cells, edit @wanted_by)
+      prove every k, cell in cells_before { cell == hole(owner) or @cells[k] == cell }
       @pilots[at] = pilot
-      at = @buckets[at].next
+      prove every link in links {
+        if link != hole(owner) and is_past(members, bucket_for(link.course, size), count, at) {
+          home(link.course, @pilots, size) == home(link.course, pilots_before, size)
+            and @cells[home(link.course, @pilots, size)] == link
+        }
+      }
+
+      prove every link in links {
+        if bucket_for(link.course, size) == at { @cells[home(link.course, @pilots, size)] == link }
+      }
+
+      at = @buckets.all[at].next
     }
   }
 
   true
 }
 
+spec fn are_apart(bucket: [Link], pilot: u8, size: u32) -> Bool {
+  bucket.all_distinct(link => cell_for(link.course, pilot, size))
+}
+
+inline fn place(bucket: [Link], pilot: u8, size: u32, edit cells: [Link], edit wanted_by: [Int]) {
+  require size > 0, cells.size == size, wanted_by.size == size
+  proved require are_apart(bucket, pilot, size)
+  claim every link in bucket { cells[cell_for(link.course, pilot, size)] == link }
+  claim every k, cell in cells {
+    (cell == (old cells)[k] and wanted_by[k] == (old wanted_by)[k])
+      or (bucket.has(cell) and cell_for(cell.course, pilot, size) == k and wanted_by[k] == taken)
+  }
+
+  for at, link in bucket {
+    invariant every j in 0..at { cells[cell_for(bucket[j].course, pilot, size)] == bucket[j] }
+    invariant every k, cell in cells {
+      (cell == (old cells)[k] and wanted_by[k] == (old wanted_by)[k])
+        or (bucket.has(cell) and cell_for(cell.course, pilot, size) == k and wanted_by[k] == taken)
+    }
+
+    cell = cell_of(link.course, pilot, size)
+    cells[cell] = link
+    wanted_by[cell] = taken
+  }
+}
+
 // A pilot that sends a bucket's links to different free cells. Each attempt has a number of its
 // own, counted from first_attempt, so one that fails has nothing to undo.
-inline fn find_pilot(
-  bucket: [Link],
-  edit wanted_by: [Int],
-  first_attempt: Int,
-  cell_of: fn(u32, u8) -> Int,
-) -> u8? {
+inline fn find_pilot(bucket: [Link], edit wanted_by: [Int], first_attempt: Int, size: u32) -> u8? {
+  require size > 0, wanted_by.size == size
+  claim every k, wanted in old wanted_by { wanted <= wanted_by[k] }
+  claim if result is some(pilot) {
+    are_apart(bucket, pilot, size)
+      and every link in bucket { (old wanted_by)[cell_for(link.course, pilot, size)] != taken }
+  }
+
   if bucket is [only] {
     for pilot in 1..256 {
-      if wanted_by[cell_of(only.course, u8(pilot))] != taken { return u8(pilot) }
+      if wanted_by[cell_of(only.course, u8(pilot), size)] != taken { return u8(pilot) }
     }
 
     return none
   }
 
   for pilot in 1..256 {
+    invariant every k, wanted in old wanted_by { wanted <= wanted_by[k] }
+
     attempt = first_attempt + pilot
     var clashes = 0
-    for link in bucket {
-      edit wanted = wanted_by[cell_of(link.course, u8(pilot))]
+    for at, link in bucket {
+      invariant every k, wanted in old wanted_by { wanted <= wanted_by[k] }
+      invariant 0 <= clashes <= at
+      invariant every j in 0..at {
+        wanted_by[cell_for(bucket[j].course, u8(pilot), size)] >= attempt
+      }
+
+      invariant if clashes == 0 {
+        are_apart(bucket[..at], u8(pilot), size) and every j in 0..at {
+          (old wanted_by)[cell_for(bucket[j].course, u8(pilot), size)] != taken
+        }
+      }
+
+      edit wanted = wanted_by[cell_of(link.course, u8(pilot), size)]
       clashes += Int(wanted >= attempt)
       wanted = max(wanted, attempt)
     }
