@@ -62,7 +62,7 @@ fn Graph.of_parts(take removal: Order, take class_sizes: List<u32>, take links: 
   for course in 0..links.course_count() {
     total_links += links.count_of(course)
     degeneracy = max(degeneracy, links.count_of(course))
-    links.each_cell(course, link => { exam_pair_count += link.students })
+    links.each_cell(course, (_, link) => { exam_pair_count += link.students })
   }
 
   Graph { removal, class_sizes, links, total_links, exam_pair_count, degeneracy }

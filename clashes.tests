@@ -6,10 +6,7 @@ import ./made_up { Campus }
 
 // Two courses with the same students.
 fn twin_courses(students: u32) -> Graph {
-  links = Links.new([1, 0], false, (course, edit list) => {
-    list.clear()
-    if course == 0 { list.push(Link { course: 1, students }) }
-  })
+  links = Links.new([1, 0], false, course => List.filled(1 - course, Link { course: 1, students }))
 
   Graph.of_parts(Order.new([0, 1]), [students, students], links)
 }
@@ -30,16 +27,12 @@ test "the largest score that's allowed can be moved away and back" {
 
 // Every pair of the courses has the most students that a narrow cell can hold.
 fn full_courses(count: Size) -> Graph {
-  links = Links.new(
-    List.filled_by(count, course => u32(count - 1 - course)),
-    true,
-    (course, edit list) => {
-      list.clear()
-      for later in course + 1..count {
-        list.push(Link { course: u32(later), students: max_narrow })
-      }
-    },
-  )
+  links = Links.new(List.filled_by(count, course => u32(count - 1 - course)), true, course => {
+    List.filled_by(count - 1 - course, at => Link {
+      course: u32(course + 1 + at),
+      students: max_narrow,
+    })
+  })
 
   Graph.of_parts(Order.new(List.filled_by(count, c => u32(c))), List.filled(count, u32(0)), links)
 }

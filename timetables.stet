@@ -94,7 +94,7 @@ pub fn Timetable.new(graph: Graph, period: Period, slots: [Int]) -> Timetable fa
   exam_slots = graph.checked_slots(period, slots)
   var loads = Loads.new(graph.course_count(), u32(period.slot_count))
   for course, slot in slots {
-    graph.links.each_cell(course, link => loads.add(link.course, slot, link.students))
+    graph.links.each_cell(course, (_, link) => loads.add(link.course, slot, link.students))
   }
 
   window = graph.window(period)
@@ -153,7 +153,7 @@ pub fn Timetable.move_exam(edit self, course: Int, to: Int) {
 
   @score += @price_move(course, to)
   from = replace(edit @exam_slots[course], u32(to))
-  @graph.links.each_cell(course, link => {
+  @graph.links.each_cell(course, (_, link) => {
     @loads.add(link.course, from, -Int(link.students))
     @loads.add(link.course, to, link.students)
   })

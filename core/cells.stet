@@ -3,6 +3,41 @@
 // One end of a link, and the number of students on it.
 pub data Link { course: u32, students: u32 }
 
+// The students on a list's links to one course.
+pub spec fn students_to(links: [Link], course: Int) -> Int {
+  opaque
+
+  claim result >= 0
+
+  links.sum(link => if link.course == course { Int(link.students) } else { 0 })
+}
+
+// No two links that have students lead to the same course.
+pub spec fn has_no_repeats(links: [Link]) -> Bool {
+  every i, a in links {
+    every j, b in links {
+      i == j or a.course != b.course or a.students == 0 or b.students == 0
+    }
+  }
+}
+
+// In a list with no repeats, students_to just finds a link.
+pub proof fn students_are_on_one_link(links: [Link], course: Int) {
+  require has_no_repeats(links)
+  claim every link in links {
+    if link.course == course and link.students != 0 { students_to(links, course) == link.students }
+  }
+
+  claim students_to(links, course) == 0
+    or any link in links { link.course == course and link.students != 0 }
+
+  unfold students_to(links, course)
+  if links.size > 0 {
+    students_are_on_one_link(links[..links.size - 1], course)
+    unfold students_to(links[..links.size - 1], course)
+  }
+}
+
 // A link in 32 bits, with its course in the low half.
 pub type Narrow = u32
 
@@ -20,7 +55,11 @@ pub inline fn widen(cell: Narrow) -> Link {
   Link { course: cell & max_narrow, students: cell >> 16 }
 }
 
-inline fn narrowed(link: Link) -> Narrow { u32(u16(link.course)) | (u32(u16(link.students)) << 16) }
+inline fn narrowed(link: Link) -> Narrow {
+  claim widen(result) == link
+
+  u32(u16(link.course)) | (u32(u16(link.students)) << 16)
+}
 
 // Only one of the two lists is used. They aren't a variant, so that a lookup's test of its index
 // can also tell which.
@@ -29,31 +68,60 @@ pub type Cells {
   pub readonly narrow: List<Narrow> = [],
   wide: List<Link> = [],
 }
+  claim if @is_narrow { @wide.is_empty() } else { @narrow.is_empty() }
+
+pub spec fn Cells.links(self) -> List<Link> {
+  opaque
+
+  claim result.size == @count()
+
+  if @is_narrow { @narrow.map(cell => widen(cell)) } else { @wide }
+}
 
 // Makes an empty list, with room for this many cells.
 pub fn Cells.new(is_narrow: Bool, room: Int) -> Cells {
+  claim result.count() == 0 and result.is_narrow == is_narrow
+
   var cells = Cells { is_narrow }
   if is_narrow { cells.narrow.reserve_exact(room) } else { cells.wide.reserve_exact(room) }
   cells
 }
 
-pub fn Cells.count(self) -> Int { @narrow.size + @wide.size }
+pub fn Cells.count(self) -> Size { @narrow.size + @wide.size }
 
 pub inline fn Cells.at(self, index: Int) -> Link {
+  claim @links().get(index) == result
+
   if @narrow.get(index) is some(cell) { widen(cell) } else { @wide[index] }
 }
 
-pub inline fn Cells.each(self, start: Int, end: Int, visit: fn(Link)) {
+// Visits each link from start up to end, with its place among those.
+pub inline fn Cells.each(self, start: Int, end: Int, visit: fn(Int, Link)) {
   if @is_narrow {
-    for cell in @narrow[start..end] { visit(widen(cell)) }
+    for at, cell in @narrow[start..end] {
+      prove widen(cell) == @links()[start..end][at]
+      visit(at, widen(cell))
+    }
   } else {
-    for link in @wide[start..end] { visit(link) }
+    for at, link in @wide[start..end] {
+      prove link == @links()[start..end][at]
+      visit(at, link)
+    }
   }
 }
 
 pub fn Cells.extend(edit self, links: [Link]) {
+  claim @links() == (old self).links() + links and @is_narrow == old @is_narrow
+
   if @is_narrow {
-    for link in links { @narrow.push(narrowed(link)) }
+    for at, link in links {
+      invariant @narrow.size == old @narrow.size + at and @narrow[..old @narrow.size] == old @narrow
+      invariant every k in old @narrow.size..@narrow.size {
+        widen(@narrow[k]) == links[k - old @narrow.size]
+      }
+
+      @narrow.push(narrowed(link))
+    }
   } else {
     @wide.extend(links)
   }
@@ -61,6 +129,7 @@ pub fn Cells.extend(edit self, links: [Link]) {
 
 pub fn Cells.append(edit self, more: Cells) {
   require more.is_narrow == @is_narrow
+  claim @links() == (old self).links() + more.links() and @is_narrow == old @is_narrow
 
   @narrow.extend(more.narrow)
   @wide.extend(more.wide)

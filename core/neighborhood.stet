@@ -39,7 +39,7 @@ pub fn Neighborhood.move_to(edit self, links: Links, order: Order, center: Int) 
 
   // A hole stands for the center, which is earlier than every member, and so is sorted to the end.
   @courses.clear()
-  links.each_cell(center, link => @courses.push(~order.ranks[link.course]))
+  links.each_cell(center, (_, link) => @courses.push(~order.ranks[link.course]))
   sort_u32s(edit @courses)
   @courses.truncate(links.count_of(center))
   for member, edit course in @courses {
@@ -133,7 +133,7 @@ simd fn members_in_word(links: Links, course: Int, numbers: [u32], first_number:
 // is kept.
 fn fill_row_singly(edit row: [u64], links: Links, course: Int, numbers: [u32], edit found: [u32]) {
   var count = 0
-  links.each_cell(course, link => {
+  links.each_cell(course, (_, link) => {
     number = numbers[link.course]
     found[count] = number
     count += Int((number != 0) & (link.students != 0))

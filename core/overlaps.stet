@@ -80,7 +80,7 @@ pub inline fn Overlaps.select(self, course: Int, edit links: List<Link>, keep: f
 
   // Which ones pass is hard to predict, so each is written and only then kept.
   var count = 0
-  part.cells.each(part.starts[at], part.starts[at + 1], link => {
+  part.cells.each(part.starts[at], part.starts[at + 1], (_, link) => {
     links[count] = link
     count += Int(keep(link.course))
   })

@@ -21,9 +21,11 @@ pub fn peel(course_count: Size, overlaps: Overlaps) -> Peeled {
   }
 
   order = Order.new(removed)
-  links = Links.new(link_counts, overlaps.is_narrow(), (course, edit list) => {
+  links = Links.new(link_counts, overlaps.is_narrow(), course => {
+    var list = List<Link>()
     rank = order.ranks[course]
     overlaps.select(course, edit list, other => order.ranks[other] > rank)
+    list
   })
 
   Peeled { order, links }

@@ -32,7 +32,9 @@ pub fn Penalties.cost_of_lists(self, links: Links, slots: [u32], start: Int, end
   var total = 0
   for course in start..end {
     penalties = @against(slots[course])
-    links.each_cell(course, link => { total += Int(link.students) * penalties[slots[link.course]] })
+    links.each_cell(course, (_, link) => {
+      total += Int(link.students) * penalties[slots[link.course]]
+    })
   }
 
   total
@@ -43,7 +45,7 @@ pub fn Penalties.change_for_links(self, links: Links, course: Int, slots: [u32],
   before = @against(slots[course])
   after = @against(to)
   var total = 0
-  links.each_cell(course, link => {
+  links.each_cell(course, (_, link) => {
     slot = slots[link.course]
     total += Int(link.students) * (Int(after[slot]) - before[slot])
   })
