@@ -1,7 +1,7 @@
 // Enrollments, grouped both by student and by course. A graph is built from a roster, and doesn't
 // keep it.
 
-import ./lists { Lists }
+import ./lists { Filling, Lists }
 
 // Says that a student takes a course. Any number can stand for a student, and courses are numbered
 // from 0.
@@ -47,11 +47,9 @@ pub fn Roster.new(course_count: Size, enrollments: [Enrollment]) -> Roster fails
   // Students whose numbers are close together can be counted into place, with no sort.
   spread = i128(highest) - i128(lowest)
   by_student = if 0 <= spread < min(2 * enrollments.size, max_count) {
-    by_course = Lists.scattered(class_sizes, (edit classes) => {
-      for row in enrollments { classes.push_front(row.course, u32(row.student - lowest)) }
-    })
-
-    var inverted = by_course.inverted(Int(spread) + 1)
+    var classes = Filling.new(class_sizes)
+    for row in enrollments { classes.push_front(row.course, u32(row.student - lowest)) }
+    var inverted = classes.finish().inverted(Int(spread) + 1)
     inverted.dedup()
     inverted
   } else if enrollments.is_sorted_by(row => row.student) {

@@ -6,7 +6,7 @@
 
 import parallel
 import ./links { Links }
-import ./lists { Lists }
+import ./lists { Filling, Lists }
 import ./neighborhood { Neighborhood }
 import ./order { Order }
 import ./shares { Shares }
@@ -43,14 +43,13 @@ pub fn screen(links: Links, order: Order, min_size: Size) -> Screened {
 
   var sizes = lists.zeros(links.course_count())
   for part in parts { part.joinable.count_items(edit sizes) }
-  outsiders = Lists.scattered(sizes, (edit filling) => {
-    for rank, course in reverse order.courses {
-      (share, at) = shares.locate(rank)
-      for center in parts[share].joinable.at(at) { filling.push_front(center, course) }
-    }
-  })
+  var outsiders = Filling.new(sizes)
+  for rank, course in reverse order.courses {
+    (share, at) = shares.locate(rank)
+    for center in parts[share].joinable.at(at) { outsiders.push_front(center, course) }
+  }
 
-  Screened { centers: parts.flat_map(part => part.centers), outsiders }
+  Screened { centers: parts.flat_map(part => part.centers), outsiders: outsiders.finish() }
 }
 
 // Returns whether a course may be a center, and lists the centers whose groups it may join.
