@@ -10,6 +10,7 @@ part groups, timetables
 
 import parallel
 import ./core/cells
+import ./core/enrollment
 import ./core/largest_group
 import ./core/links { Links }
 import ./core/loads { Loads }
@@ -22,7 +23,7 @@ import ./core/roster { Roster }
 import ./core/shares { Shares }
 import ./core/window { Window }
 
-pub type Enrollment = roster.Enrollment
+pub type Enrollment = enrollment.Enrollment
 pub type BadEnrollments = roster.BadEnrollments
 
 // The far end of a link, and the number of students that the two courses share.

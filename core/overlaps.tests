@@ -1,4 +1,4 @@
-import ./roster { Enrollment }
+import ./enrollment { Enrollment }
 
 test "links are counted against a limit once each, however many students they have" {
   rows = List.filled_by(15, at => Enrollment { student: at / 5, course: at % 5 })
