@@ -85,6 +85,8 @@ takes 2.1 s, and the whole program peaks at 16 MB.
 ## What's proved and what's tested
 Proved, for calls that return:
 - The shared count is the same whichever course is named first.
+- The counts that a graph is built from are exact, a packed list gives back just the links that were
+  put in it, and a lookup finds them. That each link is put in the right list is only tested.
 - `move_exam` puts the exam in the slot that was asked for, and changes the timetable's running score
   by just what `price_move` said. That the running score is the full score is only tested.
 

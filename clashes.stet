@@ -54,7 +54,7 @@ pub fn Graph.new(course_count: Size, enrollments: [Enrollment]) -> Graph fails B
 fn count_students(course_count: Size, enrollments: [Enrollment]) -> (List<u32>, Overlaps)
     fails BadEnrollments {
   classes = Roster.new(course_count, enrollments)
-  class_sizes = List.filled_by(course_count, course => u32(classes.students_in(course).size))
+  class_sizes = List.filled_by(course_count, course => u32(classes.class_size(course)))
   (class_sizes, Overlaps.new(classes))
 }
 

@@ -14,7 +14,7 @@ pub fn peel(course_count: Size, overlaps: Overlaps) -> Peeled {
   var removed = List<u32>(), remaining = List<Link>()
   var link_counts = List.filled(course_count, u32(0))
   while queue.remove_least() is some(course) {
-    overlaps.select(course, edit remaining, other => queue.is_waiting(other))
+    overlaps.select(course, queue.places, queue.removed_count, edit remaining)
     for link in remaining { queue.drop_link(link.course) }
     link_counts[course] = u32(remaining.size)
     removed.push(course)
@@ -23,8 +23,7 @@ pub fn peel(course_count: Size, overlaps: Overlaps) -> Peeled {
   order = Order.new(removed)
   links = Links.new(link_counts, overlaps.is_narrow(), course => {
     var list = List<Link>()
-    rank = order.ranks[course]
-    overlaps.select(course, edit list, other => order.ranks[other] > rank)
+    overlaps.select(course, order.ranks, Int(order.ranks[course]) + 1, edit list)
     list
   })
 

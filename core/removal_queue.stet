@@ -5,9 +5,9 @@ pub type RemovalQueue {
   // The removed courses come first, in the order of their removal. The rest follow, sorted by
   // degree.
   order: List<u32>,
-  removed_count: Size,
+  pub readonly removed_count: Size,
   // Each course's place in order.
-  places: List<u32>,
+  pub readonly places: List<u32>,
   degrees: List<u32>,
   // Where the waiting courses with at least each degree begin. Removals don't update this, so a
   // place among the removed courses stands for the first waiting one.

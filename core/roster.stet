@@ -32,6 +32,9 @@ pub type Roster {
   pub readonly rows: ProofOnly<List<Enrollment>>,
 } where by_course.count() <= max_count
   claim every a in 0..@by_course.count() {
+    @by_course.list(a).size == students_in_both(@rows, a, a)
+  }
+  claim every a in 0..@by_course.count() {
     every b in 0..@by_course.count() {
       times_taken(@by_student, @by_course.list(a), b) == students_in_both(@rows, a, b)
     }
@@ -109,6 +112,10 @@ pub fn Roster.new(course_count: Size, rows: [Enrollment]) -> Roster fails BadEnr
     }
   } by {
     classes_give_counts(students, rows, a, b)
+  }
+
+  prove every a in 0..course_count { by_course.list(a).size == students_in_both(rows, a, a) } by {
+    classes_give_counts(students, rows, a, a)
   }
 
   Roster { by_course, by_student: take students.courses, rows: proof_only(rows) }
@@ -258,6 +265,7 @@ proof fn classes_give_counts(students: Students, rows: [Enrollment], a: Int, b: 
   require students.agree_with(rows), courses.count() <= max_count
 
   claim times_taken(courses, class, b) == students_in_both(rows, a, b)
+  claim if a == b { class.size == students_in_both(rows, a, b) }
 
   prove every at in 0..courses.count() { is_rising(courses.list(at)) }
   prove every at, number in students.own.numbers {
@@ -271,6 +279,7 @@ proof fn classes_give_counts(students: Students, rows: [Enrollment], a: Int, b: 
   lists.holders_have_item(courses, a, 0)
   both = takers(courses, class, b)
   takers_are_counted(courses, class, b)
+  prove if a == b { both.size == class.size } by { unfold takers(courses, class, b) }
   numbers = both.map(student => students.own.numbers.get(student) else 0)
   prove every at, number in students.own.numbers {
     if takes(rows, number, a) and takes(rows, number, b) {
@@ -314,14 +323,76 @@ pub fn Roster.enrollment_count(self) -> Size { @by_course.item_count() }
 
 pub fn Roster.students_in(self, course: Int) -> [u32] { @by_course.at(course) }
 
+pub fn Roster.class_size(self, course: Int) -> Size {
+  claim result == students_in_both(@rows, course, course)
+
+  @students_in(course).size
+}
+
 // The courses are in rising order.
 pub fn Roster.courses_of(self, student: Int) -> [u32] { @by_student.at(student) }
 
-// Visits each course of each student in a course, including that one.
-pub inline fn Roster.each_course_taken_with(self, course: Int, visit: fn(u32)) {
+// Visits the courses of each student in a course, with the student's place in the class.
+pub inline fn Roster.each_student_in(self, course: Int, visit: fn(Int, [u32])) {
   students = @students_in(course)
   for at, student in students {
     if at + 16 < students.size { @by_student.prefetch(students[at + 8], students[at + 16]) }
-    for other in reverse @courses_of(student) { visit(other) }
+    visit(at, @courses_of(student))
   }
+}
+
+// Adds to each course's count the students that it shares with this one. It lists in seen each
+// course whose count rises from 0, and returns how many those are.
+pub fn Roster.count_shared(self, course: Size, edit counts: [u32], edit seen: [u32]) -> Size {
+  proved require course < @course_count() and counts.size == @course_count()
+  claim result <= seen.size
+  claim every other, count in counts {
+    count == (old counts)[other] + students_in_both(@rows, course, other)
+  }
+
+  claim are_new(seen[..result], old counts, counts)
+
+  spec class = @by_course.list(course)
+  var seen_count: Size = 0
+  prove every other in 0..counts.size { times_taken(@by_student, class[..0], other) == 0 }
+  @each_student_in(course, (at, courses) => {
+    invariant seen_count <= seen.size
+    invariant are_new(seen[..seen_count], old counts, counts)
+    invariant every other, count in counts {
+      count == (old counts)[other] + times_taken(@by_student, class[..at], other)
+    }
+
+    spec before = counts
+    for k, other in reverse courses {
+      invariant seen_count <= seen.size
+      invariant are_new(seen[..seen_count], old counts, counts)
+      invariant every each, count in counts {
+        count == before[each] + occurrences(courses[k..], each)
+      }
+
+      // Whether a course is new is hard to predict, so it's always written and only then kept.
+      seen[seen_count] = other
+      seen_count += Int(counts[other] == 0)
+      counts[other] += 1
+    }
+
+    prove every other in 0..counts.size {
+      times_taken(@by_student, class[..at + 1], other)
+        == times_taken(@by_student, class[..at], other) + occurrences(courses, other)
+    }
+  })
+
+  seen_count
+}
+
+// The list has, once each, just the courses whose counts have risen from 0.
+pub spec fn are_new(courses: [u32], before: [u32], counts: [u32]) -> Bool {
+  before.size == counts.size
+    and courses.all_distinct(course => course)
+    and (every course in courses {
+      course < counts.size and before[course] == 0 and counts[course] > 0
+    })
+    and every course, count in counts {
+      count >= before[course] and (count == 0 or before[course] > 0 or includes(courses, course))
+    }
 }
