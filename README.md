@@ -85,14 +85,13 @@ takes 2.1 s, and the whole program peaks at 16 MB.
 ## What's proved and what's tested
 Proved, for calls that return:
 - The shared count is the same whichever course is named first.
-- The counts that a graph is built from are exact, a packed list gives back just the links that were
-  put in it, and a lookup finds them. That each link is put in the right list is only tested.
+- The shared count is exactly the number of students who take both courses.
+- Each link is stored once, with the earlier course.
 - `move_exam` puts the exam in the slot that was asked for, and changes the timetable's running score
   by just what `price_move` said. That the running score is the full score is only tested.
 
 Only tested, against a plain model on generated schools (tests/):
-- The shared count is exact.
-- Each link is stored once, with the earlier course, and each course removed is a least connected one.
+- Each course removed is a least connected one.
 - A score is right, and a move's price is the difference between the two full scores.
 - Every pair in a reported group shares a student, the largest group is a largest one, and
   `each_group` misses and repeats none.

@@ -10,14 +10,14 @@ part groups, timetables
 
 import parallel
 import ./core/cells
-import ./core/enrollment
+import ./core/enrollment { sharing_is_symmetric, students_in_both }
 import ./core/largest_group
-import ./core/links { Links }
+import ./core/links { Links, stored_is_in_row }
 import ./core/loads { Loads }
 import ./core/maximal_groups
 import ./core/order { Order }
 import ./core/overlaps { Overlaps }
-import ./core/peeling { Peeled, peel }
+import ./core/peeling { Peeled, leads_forward, peel }
 import ./core/penalties { Penalties }
 import ./core/roster { Roster }
 import ./core/shares { Shares }
@@ -32,7 +32,6 @@ pub data Overlap { course: Int, students: Int }
 // Courses are numbered from 0.
 pub type Graph {
   removal: Order,
-  // By rank.
   class_sizes: List<u32>,
   links: Links,
   total_links: Size,
@@ -40,25 +39,85 @@ pub type Graph {
   exam_pair_count: Int,
   // The size of the longest list of links.
   pub readonly degeneracy: Size,
-} where removal.ranks.size == links.course_count() <= roster.max_count
+}
+  where removal.ranks.size == links.course_count() <= roster.max_count
+    and class_sizes.size == removal.ranks.size
+  // No course stores a link to an earlier one.
+  claim leads_forward(@links, @removal)
+
+// The students on the link that one course stores to another, or 0 if it stores none.
+pub spec fn Graph.stored(self, owner: Int, other: Int) -> Int { @links.stored(owner, other) }
+
+pub spec fn Graph.is_earlier(self, a: Int, b: Int) -> Bool {
+  0 <= a < @course_count() and 0 <= b < @course_count() and @removal.ranks[a] < @removal.ranks[b]
+}
 
 // The enrollments may be in any order, and one that's repeated counts once.
 pub fn Graph.new(course_count: Size, enrollments: [Enrollment]) -> Graph fails BadEnrollments {
+  spec is_valid = roster.is_valid(course_count, enrollments)
+
+  // Enrollments are refused only for an unknown course, or for passing a 32-bit limit.
+  claim if is_valid { succeeds or fails :too_many_links } else { fails }
+  claim if succeeds { result.course_count() == course_count }
+
+  // The shared count is exact.
+  claim if succeeds {
+    every a in 0..course_count {
+      every b in 0..course_count { result.shared(a, b) == students_in_both(enrollments, a, b) }
+    }
+  }
+
+  // Each link is stored once, with its earlier course.
+  claim if succeeds {
+    every a in 0..course_count {
+      every b in 0..course_count {
+        result.stored(a, b)
+          == if result.is_earlier(a, b) { students_in_both(enrollments, a, b) } else { 0 }
+      }
+    }
+  }
+
   (class_sizes, counted) = count_students(course_count, enrollments)
-  Peeled { order, links } = take peel(course_count, counted)
-  sizes_by_rank = order.courses.map(course => class_sizes[course])
-  Graph.of_parts(order, sizes_by_rank, links)
+  Peeled { order, links } = take peel(counted)
+  graph = Graph.of_parts(order, class_sizes, links)
+  prove every a in 0..course_count {
+    every b in 0..course_count {
+      a == b or graph.stored(a, b) + graph.stored(b, a) == students_in_both(enrollments, a, b)
+    }
+  } by {
+    sharing_is_symmetric(enrollments, a, b)
+  }
+
+  graph
 }
 
 // This is a function of its own so that the roster is freed before the links are packed.
 fn count_students(course_count: Size, enrollments: [Enrollment]) -> (List<u32>, Overlaps)
     fails BadEnrollments {
+  claim if roster.is_valid(course_count, enrollments) {
+    succeeds or fails :too_many_links
+  } else {
+    fails
+  }
+
+  claim if succeeds {
+    result.1.course_count() == course_count
+      and result.1.rows == enrollments
+      and result.0.size == course_count
+      and every course, size in result.0 { size == students_in_both(enrollments, course, course) }
+  }
+
   classes = Roster.new(course_count, enrollments)
   class_sizes = List.filled_by(course_count, course => u32(classes.class_size(course)))
   (class_sizes, Overlaps.new(classes))
 }
 
 fn Graph.of_parts(take removal: Order, take class_sizes: List<u32>, take links: Links) -> Graph {
+  proved require leads_forward(links, removal)
+  claim identical(result.removal, removal)
+    and result.class_sizes == class_sizes
+    and identical(result.links, links)
+
   var total_links = 0, exam_pair_count = 0, degeneracy = 0
   for course in 0..links.course_count() {
     total_links += links.count_of(course)
@@ -77,14 +136,27 @@ pub fn Graph.link_count(self) -> Size { @total_links }
 // The number of students who take both courses. A course shares its whole class with itself.
 pub inline fn Graph.shared(self, a: Int, b: Int) -> Int {
   require 0 <= a < @course_count(), 0 <= b < @course_count()
+  claim result == if a == b { Int(@class_sizes[a]) } else { @stored(a, b) + @stored(b, a) }
+
+  proof {
+    only_earlier_stores(self, a, b)
+    only_earlier_stores(self, b, a)
+  }
 
   (rank_a, rank_b) = (@removal.ranks[a], @removal.ranks[b])
-  if rank_a == rank_b { return @class_sizes[rank_a] }
+  if rank_a == rank_b { return @class_sizes[a] }
 
   is_in_order = rank_a < rank_b
   earlier = if is_in_order { a } else { b }
   later = if is_in_order { b } else { a }
   @links.students(earlier, u32(later))
+}
+
+// So no link is stored at both ends.
+pub proof fn only_earlier_stores(graph: Graph, a: Int, b: Int) {
+  claim graph.is_earlier(a, b) or graph.stored(a, b) == 0
+
+  stored_is_in_row(graph.links, a, b)
 }
 
 pub proof fn shared_is_symmetric(graph: Graph, a: Int, b: Int) {
@@ -93,7 +165,14 @@ pub proof fn shared_is_symmetric(graph: Graph, a: Int, b: Int) {
 }
 
 // The courses in the order of their removal. Each had the fewest links to those that were left.
-pub fn Graph.order(self) -> List<Int> { @removal.courses.map(course => Int(course)) }
+pub fn Graph.order(self) -> List<Int> {
+  claim result.size == @course_count()
+  claim every j in 0..result.size {
+    every i in 0..j { @is_earlier(result[i], result[j]) }
+  }
+
+  @removal.courses.map(course => Int(course))
+}
 
 // The links that are stored with a course, in no particular order. Those are its links to later
 // courses only, so going through every course's list meets each link once.

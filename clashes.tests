@@ -4,10 +4,18 @@ import ./core/cells { Link, max_narrow }
 import ./core/shares { ShareCount }
 import ./made_up { Campus }
 
+fn packed(lists: [List<Link>], is_narrow: Bool) -> Links {
+  Links.new(
+    lists.map(list => u32(list.size)),
+    is_narrow,
+    course => lists[course],
+    proof_only(lists),
+  )
+}
+
 // Two courses with the same students.
 fn twin_courses(students: u32) -> Graph {
-  links = Links.new([1, 0], false, course => List.filled(1 - course, Link { course: 1, students }))
-
+  links = packed([[Link { course: 1, students }].list(), []], false)
   Graph.of_parts(Order.new([0, 1]), [students, students], links)
 }
 
@@ -27,13 +35,14 @@ test "the largest score that's allowed can be moved away and back" {
 
 // Every pair of the courses has the most students that a narrow cell can hold.
 fn full_courses(count: Size) -> Graph {
-  links = Links.new(List.filled_by(count, course => u32(count - 1 - course)), true, course => {
+  lists = List.filled_by(count, course => {
     List.filled_by(count - 1 - course, at => Link {
       course: u32(course + 1 + at),
       students: max_narrow,
     })
   })
 
+  links = packed(lists, true)
   Graph.of_parts(Order.new(List.filled_by(count, c => u32(c))), List.filled(count, u32(0)), links)
 }
 

@@ -87,17 +87,23 @@ pub spec fn is_packing(cells: [Link], owner: Int, list: [Link]) -> Bool {
 }
 
 // list_of gives a course's links, in any order, and link_counts says how many those are. With
-// is_narrow, no course or count can be above max_narrow.
+// is_narrow, no course or count can be above max_narrow. lists tells proofs what list_of gives.
 pub fn Links.new(
   link_counts: [u32],
   is_narrow: Bool,
   list_of: pure fn(Int) -> List<Link>,
+  lists: ProofOnly<List<List<Link>>>,
 ) -> Links {
+  proved require lists.size == link_counts.size
+  proved require every course in 0..link_counts.size {
+    if list_of(course) returns list { list == lists[course] }
+  }
+
   claim result.course_count() == link_counts.size and result.is_narrow() == is_narrow
 
   // A packed list gives back just the links that were put in it.
   claim every course in 0..link_counts.size {
-    is_packing(result.row(course), course, list_of(course))
+    is_packing(result.row(course), course, lists[course])
   }
 
   shares = Shares.new(link_counts.size, link_counts.sum(count => Int(count)), most: 16)
@@ -113,12 +119,12 @@ pub fn Links.new(
     invariant every done in 0..share {
       parts[done].layouts.size == shares.bound(done + 1) - shares.bound(done)
         and every course in shares.bound(done)..shares.bound(done + 1) {
-          is_packing(parts[done].row(course - shares.bound(done)), course, list_of(course))
+          is_packing(parts[done].row(course - shares.bound(done)), course, lists[course])
         }
     }
 
     proof bounds_rise(shares, share)
-    part.pack(shares.start(share), shares.start(share + 1), list_of)
+    part.pack(shares.start(share), shares.start(share + 1), list_of, lists)
   })
 
   cell_count = parts.sum(part => part.cell_count())
@@ -126,13 +132,13 @@ pub fn Links.new(
   for share, part in take parts {
     invariant links.is_narrow() == is_narrow and links.course_count() == shares.bound(share)
     invariant every course in 0..links.course_count() {
-      is_packing(links.row(course), course, list_of(course))
+      is_packing(links.row(course), course, lists[course])
     }
 
     spec before = links
     prove part.layouts.size == shares.bound(share + 1) - shares.bound(share)
     prove every course in shares.bound(share)..shares.bound(share + 1) {
-      is_packing(part.row(course - shares.bound(share)), course, list_of(course))
+      is_packing(part.row(course - shares.bound(share)), course, lists[course])
     }
 
     links.append(part)
@@ -161,15 +167,25 @@ fn Links.empty(is_narrow: Bool, list_count: Size, cell_count: Int) -> Links {
 }
 
 // Fills an empty part with the lists of the courses from start up to end.
-fn Links.pack(edit self, start: Size, end: Size, list_of: pure fn(Int) -> List<Link>) {
-  proved require @layouts.is_empty() and start <= end
+fn Links.pack(
+  edit self,
+  start: Size,
+  end: Size,
+  list_of: pure fn(Int) -> List<Link>,
+  lists: ProofOnly<List<List<Link>>>,
+) {
+  proved require @layouts.is_empty() and start <= end <= lists.size
+  proved require every course in 0..end {
+    if list_of(course) returns list { list == lists[course] }
+  }
+
   claim @layouts.size == end - start
-  claim every course in start..end { is_packing(@row(course - start), course, list_of(course)) }
+  claim every course in start..end { is_packing(@row(course - start), course, lists[course]) }
 
   var table = Table.new()
   for course in start..end {
     invariant @layouts.size == course - start
-    invariant every done in start..course { is_packing(@row(done - start), done, list_of(done)) }
+    invariant every done in start..course { is_packing(@row(done - start), done, lists[done]) }
 
     list = list_of(course)
     table.lay_out(u32(course), list)

@@ -16,7 +16,7 @@ fn numbered(lists: [List<u32>]) -> List<List<Link>> {
 
 fn packed(lists: [List<Link>], is_narrow: Bool) -> Links {
   counts = lists.map(list => u32(list.size))
-  Links.new(counts, is_narrow, course => lists[course])
+  Links.new(counts, is_narrow, course => lists[course], proof_only(lists))
 }
 
 fn expect_exact_lookups(lists: [List<u32>], probes: [u32], is_narrow: Bool = false) {

@@ -71,8 +71,7 @@ spec fn are_courses_of(courses: [u32], student: Int, rows: [Enrollment]) -> Bool
 
 // The rows may be in any order, and one that's repeated counts once.
 pub fn Roster.new(course_count: Size, rows: [Enrollment]) -> Roster fails BadEnrollments {
-  claim succeeds
-    == (course_count <= max_count and rows.size <= max_count and are_known(rows, course_count))
+  claim succeeds == is_valid(course_count, rows)
   claim if succeeds {
     result.course_count() == course_count and result.rows == rows
   }
@@ -121,8 +120,10 @@ pub fn Roster.new(course_count: Size, rows: [Enrollment]) -> Roster fails BadEnr
   Roster { by_course, by_student: take students.courses, rows: proof_only(rows) }
 }
 
-pub spec fn are_known(rows: [Enrollment], course_count: Int) -> Bool {
-  every row in rows { 0 <= row.course < course_count }
+pub spec fn is_valid(course_count: Int, rows: [Enrollment]) -> Bool {
+  course_count <= max_count
+    and rows.size <= max_count
+    and every row in rows { 0 <= row.course < course_count }
 }
 
 spec fn rows_for(rows: [Enrollment], course: Int) -> Int { rows.count(row => row.course == course) }
