@@ -87,12 +87,12 @@ Proved, for calls that return:
 - The shared count is the same whichever course is named first.
 - The shared count is exactly the number of students who take both courses.
 - Each link is stored once, with the earlier course.
-- `move_exam` puts the exam in the slot that was asked for, and changes the timetable's running score
-  by just what `price_move` said. That the running score is the full score is only tested.
+- A move's price is the difference between the two full scores, and the running score is the full
+  score, whether links are taken 16 at a time or singly. A move leaves every other exam where it was.
 
 Only tested, against a plain model on generated schools (tests/):
 - Each course removed is a least connected one.
-- A score is right, and a move's price is the difference between the two full scores.
+- A score is the sum of what each student pays.
 - Every pair in a reported group shares a student, the largest group is a largest one, and
   `each_group` misses and repeats none.
 

@@ -9,19 +9,21 @@ pub module
 part groups, timetables
 
 import parallel
-import ./core/cells
+import ./core/cells { students_to }
+import ./core/costs { lists_cost, loads_cost, row_cost }
 import ./core/enrollment { sharing_is_symmetric, students_in_both }
 import ./core/largest_group
 import ./core/links { Links, stored_is_in_row }
-import ./core/loads { Loads }
+import ./core/loads { Loads, halves_make_loads }
 import ./core/maximal_groups
+import ./core/moves { load_from }
 import ./core/order { Order }
 import ./core/overlaps { Overlaps }
 import ./core/peeling { Peeled, leads_forward, peel }
 import ./core/penalties { Penalties }
 import ./core/roster { Roster }
-import ./core/shares { Shares }
-import ./core/window { Window }
+import ./core/shares { Shares, bounds_rise }
+import ./core/window { Window, can_gather, max_slot_count }
 
 pub type Enrollment = enrollment.Enrollment
 pub type BadEnrollments = roster.BadEnrollments

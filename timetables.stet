@@ -26,25 +26,65 @@ BadTimetable is Shown {
   }
 }
 
+// The full score: each link's students, times the penalty for the gap between its two exams.
+spec fn Graph.full_score(self, by_gap: [u32], slots: [u32]) -> Int {
+  lists_cost(@links, by_gap, slots, @course_count())
+}
+
+// A timetable's slots as the code holds them, with 0s after the last course's.
+spec fn Graph.padded(self, slots: [Int]) -> List<u32> {
+  range_list(0, cells.index_limit(@course_count()))
+    .map(course => u32.of(slots.get(course) else 0) else 0)
+}
+
+spec fn Graph.is_timetable(self, period: Period, slots: [Int]) -> Bool {
+  slots.size == @course_count() and every slot in slots { 0 <= slot < period.slot_count }
+}
+
 // The total penalty of a timetable, which lists each course's slot. Lower is better.
 pub fn Graph.score(self, period: Period, slots: [Int]) -> Int fails BadTimetable {
+  claim if @is_timetable(period, slots) {
+    succeeds or fails :too_many_slots or fails :penalties_too_large
+  } else {
+    fails
+  }
+
+  claim if succeeds { result == @full_score(period.penalties, @padded(slots)) }
+
   penalties = @checked_penalties(period)
   @total_cost(penalties, @window(period), @checked_slots(period, slots))
 }
 
 // Checking the worst score here means that no later sum, score or price can overflow.
 fn Graph.checked_penalties(self, period: Period) -> Penalties fails BadTimetable {
-  if period.slot_count > roster.max_count { fail :too_many_slots }
-  penalties = Penalties.new(period.slot_count, period.penalties)
+  claim if succeeds {
+    result.slot_count == period.slot_count and result.by_gap == period.penalties
+  }
+
+  claim succeeds or fails :too_many_slots or fails :penalties_too_large
+
+  slot_count = u32.of(period.slot_count) else fail :too_many_slots
+  penalties = Penalties.new(slot_count, period.penalties)
   if @exam_pair_count.checked_mul(penalties.largest()) is none { fail :penalties_too_large }
   penalties
 }
 
 // Returns the slots, padded for vector code to index.
 fn Graph.checked_slots(self, period: Period, slots: [Int]) -> List<u32> fails BadTimetable {
+  claim succeeds == @is_timetable(period, slots)
+  claim if succeeds { result.size >= @course_count() and result.size > 0 }
+  claim if succeeds {
+    result == @padded(slots) and @can_index(result, period.slot_count)
+  }
+
   if slots.size != @course_count() { fail :wrong_size(@course_count()) }
-  var padded = List.filled(cells.index_limit(slots.size), u32(0))
+  var padded = List.filled(cells.index_limit(@course_count()), u32(0))
   for course, slot in slots {
+    invariant every k in 0..course { 0 <= slots[k] < period.slot_count }
+    invariant every k, each in padded {
+      each == if k < course { slots[k] } else { 0 }
+    }
+
     if not 0 <= slot < period.slot_count { fail :unknown_slot(Placement { course, slot }) }
     padded[course] = u32(slot)
   }
@@ -52,22 +92,65 @@ fn Graph.checked_slots(self, period: Period, slots: [Int]) -> List<u32> fails Ba
   padded
 }
 
+// The table has a slot of the period for each course, and then its padding.
+spec fn Graph.can_index(self, slots: [u32], slot_count: Int) -> Bool {
+  slots.size == cells.index_limit(@course_count()) and every course, slot in slots {
+    if course < @course_count() { slot < slot_count } else { slot == 0 }
+  }
+}
+
 // The penalties as a vector, or none if this graph and period need the general code.
 fn Graph.window(self, period: Period) -> Window? {
   if @links.is_narrow() { Window.of(period.slot_count, period.penalties) } else { none }
 }
 
+spec fn is_window_on(window: Window?, penalties: Penalties) -> Bool {
+  if window is some(vector) {
+    vector.by_gap == penalties.by_gap and penalties.slot_count <= max_slot_count
+  } else {
+    true
+  }
+}
+
 fn Graph.total_cost(self, penalties: Penalties, window: Window?, slots: [u32]) -> Int {
+  proved require @can_index(slots, penalties.slot_count) and is_window_on(window, penalties)
+  claim result == @full_score(penalties.by_gap, slots)
+
   shares = Shares.new(@course_count(), @link_count(), most: 12)
-  parallel
-    .filled_by(shares.count, share => {
-      (start, end) = (shares.start(share), shares.start(share + 1))
-      match window {
-        some(vector) => vector.cost_of_lists(@links, slots, start, end)
-        none => penalties.cost_of_lists(@links, slots, start, end)
-      }
-    })
-    .sum()
+  parts = parallel.filled_by(
+    shares.count,
+    share => @cost_of_share(penalties, window, slots, shares, share),
+  )
+  var total = 0
+  for share, part in parts {
+    invariant total == lists_cost(@links, penalties.by_gap, slots, shares.bound(share))
+
+    total += part
+  }
+
+  total
+}
+
+// It comes to the same with a window, 16 links at a time, as without one.
+fn Graph.cost_of_share(
+  self,
+  penalties: Penalties,
+  window: Window?,
+  slots: [u32],
+  shares: Shares,
+  share: Int,
+) -> Int {
+  proved require @can_index(slots, penalties.slot_count) and is_window_on(window, penalties)
+  claim result
+    == lists_cost(@links, penalties.by_gap, slots, shares.bound(share + 1))
+      - lists_cost(@links, penalties.by_gap, slots, shares.bound(share))
+
+  (start, end) = (shares.start(share), shares.start(share + 1))
+  proof bounds_rise(shares, share)
+  match window {
+    some(vector) => vector.cost_of_lists(@links, slots, start, end)
+    none => penalties.cost_of_lists(@links, slots, start, end)
+  }
 }
 
 // A timetable whose exams can be moved one at a time.
@@ -84,22 +167,97 @@ pub type Timetable {
   loads: Loads,
   pub readonly score: Int,
 }
+  claim @graph.can_index(@exam_slots, @penalties.slot_count) and is_window_on(@window, @penalties)
+  claim @loads.course_count == @graph.course_count() and @loads.slot_count == @penalties.slot_count
+  claim sums_up(@loads, @graph.links, @exam_slots, @graph.course_count())
+  // The running score is always the full score.
+  claim @score == @graph.full_score(@penalties.by_gap, @exam_slots)
+
+// The loads are those of the lists of the courses below end.
+spec fn sums_up(loads: Loads, links: Links, slots: [u32], end: Int) -> Bool {
+  every course in 0..loads.course_count {
+    every slot in 0..loads.slot_count {
+      loads.load(course, slot) == load_from(links, slots, course, slot, end)
+    }
+  }
+}
+
+// Whether the timetable is for this graph and these penalties.
+pub spec fn Timetable.is_for(self, graph: Graph, period: Period) -> Bool {
+  identical(@graph, graph) and @penalties.by_gap == period.penalties
+}
 
 // slots lists each course's slot. This takes 2 bytes for each pair of a course and a slot, or 4
 // once a course has shared more than 65,535 students with one slot.
 pub fn Timetable.new(graph: Graph, period: Period, slots: [Int]) -> Timetable fails BadTimetable {
   from graph
+  claim if graph.is_timetable(period, slots) {
+    succeeds or fails :too_many_slots or fails :penalties_too_large
+  } else {
+    fails
+  }
+
+  claim if succeeds {
+    result.is_for(graph, period)
+      and result.slot_count() == period.slot_count
+      and result.slots() == slots
+  }
 
   penalties = graph.checked_penalties(period)
   exam_slots = graph.checked_slots(period, slots)
-  var loads = Loads.new(graph.course_count(), u32(period.slot_count))
-  for course, slot in slots {
-    graph.links.each_cell(course, (_, link) => loads.add(link.course, slot, link.students))
-  }
-
+  loads = graph.loads(exam_slots, penalties.slot_count)
   window = graph.window(period)
   score = graph.total_cost(penalties, window, exam_slots)
   Timetable { graph, penalties, window, exam_slots, loads, score }
+}
+
+fn Graph.loads(self, slots: [u32], slot_count: u32) -> Loads {
+  require slots.size >= @course_count()
+  proved require @can_index(slots, slot_count)
+  claim result.course_count == @course_count() and result.slot_count == slot_count
+  claim sums_up(result, @links, slots, @course_count())
+
+  var loads = Loads.new(u32(@course_count()), slot_count)
+  for course in 0..@course_count() {
+    invariant loads.course_count == @course_count() and loads.slot_count == slot_count
+    invariant sums_up(loads, @links, slots, course)
+
+    move_students(edit loads, @links, course, none, slots[course])
+  }
+
+  loads
+}
+
+// Moves a course's students to another slot, in the loads of the later courses that it's linked to.
+inline fn move_students(edit loads: Loads, links: Links, course: Int, from: u32?, to: u32) {
+  proved require (from else 0) < loads.slot_count and to < loads.slot_count
+  claim has_moved(loads, old loads, links.row(course), from, to)
+
+  spec row = links.row(course)
+  links.each_cell(course, (at, link) => {
+    invariant has_moved(loads, old loads, row[..at], from, to)
+
+    prove every other in 0..loads.course_count {
+      students_to(row[..at + 1], other)
+        == students_to(row[..at], other) + if other == link.course { Int(link.students) } else { 0 }
+    }
+
+    if from is some(slot) { loads.add(link.course, slot, -Int(link.students)) }
+    loads.add(link.course, to, link.students)
+  })
+}
+
+spec fn has_moved(loads: Loads, before: Loads, row: [cells.Link], from: u32?, to: u32) -> Bool {
+  loads.course_count == before.course_count
+    and loads.slot_count == before.slot_count
+    and every course in 0..loads.course_count {
+      every slot in 0..loads.slot_count {
+        loads.load(course, slot)
+          == before.load(course, slot)
+            + (if slot == to { students_to(row, course) } else { 0 })
+            - (if from == slot { students_to(row, course) } else { 0 })
+      }
+    }
 }
 
 pub fn Timetable.course_count(self) -> Size { @graph.course_count() }
@@ -108,25 +266,67 @@ pub fn Timetable.slot_count(self) -> Size { @penalties.slot_count }
 
 pub fn Timetable.slot_of(self, course: Int) -> Int {
   require 0 <= course < @course_count()
+  claim result == @slots()[course]
 
   @exam_slots[course]
 }
 
 // Each course's slot.
-pub fn Timetable.slots(self) -> List<Int> { @exam_slots[..@course_count()].map(slot => Int(slot)) }
+pub fn Timetable.slots(self) -> List<Int> {
+  claim result.size == @course_count()
+    and every course, slot in result { slot == @exam_slots[course] }
+
+  @exam_slots[..@course_count()].map(slot => Int(slot))
+}
 
 // How much the score would rise if this exam moved to that slot. An improvement is negative.
 pub inline fn Timetable.price_move(self, course: Int, to: Int) -> Int {
   require 0 <= course < @course_count(), 0 <= to < @slot_count()
+  claim result
+    == @graph.full_score(@penalties.by_gap, @exam_slots.with_item_at(course, u32(to))) - @score
 
+  proof one_exam_gives_price(self, course, u32(to))
   if @window is some(window) and not @loads.has_high() {
     window.change(@graph.links, @loads, @exam_slots, u16(course), u32(to))
   } else {
-    @price_any_move(course, to)
+    @price_any_move(course, u32(to))
   }
 }
 
-fn Timetable.price_any_move(self, course: Int, to: Int) -> Int {
+// What one exam would cost in a slot, going by its own list and its row of loads.
+spec fn Timetable.exam_cost(self, course: Int, slot: Int) -> Int {
+  by_gap = @penalties.by_gap
+  row_cost(@graph.links.row(course), by_gap, @exam_slots, slot)
+    + loads_cost(@loads.lows(course), by_gap, slot, @slot_count())
+    + if @loads.has_high() {
+      loads_cost(@loads.highs(course), by_gap, slot, @slot_count()) * (1 << 16)
+    } else {
+      0
+    }
+}
+
+proof fn one_exam_gives_price(timetable: Timetable, course: Int, to: u32) {
+  spec slots = timetable.exam_slots
+  spec by_gap = timetable.penalties.by_gap
+
+  require 0 <= course < timetable.course_count(), to < timetable.slot_count()
+
+  claim timetable.graph.full_score(by_gap, slots.with_item_at(course, to)) - timetable.score
+    == timetable.exam_cost(course, to) - timetable.exam_cost(course, slots[course])
+
+  (links, limit) = (timetable.graph.links, timetable.slot_count())
+  (low, high) = (timetable.loads.lows(course), timetable.loads.highs(course))
+  only_earlier_stores(timetable.graph, course, course)
+  halves_make_loads(timetable.loads, course)
+  moves.move_changes_lists(links, by_gap, slots, course, to, limit, links.course_count())
+  moves.loads_stand_for_links(links, by_gap, slots, course, to, low, high, limit)
+  moves.loads_stand_for_links(links, by_gap, slots, course, slots[course], low, high, limit)
+}
+
+fn Timetable.price_any_move(self, course: Size, to: u32) -> Int {
+  proved require course < @course_count() and to < @slot_count()
+  claim result == @exam_cost(course, to) - @exam_cost(course, @exam_slots[course])
+
   from = @exam_slots[course]
   if to == from { return 0 }
 
@@ -137,7 +337,7 @@ fn Timetable.price_any_move(self, course: Int, to: Int) -> Int {
   }
 
   if @window is some(window) {
-    return with_high_halves + window.change(@graph.links, @loads, @exam_slots, u16(course), u32(to))
+    return with_high_halves + window.change(@graph.links, @loads, @exam_slots, u16(course), to)
   }
 
   with_low_halves = @penalties.change_for_loads(@loads.low_row(course), from, to)
@@ -151,10 +351,60 @@ pub fn Timetable.move_exam(edit self, course: Int, to: Int) {
   claim @slot_of(course) == to
   claim @score == old @score + (old self).price_move(course, to)
 
+  // Every other exam stays where it was, and the graph and the period don't change.
+  claim @slots() == (old self).slots().with_item_at(course, to)
+  claim identical(@graph, old @graph) and identical(@penalties, old @penalties)
+
   @score += @price_move(course, to)
   from = replace(edit @exam_slots[course], u32(to))
-  @graph.links.each_cell(course, (_, link) => {
-    @loads.add(link.course, from, -Int(link.students))
-    @loads.add(link.course, to, link.students)
-  })
+  prove @exam_slots == (old @exam_slots).with_item_at(course, u32(to))
+  move_students(edit @loads, @graph.links, course, from, u32(to))
+  prove every other in 0..@loads.course_count {
+    every slot in 0..@loads.slot_count {
+      @loads.load(other, slot)
+        == load_from(@graph.links, @exam_slots, other, slot, @graph.course_count())
+    }
+  } by {
+    moves.move_changes_load(
+      @graph.links,
+      old @exam_slots,
+      course,
+      u32(to),
+      other,
+      slot,
+      @graph.course_count(),
+    )
+  }
+}
+
+// A timetable's running score is the one that Graph.score gives its slots.
+pub proof fn running_score_is_full_score(timetable: Timetable, graph: Graph, period: Period) {
+  require timetable.is_for(graph, period)
+  claim if graph.score(period, timetable.slots()) returns score { timetable.score == score }
+
+  prove graph.padded(timetable.slots()) == timetable.exam_slots
+}
+
+// A move's predicted change equals the difference between the two full scores.
+pub proof fn price_is_difference_of_scores(
+  timetable: Timetable,
+  graph: Graph,
+  period: Period,
+  course: Int,
+  to: Int,
+) {
+  spec slots = timetable.slots()
+
+  require timetable.is_for(graph, period)
+  require 0 <= course < timetable.course_count(), 0 <= to < timetable.slot_count()
+
+  claim if graph.score(period, slots) returns before
+      and graph.score(period, slots.with_item_at(course, to)) returns after
+      and timetable.price_move(course, to) returns price {
+    price == after - before
+  }
+
+  prove graph.padded(slots) == timetable.exam_slots
+  prove graph.padded(slots.with_item_at(course, to))
+    == timetable.exam_slots.with_item_at(course, u32(to))
 }

@@ -49,7 +49,30 @@ pub const lane_count = 16
 
 // The size for a table that vector code indexes by course. It's a power of two, so that the bits
 // which a course's number takes are always in range, and a gather needs no test.
-pub fn index_limit(course_count: Size) -> Int { 1 << max(course_count - 1, 0).bit_width() }
+pub fn index_limit(course_count: Size) -> Int {
+  claim result >= course_count and result >= 1
+  claim is_index_limit(result)
+
+  width = max(course_count - 1, 0).bit_width()
+  prove is_index_limit(1 << width) by { cases width }
+  1 << width
+}
+
+// Whether the last narrow index of a table of this size is a mask of low bits.
+pub spec fn is_index_limit(size: Int) -> Bool {
+  size > max_narrow or (size > 0 and (u32(size - 1) & u32(size)) == 0)
+}
+
+// A narrow cell's course, if that's an index of the table whose last narrow index is course_bits.
+pub inline fn course_in(cell: Narrow, course_bits: u32) -> u32 {
+  claim result <= course_bits
+  claim if widen(cell).course <= course_bits <= max_narrow
+      and (course_bits & (course_bits +% 1)) == 0 {
+    result == widen(cell).course
+  } by bits
+
+  cell & course_bits
+}
 
 pub inline fn widen(cell: Narrow) -> Link {
   Link { course: cell & max_narrow, students: cell >> 16 }
