@@ -1,7 +1,8 @@
 // The sets of members that a search within one neighborhood works on.
 
 import masks
-import ./neighborhood { Neighborhood, remove_member }
+import ./bit_sets { remove_member }
+import ./neighborhood { Neighborhood }
 
 // At each depth of a search, the members that could still join the group chosen so far.
 pub type Candidates {

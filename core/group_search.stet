@@ -6,6 +6,7 @@ import ./candidates { Candidates }
 import ./links { Links }
 import ./neighborhood { Neighborhood }
 import ./order { Order }
+import ./peeling { leads_forward }
 
 // A member that's still to be tried at a depth.
 data Branch { depth: Int, member: Int }
@@ -23,8 +24,10 @@ pub type Search {
   excluded: List<List<u32>> = [],
 }
 
-pub fn Search.new(course_count: Size, min_size: Size) -> Search {
-  Search { min_size, around: Neighborhood.new(course_count), candidates: Candidates.new() }
+pub fn Search.new(links: Links, order: Order, min_size: Size) -> Search {
+  proved require leads_forward(links, order)
+
+  Search { min_size, around: Neighborhood.new(links, order), candidates: Candidates.new() }
 }
 
 // Visits each of a center's groups, as its courses in rising order. outsiders has to have every
@@ -38,6 +41,8 @@ pub fn Search.each<E>(
   edit steps_left: Size,
   visit: fn([u32]) fails E,
 ) -> Bool fails E {
+  proved require leads_forward(links, order)
+
   if not @start(links, order, center, outsiders) { return true }
   loop {
     if @examine() {
@@ -56,7 +61,9 @@ pub fn Search.each<E>(
 
 // Sets up the search for the groups whose earliest course is center, or returns false if it's plain
 // that there are none to report.
-fn Search.start(edit self, links: Links, order: Order, center: Int, outsiders: [u32]) -> Bool {
+fn Search.start(edit self, links: Links, order: Order, center: u32, outsiders: [u32]) -> Bool {
+  proved require leads_forward(links, order)
+
   member_count = links.count_of(center)
   @around.move_to(links, order, center)
   @excluded.grow_to(member_count + 1, [])
@@ -71,7 +78,7 @@ fn Search.start(edit self, links: Links, order: Order, center: Int, outsiders: [
   @candidates.reset(@around)
   @branches.clear()
   @group.clear()
-  @group.push(u32(center))
+  @group.push(center)
   true
 }
 

@@ -4,6 +4,7 @@ import ./candidates { Candidates }
 import ./links { Links }
 import ./neighborhood { Neighborhood }
 import ./order { Order }
+import ./peeling { leads_forward }
 import ./shares { ShareCount }
 
 // The courses of the largest group that was found, and whether the search ruled out a larger one.
@@ -19,8 +20,10 @@ data Branch { depth: Int, member: Int, bound: Int }
 const round_size = 256
 
 pub fn search(links: Links, order: Order, max_steps: Size, search_count: ShareCount) -> Outcome {
+  proved require leads_forward(links, order)
+
   var best = greedy_group(links, order), steps_left: Size = max_steps
-  var searches = List.filled_by(search_count, _ => Search.new(links.course_count()))
+  var searches = List.filled_by(search_count, _ => Search.new(links, order))
 
   // The densest part of the graph comes last, and a large group from it rules out most of the rest.
   centers = order.courses.reversed().into_filtered(center => 1 + links.count_of(center) > best.size)
@@ -55,13 +58,17 @@ type Search {
   hopeful: List<Int> = [],
 }
 
-fn Search.new(course_count: Size) -> Search {
-  Search { around: Neighborhood.new(course_count), candidates: Candidates.new() }
+fn Search.new(links: Links, order: Order) -> Search {
+  proved require leads_forward(links, order)
+
+  Search { around: Neighborhood.new(links, order), candidates: Candidates.new() }
 }
 
 // Sets up the search for the groups whose earliest course is center, or returns false if it's plain
 // that none is larger than size_to_beat.
 fn Search.start(edit self, links: Links, order: Order, center: u32, size_to_beat: Int) -> Bool {
+  proved require leads_forward(links, order)
+
   if 1 + links.count_of(center) <= size_to_beat { return false }
   @around.move_to(links, order, center)
 
@@ -111,6 +118,8 @@ fn Search.push_branches(edit self, depth: Int, size_to_beat: Int) {
 
 // A quick first answer, for the search to beat.
 fn greedy_group(links: Links, order: Order) -> List<u32> {
+  proved require leads_forward(links, order)
+
   var group = List<u32>()
   for course in reverse order.courses {
     if group.all(later => links.students(course, later) > 0) { group.push(course) }

@@ -75,6 +75,9 @@ pub spec fn Links.row(self, course: Int) -> List<Link> {
 // The students on the link that one course stores to another, or 0 if it stores none.
 pub spec fn Links.stored(self, owner: Int, other: Int) -> Int { students_to(@row(owner), other) }
 
+// Whether either course stores a link to the other.
+pub spec fn Links.join(self, a: Int, b: Int) -> Bool { @stored(a, b) > 0 or @stored(b, a) > 0 }
+
 // Apart from holes, the cells are just the links of the list.
 pub spec fn is_packing(cells: [Link], owner: Int, list: [Link]) -> Bool {
   opaque

@@ -9,6 +9,7 @@ import ./group_search { Search }
 import ./links { Links }
 import ./lists { Lists }
 import ./order { Order }
+import ./peeling { leads_forward }
 import ./screening { Screened, screen }
 import ./shares { ShareCount }
 
@@ -36,10 +37,12 @@ pub fn each<E>(
   scout_count: ShareCount,
   visit: fn([u32]) fails E,
 ) fails E | OutOfSteps {
+  proved require leads_forward(links, order)
+
   Screened { centers, outsiders } = take screen(links, order, min_size)
   var scouts =
-    List.filled_by(scout_count, _ => Scout { search: Search.new(links.course_count(), min_size) })
-  var search = Search.new(links.course_count(), min_size), steps_left: Size = max_steps
+    List.filled_by(scout_count, _ => Scout { search: Search.new(links, order, min_size) })
+  var search = Search.new(links, order, min_size), steps_left: Size = max_steps
   for round in centers.chunks(round_size) {
     allowed = min(steps_left, scout_steps)
     if scout_count > 1 {
@@ -91,6 +94,8 @@ fn Scout.search_ahead(
   stride: ShareCount,
   max_steps: Size,
 ) {
+  proved require leads_forward(links, order)
+
   @reports.clear()
   @groups.clear()
   var steps_left: Size = max_steps

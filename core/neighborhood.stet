@@ -6,10 +6,14 @@
 import cpu/simd
 import cpu/simd512
 import sorted/numbers { sort_u32s }
+import ./bit_sets {
+  add_member, bits_combine, has_bit, has_member, sets_are_apart, start_of, zero_has_no_bits,
+}
 import ./bit_square { Square, transpose }
-import ./cells { index_limit, lane_count, max_narrow }
-import ./links { Links }
+import ./cells { Link, course_in, index_limit, is_index_limit, lane_count, max_narrow }
+import ./links { Links, stored_is_in_row }
 import ./order { Order }
+import ./peeling { is_forward, leads_forward }
 
 // Vector code reads a list once for each word of a row, which pays only up to this many words.
 const max_vector_width = 3
@@ -27,129 +31,504 @@ pub type Neighborhood {
   pub readonly row_count: Size = 0,
   // Scratch space for fill_row_singly.
   found: List<u32> = [],
+  // The graph and the course that this is a neighborhood of.
+  pub readonly links: ProofOnly<Links>,
+  pub readonly center: u32 = 0,
+} where numbers.size > 0
+  claim is_index_limit(@numbers.size) and all_below(@links, @numbers.size)
+  claim are_numbers_of(@numbers, @courses)
+  claim @courses.size <= min(64 * @width, @row_count)
+  // Every member is linked to the center, and every bit in a member's row stands for a link.
+  claim every course in @courses { @links.join(@center, course) }
+  claim are_real(@rows, @width, @courses, @links)
+
+spec fn all_below(links: Links, limit: Int) -> Bool {
+  every course in 0..links.course_count() {
+    every link in links.row(course) { link.course < limit }
+  }
 }
 
-pub fn Neighborhood.new(course_count: Size) -> Neighborhood {
-  Neighborhood { numbers: List.filled(index_limit(course_count), u32(0)) }
+spec fn are_numbers_of(numbers: [u32], courses: [u32]) -> Bool {
+  every course, number in numbers {
+    number == 0 or (number <= courses.size and courses[number - 1] == course)
+  }
+}
+
+spec fn are_real(rows: [u64], width: Int, courses: [u32], links: Links) -> Bool {
+  every a in 0..courses.size {
+    every b in 0..courses.size {
+      if has_member(rows, start_of(a, width), b) { links.join(courses[a], courses[b]) }
+    }
+  }
+}
+
+pub spec fn Neighborhood.has_same_members(self, other: Neighborhood) -> Bool {
+  identical(@links, other.links)
+    and @center == other.center
+    and @courses == other.courses
+    and @width == other.width
+}
+
+pub fn Neighborhood.new(links: Links, order: Order) -> Neighborhood {
+  proved require leads_forward(links, order)
+
+  Neighborhood {
+    numbers: List.filled(index_limit(order.ranks.size), u32(0)),
+    links: proof_only(links),
+  }
 }
 
 // Makes this the neighborhood of another course. Its members' rows start empty.
-pub fn Neighborhood.move_to(edit self, links: Links, order: Order, center: Int) {
-  for course in @courses { @numbers[course] = 0 }
+pub fn Neighborhood.move_to(edit self, links: Links, order: Order, center: u32) {
+  require order.ranks.size <= @numbers.size
+  proved require leads_forward(links, order)
+  claim identical(@links, links) and @center == center
 
-  // A hole stands for the center, which is earlier than every member, and so is sorted to the end.
-  @courses.clear()
-  links.each_cell(center, (_, link) => @courses.push(~order.ranks[link.course]))
-  sort_u32s(edit @courses)
-  @courses.truncate(links.count_of(center))
-  for member, edit course in @courses {
-    course = order.courses[~course]
+  for at, course in @courses {
+    invariant every each, number in @numbers {
+      number == 0 or (number > at and number == (old @numbers)[each])
+    }
+
+    @numbers[course] = 0
+  }
+
+  list_members(links, order, center, edit @courses)
+  for member, course in @courses {
+    invariant are_numbers_of(@numbers, @courses)
+
     @numbers[course] = u32(member + 1)
   }
 
+  (@links, @center) = (proof_only(links), center)
   @width = @courses.size.ceil_div(64)
   @row_count = @courses.size
   @rows.clear()
   @rows.grow_by(@row_count * @width, 0)
+  proof zero_has_no_bits()
+}
+
+// Replaces courses with those that the center's links lead to, latest first.
+inline fn list_members(links: Links, order: Order, center: u32, edit courses: List<u32>) {
+  proved require leads_forward(links, order)
+  claim every course in courses { links.join(center, course) }
+
+  // A hole stands for the center, which is earlier than every member, and so is sorted to the end.
+  spec row = links.row(center)
+  count = links.count_of(center)
+  courses.clear()
+  links.each_cell(center, (at, link) => {
+    invariant courses.size == at
+      and every k in 0..at { courses[k] == sort_key(row[k], order.ranks) }
+
+    courses.push(u32.max_value() - order.ranks[link.course])
+  })
+
+  spec keys = courses
+  sort_u32s(edit courses)
+  proof links_come_first(row, center, order.ranks, keys, courses)
+  courses.truncate(count)
+  spec kept = courses
+  for at, edit course in courses {
+    invariant every k, each in courses {
+      if k < at { links.join(center, each) } else { each == kept[k] }
+    }
+
+    prove is_key_of_link(course, row, order.ranks)
+    course = order.courses[u32.max_value() - course]
+    proof stored_is_in_row(links, center, course)
+  }
+}
+
+spec fn sort_key(link: Link, ranks: [u32]) -> Int {
+  u32.max_value() - (ranks.get(link.course) else 0)
+}
+
+spec fn is_key_of_link(key: u32, row: [Link], ranks: [u32]) -> Bool {
+  any link in row { link.students != 0 and key == sort_key(link, ranks) }
+}
+
+proof fn links_come_first(row: [Link], center: Int, ranks: [u32], keys: [u32], sorted: [u32]) {
+  require is_forward(row, center, ranks),
+    keys.size == row.size,
+    every k, key in keys { key == sort_key(row[k], ranks) }
+  require is_permutation(sorted, keys), every k in 1..sorted.size { sorted[k - 1] <= sorted[k] }
+  claim every k, key in sorted {
+    if k < row.count(cell => cell.students != 0) { is_key_of_link(key, row, ranks) }
+  }
+
+  limit = u32.max_value() - ranks[center]
+  links_have_low_keys(row, keys, limit)
+  low_keys_come_first(sorted, limit)
+  permutation_has_same_items(sorted, keys)
+  prove sorted.count(key => key < limit) == keys.count(key => key < limit)
+}
+
+proof fn links_have_low_keys(row: [Link], keys: [u32], limit: Int) {
+  require keys.size == row.size, every k, key in keys { (key < limit) == (row[k].students != 0) }
+  claim keys.count(key => key < limit) == row.count(cell => cell.students != 0)
+
+  if row.size > 0 {
+    links_have_low_keys(row[..row.size - 1], keys[..keys.size - 1], limit)
+  }
+}
+
+proof fn low_keys_come_first(sorted: [u32], limit: Int) {
+  require every k in 1..sorted.size { sorted[k - 1] <= sorted[k] }
+  claim every k, each in sorted { (each < limit) == (k < sorted.count(key => key < limit)) }
+
+  if sorted.size > 0 { low_keys_come_first(sorted[..sorted.size - 1], limit) }
 }
 
 // Fills in a member's links to later members, which are in its own list, and returns their number.
-pub fn Neighborhood.link_to_later(edit self, links: Links, member: Int) -> Int {
+pub fn Neighborhood.link_to_later(edit self, links: Links, member: Size) -> Int {
+  require member < @courses.size
+  proved require identical(links, @links)
+  claim @has_same_members(old self)
+
   @fill_row(links, @courses[member], member)
 }
 
 // Finishes the members' rows. Those from linked_from up have to have been through link_to_later.
 pub fn Neighborhood.link_members(edit self, links: Links, linked_from: Int) {
-  for member in 1..linked_from { _ = @link_to_later(links, member) }
+  proved require identical(links, @links)
+  claim @has_same_members(old self)
+
+  for member in 1..linked_from {
+    invariant @has_same_members(old self)
+
+    _ = @link_to_later(links, member)
+  }
 
   // Each link is now in the row of its earlier member, and the later one gets its mirror image.
   for word in 0..@width {
-    for first in word * 64..@courses.size by 64 {
-      var square: Square = [0; 64]
-      for k in 0..min(@courses.size - first, 64) { square[k] = @rows[(first + k) * @width + word] }
+    invariant @has_same_members(old self)
+
+    for block in word..@width {
+      invariant @has_same_members(old self)
+
+      var square = @square_at(block, word)
       transpose(edit square)
-      for k in 0..min(@courses.size - word * 64, 64) {
-        @rows[(word * 64 + k) * @width + first / 64] |= square[k]
+      @add_square(square, word, block)
+    }
+  }
+}
+
+// Every bit of the square stands for a link from a member in this block of 64 to one in that word.
+spec fn is_real_square(
+  square: Square,
+  block: Int,
+  word: Int,
+  courses: [u32],
+  links: Links,
+) -> Bool {
+  every k in 0..64 {
+    every bit in 0..64 {
+      if has_bit(square[k], bit)
+          and courses.get(block * 64 + k) is some(a)
+          and courses.get(word * 64 + bit) is some(b) {
+        links.join(a, b)
       }
     }
   }
 }
 
+inline fn Neighborhood.square_at(self, block: Size, word: Size) -> Square {
+  claim is_real_square(result, block, word, @courses, @links)
+
+  var square: Square = [0; 64]
+  for k in 0..min(@courses.size - block * 64, 64) {
+    invariant every j in 0..k {
+      @rows.get(start_of(block * 64 + j, @width) + word) == square[j]
+    }
+
+    square[k] = @rows[row_start(block * 64 + k, @width) + word]
+  }
+
+  prove every k in 0..min(@courses.size - block * 64, 64) {
+    every bit in 0..64 {
+      has_bit(square[k], bit)
+        == has_member(@rows, start_of(block * 64 + k, @width), word * 64 + bit)
+    }
+  }
+
+  square
+}
+
+inline fn Neighborhood.add_square(edit self, square: Square, block: Size, word: Size) {
+  proved require word < @width and is_real_square(square, block, word, @courses, @links)
+  claim @has_same_members(old self)
+
+  for k in 0..min(@courses.size - block * 64, 64) {
+    invariant are_real(@rows, @width, @courses, @links)
+
+    spec before = @rows
+    at = row_start(block * 64 + k, @width) + word
+    @rows[at] |= square[k]
+    proof bits_combine(before[at], square[k])
+    prove every a in 0..@courses.size {
+      every b in 0..@courses.size {
+        if has_member(@rows, start_of(a, @width), b) {
+          has_member(before, start_of(a, @width), b)
+            or (a == block * 64 + k and b == word * 64 + b % 64 and has_bit(square[k], b % 64))
+        }
+      }
+    } by {
+      sets_are_apart(a, block * 64 + k, @width)
+    }
+  }
+}
+
+pub inline fn row_start(index: Int, width: Size) -> Int {
+  claim result == start_of(index, width)
+
+  index * width
+}
+
 // Adds a row for a course that's earlier than the center, and returns how many members it's linked
 // to.
-pub fn Neighborhood.add_outsider(edit self, links: Links, course: Int) -> Int {
+pub fn Neighborhood.add_outsider(edit self, links: Links, course: u32) -> Int {
+  proved require identical(links, @links)
+  claim @has_same_members(old self)
+
   @rows.grow_by(@width, 0)
   @row_count += 1
+  proof zero_has_no_bits()
   @fill_row(links, course, @row_count - 1)
 }
 
 // Sets a row to the members in a course's list, and returns how many there are.
-inline fn Neighborhood.fill_row(edit self, links: Links, course: Int, index: Int) -> Int {
-  edit row = @rows[index * @width..][..@width]
+inline fn Neighborhood.fill_row(edit self, links: Links, course: u32, index: Size) -> Int {
+  proved require identical(links, @links) and (index >= @courses.size or @courses[index] == course)
+  claim @has_same_members(old self)
+
+  start = row_start(index, @width)
   if links.is_narrow() and @width <= max_vector_width {
-    for at, edit word in row {
-      word = members_in_word(links, course, @numbers, u32(at * 64 + 1))
-    }
+    fill_row_by_vectors(edit @rows[start..start + @width], links, course, @numbers)
   } else {
     @found.grow_to(@courses.size + 1, 0)
-    fill_row_singly(edit row, links, course, @numbers, edit @found)
+    fill_row_singly(edit @rows[start..start + @width], links, course, @numbers, edit @found)
   }
 
-  row.sum(word => word.count_ones())
+  prove has_only_gained(
+    @rows[start..start + @width],
+    (old @rows)[start..start + @width],
+    links.row(course),
+    @numbers,
+  )
+  prove every b in 0..@courses.size {
+    if has_member(@rows, start, b) {
+      has_member(old @rows, start, b) or links.join(course, @courses[b])
+    }
+  } by {
+    prove has_member(@rows[start..start + @width], 0, b)
+      and not has_member((old @rows)[start..start + @width], 0, b)
+    unfold leads_to(links.row(course), @numbers, b + 1)
+    stored_is_in_row(links, course, @courses[b])
+  }
+
+  prove every a in 0..@courses.size {
+    every b in 0..@courses.size {
+      a == index
+        or has_member(@rows, start_of(a, @width), b)
+          == has_member(old @rows, start_of(a, @width), b)
+    }
+  } by {
+    sets_are_apart(a, index, @width)
+  }
+
+  @rows[start..start + @width].sum(word => word.count_ones())
 }
 
-// The bits of the 64 members from first_number up that a course's narrow list leads to.
-simd fn members_in_word(links: Links, course: Int, numbers: [u32], first_number: u32) -> u64 {
+// Whether a list has a link to the member with this number.
+spec fn leads_to(list: [Link], numbers: [u32], number: Int) -> Bool {
+  opaque
+
+  any link in list {
+    link.students != 0 and link.course < numbers.size and numbers[link.course] == number
+  }
+}
+
+// A row has gained only members that the list leads to.
+spec fn has_only_gained(row: [u64], before: [u64], list: [Link], numbers: [u32]) -> Bool {
+  every member in 0..64 * row.size {
+    if has_member(row, 0, member) {
+      has_member(before, 0, member) or leads_to(list, numbers, member + 1)
+    }
+  }
+}
+
+// The list leads to the member for each bit of a word, counting from the first number.
+spec fn leads_to_all(list: [Link], numbers: [u32], first: Int, word: u64) -> Bool {
+  opaque
+
+  every bit in 0..64 {
+    if has_bit(word, bit) { leads_to(list, numbers, first + bit) }
+  }
+}
+
+inline fn fill_row_by_vectors(edit row: [u64], links: Links, course: u32, numbers: [u32]) {
+  require numbers.size > 0, row.size <= max_vector_width
+  proved require is_index_limit(numbers.size) and all_below(links, numbers.size)
+  claim has_only_gained(row, old row, links.row(course), numbers)
+
+  for at in 0..row.size {
+    invariant every done in 0..at {
+      leads_to_all(links.row(course), numbers, done * 64 + 1, row[done])
+    }
+
+    row[at] = members_in_word(links, course, numbers, u8(at * 64 + 1))
+  }
+
+  prove every member in 0..64 * row.size {
+    if has_member(row, 0, member) { leads_to(links.row(course), numbers, member + 1) }
+  } by {
+    unfold leads_to_all(links.row(course), numbers, member / 64 * 64 + 1, row[member / 64])
+  }
+}
+
+// The bits of the 64 members from first up that a course's narrow list leads to.
+simd fn members_in_word(links: Links, course: u32, numbers: [u32], first: u8) -> u64 {
+  spec list = links.row(course)
+
   require numbers.size > 0
+  proved require is_index_limit(numbers.size) and all_below(links, numbers.size)
+  claim leads_to_all(list, numbers, first, result)
 
   simd.enable_gathers()
   simd512.enable()
   course_bits = u32(min(numbers.size - 1, max_narrow))
+  prove (course_bits & (course_bits +% 1)) == 0
   (cells, size) = links.padded_cells(course)
   var low = [u32(0); lane_count], high = [u32(0); lane_count], at = 0
+  prove are_halves(list, numbers, first, 0, 0) by { zero_has_no_bits() }
   while at < size {
+    invariant at >= 0
+    invariant every k in 0..lane_count { are_halves(list, numbers, first, low[k], high[k]) }
+
     vector = cells[at..at + lane_count]
     left = u32(size - at)
     var found = [u32(0); lane_count]
-    for k in 0..lane_count { found[k] = numbers[vector[k] & course_bits] }
     for k in 0..lane_count {
+      invariant every j in 0..k { at + j >= size or found[j] == numbers[list[at + j].course] }
+
+      found[k] = numbers[course_in(vector[k], course_bits)]
+    }
+
+    for k in 0..lane_count {
+      invariant every j in 0..lane_count { are_halves(list, numbers, first, low[j], high[j]) }
+
       // A number below the first wraps around, and so is past the last.
-      place = found[k] -% first_number
-      bit = if (u32(k) < left) & (vector[k] > max_narrow) { u32(1) << (place & 31) } else { 0 }
-      low[k] |= if place < 32 { bit } else { 0 }
-      high[k] |= if (place >> 5) == 1 { bit } else { 0 }
+      place = found[k] -% u32(first)
+      is_link = (u32(k) < left) & (vector[k] > max_narrow)
+      prove if is_link {
+        list[at + k].students != 0 and leads_to(list, numbers, found[k])
+      }
+
+      proof place_joins_halves(list, numbers, first, low[k], high[k], place, is_link)
+      (low[k], high[k]) = with_place(low[k], high[k], place, is_link)
     }
 
     at += lane_count
   }
 
   var all_low: u32 = 0, all_high: u32 = 0
-  for k in 0..lane_count { all_low |= low[k] }
-  for k in 0..lane_count { all_high |= high[k] }
-  u64(all_low) | (u64(all_high) << 32)
+  for k in 0..lane_count {
+    invariant are_halves(list, numbers, first, all_low, all_high)
+
+    proof halves_combine(list, numbers, first, all_low, all_high, low[k], high[k])
+    all_low |= low[k]
+    all_high |= high[k]
+  }
+
+  word_of(all_low, all_high)
+}
+
+inline fn word_of(low: u32, high: u32) -> u64 { u64(low) | (u64(high) << 32) }
+
+// Sets a link's bit in the two halves of a word, if its place is in that word.
+inline fn with_place(low: u32, high: u32, place: u32, is_link: Bool) -> (u32, u32) {
+  claim every at in 0..64 {
+    has_bit(word_of(result.0, result.1), at)
+      == (has_bit(word_of(low, high), at) or (is_link and at == place))
+  } by bits
+
+  bit = if is_link { u32(1) << (place & 31) } else { 0 }
+  (low | if place < 32 { bit } else { 0 }, high | if (place >> 5) == 1 { bit } else { 0 })
+}
+
+spec fn are_halves(list: [Link], numbers: [u32], first: Int, low: u32, high: u32) -> Bool {
+  opaque
+
+  leads_to_all(list, numbers, first, word_of(low, high))
+}
+
+proof fn place_joins_halves(
+  list: [Link],
+  numbers: [u32],
+  first: Int,
+  low: u32,
+  high: u32,
+  place: u32,
+  is_link: Bool,
+) {
+  spec after = with_place(low, high, place, is_link)
+
+  require are_halves(list, numbers, first, low, high)
+  require if is_link and place < 64 { leads_to(list, numbers, first + place) }
+
+  claim are_halves(list, numbers, first, after.0, after.1)
+}
+
+proof fn halves_combine(
+  list: [Link],
+  numbers: [u32],
+  first: Int,
+  low: u32,
+  high: u32,
+  more_low: u32,
+  more_high: u32,
+) {
+  require are_halves(list, numbers, first, low, high),
+    are_halves(list, numbers, first, more_low, more_high)
+  claim are_halves(list, numbers, first, low | more_low, high | more_high)
+
+  prove word_of(low | more_low, high | more_high)
+    == (word_of(low, high) | word_of(more_low, more_high)) by bits
+
+  bits_combine(word_of(low, high), word_of(more_low, more_high))
 }
 
 // Which links lead to members is hard to predict, so every number is written and only a member's
 // is kept.
-fn fill_row_singly(edit row: [u64], links: Links, course: Int, numbers: [u32], edit found: [u32]) {
+fn fill_row_singly(edit row: [u64], links: Links, course: u32, numbers: [u32], edit found: [u32]) {
+  claim has_only_gained(row, old row, links.row(course), numbers)
+
   var count = 0
   links.each_cell(course, (_, link) => {
+    invariant 0 <= count <= found.size
+    invariant every k in 0..count { leads_to(links.row(course), numbers, found[k]) }
+
     number = numbers[link.course]
+    prove if link.students != 0 { leads_to(links.row(course), numbers, number) }
     found[count] = number
     count += Int((number != 0) & (link.students != 0))
   })
 
-  for number in found[..count] { add_member(edit row, Int(number) - 1) }
+  for number in found[..count] {
+    invariant has_only_gained(row, old row, links.row(course), numbers)
+
+    add_member(edit row, Int(number) - 1)
+  }
 }
 
-pub fn Neighborhood.row(self, index: Int) -> [u64] { @rows[index * @width..][..@width] }
+pub fn Neighborhood.row(self, index: Int) -> [u64] {
+  claim result.size == @width
+  claim every at, word in result { @rows.get(start_of(index, @width) + at) == word }
+
+  start = row_start(index, @width)
+  @rows[start..start + @width]
+}
 
 pub fn Neighborhood.is_linked(self, index: Int, member: Int) -> Bool {
-  ((@rows[index * @width + (member >> 6)] >> (member & 63)) & 1) == 1
-}
-
-fn add_member(edit set: [u64], member: Int) { set[member >> 6] |= u64(1) << (member & 63) }
-
-pub fn remove_member(edit set: [u64], member: Int) {
-  set[member >> 6] &= ~(u64(1) << (member & 63))
+  ((@rows[row_start(index, @width) + (member >> 6)] >> (member & 63)) & 1) == 1
 }

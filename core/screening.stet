@@ -9,6 +9,7 @@ import ./links { Links }
 import ./lists { Filling, Lists }
 import ./neighborhood { Neighborhood }
 import ./order { Order }
+import ./peeling { leads_forward }
 import ./shares { Shares }
 
 // A course with more links than this passes unexamined. Examining it takes time that grows with
@@ -26,9 +27,11 @@ pub data Screened {
 data Part { centers: List<u32> = [], joinable: Lists = Lists.new() }
 
 pub fn screen(links: Links, order: Order, min_size: Size) -> Screened {
+  proved require leads_forward(links, order)
+
   shares = Shares.new(links.course_count(), links.cell_count(), most: 16)
   parts = parallel.filled_by(shares.count, share => {
-    var part = Part {}, around = Neighborhood.new(links.course_count()), joinable = List<u32>()
+    var part = Part {}, around = Neighborhood.new(links, order), joinable = List<u32>()
     for course in order.courses[shares.start(share)..shares.start(share + 1)] {
       joinable.clear()
       if examine(links, order, course, min_size, edit around, edit joinable) {
@@ -61,6 +64,8 @@ fn examine(
   edit around: Neighborhood,
   edit joinable: List<u32>,
 ) -> Bool {
+  proved require leads_forward(links, order)
+
   if 1 + links.count_of(course) < min_size { return false }
   if min_size <= 2 or links.count_of(course) > max_examined {
     links.each_link(course, link => joinable.push(link.course))
