@@ -83,19 +83,32 @@ bench/terms.stet is a registrar's work for ten terms of the smaller size. The pa
 takes 2.1 s, and the whole program peaks at 16 MB.
 
 ## What's proved and what's tested
-Proved, for calls that return:
-- The shared count is the same whichever course is named first.
-- The shared count is exactly the number of students who take both courses.
-- Each link is stored once, with the earlier course.
-- A move's price is the difference between the two full scores, and the running score is the full
-  score, whether links are taken 16 at a time or singly. A move leaves every other exam where it was.
+Proved, for calls that return (`stet prove --list-claims` has the exact words):
+- **The shared count is exact.** It's the number of different students who are in both courses, and
+  the same whichever is named first. Enrollments are refused only for an unknown course, or as too
+  many. That `too_many_links` comes at just the right number is only tested.
+- **Each link is stored once,** with its earlier course. A packed list has just the links that were
+  put in it, and a lookup finds what a walk of the list would. Copying a list out, in
+  `stored_links`, is only tested.
+- **A move's price is the difference between the two full scores,** and a timetable's running score
+  is always the full score. A move puts one exam where it was asked to, and leaves the rest alone.
+- **A score is each link's students times the penalty for its gap,** added up. Scores and prices are
+  the same 16 links at a time as singly.
+- **Every pair in a reported group shares a student.** That covers `largest_group`, even when it runs
+  out of steps. For `each_group` it covers each group that passes through `group_search.report`. That
+  nothing goes round that, and the last copy into `visit`'s list, are only tested.
 
 Only tested, against a plain model on generated schools (tests/):
-- Each course removed is a least connected one.
-- A score is the sum of what each student pays.
-- Every pair in a reported group shares a student, the largest group is a largest one, and
-  `each_group` misses and repeats none.
+- Each course removed is a least connected one, and the order doesn't depend on that of the rows.
+- `link_count` and `degeneracy` are right, and penalties are refused only if a score could overflow.
+- The largest group is a largest one, `each_group` misses and repeats none, and a group's courses are
+  in rising order.
+- A search stops at just its `max_steps`, however many others run ahead of it.
 
-test/full_size.stet also checks every count, a million moves and every group of 15 or more at 5,000
-courses, on real threads.
-Indexes and sums that the compiler can't show to be safe are checked at run time.
+test/full_size.stet also checks every count, the order, shuffled rows, a million moves and every
+group of 15 or more at 5,000 courses, on real threads.
+
+Checked at run time, with a panic if they fail:
+- The order has each course once, on every call of `Graph.new`.
+- Indexes and sums that the compiler can't show to be safe. `stet add` says how many those are. The
+  package isn't proved never to panic.

@@ -11,6 +11,7 @@ part groups, timetables
 import parallel
 import ./core/cells { students_to }
 import ./core/costs { lists_cost, loads_cost, row_cost }
+import ./core/descent
 import ./core/enrollment { sharing_is_symmetric, students_in_both }
 import ./core/largest_group
 import ./core/links { Links, stored_is_in_row }

@@ -20,10 +20,32 @@ Unconfirmed is Shown {
   }
 }
 
+// Every pair of the courses is linked.
+pub spec fn Graph.all_clash(self, courses: [Int]) -> Bool {
+  every j in 0..courses.size {
+    every i in 0..j { @links.join(courses[i], courses[j]) }
+  }
+}
+
+// Two of a group's courses are different ones, and really share a student.
+pub proof fn pairs_in_a_group_share(graph: Graph, group: [Int], i: Int, j: Int) {
+  require graph.all_clash(group), 0 <= i < j < group.size
+  claim group[i] != group[j] and graph.shared(group[i], group[j]) > 0
+
+  only_earlier_stores(graph, group[i], group[j])
+  only_earlier_stores(graph, group[j], group[i])
+}
+
 // A largest group. A timetable with no clashes needs at least as many slots as it has courses.
 pub fn Graph.largest_group(self, max_steps: Size = no_step_limit) -> List<Int> fails Unconfirmed {
+  claim if succeeds { @all_clash(result) }
+  claim if fails Unconfirmed { largest_found } { @all_clash(largest_found) }
+
   outcome = largest_group.search(@links, @removal, max_steps, @search_count())
-  group = outcome.courses.map(course => Int(course)).sorted()
+  spec found = outcome.courses
+  sorted = outcome.courses.sorted()
+  proof descent.order_keeps_group(@links, sorted, found)
+  group = sorted.map(course => Int(course))
   if not outcome.is_complete { fail Unconfirmed { largest_found: group } }
   group
 }

@@ -2,23 +2,17 @@
 // with a pivot. A coloring cuts off those that are too small.
 
 import sorted/numbers { sort_u32s }
-import ./candidates { Candidates }
+import ./descent { Descent, is_group, order_keeps_group }
 import ./links { Links }
 import ./neighborhood { Neighborhood }
 import ./order { Order }
 import ./peeling { leads_forward }
 
-// A member that's still to be tried at a depth.
-data Branch { depth: Int, member: Int }
-
 pub type Search {
   min_size: Size,
   around: Neighborhood,
-  candidates: Candidates,
-  // The center, and then the member that was chosen at each depth.
-  group: List<u32> = [],
+  descent: Descent = Descent.new(),
   sorted: List<u32> = [],
-  branches: List<Branch> = [],
   // At each depth, the rows that are linked to the whole group but whose groups are listed
   // elsewhere.
   excluded: List<List<u32>> = [],
@@ -27,12 +21,12 @@ pub type Search {
 pub fn Search.new(links: Links, order: Order, min_size: Size) -> Search {
   proved require leads_forward(links, order)
 
-  Search { min_size, around: Neighborhood.new(links, order), candidates: Candidates.new() }
+  Search { min_size, around: Neighborhood.new(links, order) }
 }
 
 // Visits each of a center's groups, as its courses in rising order. outsiders has to have every
 // earlier course that could join one. Returns false if the steps run out first.
-pub fn Search.each<E>(
+pub inline fn Search.each<E>(
   edit self,
   links: Links,
   order: Order,
@@ -45,17 +39,21 @@ pub fn Search.each<E>(
 
   if not @start(links, order, center, outsiders) { return true }
   loop {
+    invariant @descent.is_sound(@around) and identical(@around.links, links)
+
     if @examine() {
       @sorted.clear()
-      @sorted.extend(@group)
+      @sorted.extend(@descent.group)
       sort_u32s(edit @sorted)
-      visit(@sorted)
+      proof order_keeps_group(links, @sorted, @descent.group)
+      report(proof_only(links), @sorted, visit)
     }
 
-    branch = @branches.pop() else return true
+    branch = @descent.branches.last() else return true
     if steps_left == 0 { return false }
     steps_left -= 1
-    @take_branch(branch)
+    @exclude(branch.depth, branch.member)
+    @descent.take_branch(@around)
   }
 }
 
@@ -63,6 +61,9 @@ pub fn Search.each<E>(
 // that there are none to report.
 fn Search.start(edit self, links: Links, order: Order, center: u32, outsiders: [u32]) -> Bool {
   proved require leads_forward(links, order)
+  claim if result {
+    @descent.is_sound(@around) and identical(@around.links, links)
+  }
 
   member_count = links.count_of(center)
   @around.move_to(links, order, center)
@@ -75,19 +76,12 @@ fn Search.start(edit self, links: Links, order: Order, center: u32, outsiders: [
   }
 
   @around.link_members(links, member_count)
-  @candidates.reset(@around)
-  @branches.clear()
-  @group.clear()
-  @group.push(center)
+  @descent.start(@around)
   true
 }
 
-fn Search.take_branch(edit self, branch: Branch) {
-  Branch { depth, member } = branch
-  @candidates.choose(@around, depth, member)
-  @group.truncate(1 + depth)
-  @group.push(@around.courses[member])
-
+// Narrows the excluded rows to those that are linked to a member that has just joined the group.
+fn Search.exclude(edit self, depth: Size, member: Int) {
   @excluded.edit_two(depth, depth + 1, (edit here, edit deeper) => {
     deeper.clear()
     for row in here {
@@ -100,31 +94,34 @@ fn Search.take_branch(edit self, branch: Branch) {
 
 // Returns true if the group is one to report. If it can still grow, this pushes its branches.
 fn Search.examine(edit self) -> Bool {
-  depth = @group.size - 1
-  needed = @min_size - @group.size
-  count = @candidates.count(depth)
+  proved require @descent.is_sound(@around)
+  claim @descent.is_sound(@around) and identical(@around, old @around)
+
+  depth = @descent.group.size - 1
+  needed = @min_size - @descent.group.size
+  count = @descent.candidates.count(depth)
   if count < needed { return false }
   if count == 0 { return @excluded[depth].is_empty() }
 
   // There are two sets of branches that miss nothing, and the smaller is kept. The first is the
   // candidates whose color is at least the number needed, since the rest can't supply that many.
-  start = @branches.size
+  start = @descent.branches.size
   if needed > 1 {
-    @candidates.color(@around, depth, (member, color) => {
-      if color >= needed { @branches.push(Branch { depth, member }) }
-    })
-
-    if @branches.size == start { return false }
+    @descent.branch_by_color(@around, @min_size - 1)
+    if @descent.branches.size == start { return false }
   }
 
   // The second is those that aren't linked to a pivot, since it could join any group of the rest.
-  (pivot, linked_count) = @candidates.best_linked(@around, depth, @excluded[depth])
-  if needed > 1 and @branches.size - start < count - linked_count { return false }
-  @branches.truncate(start)
-  @candidates.each_outside(depth, @around.row(pivot), member => @branches.push(Branch {
-    depth,
-    member,
-  }))
-
+  (pivot, linked_count) = @descent.candidates.best_linked(@around, depth, @excluded[depth])
+  if needed > 1 and @descent.branches.size - start < count - linked_count { return false }
+  @descent.keep_branches(start)
+  @descent.branch_outside(@around, pivot)
   false
+}
+
+// Every group that's listed goes through here, so each is proved to be real.
+pub inline fn report<E>(links: ProofOnly<Links>, group: [u32], visit: fn([u32]) fails E) fails E {
+  proved require is_group(links, group)
+
+  visit(group)
 }

@@ -1,6 +1,6 @@
 // Finds a largest clique by branch and bound, with a coloring as the bound (Tomita and Seki, 2003).
 
-import ./candidates { Candidates }
+import ./descent { Descent, is_group }
 import ./links { Links }
 import ./neighborhood { Neighborhood }
 import ./order { Order }
@@ -10,10 +10,6 @@ import ./shares { ShareCount }
 // The courses of the largest group that was found, and whether the search ruled out a larger one.
 pub data Outcome { courses: List<u32>, is_complete: Bool }
 
-// A member that's still to be tried at a depth, and the largest size of group that it could lead
-// to.
-data Branch { depth: Int, member: Int, bound: Int }
-
 // Nearly every center can be ruled out without a step. That's done for this many at a time, on
 // several cores, and the few that are left are searched in order. So the answer and the number of
 // steps don't depend on the cores.
@@ -21,6 +17,7 @@ const round_size = 256
 
 pub fn search(links: Links, order: Order, max_steps: Size, search_count: ShareCount) -> Outcome {
   proved require leads_forward(links, order)
+  claim is_group(links, result.courses)
 
   var best = greedy_group(links, order), steps_left: Size = max_steps
   var searches = List.filled_by(search_count, _ => Search.new(links, order))
@@ -28,6 +25,8 @@ pub fn search(links: Links, order: Order, max_steps: Size, search_count: ShareCo
   // The densest part of the graph comes last, and a large group from it rules out most of the rest.
   centers = order.courses.reversed().into_filtered(center => 1 + links.count_of(center) > best.size)
   for round in centers.chunks(round_size) {
+    invariant is_group(links, best)
+
     size_to_beat = best.size
     searches.parallel_each((first, edit search) => {
       search.hopeful.clear()
@@ -37,6 +36,8 @@ pub fn search(links: Links, order: Order, max_steps: Size, search_count: ShareCo
     })
 
     for at in searches.flat_map(search => search.hopeful).sorted() {
+      invariant is_group(links, best)
+
       edit search = searches[0]
       if not search.start(links, order, round[at], best.size) { continue }
       if not search.finish(edit best, edit steps_left) {
@@ -50,10 +51,7 @@ pub fn search(links: Links, order: Order, max_steps: Size, search_count: ShareCo
 
 type Search {
   around: Neighborhood,
-  candidates: Candidates,
-  // The center, and then the member that was chosen at each depth.
-  group: List<u32> = [],
-  branches: List<Branch> = [],
+  descent: Descent = Descent.new(),
   // The places in this round of the centers that couldn't be ruled out.
   hopeful: List<Int> = [],
 }
@@ -61,13 +59,16 @@ type Search {
 fn Search.new(links: Links, order: Order) -> Search {
   proved require leads_forward(links, order)
 
-  Search { around: Neighborhood.new(links, order), candidates: Candidates.new() }
+  Search { around: Neighborhood.new(links, order) }
 }
 
 // Sets up the search for the groups whose earliest course is center, or returns false if it's plain
 // that none is larger than size_to_beat.
 fn Search.start(edit self, links: Links, order: Order, center: u32, size_to_beat: Int) -> Bool {
   proved require leads_forward(links, order)
+  claim if result {
+    @descent.is_sound(@around) and identical(@around.links, links)
+  }
 
   if 1 + links.count_of(center) <= size_to_beat { return false }
   @around.move_to(links, order, center)
@@ -82,46 +83,43 @@ fn Search.start(edit self, links: Links, order: Order, center: u32, size_to_beat
   if most < needed { return false }
 
   @around.link_members(links, needed)
-  @candidates.reset(@around)
-  @group.clear()
-  @group.push(center)
-  @branches.clear()
-  @push_branches(0, size_to_beat)
-  not @branches.is_empty()
+  @descent.start(@around)
+  @descent.branch_by_color(@around, size_to_beat)
+  not @descent.branches.is_empty()
 }
 
 // Replaces best with each larger group that it finds. Returns false if the steps run out.
 fn Search.finish(edit self, edit best: List<u32>, edit steps_left: Size) -> Bool {
-  while @branches.pop() is some(Branch { depth, member, bound }) {
-    if bound <= best.size { continue }
+  proved require @descent.is_sound(@around) and is_group(@around.links, best)
+  claim is_group(old @around.links, best)
+
+  while @descent.branches.last()?.bound is some(bound) {
+    invariant @descent.is_sound(@around) and is_group(@around.links, best)
+    decreases (steps_left, @descent.branches.size)
+
+    if bound <= best.size {
+      @descent.keep_branches(@descent.branches.size - 1)
+      continue
+    }
+
     if steps_left == 0 { return false }
     steps_left -= 1
-
-    @candidates.choose(@around, depth, member)
-    @group.truncate(1 + depth)
-    @group.push(@around.courses[member])
-    if @group.size > best.size { best = copy @group }
-    @push_branches(depth + 1, best.size)
+    @descent.take_branch(@around)
+    if @descent.group.size > best.size { best = copy @descent.group }
+    @descent.branch_by_color(@around, best.size)
   }
 
   true
 }
 
-// At this depth the group has its center and depth members. The highest color is pushed last, so
-// when a branch is tried, only candidates of its color or lower are left.
-fn Search.push_branches(edit self, depth: Int, size_to_beat: Int) {
-  @candidates.color(@around, depth, (member, color) => {
-    bound = 1 + depth + color
-    if bound > size_to_beat { @branches.push(Branch { depth, member, bound }) }
-  })
-}
-
 // A quick first answer, for the search to beat.
 fn greedy_group(links: Links, order: Order) -> List<u32> {
-  proved require leads_forward(links, order)
+  claim is_group(links, result)
 
   var group = List<u32>()
   for course in reverse order.courses {
+    invariant is_group(links, group)
+
     if group.all(later => links.students(course, later) > 0) { group.push(course) }
   }
 

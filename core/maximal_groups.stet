@@ -5,6 +5,7 @@
 // centers ahead of it, and their groups are then visited in order. A center that they didn't finish
 // is searched in its turn, so what's visited doesn't depend on the cores.
 
+import ./descent { is_group }
 import ./group_search { Search }
 import ./links { Links }
 import ./lists { Lists }
@@ -44,9 +45,13 @@ pub fn each<E>(
     List.filled_by(scout_count, _ => Scout { search: Search.new(links, order, min_size) })
   var search = Search.new(links, order, min_size), steps_left: Size = max_steps
   for round in centers.chunks(round_size) {
+    invariant every scout in scouts { are_groups(links, scout.groups) }
+
     allowed = min(steps_left, scout_steps)
     if scout_count > 1 {
       scouts.parallel_each((first, edit scout) => {
+        invariant every each in scouts { are_groups(links, each.groups) }
+
         scout.search_ahead(
           links,
           order,
@@ -62,7 +67,9 @@ pub fn each<E>(
       scout = scouts[at % scout_count]
       if scout.reports.get(at / scout_count) is some(report) and report.steps <= steps_left {
         steps_left -= report.steps
-        for index in report.first_group..report.end_group { visit(scout.groups.at(index)) }
+        for index in report.first_group..report.end_group {
+          group_search.report(proof_only(links), scout.groups.at(index), visit)
+        }
       } else if not search.each(
         links,
         order,
@@ -77,8 +84,12 @@ pub fn each<E>(
   }
 }
 
+spec fn are_groups(links: Links, groups: Lists) -> Bool {
+  groups.is_whole() and every index in 0..groups.count() { is_group(links, groups.list(index)) }
+}
+
 // What a scout found for one center.
-data Report { first_group: Int, end_group: Int, steps: Int }
+data Report { first_group: Int, end_group: Int, steps: Size }
 
 data OutOfRoom {}
 
@@ -95,11 +106,14 @@ fn Scout.search_ahead(
   max_steps: Size,
 ) {
   proved require leads_forward(links, order)
+  claim are_groups(links, @groups)
 
   @reports.clear()
   @groups.clear()
   var steps_left: Size = max_steps
   for at in 0..centers.size by stride {
+    invariant are_groups(links, @groups)
+
     (center, first_group, steps_before) = (centers[at], @groups.count(), steps_left)
     is_finished = @search.each(
       links,
@@ -108,6 +122,8 @@ fn Scout.search_ahead(
       outsiders.at(center),
       edit steps_left,
       group => {
+        invariant are_groups(links, @groups)
+
         if @groups.item_count() + group.size > scout_room { fail OutOfRoom {} }
         @groups.push(group)
       },
