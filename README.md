@@ -96,7 +96,8 @@ Proved, for calls that return (`stet prove --list-claims` has the exact words):
   the same 16 links at a time as singly.
 - **Every pair in a reported group shares a student.** That covers `largest_group`, even when it runs
   out of steps. For `each_group` it covers each group that passes through `group_search.report`. That
-  nothing goes round that, and the last copy into `visit`'s list, are only tested.
+  nothing goes round that, and the last copy into `visit`'s list, are only tested. The proof tries
+  only a `visit` that has no effects, and those that this project passes.
 
 Only tested, against a plain model on generated schools (tests/):
 - Each course removed is a least connected one, and the order doesn't depend on that of the rows.

@@ -131,6 +131,7 @@ pub fn Table.new() -> Table { Table {} }
 pub fn Table.lay_out(edit self, owner: u32, links: [Link]) {
   require links.size < 1 << 30
   claim is_table_of(@cells, @pilots, owner, links)
+  claim terminates
 
   // Even an empty list needs a cell, for lookups to read.
   var size = u32(links.size + links.size / 32 + 1)
@@ -204,7 +205,7 @@ fn Table.try_size(edit self, owner: u32, links: [Link], size: u32) -> Bool {
         }
       }
 
-      decreases at +% 1
+      decreases if at == no_bucket { 0 } else { Int(at) + 1 }
 
       @buckets.copy_links(at, links, edit placing)
       prove every link in placing { links.has(link) and bucket_for(link.course, size) == at }
