@@ -1,5 +1,6 @@
 import clashes { BadTimetable, Enrollment, Graph, Period, Placement, Timetable }
 import random
+import tasks
 import clashes/made_up { Campus }
 import ./plain {
   SmallCourse, SmallSchool, enroll, plain_score, small_course_count, small_enrollments,
@@ -169,4 +170,16 @@ test "a score that's worked out in several shares counts every link" {
   slots = List.filled_by(300, course => course % 2)
   expect graph.score(Period { slot_count: 2, penalties: [penalty, 1] }, slots)
     == 150 * 149 * Int(penalty) + 150 * 150
+}
+
+// A score that has to be worked out in a megabyte, so that a test can't fill the machine's memory.
+fn score_in_little_memory(graph: Graph, period: Period, slots: [Int]) -> Int {
+  tasks.isolated(limits: tasks.Limits { memory: 1 << 20 }, () => graph.score(period, slots))
+}
+
+test "two exams can be scored in the longest period that's allowed" {
+  graph = Graph.new(2, enroll([[0, 1]]))
+  period = Period { slot_count: 0xffff_ffff, penalties: [1000, 10] }
+  expect score_in_little_memory(graph, period, [0xffff_fffd, 0xffff_fffe]) == 10
+  expect score_in_little_memory(graph, period, [0, 0xffff_fffe]) == 0
 }
