@@ -183,3 +183,19 @@ test "two exams can be scored in the longest period that's allowed" {
   expect score_in_little_memory(graph, period, [0xffff_fffd, 0xffff_fffe]) == 10
   expect score_in_little_memory(graph, period, [0, 0xffff_fffe]) == 0
 }
+
+// The exams are in two runs of slots, which may be anywhere in a period of any length.
+test "a score is right, and takes little memory, however many slots are unused" (
+  school: SmallSchool,
+  penalties: List<u32>,
+  places: [(Bool, SmallSlot); small_course_count],
+  unused: [u32; 3],
+) {
+  (before, between, after) = (unused[0] / 4, unused[1] / 4, unused[2] / 4)
+  second_run = before + small_slot_count + between
+  period = Period { slot_count: second_run + small_slot_count + after, penalties }
+  slots = places.map(((is_late, slot)) => slot + if is_late { second_run } else { before })
+  enrollments = small_enrollments(school)
+  graph = Graph.new(small_course_count, enrollments)
+  expect score_in_little_memory(graph, period, slots) == plain_score(enrollments, penalties, slots)
+}
