@@ -32,6 +32,6 @@
 - A group's courses are in rising order. The groups themselves come in no promised order.
 - A timetable gives every course a slot, even a course with no students.
 - A gap is the difference between two slots' numbers. To make a night count as a longer gap, leave
-  some numbers unused between the days.
+  some numbers unused between the days. `score` takes no memory for those, but a `Timetable` does.
 - There can be at most 2^32 - 1 each of courses, enrollments, links and slots, and more are refused.
 - Penalties are refused if charging the largest for every pair of exams would overflow a 64-bit score.

@@ -141,6 +141,7 @@ fn Graph.cost_of_share(
   share: Int,
 ) -> Int {
   proved require @can_index(slots, penalties.slot_count) and is_window_on(window, penalties)
+  proved require shares.item_count == @course_count()
   claim result
     == lists_cost(@links, penalties.by_gap, slots, shares.bound(share + 1))
       - lists_cost(@links, penalties.by_gap, slots, shares.bound(share))

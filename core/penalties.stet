@@ -3,43 +3,51 @@
 import ./costs { link_cost, lists_cost, load_cost, loads_cost, penalty, row_cost, slot_at }
 import ./links { Links }
 
+// The table goes this far even if the penalties don't. In an ordinary period every lookup is then
+// inside it, which makes the test for that easy to predict.
+const least_span = 4096
+
 pub type Penalties {
   pub readonly slot_count: u32,
-  // The penalty for each signed gap, from 1 - slot_count up. Any one slot's penalties against all
-  // the slots are then a slice of it, and a lookup needs no subtraction or absolute value.
+  // A gap of this size or more costs nothing, or doesn't fit in the period.
+  reach: u32,
+  // The penalty for each signed gap from 1 - span up to span - 1, so that a lookup needs no
+  // absolute value. Its size mustn't follow slot_count, since most slots may be unused.
   by_offset: List<u32>,
-  // A gap of this size or more costs nothing.
-  reach: Size,
+  span: u32,
   pub readonly by_gap: ProofOnly<List<u32>>,
-} where by_offset.size >= 2 * slot_count - 1
-  claim @reach == @by_gap.size
-  claim every at, each in @by_offset { each == penalty(@by_gap, Int(@slot_count) - 1, at) }
+} where reach <= span and by_offset.size == max(2 * Int(span) - 1, 0)
+  claim @reach == min(@by_gap.size, @slot_count) and @span <= @slot_count
+  claim every at, each in @by_offset { each == penalty(@by_gap, Int(@span) - 1, at) }
 
 // by_gap starts at a gap of 0. Gaps past its end cost nothing.
 pub fn Penalties.new(slot_count: u32, by_gap: [u32]) -> Penalties {
   claim result.slot_count == slot_count and result.by_gap == by_gap
 
-  by_offset = List.filled_by(max(2 * Int(slot_count) - 1, 0), at => {
-    by_gap.get((at + 1 - slot_count).abs()) else 0
-  })
+  reach = u32(min(by_gap.size, slot_count))
+  span = min(max(reach, least_span), slot_count)
+  by_offset =
+    List.filled_by(max(2 * Int(span) - 1, 0), at => { by_gap.get((at + 1 - span).abs()) else 0 })
 
-  Penalties { slot_count, by_offset, reach: by_gap.size, by_gap: proof_only(by_gap) }
+  Penalties { slot_count, reach, by_offset, span, by_gap: proof_only(by_gap) }
 }
 
 pub fn Penalties.largest(self) -> u32 { @by_offset.max() else 0 }
 
-// The penalty between this slot and each slot.
-fn Penalties.against(self, slot: u32) -> [u32] {
-  claim result.size == @slot_count and slot < @slot_count
-  claim every other, each in result { each == penalty(@by_gap, slot, other) }
+inline fn Penalties.between(self, own: u32, other: u32) -> u32 {
+  claim if own < @slot_count and other < @slot_count { result == penalty(@by_gap, own, other) }
 
-  @by_offset[Int(@slot_count) - 1 - slot..][..@slot_count]
+  @by_offset.get(Int(@span) - 1 - own + other) else 0
+}
+
+spec fn Penalties.covers(self, slots: [u32]) -> Bool {
+  every slot in slots { slot < @slot_count }
 }
 
 // What the links of the courses from start up to end cost. slots has each course's slot.
 pub fn Penalties.cost_of_lists(self, links: Links, slots: [u32], start: Size, end: Size) -> Int {
   require end <= slots.size
-  proved require start <= end
+  proved require start == end or (start < end and @covers(slots))
   claim result == lists_cost(links, @by_gap, slots, end) - lists_cost(links, @by_gap, slots, start)
 
   var total = 0
@@ -54,15 +62,15 @@ pub fn Penalties.cost_of_lists(self, links: Links, slots: [u32], start: Size, en
 }
 
 inline fn Penalties.cost_of_list(self, links: Links, course: Int, slots: [u32]) -> Int {
+  proved require @covers(slots)
   claim result == row_cost(links.row(course), @by_gap, slots, slot_at(slots, course))
 
   slot = slots[course]
-  penalties = @against(slot)
   var total = 0
   links.each_cell(course, (at, link) => {
     invariant total == links.row(course)[..at].sum(done => link_cost(done, @by_gap, slots, slot))
 
-    cost = Int(link.students) * penalties[slots[link.course]]
+    cost = Int(link.students) * @between(slot, slots[link.course])
     prove cost == link_cost(link, @by_gap, slots, slot)
     total += cost
   })
@@ -75,11 +83,10 @@ pub fn Penalties.change_for_links(self, links: Links, course: Size, slots: [u32]
   spec row = links.row(course)
 
   require course < slots.size
+  proved require @covers(slots) and to < @slot_count
   claim result == row_cost(row, @by_gap, slots, to) - row_cost(row, @by_gap, slots, slots[course])
 
   from = slots[course]
-  before = @against(from)
-  after = @against(to)
   var total = 0
   links.each_cell(course, (at, link) => {
     invariant total
@@ -87,9 +94,10 @@ pub fn Penalties.change_for_links(self, links: Links, course: Size, slots: [u32]
         - row[..at].sum(done => link_cost(done, @by_gap, slots, from))
 
     slot = slots[link.course]
-    change = Int(link.students) * (Int(after[slot]) - before[slot])
-    prove link_cost(link, @by_gap, slots, to) == link.students * after[slot]
-    prove link_cost(link, @by_gap, slots, from) == link.students * before[slot]
+    (before, after) = (@between(from, slot), @between(to, slot))
+    change = Int(link.students) * (Int(after) - before)
+    prove link_cost(link, @by_gap, slots, to) == link.students * after
+    prove link_cost(link, @by_gap, slots, from) == link.students * before
     total += change
   })
 
@@ -99,6 +107,7 @@ pub fn Penalties.change_for_links(self, links: Links, course: Size, slots: [u32]
 // How cost_of_loads changes between two slots.
 pub fn Penalties.change_for_loads(self, loads: [u16], from: u32, to: u32) -> Int {
   require loads.size == @slot_count
+  proved require from < @slot_count and to < @slot_count
   claim result
     == loads_cost(loads, @by_gap, to, loads.size) - loads_cost(loads, @by_gap, from, loads.size)
 
@@ -108,18 +117,18 @@ pub fn Penalties.change_for_loads(self, loads: [u16], from: u32, to: u32) -> Int
 // What an exam in this slot costs, given how many of its students' other exams are in each slot.
 fn Penalties.cost_of_loads(self, loads: [u16], slot: u32) -> Int {
   require loads.size == @slot_count
+  proved require slot < @slot_count
   claim result == loads_cost(loads, @by_gap, slot, loads.size)
 
-  penalties = @against(slot)
-  prove slot < @slot_count
-  (start, end) = (max(slot - @reach, 0), min(slot + @reach, loads.size))
+  (start, end) = ((Int(slot) + 1 - @reach).clamp(0, slot), min(Int(slot) + @reach, loads.size))
   proof costs.near_slots_suffice(loads, @by_gap, slot, start, end)
   var total = 0
   for near in start..end {
     invariant total == loads_cost(loads, @by_gap, slot, near)
 
-    prove load_cost(loads, @by_gap, slot, near) == loads[near] * penalties[near]
-    total += Int(loads[near]) * penalties[near]
+    cost = Int(loads[near]) * @by_offset[Int(@span) - 1 - slot + near]
+    prove cost == load_cost(loads, @by_gap, slot, near)
+    total += cost
   }
 
   total

@@ -199,3 +199,15 @@ test "a score is right, and takes little memory, however many slots are unused" 
   graph = Graph.new(small_course_count, enrollments)
   expect score_in_little_memory(graph, period, slots) == plain_score(enrollments, penalties, slots)
 }
+
+test "prices are right on both sides of the longest period whose gaps are all in one table" {
+  slot_count = each(4095, 4096, 4097, 10_000)
+  reach = each(0, 9, 4096, 4097, 10_001)
+  period = Period { slot_count, penalties: List.filled_by(reach, gap => u32(100_000 - gap)) }
+  enrollments = enroll([List.filled_by(20, course => course)])
+  expect_right_prices(20, enrollments, period, reach)
+
+  ends = List.filled_by(20, course => course % 2 * (slot_count - 1))
+  expect Graph.new(20, enrollments).score(period, ends)
+    == plain_score(enrollments, period.penalties, ends)
+}
