@@ -35,3 +35,4 @@
   some numbers unused between the days. `score` takes no memory for those, but a `Timetable` does.
 - There can be at most 2^32 - 1 each of courses, enrollments, links and slots, and more are refused.
 - Penalties are refused if charging the largest for every pair of exams would overflow a 64-bit score.
+  One for a gap that's too long for the period is ignored.

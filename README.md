@@ -94,6 +94,8 @@ Proved, for calls that return (`stet prove --list-claims` has the exact words):
   is always the full score. A move puts one exam where it was asked to, and leaves the rest alone.
 - **A score is each link's students times the penalty for its gap,** added up. Scores and prices are
   the same 16 links at a time as singly.
+- **A timetable is refused just when it should be:** if it doesn't give each course a slot of the
+  period, or passes the limit on slots or on penalties that NOTES.md gives.
 - **Every pair in a reported group shares a student.** That covers `largest_group`, even when it runs
   out of steps. For `each_group` it covers each group that passes through `group_search.report`. That
   nothing goes round that, and the last copy into `visit`'s list, are only tested. The proof tries
@@ -101,7 +103,7 @@ Proved, for calls that return (`stet prove --list-claims` has the exact words):
 
 Only tested, against a plain model on generated schools (tests/):
 - Each course removed is a least connected one, and the order doesn't depend on that of the rows.
-- `link_count` and `degeneracy` are right, and penalties are refused only if a score could overflow.
+- `link_count` and `degeneracy` are right.
 - The largest group is a largest one, `each_group` misses and repeats none, and a group's courses are
   in rising order.
 - A search stops at just its `max_steps`, however many others run ahead of it.

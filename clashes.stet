@@ -47,6 +47,15 @@ pub type Graph {
     and class_sizes.size == removal.ranks.size
   // No course stores a link to an earlier one.
   claim leads_forward(@links, @removal)
+  claim @exam_pair_count == students_below(@links, @removal.ranks.size)
+
+// The students on all the links of the courses below end.
+spec fn students_below(links: Links, end: Int) -> Int {
+  claim result >= 0
+
+  if end <= 0 { return 0 }
+  students_below(links, end - 1) + links.row(end - 1).sum(link => Int(link.students))
+}
 
 // The students on the link that one course stores to another, or 0 if it stores none.
 pub spec fn Graph.stored(self, owner: Int, other: Int) -> Int { @links.stored(owner, other) }
@@ -123,9 +132,16 @@ fn Graph.of_parts(take removal: Order, take class_sizes: List<u32>, take links: 
 
   var total_links = 0, exam_pair_count = 0, degeneracy = 0
   for course in 0..links.course_count() {
+    invariant exam_pair_count == students_below(links, course)
+
     total_links += links.count_of(course)
     degeneracy = max(degeneracy, links.count_of(course))
-    links.each_cell(course, (_, link) => { exam_pair_count += link.students })
+    links.each_cell(course, (at, link) => {
+      invariant exam_pair_count
+        == students_below(links, course) + links.row(course)[..at].sum(done => Int(done.students))
+
+      exam_pair_count += link.students
+    })
   }
 
   Graph { removal, class_sizes, links, total_links, exam_pair_count, degeneracy }

@@ -41,6 +41,14 @@ spec fn Graph.is_timetable(self, period: Period, slots: [Int]) -> Bool {
   slots.size == @course_count() and every slot in slots { 0 <= slot < period.slot_count }
 }
 
+// The slots can be counted in 32 bits, and no penalty that the period has room for would overflow a
+// score, even if every pair of exams paid it.
+spec fn Graph.is_within_limits(self, period: Period) -> Bool {
+  period.slot_count < 1 << 32 and every each in period.penalties.first_items(period.slot_count) {
+    students_below(@links, @course_count()) * each <= Int.max_value()
+  }
+}
+
 // The total penalty of a timetable, which lists each course's slot. Lower is better.
 pub fn Graph.score(self, period: Period, slots: [Int]) -> Int fails BadTimetable {
   claim if @is_timetable(period, slots) {
@@ -49,6 +57,7 @@ pub fn Graph.score(self, period: Period, slots: [Int]) -> Int fails BadTimetable
     fails
   }
 
+  claim succeeds == (@is_timetable(period, slots) and @is_within_limits(period))
   claim if succeeds { result == @full_score(period.penalties, @padded(slots)) }
 
   penalties = @checked_penalties(period)
@@ -62,6 +71,7 @@ fn Graph.checked_penalties(self, period: Period) -> Penalties fails BadTimetable
   }
 
   claim succeeds or fails :too_many_slots or fails :penalties_too_large
+  claim succeeds == @is_within_limits(period)
 
   slot_count = u32.of(period.slot_count) else fail :too_many_slots
   penalties = Penalties.new(slot_count, period.penalties)
@@ -198,6 +208,7 @@ pub fn Timetable.new(graph: Graph, period: Period, slots: [Int]) -> Timetable fa
     fails
   }
 
+  claim succeeds == (graph.is_timetable(period, slots) and graph.is_within_limits(period))
   claim if succeeds {
     result.is_for(graph, period)
       and result.slot_count() == period.slot_count

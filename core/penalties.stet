@@ -32,7 +32,16 @@ pub fn Penalties.new(slot_count: u32, by_gap: [u32]) -> Penalties {
   Penalties { slot_count, reach, by_offset, span, by_gap: proof_only(by_gap) }
 }
 
-pub fn Penalties.largest(self) -> u32 { @by_offset.max() else 0 }
+// The largest penalty for a gap that fits in the period.
+pub fn Penalties.largest(self) -> u32 {
+  spec fitting = @by_gap.first_items(@slot_count)
+
+  claim every each in fitting { each <= result }
+  claim result == 0 or fitting.has(result)
+
+  prove every gap, each in fitting { @by_offset[Int(@span) - 1 + gap] == each }
+  @by_offset.max() else 0
+}
 
 inline fn Penalties.between(self, own: u32, other: u32) -> u32 {
   claim if own < @slot_count and other < @slot_count { result == penalty(@by_gap, own, other) }
