@@ -88,8 +88,8 @@ Proved, for calls that return (`stet prove --list-claims` has the exact words):
   the same whichever is named first. Enrollments are refused only for an unknown course, or as too
   many. That `too_many_links` comes at just the right number is only tested.
 - **Each link is stored once,** with its earlier course. A packed list has just the links that were
-  put in it, and a lookup finds what a walk of the list would. Copying a list out, in
-  `stored_links`, is only tested.
+  put in it, and a lookup finds what a walk of the list would. `stored_links` gives just those links,
+  `link_count` counts them all, and `degeneracy` is the longest list's size.
 - **A move's price is the difference between the two full scores,** and a timetable's running score
   is always the full score. A move puts one exam where it was asked to, and leaves the rest alone.
 - **A score is each link's students times the penalty for its gap,** added up. Scores and prices are
@@ -103,7 +103,6 @@ Proved, for calls that return (`stet prove --list-claims` has the exact words):
 
 Only tested, against a plain model on generated schools (tests/):
 - Each course removed is a least connected one, and the order doesn't depend on that of the rows.
-- `link_count` and `degeneracy` are right.
 - The largest group is a largest one, `each_group` misses and repeats none, and a group's courses are
   in rising order.
 - A search stops at just its `max_steps`, however many others run ahead of it.

@@ -47,7 +47,27 @@ pub type Graph {
     and class_sizes.size == removal.ranks.size
   // No course stores a link to an earlier one.
   claim leads_forward(@links, @removal)
+  claim @total_links == links_below(@links, @removal.ranks.size)
   claim @exam_pair_count == students_below(@links, @removal.ranks.size)
+  claim @degeneracy == longest_below(@links, @removal.ranks.size)
+
+spec fn list_size(links: Links, course: Int) -> Int {
+  links.row(course).count(link => link.students != 0)
+}
+
+// How many links the courses below end store.
+spec fn links_below(links: Links, end: Int) -> Int {
+  if end <= 0 { 0 } else { links_below(links, end - 1) + list_size(links, end - 1) }
+}
+
+// The most that any one of them stores.
+spec fn longest_below(links: Links, end: Int) -> Int {
+  if end <= 0 {
+    0
+  } else {
+    max(longest_below(links, end - 1), list_size(links, end - 1))
+  }
+}
 
 // The students on all the links of the courses below end.
 spec fn students_below(links: Links, end: Int) -> Int {
@@ -132,7 +152,9 @@ fn Graph.of_parts(take removal: Order, take class_sizes: List<u32>, take links: 
 
   var total_links = 0, exam_pair_count = 0, degeneracy = 0
   for course in 0..links.course_count() {
+    invariant total_links == links_below(links, course)
     invariant exam_pair_count == students_below(links, course)
+    invariant degeneracy == longest_below(links, course)
 
     total_links += links.count_of(course)
     degeneracy = max(degeneracy, links.count_of(course))
@@ -150,7 +172,11 @@ fn Graph.of_parts(take removal: Order, take class_sizes: List<u32>, take links: 
 pub fn Graph.course_count(self) -> Size { @removal.ranks.size }
 
 // The number of pairs of courses that share a student.
-pub fn Graph.link_count(self) -> Size { @total_links }
+pub fn Graph.link_count(self) -> Size {
+  claim result == links_below(@links, @course_count())
+
+  @total_links
+}
 
 // The number of students who take both courses. A course shares its whole class with itself.
 pub inline fn Graph.shared(self, a: Int, b: Int) -> Int {
@@ -196,11 +222,29 @@ pub fn Graph.order(self) -> List<Int> {
 // The links that are stored with a course, in no particular order. Those are its links to later
 // courses only, so going through every course's list meets each link once.
 pub fn Graph.stored_links(self, course: Int) -> List<Overlap> {
+  spec row = @links.row(course)
+
   require 0 <= course < @course_count()
+  claim result.size == list_size(@links, course)
+  claim every link in result { 0 < link.students == @stored(course, link.course) }
+  claim every other in 0..@course_count() {
+    @stored(course, other) == 0 or any link in result { link.course == other }
+  } by {
+    stored_is_in_row(@links, course, other)
+  }
 
   var overlaps = List<Overlap>()
-  @links.each_link(course, link => {
-    overlaps.push(Overlap { course: link.course, students: link.students })
+  @links.each_cell(course, (at, link) => {
+    invariant overlaps.size == row[..at].count(done => done.students != 0)
+    invariant every each in overlaps { 0 < each.students == @stored(course, each.course) }
+    invariant every done in row[..at] {
+      done.students == 0 or any each in overlaps { each.course == done.course }
+    }
+
+    proof stored_is_in_row(@links, course, link.course)
+    if link.students != 0 {
+      overlaps.push(Overlap { course: link.course, students: link.students })
+    }
   })
 
   overlaps
