@@ -96,15 +96,14 @@ Proved, for calls that return (`stet prove --list-claims` has the exact words):
   the same 16 links at a time as singly.
 - **A timetable is refused just when it should be:** if it doesn't give each course a slot of the
   period, or passes the limit on slots or on penalties that NOTES.md gives.
-- **Every pair in a reported group shares a student.** That covers `largest_group`, even when it runs
-  out of steps. For `each_group` it covers each group that passes through `group_search.report`. That
-  nothing goes round that, and the last copy into `visit`'s list, are only tested. The proof tries
-  only a `visit` that has no effects, and those that this project passes.
+- **Every pair in a reported group shares a student,** and its courses are in rising order. That
+  covers `largest_group`, even when it runs out of steps, and each list that `each_group` hands to
+  `visit`. The proof tries only the `visit`s that this project's programs pass, none of which fails.
 
 Only tested, against a plain model on generated schools (tests/):
 - Each course removed is a least connected one, and the order doesn't depend on that of the rows.
-- The largest group is a largest one, `each_group` misses and repeats none, and a group's courses are
-  in rising order.
+- The largest group is a largest one, and `each_group` lists just the groups that it should, once
+  each. An empty answer would meet the claims above.
 - A search stops at just its `max_steps`, however many others run ahead of it.
 
 test/full_size.stet also checks every count, the order, shuffled rows, a million moves and every

@@ -38,8 +38,10 @@ pub proof fn pairs_in_a_group_share(graph: Graph, group: [Int], i: Int, j: Int) 
 
 // A largest group. A timetable with no clashes needs at least as many slots as it has courses.
 pub fn Graph.largest_group(self, max_steps: Size = no_step_limit) -> List<Int> fails Unconfirmed {
-  claim if succeeds { @all_clash(result) }
-  claim if fails Unconfirmed { largest_found } { @all_clash(largest_found) }
+  claim if succeeds { @all_clash(result) and result.is_sorted() }
+  claim if fails Unconfirmed { largest_found } {
+    @all_clash(largest_found) and largest_found.is_sorted()
+  }
 
   outcome = largest_group.search(@links, @removal, max_steps, @search_count())
   spec found = outcome.courses
@@ -64,7 +66,19 @@ pub fn Graph.each_group<E>(
   var group = List<Int>()
   maximal_groups.each(@links, @removal, min_size, max_steps, @search_count(), courses => {
     group.clear()
-    for course in courses { group.push(course) }
-    visit(group)
+    for at, course in courses {
+      invariant group.size == at and every k in 0..at { group[k] == courses[k] }
+
+      group.push(course)
+    }
+
+    @hand_over(group, visit)
   })
+}
+
+// This is the only call of the caller's visit, so each group that it's given is proved to be real.
+inline fn Graph.hand_over<E>(self, group: [Int], visit: fn([Int]) fails E) fails E {
+  proved require @all_clash(group) and group.is_sorted()
+
+  visit(group)
 }

@@ -2,7 +2,7 @@
 // with a pivot. A coloring cuts off those that are too small.
 
 import sorted/numbers { sort_u32s }
-import ./descent { Descent, is_group, order_keeps_group }
+import ./descent { Descent, order_keeps_group }
 import ./links { Links }
 import ./neighborhood { Neighborhood }
 import ./order { Order }
@@ -46,7 +46,7 @@ pub inline fn Search.each<E>(
       @sorted.extend(@descent.group)
       sort_u32s(edit @sorted)
       proof order_keeps_group(links, @sorted, @descent.group)
-      report(proof_only(links), @sorted, visit)
+      visit(@sorted)
     }
 
     branch = @descent.branches.last() else return true
@@ -117,11 +117,4 @@ fn Search.examine(edit self) -> Bool {
   @descent.keep_branches(start)
   @descent.branch_outside(@around, pivot)
   false
-}
-
-// Every group that's listed goes through here, so each is proved to be real.
-pub inline fn report<E>(links: ProofOnly<Links>, group: [u32], visit: fn([u32]) fails E) fails E {
-  proved require is_group(links, group)
-
-  visit(group)
 }

@@ -8,7 +8,7 @@
 import ./descent { is_group }
 import ./group_search { Search }
 import ./links { Links }
-import ./lists { Lists }
+import ./lists { Lists, is_in_order }
 import ./order { Order }
 import ./peeling { leads_forward }
 import ./screening { Screened, screen }
@@ -47,29 +47,15 @@ pub fn each<E>(
   for round in centers.chunks(round_size) {
     invariant every scout in scouts { are_groups(links, scout.groups) }
 
-    allowed = min(steps_left, scout_steps)
     if scout_count > 1 {
-      scouts.parallel_each((first, edit scout) => {
-        invariant every each in scouts { are_groups(links, each.groups) }
-
-        scout.search_ahead(
-          links,
-          order,
-          outsiders,
-          round[min(first, round.size)..],
-          scout_count,
-          allowed,
-        )
-      })
+      send_ahead(edit scouts, links, order, outsiders, round, min(steps_left, scout_steps))
     }
 
     for at, center in round {
       scout = scouts[at % scout_count]
       if scout.reports.get(at / scout_count) is some(report) and report.steps <= steps_left {
         steps_left -= report.steps
-        for index in report.first_group..report.end_group {
-          group_search.report(proof_only(links), scout.groups.at(index), visit)
-        }
+        for index in report.first_group..report.end_group { visit(scout.groups.at(index)) }
       } else if not search.each(
         links,
         order,
@@ -84,8 +70,30 @@ pub fn each<E>(
   }
 }
 
+// Shares a round's centers among the scouts, each on a core of its own.
+fn send_ahead(
+  edit scouts: [Scout],
+  links: Links,
+  order: Order,
+  outsiders: Lists,
+  round: [u32],
+  max_steps: Size,
+) {
+  proved require leads_forward(links, order)
+  claim every scout in scouts { are_groups(links, scout.groups) }
+
+  stride: ShareCount = scouts.size
+  scouts.parallel_each((first, edit scout) => {
+    invariant every done in 0..first { are_groups(links, scouts[done].groups) }
+
+    scout.search_ahead(links, order, outsiders, round[min(first, round.size)..], stride, max_steps)
+  })
+}
+
 spec fn are_groups(links: Links, groups: Lists) -> Bool {
-  groups.is_whole() and every index in 0..groups.count() { is_group(links, groups.list(index)) }
+  groups.is_whole() and every index in 0..groups.count() {
+    is_group(links, groups.list(index)) and is_in_order(groups.list(index))
+  }
 }
 
 // What a scout found for one center.
