@@ -86,7 +86,8 @@ takes 2.1 s, and the whole program peaks at 16 MB.
 Proved, for calls that return (`stet prove --list-claims` has the exact words):
 - **The shared count is exact.** It's the number of different students who are in both courses, and
   the same whichever is named first. Enrollments are refused only for an unknown course, or as too
-  many. That `too_many_links` comes at just the right number is only tested.
+  many. `too_many_links` never comes with 92,682 courses or fewer. With more, that it comes at just
+  the right number of links is only tested.
 - **Each link is stored once,** with its earlier course. A packed list has just the links that were
   put in it, and a lookup finds what a walk of the list would. `stored_links` gives just those links,
   `link_count` counts them all, and `degeneracy` is the longest list's size.

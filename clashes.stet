@@ -92,6 +92,9 @@ pub fn Graph.new(course_count: Size, enrollments: [Enrollment]) -> Graph fails B
   claim if is_valid { succeeds or fails :too_many_links } else { fails }
   claim if succeeds { result.course_count() == course_count }
 
+  // Up to this many courses can all be linked to each other, and are never refused for that.
+  claim if is_valid and course_count <= 92_682 { succeeds }
+
   // The shared count is exact.
   claim if succeeds {
     every a in 0..course_count {
@@ -127,7 +130,7 @@ pub fn Graph.new(course_count: Size, enrollments: [Enrollment]) -> Graph fails B
 fn count_students(course_count: Size, enrollments: [Enrollment]) -> (List<u32>, Overlaps)
     fails BadEnrollments {
   claim if roster.is_valid(course_count, enrollments) {
-    succeeds or fails :too_many_links
+    succeeds or (fails :too_many_links and course_count > 92_682)
   } else {
     fails
   }

@@ -83,7 +83,7 @@ pub fn Overlaps.new(roster: Roster) -> Overlaps fails BadEnrollments {
     result.course_count() == roster.course_count() and result.rows == roster.rows
   }
 
-  claim succeeds or fails :too_many_links
+  claim succeeds or (fails :too_many_links and could_pass(roster.course_count(), max_count))
 
   course_count = roster.course_count()
   shares = Shares.new(course_count, roster.enrollment_count(), most: 16)
@@ -106,27 +106,69 @@ pub fn Overlaps.new(roster: Roster) -> Overlaps fails BadEnrollments {
   Overlaps { shares, parts, rows: roster.rows }
 }
 
+// Whether there are more pairs of courses than a limit on links.
+pub spec fn could_pass(course_count: Int, max_links: Int) -> Bool {
+  course_count * (course_count - 1) > 2 * max_links
+}
+
 // For each share, its courses' numbers of links, added up.
 fn count_link_ends(roster: Roster, shares: Shares, max_links: u32) -> List<Int>
     fails BadEnrollments {
-  end_counts = parallel.filled_by(shares.count, share => {
-    // This has the last course that was linked to each one, plus 1.
-    var marks = List.filled(roster.course_count(), u32(0)), end_count = 0
-    for course in shares.start(share)..shares.start(share + 1) {
-      mark = u32(course + 1)
-      marks[course] = mark
-      roster.each_student_in(course, (_, courses) => {
-        for other in courses { end_count += Int(replace(edit marks[other], mark) != mark) }
-      })
+  proved require shares.item_count == roster.course_count()
+  claim succeeds or (fails :too_many_links and could_pass(roster.course_count(), max_links))
 
-      if end_count > 2 * Int(max_links) { fail BadEnrollments.too_many_links }
+  end_counts =
+    parallel.filled_by(shares.count, share => count_share(roster, shares, share, max_links))
+  var total = 0
+  for share, count in end_counts {
+    invariant total <= shares.bound(share) * (roster.course_count() - 1)
+
+    total += count
+  }
+
+  if total > 2 * Int(max_links) { fail :too_many_links }
+  end_counts
+}
+
+// One share's part of that. It stops counting once that alone is past the limit.
+fn count_share(roster: Roster, shares: Shares, share: Int, max_links: u32) -> Int {
+  spec others = roster.course_count() - 1
+
+  proved require shares.item_count == roster.course_count()
+  claim result <= shares.bound(share + 1) * others - shares.bound(share) * others
+
+  proof bounds_rise(shares, share)
+
+  // This has the last course that was linked to each one, plus 1.
+  var marks = List.filled(roster.course_count(), u32(0)), end_count = 0
+  for course in shares.start(share)..shares.start(share + 1) {
+    invariant end_count <= course * others - shares.bound(share) * others
+
+    end_count += count_links(roster, course, edit marks)
+    if end_count > 2 * Int(max_links) { break }
+  }
+
+  end_count
+}
+
+// Marks the courses that one course is linked to, and counts them.
+inline fn count_links(roster: Roster, course: Size, edit marks: [u32]) -> Int {
+  claim 0 <= result < marks.size
+
+  mark = u32(course + 1)
+  marks[course] = mark
+  var count = 0
+  roster.each_student_in(course, (_, courses) => {
+    invariant 0 <= count < marks.count(each => each == mark)
+
+    for other in courses {
+      invariant 0 <= count < marks.count(each => each == mark)
+
+      count += Int(replace(edit marks[other], mark) != mark)
     }
-
-    end_count
   })
 
-  if end_counts.sum() > 2 * Int(max_links) { fail :too_many_links }
-  end_counts
+  count
 }
 
 // Two courses can't share more students than the smaller has, so one giant course does no harm.

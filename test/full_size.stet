@@ -174,6 +174,16 @@ fn check_everyone_takes_one_course() {
   check(graph.degeneracy == 1 and group_count == count, "each course is paired with the giant")
 }
 
+// These are the fewest courses that have 2^32 pairs.
+fn check_too_many_links() {
+  count = 92_683
+  _ = Graph.new(count, List.filled_by(count, course => Enrollment { student: 0, course })) catch e {
+    return check(e is :too_many_links, "the refusal is for the links")
+  }
+
+  check(false, "2^32 links are refused")
+}
+
 fn main() {
   campus = Campus { course_count: 5000, student_count: 60_000 }
   enrollments = made_up.enrollments(campus, 1)
@@ -187,4 +197,5 @@ fn main() {
   check_many_large_groups()
   check_one_student_takes_everything()
   check_everyone_takes_one_course()
+  check_too_many_links()
 }
