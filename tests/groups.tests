@@ -77,16 +77,39 @@ test "groups agree with the model where a set of neighbors takes more than one w
   expect_same_groups(2 * side_size, two_sides(side_size, side_size))
 }
 
-test "a group that's wider than two words is found outside the densest part" {
-  // The last 300 courses have 150 links each, but no three of them are a group.
-  var students = [List.filled_by(140, course => course)].list()
-  for a in 140..290 {
-    for b in 290..440 { students.push([a, b]) }
+// The first courses are a group. The rest have more links each, but no three of them are a group.
+fn hidden_group(size: Size) -> Graph {
+  side = size + 10
+  var students = [List.filled_by(size, course => course)].list()
+  for a in 0..side {
+    for b in 0..side { students.push([size + a, size + side + b]) }
   }
 
-  graph = Graph.new(440, enroll(students))
-  expect graph.largest_group() == students[0]
-  expect listed_groups(graph, 3) == [students[0]]
+  Graph.new(size + 2 * side, enroll(students))
+}
+
+test "a group that's wider than two words, or three, is found outside the densest part" {
+  set_time_limit(120s)
+  size = each(140, 200)
+  (graph, group) = (hidden_group(size), List.filled_by(size, course => course))
+  expect graph.largest_group() == group
+  expect listed_groups(graph, 3) == [group]
+}
+
+test "the search for a largest group stops at exactly its limit of steps" {
+  // It starts with a group of 2, and then grows each larger one from a single course.
+  graph = hidden_group(6)
+  steps_to_reach = [2, 2 + 3, 2 + 3 + 4, 2 + 3 + 4 + 5]
+  for max_steps in 0..14 {
+    _ = graph.largest_group(max_steps) catch Unconfirmed { largest_found } {
+      expect largest_found.size == 2 + steps_to_reach.count(steps => steps <= max_steps)
+      continue
+    }
+
+    expect false
+  }
+
+  expect graph.largest_group(max_steps: 14).size == 6
 }
 
 test "a search that runs out of steps says so, and still gives a real group" {
