@@ -12,6 +12,17 @@
   all its links.
 - **Which groups are wanted?** Here it's a largest group, or every group that no course could join.
   A group's pairs each share a student, but no one student has to take all of its courses.
+- **Should `max_steps` bound a search's whole time?** Here a step tries adding one course to a group,
+  and ruling a course out beforehand is free. With 5,000 courses and half their pairs linked,
+  `each_group(1000, …, max_steps: 0)` takes 4 s, and that grows with the cube of the courses.
+  Charging for that work would make some searches fail at limits that they now meet.
+- **Should a `Timetable` that can't fit in memory be refused?** Here it isn't, as the spec gives no
+  limit. So 5,000 courses in 30 million slots end the program, even if nearly all the slots are
+  unused. A limit would refuse those, and a sparse table would make each price slower.
+- **Will courses be numbered with gaps?** Here the lists are laid out for numbers that run 0, 1, 2
+  and so on. If every course's number is a multiple of 32, the answers are the same, but the lists
+  take 2.5 times the room and `Graph.new` is over 40 times slower. A better hash would add work to
+  each lookup.
 
 ## Rules that must always hold
 1. The shared count is exactly the number of students who take both courses.

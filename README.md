@@ -41,7 +41,8 @@ fn main() {
 
 Bad enrollments and timetables are refused with a failure that says what's wrong. Asking about a
 course or a slot that doesn't exist is the caller's bug, and panics. On a dense graph a search for
-groups can take very long, so both searches accept `max_steps`, and fail if they reach it.
+groups can take very long, so both searches accept `max_steps`, and fail if they reach it. A step
+tries adding one course to a group. Setting up isn't counted, and can take seconds on a dense graph.
 
 demo/main.stet improves a timetable for a made-up university: `stet run demo/main.stet`.
 
@@ -49,7 +50,8 @@ demo/main.stet improves a timetable for a made-up university: `stet run demo/mai
 The courses are ordered by repeatedly removing a least connected one, and each link is stored only
 with the earlier of its two courses. In the demo, the introductory course clashes with 387 others and
 stores 7 links. A graph takes about 4 bytes for each link and 60 for each course. A link takes 8 if
-there are over 65,536 courses, or two with over 65,535 students.
+there are over 65,536 courses, or two with over 65,535 students. Leaving course numbers unused can
+take more room and time, so number the courses without gaps.
 
 - **A lookup** goes to the earlier course, whose list is a perfect hash table, and reads one cell of
   it (core/links.stet).
