@@ -155,6 +155,7 @@ fn Graph.of_parts(take removal: Order, take class_sizes: List<u32>, take links: 
 
   var total_links = 0, exam_pair_count = 0, degeneracy = 0
   for course in 0..links.course_count() {
+    // Each total covers the lists so far.
     invariant total_links == links_below(links, course)
     invariant exam_pair_count == students_below(links, course)
     invariant degeneracy == longest_below(links, course)
@@ -186,6 +187,7 @@ pub inline fn Graph.shared(self, a: Int, b: Int) -> Int {
   require 0 <= a < @course_count(), 0 <= b < @course_count()
   claim result == if a == b { Int(@class_sizes[a]) } else { @stored(a, b) + @stored(b, a) }
 
+  // Whichever course is later stores nothing, so one list has the whole count.
   proof {
     only_earlier_stores(self, a, b)
     only_earlier_stores(self, b, a)
@@ -204,6 +206,7 @@ pub inline fn Graph.shared(self, a: Int, b: Int) -> Int {
 pub proof fn only_earlier_stores(graph: Graph, a: Int, b: Int) {
   claim graph.is_earlier(a, b) or graph.stored(a, b) == 0
 
+  // What a course stores is in its row, and that only leads forward.
   stored_is_in_row(graph.links, a, b)
 }
 
@@ -239,6 +242,8 @@ pub fn Graph.stored_links(self, course: Int) -> List<Overlap> {
   var overlaps = List<Overlap>()
   @links.each_cell(course, (at, link) => {
     invariant overlaps.size == row[..at].count(done => done.students != 0)
+
+    // Only real links have been copied.
     invariant every each in overlaps { 0 < each.students == @stored(course, each.course) }
     invariant every done in row[..at] {
       done.students == 0 or any each in overlaps { each.course == done.course }

@@ -32,6 +32,7 @@ pub proof fn pairs_in_a_group_share(graph: Graph, group: [Int], i: Int, j: Int) 
   require graph.all_clash(group), 0 <= i < j < group.size
   claim group[i] != group[j] and graph.shared(group[i], group[j]) > 0
 
+  // Either course may be the one that stores the link.
   only_earlier_stores(graph, group[i], group[j])
   only_earlier_stores(graph, group[j], group[i])
 }
@@ -46,6 +47,8 @@ pub fn Graph.largest_group(self, max_steps: Size = no_step_limit) -> List<Int> f
   outcome = largest_group.search(@links, @removal, max_steps, @search_count())
   spec found = outcome.courses
   sorted = outcome.courses.sorted()
+
+  // Sorting a group leaves its pairs the same.
   proof descent.order_keeps_group(@links, sorted, found)
   group = sorted.map(course => Int(course))
   if not outcome.is_complete { fail Unconfirmed { largest_found: group } }

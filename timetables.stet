@@ -90,11 +90,6 @@ fn Graph.checked_slots(self, period: Period, slots: [Int]) -> List<u32> fails Ba
   if slots.size != @course_count() { fail :wrong_size(@course_count()) }
   var padded = List.filled(cells.index_limit(@course_count()), u32(0))
   for course, slot in slots {
-    invariant every k in 0..course { 0 <= slots[k] < period.slot_count }
-    invariant every k, each in padded {
-      each == if k < course { slots[k] } else { 0 }
-    }
-
     if not 0 <= slot < period.slot_count { fail :unknown_slot(Placement { course, slot }) }
     padded[course] = u32(slot)
   }
@@ -157,7 +152,6 @@ fn Graph.cost_of_share(
       - lists_cost(@links, penalties.by_gap, slots, shares.bound(share))
 
   (start, end) = (shares.start(share), shares.start(share + 1))
-  proof bounds_rise(shares, share)
   match window {
     some(vector) => vector.cost_of_lists(@links, slots, start, end)
     none => penalties.cost_of_lists(@links, slots, start, end)
@@ -232,6 +226,8 @@ fn Graph.loads(self, slots: [u32], slot_count: u32) -> Loads {
   var loads = Loads.new(u32(@course_count()), slot_count)
   for course in 0..@course_count() {
     invariant loads.course_count == @course_count() and loads.slot_count == slot_count
+
+    // The loads are those of the lists so far.
     invariant sums_up(loads, @links, slots, course)
 
     move_students(edit loads, @links, course, none, slots[course])
@@ -328,6 +324,8 @@ proof fn one_exam_gives_price(timetable: Timetable, course: Int, to: u32) {
 
   (links, limit) = (timetable.graph.links, timetable.slot_count())
   (low, high) = (timetable.loads.lows(course), timetable.loads.highs(course))
+
+  // A course has no link to itself, and its two halves of loads make up the whole.
   only_earlier_stores(timetable.graph, course, course)
   halves_make_loads(timetable.loads, course)
   moves.move_changes_lists(links, by_gap, slots, course, to, limit, links.course_count())
@@ -369,7 +367,6 @@ pub fn Timetable.move_exam(edit self, course: Int, to: Int) {
 
   @score += @price_move(course, to)
   from = replace(edit @exam_slots[course], u32(to))
-  prove @exam_slots == (old @exam_slots).with_item_at(course, u32(to))
   move_students(edit @loads, @graph.links, course, from, u32(to))
   prove every other in 0..@loads.course_count {
     every slot in 0..@loads.slot_count {

@@ -26,7 +26,6 @@ pub inline fn common(a: u64, b: u64) -> u64 {
   claim result <= a
   claim is_within(result, a) and is_within(result, b)
 
-  proof bits_combine(a, b)
   a & b
 }
 
@@ -69,7 +68,6 @@ pub inline fn add_member(edit set: [u64], member: Int) {
     if has_member(set, 0, other) { other == member or has_member(old set, 0, other) }
   }
 
-  prove member >> 6 < 0 or (member >> 6 == member / 64 and (member & 63) == member % 64)
   edit word = set[member >> 6]
   word = with_bit(word, member & 63)
 }

@@ -15,7 +15,6 @@ pub simd fn transpose(edit square: Square) {
 
   simd512.enable()
   spec start = square
-  prove has_traded(square, start, 0)
   swap_quarters<32>(edit square, 0x0000_0000_ffff_ffff, proof_only(start))
   swap_quarters<16>(edit square, 0x0000_ffff_0000_ffff, proof_only(start))
   swap_quarters<8>(edit square, 0x00ff_00ff_00ff_00ff, proof_only(start))
@@ -62,8 +61,6 @@ inline fn swap_quarters<side>(edit square: Square, left: u64, start: ProofOnly<S
 
   before = square
   for block in 0..8 {
-    invariant every done in 0..block * 8 { is_swapped(square[done], before, done, side) }
-
     for k in 0..8 {
       invariant every done in 0..block * 8 + k { is_swapped(square[done], before, done, side) }
 
@@ -126,7 +123,7 @@ proof fn one_more_digit(square: Square, before: Square, start: Square, side: Int
         == has_bit(start[traded(row, column, 64 - side)], traded(column, row, 64 - side))
     }
   } by {
-    unfold is_swapped(square[row], before, row, side)
+    // Both the row and the column trade one more digit.
     trades_add_up(row, column, side, left)
     trades_add_up(column, row, side, left)
   }

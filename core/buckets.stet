@@ -56,15 +56,8 @@ pub inline fn Buckets.fill(edit self, links: [Link], count: u32, bucket_of: fn(u
   @next_links.grow_to(links.size, 0)
   var largest: u32 = 0
   for place, link in links {
-    invariant @all.size == count and @next_links.size >= links.size
-    invariant are_chained(@all, @next_links, @members)
-    invariant every bucket in @all { bucket.size <= largest }
     invariant every at, list in @members {
       every k in list { k < place and bucket_of(links[k].course) == at }
-    }
-
-    invariant every k in 0..place {
-      @members.get(bucket_of(links[k].course)) is some(list) and list.has(u32(k))
     }
 
     at = bucket_of(link.course)
@@ -78,12 +71,6 @@ pub inline fn Buckets.fill(edit self, links: [Link], count: u32, bucket_of: fn(u
   @last_of_size.clear()
   @last_of_size.grow_by(Int(largest) + 1, no_bucket)
   for at in 0..@all.size {
-    invariant @all.size == count and are_chained(@all, @next_links, @members)
-    invariant every bucket in @all { bucket.size < @last_of_size.size }
-    invariant every done in 0..at {
-      is_last_of_size(@members, @all[done].next, @all[done].size, done)
-    }
-
     invariant every size, last in @last_of_size { is_last_of_size(@members, last, size, at) }
 
     edit bucket = @all[at]
@@ -99,7 +86,6 @@ pub inline fn Buckets.copy_links(self, at: u32, links: [Link], edit copies: [Lin
   var next = @all[at].last_link
   for j in 0..copies.size {
     invariant j == copies.size or next == @members[at][j]
-    invariant every done in 0..j { links.get(@members[at][done]) == copies[done] }
 
     copies[j] = links[replace(edit next, @next_links[next])]
   }

@@ -117,8 +117,6 @@ pub inline fn Candidates.push_outside(self, depth: Size, row: [u64], edit branch
   claim are_from_set(branches, old branches, depth, @sets, @width)
 
   for at, whole_word in @at(depth) {
-    invariant are_from_set(branches, old branches, depth, @sets, @width)
-
     var word = common(whole_word, ~row[at])
     while word != 0 {
       invariant is_within(word, whole_word)
@@ -159,22 +157,9 @@ pub fn Candidates.choose(edit self, around: Neighborhood, depth: Size, member: I
 
   start = row_start(depth, @width)
   next = start + @width
-  prove next == start_of(depth + 1, @width)
   remove_member(edit @sets[start..], member)
-  spec kept = @sets
-  prove every k, word in kept { is_within(word, (old @sets)[k]) }
   row = around.row(member)
-  for at, word in row {
-    invariant every k, each in @sets {
-      if next <= k < next + at {
-        is_within(each, kept[k - @width]) and is_within(each, row[k - next])
-      } else {
-        each == kept[k]
-      }
-    }
-
-    @sets[next + at] = common(@sets[start + at], word)
-  }
+  for at, word in row { @sets[next + at] = common(@sets[start + at], word) }
 }
 
 // Colors the candidates greedily, so that linked ones differ, and pushes those whose bounds beat a
@@ -257,7 +242,6 @@ inline fn color_word(
   var uncolored = set, allowed = set, bound = 2 + depth
   for _ in 0..set.count_ones() {
     invariant is_within(uncolored, set) and is_within(allowed, set)
-    invariant are_from_set(branches, old branches, depth, sets, 1)
 
     member = first_bit(allowed)
     if bound > size_to_beat { branches.push(Branch { depth, member, bound }) }

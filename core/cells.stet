@@ -31,11 +31,7 @@ pub proof fn students_are_on_one_link(links: [Link], course: Int) {
   claim students_to(links, course) == 0
     or any link in links { link.course == course and link.students != 0 }
 
-  unfold students_to(links, course)
-  if links.size > 0 {
-    students_are_on_one_link(links[..links.size - 1], course)
-    unfold students_to(links[..links.size - 1], course)
-  }
+  if links.size > 0 { students_are_on_one_link(links[..links.size - 1], course) }
 }
 
 // A link in 32 bits, with its course in the low half.
@@ -54,7 +50,6 @@ pub fn index_limit(course_count: Size) -> Int {
   claim is_index_limit(result)
 
   width = max(course_count - 1, 0).bit_width()
-  prove is_index_limit(1 << width) by { cases width }
   1 << width
 }
 
@@ -137,14 +132,7 @@ pub fn Cells.extend(edit self, links: [Link]) {
   claim @links() == (old self).links() + links and @is_narrow == old @is_narrow
 
   if @is_narrow {
-    for at, link in links {
-      invariant @narrow.size == old @narrow.size + at and @narrow[..old @narrow.size] == old @narrow
-      invariant every k in old @narrow.size..@narrow.size {
-        widen(@narrow[k]) == links[k - old @narrow.size]
-      }
-
-      @narrow.push(narrowed(link))
-    }
+    for link in links { @narrow.push(narrowed(link)) }
   } else {
     @wide.extend(links)
   }

@@ -46,25 +46,10 @@ pub spec fn loads_cost(loads: [u16], by_gap: [u32], slot: Int, end: Int) -> Int 
   loads_cost(loads, by_gap, slot, end - 1) + load_cost(loads, by_gap, slot, end - 1)
 }
 
-proof fn free_slots_add_nothing(loads: [u16], by_gap: [u32], slot: Int, start: Int, end: Int) {
-  require start <= end
-  require every near in max(start, 0)..min(end, loads.size) { penalty(by_gap, slot, near) == 0 }
-  decreases end - start
-  claim loads_cost(loads, by_gap, slot, end) == loads_cost(loads, by_gap, slot, start)
-
-  if start < end {
-    free_slots_add_nothing(loads, by_gap, slot, start, end - 1)
-    prove load_cost(loads, by_gap, slot, end - 1) == 0
-  }
-}
-
 // It's enough to add up the slots that can have a penalty.
 pub proof fn near_slots_suffice(loads: [u16], by_gap: [u32], slot: Int, start: Int, end: Int) {
   require start <= end
   require every near in 0..loads.size { start <= near < end or penalty(by_gap, slot, near) == 0 }
   claim loads_cost(loads, by_gap, slot, loads.size) == loads_cost(loads, by_gap, slot, end)
   claim loads_cost(loads, by_gap, slot, start) == 0
-
-  free_slots_add_nothing(loads, by_gap, slot, min(start, 0), start)
-  free_slots_add_nothing(loads, by_gap, slot, min(end, loads.size), max(end, loads.size))
 }

@@ -16,8 +16,6 @@ pub spec fn is_group(links: Links, courses: [u32]) -> Bool {
 pub proof fn order_keeps_group(links: Links, a: [u32], b: [u32]) {
   require is_permutation(a, b), is_group(links, b)
   claim is_group(links, a)
-
-  permutation_all_pairs(a, b, (x, y) => links.join(x, y))
 }
 
 pub type Descent {
@@ -93,19 +91,8 @@ pub fn Descent.take_branch(edit self, around: Neighborhood) {
 
   Branch { depth, member, .. } = @branches[@branches.size - 1]
   course = around.courses[member]
-  prove can_join(around, @group, depth, member)
   @branches.truncate(@branches.size - 1)
   @candidates.choose(around, depth, member)
   @group.truncate(1 + depth)
   @group.push(course)
-  prove every branch in @branches {
-    branch.depth <= depth and can_join(around, @group, branch.depth, branch.member)
-  }
-
-  prove every other in 0..around.courses.size {
-    if @candidates.has(depth + 1, other) {
-      has_member(around.rows, start_of(member, around.width), other)
-        and can_join(around, @group, depth + 1, other)
-    }
-  }
 }

@@ -33,8 +33,6 @@ pub proof fn listing_counts_students(rows: [Enrollment], a: Int, b: Int, student
 
   both = class_of(rows, a).intersection(class_of(rows, b)).keys()
   both_are_listed(rows, a, b)
-  prove every student in students { both.has(student) }
-  prove every student in both { students.has(student) }
   pigeonhole(students, student => student, both)
   pigeonhole(both, student => student, students)
 }

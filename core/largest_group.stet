@@ -25,6 +25,7 @@ pub fn search(links: Links, order: Order, max_steps: Size, search_count: ShareCo
   // The densest part of the graph comes last, and a large group from it rules out most of the rest.
   centers = order.courses.reversed().into_filtered(center => 1 + links.count_of(center) > best.size)
   for round in centers.chunks(round_size) {
+    // The best so far is always a real group, so the search can stop anywhere.
     invariant is_group(links, best)
 
     size_to_beat = best.size
@@ -36,8 +37,6 @@ pub fn search(links: Links, order: Order, max_steps: Size, search_count: ShareCo
     })
 
     for at in searches.flat_map(search => search.hopeful).sorted() {
-      invariant is_group(links, best)
-
       edit search = searches[0]
       if not search.start(links, order, round[at], best.size) { continue }
       if not search.finish(edit best, edit steps_left) {
@@ -94,6 +93,7 @@ fn Search.finish(edit self, edit best: List<u32>, edit steps_left: Size) -> Bool
   claim is_group(old @around.links, best)
 
   while @descent.branches.last()?.bound is some(bound) {
+    // A sound descent's group is real, so it can become the best.
     invariant @descent.is_sound(@around) and is_group(@around.links, best)
     decreases (steps_left, @descent.branches.size)
 
@@ -118,8 +118,6 @@ fn greedy_group(links: Links, order: Order) -> List<u32> {
 
   var group = List<u32>()
   for course in reverse order.courses {
-    invariant is_group(links, group)
-
     if group.all(later => links.students(course, later) > 0) { group.push(course) }
   }
 

@@ -192,14 +192,8 @@ fn Links.pack(
 
     list = list_of(course)
     table.lay_out(u32(course), list)
-    proof table_is_packing(table.cells, table.pilots, u32(course), list)
     @push(table)
   }
-}
-
-proof fn table_is_packing(cells: [Link], pilots: [u8], owner: u32, list: [Link]) {
-  require is_table_of(cells, pilots, owner, list)
-  claim is_perfect(Layout { cells, pilots }) and is_packing(cells, owner, list)
 }
 
 fn Links.append(edit self, more: Links) {
@@ -209,8 +203,6 @@ fn Links.append(edit self, more: Links) {
   spec long_pilots = @long_pilots + more.long_pilots
   prove every at, layout in @layouts {
     is_stored(layout, @heads[at], @pilots[at], cells, long_pilots)
-  } by {
-    stays_stored(layout, @heads[at], @pilots[at], @cells.links(), @long_pilots, cells, long_pilots)
   }
 
   for at, head in more.heads {
@@ -222,16 +214,6 @@ fn Links.append(edit self, more: Links) {
     var pilots = more.pilots[at]
     if head.size > max_short_size { pilots = pilots_at(first_pilot(pilots) + @long_pilots.size) }
     moved = Head { ..head, start: head.start + @cells.count() }
-    prove is_stored(more.layouts[at], moved, pilots, cells, long_pilots) by {
-      unfold is_stored(
-        more.layouts[at],
-        head,
-        more.pilots[at],
-        more.cells.links(),
-        more.long_pilots,
-      )
-      unfold is_stored(more.layouts[at], moved, pilots, cells, long_pilots)
-    }
 
     @heads.push(moved)
     @pilots.push(pilots)
@@ -240,21 +222,6 @@ fn Links.append(edit self, more: Links) {
   @cells.append(more.cells)
   @long_pilots.extend(more.long_pilots)
   @layouts = proof_only(@layouts + more.layouts)
-}
-
-// Adding cells or pilots at the end leaves a list where it was.
-proof fn stays_stored(
-  layout: Layout,
-  head: Head,
-  pilots: Pilots,
-  cells: [Link],
-  long_pilots: [u8],
-  more_cells: [Link],
-  more_pilots: [u8],
-) {
-  require is_stored(layout, head, pilots, cells, long_pilots)
-  require cells.is_prefix_of(more_cells), long_pilots.is_prefix_of(more_pilots)
-  claim is_stored(layout, head, pilots, more_cells, more_pilots)
 }
 
 fn Links.push(edit self, table: Table) {
@@ -274,20 +241,6 @@ fn Links.push(edit self, table: Table) {
   link_count = u32(table.cells.count(cell => cell.students != 0))
   head = Head { start: @cells.count(), size, link_count }
   @cells.extend(table.cells)
-  prove is_stored(layout, head, pilots, @cells.links(), @long_pilots)
-  prove every at, other in @layouts {
-    is_stored(other, @heads[at], @pilots[at], @cells.links(), @long_pilots)
-  } by {
-    stays_stored(
-      other,
-      @heads[at],
-      @pilots[at],
-      (old @cells).links(),
-      old @long_pilots,
-      @cells.links(),
-      @long_pilots,
-    )
-  }
 
   @heads.push(head)
   @pilots.push(pilots)
@@ -299,19 +252,6 @@ fn Links.pad(edit self) {
   claim @layouts == old @layouts and @is_narrow() == (old self).is_narrow()
 
   @cells.extend([hole(0); lane_count])
-  prove every at, layout in @layouts {
-    is_stored(layout, @heads[at], @pilots[at], @cells.links(), @long_pilots)
-  } by {
-    stays_stored(
-      layout,
-      @heads[at],
-      @pilots[at],
-      (old @cells).links(),
-      @long_pilots,
-      @cells.links(),
-      @long_pilots,
-    )
-  }
 }
 
 // Where a long list's pilots start in long_pilots. That takes seven bytes, so it's always a Size.
@@ -380,10 +320,6 @@ pub proof fn stored_is_in_row(links: Links, owner: Int, other: Int) {
 
   claim links.stored(owner, other) == 0
     or any link in links.row(owner) { link.course == other and link.students != 0 }
-
-  prove has_no_repeats(links.row(owner))
-
-  cells.students_are_on_one_link(links.row(owner), other)
 }
 
 // The number of students on a link, or 0 if there's no such link.
@@ -407,7 +343,6 @@ pub inline fn Links.students(self, earlier: Int, later: u32) -> u32 {
   prove cell == home(later, layout.pilots, head.size)
   link = @cells.at(head.start + cell)
   prove link == @row(earlier)[cell]
-  proof stored_is_in_row(self, earlier, later)
   if link.course == later { link.students } else { 0 }
 }
 

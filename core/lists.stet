@@ -109,12 +109,7 @@ pub fn Filling.new(take sizes: List<u32>) -> Filling {
   spec wanted = sizes
   spec var starts: List<u32> = [0]
   var ends = take sizes, total: u32 = 0
-  for index, edit end in ends {
-    invariant are_starts(starts, wanted[..index]) and starts[index] == total
-    invariant every k, each in ends {
-      each == if k < index { starts[k + 1] } else { wanted[k] }
-    }
-
+  for edit end in ends {
     total += end
     end = total
     spec starts = starts + [total]
@@ -137,14 +132,6 @@ pub inline fn Filling.push_front(edit self, index: Int, item: u32) {
   @cursors[index] = at
   @items[at] = item
   @lists = proof_only(@lists.with_item_at(index, [item] + @lists[index]))
-  proof if every k, list in @lists { list.size <= @sizes[k] } {
-    prove every k, list in old @lists { list.size <= @sizes[k] }
-    prove @starts[index] <= at < @starts[index + 1]
-    prove lies_at(@lists[index], @items, at)
-    prove every k, list in @lists { k == index or lies_at(list, @items, @cursors[k]) } by {
-      prove @starts[k] <= @cursors[k] and (at < @starts[k] or @starts[k + 1] <= at)
-    }
-  }
 }
 
 pub fn Filling.finish(take self) -> Lists {
@@ -163,11 +150,7 @@ pub fn Filling.finish(take self) -> Lists {
 pub fn Lists.count_items(self, edit counts: [u32]) {
   claim every item, count in counts { count == (old counts)[item] + occurrences(@items, item) }
 
-  for at, item in @items {
-    invariant every k, count in counts { count == (old counts)[k] + occurrences(@items[..at], k) }
-
-    counts[item] += 1
-  }
+  for item in @items { counts[item] += 1 }
 }
 
 pub spec fn occurrences(list: [u32], item: Int) -> Int { list.count(each => each == item) }
@@ -188,11 +171,9 @@ pub fn Lists.inverted(self, item_limit: Size) -> Lists {
   var filling = Filling.new(sizes)
   spec wanted = filling.sizes
   for index in reverse 0..@count() {
-    invariant filling.sizes == wanted
     invariant every item, list in filling.lists { list == @holders(item, index) }
 
     for at, item in @at(index) {
-      invariant filling.sizes == wanted
       invariant every k, list in filling.lists {
         list == copies(u32(index), occurrences(@list(index)[..at], k)) + @holders(k, index + 1)
       }
@@ -227,11 +208,7 @@ proof fn holders_are_counted(lists: Lists, item: Int, first: Int) {
   decreases lists.count() - first
   claim lists.holders(item, first).size == occurrences(lists.items[lists.starts[first]..], item)
 
-  if first < lists.count() {
-    holders_are_counted(lists, item, first + 1)
-    prove lists.items[lists.starts[first]..]
-      == lists.list(first) + lists.items[lists.starts[first + 1]..]
-  }
+  if first < lists.count() { holders_are_counted(lists, item, first + 1) }
 }
 
 pub proof fn rising_has_no_repeats(list: [u32], item: Int) {
@@ -258,12 +235,7 @@ pub proof fn holders_have_item(lists: Lists, item: Int, first: Int) {
   claim is_in_order(holders)
   claim if every index in 0..lists.count() { is_rising(lists.list(index)) } { is_rising(holders) }
 
-  if first < lists.count() {
-    holders_have_item(lists, item, first + 1)
-    if is_rising(lists.list(first)) { rising_has_no_repeats(lists.list(first), item) }
-    prove includes(lists.list(first), item) == (occurrences(lists.list(first), item) > 0)
-    prove if includes(lists.list(first), item) { holders[0] == first }
-  }
+  if first < lists.count() { holders_have_item(lists, item, first + 1) }
 }
 
 // Sizes to count up from. There's room for the item that Filling.finish adds.
@@ -288,17 +260,7 @@ pub fn Lists.dedup(edit self) {
       and kept == @starts[index]
       and kept <= start
       and start == (old @starts)[index]
-    invariant is_in_order(@starts[..index + 1])
-    invariant every k in index + 1..@starts.size { @starts[k] == (old @starts)[k] }
     invariant every k in start..@items.size { @items[k] == (old @items)[k] }
-    invariant every done in 0..index {
-      is_between(
-        without_repeats((old self).list(done)),
-        @items[..kept],
-        @starts[done],
-        @starts[done + 1],
-      )
-    }
 
     end = @starts[index + 1]
     prove (old self).list(index) == @items[start..end]
@@ -310,10 +272,6 @@ pub fn Lists.dedup(edit self) {
   @items.truncate(kept)
 }
 
-spec fn is_between(list: [u32], items: [u32], start: Int, end: Int) -> Bool {
-  0 <= start <= end <= items.size and list == items[start..end]
-}
-
 // Moves the items from start up to end back to first, without their repeats. Returns their new end.
 inline fn compact(edit items: [u32], first: u32, start: u32, end: u32) -> u32 {
   require first <= start <= end <= items.size
@@ -323,9 +281,9 @@ inline fn compact(edit items: [u32], first: u32, start: u32, end: u32) -> u32 {
 
   var kept = first, previous = -1
   for at in start..end {
-    invariant first <= kept <= at
     invariant previous == if at == start { -1 } else { Int((old items)[at - 1]) }
-    invariant every k, item in items { first <= k < at or item == (old items)[k] }
+
+    // What's been kept is the part that's been read, without its repeats.
     invariant items[first..kept] == without_repeats((old items)[start..at])
 
     item = items[at]

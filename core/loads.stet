@@ -21,17 +21,6 @@ spec fn start_of(course: Int, slot_count: Int) -> Int {
   margin + course * slot_count
 }
 
-proof fn rows_are_apart(a: Int, b: Int, slot_count: Int) {
-  require slot_count >= 0
-  claim if a < b {
-    start_of(a, slot_count) + slot_count <= start_of(b, slot_count)
-  }
-
-  claim if b < a {
-    start_of(b, slot_count) + slot_count <= start_of(a, slot_count)
-  }
-}
-
 spec fn row_in(halves: [u16], start: Int, size: Int) -> List<u16> {
   if 0 <= start <= start + size <= halves.size { halves[start..start + size] } else { [] }
 }
@@ -109,8 +98,6 @@ pub inline fn Loads.add(edit self, course: Int, slot: Int, change: Int) {
         @load(c, s) == (old self).load(c, s) + if c == course and s == slot { change } else { 0 }
       }
     }
-  } by {
-    rows_are_apart(c, course, @slot_count)
   }
 
   @add_at(@row_start(course) + slot, change)

@@ -84,6 +84,7 @@ fn send_ahead(
 
   stride: ShareCount = scouts.size
   scouts.parallel_each((first, edit scout) => {
+    // A scout holds only real groups.
     invariant every done in 0..first { are_groups(links, scouts[done].groups) }
 
     scout.search_ahead(links, order, outsiders, round[min(first, round.size)..], stride, max_steps)

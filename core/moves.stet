@@ -75,8 +75,6 @@ pub proof fn loads_stand_for_links(
   one_more_slot(links, by_gap, slots, course, slot, limit - 1, end)
   if limit > 0 {
     loads_stand_for_links(links, by_gap, slots, course, slot, low, high, limit - 1)
-    unfold load_cost(low, by_gap, slot, limit - 1)
-    unfold load_cost(high, by_gap, slot, limit - 1)
   }
 }
 
@@ -100,14 +98,6 @@ proof fn move_changes_row(
   if row.last() is some(link) {
     rest = row[..row.size - 1]
     move_changes_row(rest, by_gap, slots, course, to, slot)
-    prove row_cost(row, by_gap, moved, slot)
-      == row_cost(rest, by_gap, moved, slot) + link_cost(link, by_gap, moved, slot)
-    prove row_cost(row, by_gap, slots, slot)
-      == row_cost(rest, by_gap, slots, slot) + link_cost(link, by_gap, slots, slot)
-    prove students_to(row, course)
-      == students_to(rest, course) + if link.course == course { Int(link.students) } else { 0 }
-    unfold link_cost(link, by_gap, moved, slot)
-    unfold link_cost(link, by_gap, slots, slot)
   }
 }
 

@@ -93,18 +93,13 @@ pub fn Neighborhood.move_to(edit self, links: Links, order: Order, center: u32) 
   }
 
   list_members(links, order, center, edit @courses)
-  for member, course in @courses {
-    invariant are_numbers_of(@numbers, @courses)
-
-    @numbers[course] = u32(member + 1)
-  }
+  for member, course in @courses { @numbers[course] = u32(member + 1) }
 
   (@links, @center) = (proof_only(links), center)
   @width = @courses.size.ceil_div(64)
   @row_count = @courses.size
   @rows.clear()
   @rows.grow_by(@row_count * @width, 0)
-  proof zero_has_no_bits()
 }
 
 // Replaces courses with those that the center's links lead to, latest first.
@@ -133,7 +128,6 @@ inline fn list_members(links: Links, order: Order, center: u32, edit courses: Li
       if k < at { links.join(center, each) } else { each == kept[k] }
     }
 
-    prove is_key_of_link(course, row, order.ranks)
     course = order.courses[u32.max_value() - course]
     proof stored_is_in_row(links, center, course)
   }
@@ -157,19 +151,7 @@ proof fn links_come_first(row: [Link], center: Int, ranks: [u32], keys: [u32], s
   }
 
   limit = u32.max_value() - ranks[center]
-  links_have_low_keys(row, keys, limit)
   low_keys_come_first(sorted, limit)
-  permutation_has_same_items(sorted, keys)
-  prove sorted.count(key => key < limit) == keys.count(key => key < limit)
-}
-
-proof fn links_have_low_keys(row: [Link], keys: [u32], limit: Int) {
-  require keys.size == row.size, every k, key in keys { (key < limit) == (row[k].students != 0) }
-  claim keys.count(key => key < limit) == row.count(cell => cell.students != 0)
-
-  if row.size > 0 {
-    links_have_low_keys(row[..row.size - 1], keys[..keys.size - 1], limit)
-  }
 }
 
 proof fn low_keys_come_first(sorted: [u32], limit: Int) {
@@ -193,19 +175,11 @@ pub fn Neighborhood.link_members(edit self, links: Links, linked_from: Int) {
   proved require identical(links, @links)
   claim @has_same_members(old self)
 
-  for member in 1..linked_from {
-    invariant @has_same_members(old self)
-
-    _ = @link_to_later(links, member)
-  }
+  for member in 1..linked_from { _ = @link_to_later(links, member) }
 
   // Each link is now in the row of its earlier member, and the later one gets its mirror image.
   for word in 0..@width {
-    invariant @has_same_members(old self)
-
     for block in word..@width {
-      invariant @has_same_members(old self)
-
       var square = @square_at(block, word)
       transpose(edit square)
       @add_square(square, word, block)
@@ -237,18 +211,7 @@ inline fn Neighborhood.square_at(self, block: Size, word: Size) -> Square {
 
   var square: Square = [0; 64]
   for k in 0..min(@courses.size - block * 64, 64) {
-    invariant every j in 0..k {
-      @rows.get(start_of(block * 64 + j, @width) + word) == square[j]
-    }
-
     square[k] = @rows[row_start(block * 64 + k, @width) + word]
-  }
-
-  prove every k in 0..min(@courses.size - block * 64, 64) {
-    every bit in 0..64 {
-      has_bit(square[k], bit)
-        == has_member(@rows, start_of(block * 64 + k, @width), word * 64 + bit)
-    }
   }
 
   square
@@ -259,8 +222,6 @@ inline fn Neighborhood.add_square(edit self, square: Square, block: Size, word: 
   claim @has_same_members(old self)
 
   for k in 0..min(@courses.size - block * 64, 64) {
-    invariant are_real(@rows, @width, @courses, @links)
-
     spec before = @rows
     at = row_start(block * 64 + k, @width) + word
     @rows[at] |= square[k]
@@ -272,8 +233,6 @@ inline fn Neighborhood.add_square(edit self, square: Square, block: Size, word: 
             or (a == block * 64 + k and b == word * 64 + b % 64 and has_bit(square[k], b % 64))
         }
       }
-    } by {
-      sets_are_apart(a, block * 64 + k, @width)
     }
   }
 }
@@ -292,7 +251,6 @@ pub fn Neighborhood.add_outsider(edit self, links: Links, course: u32) -> Int {
 
   @rows.grow_by(@width, 0)
   @row_count += 1
-  proof zero_has_no_bits()
   @fill_row(links, course, @row_count - 1)
 }
 
@@ -309,21 +267,10 @@ inline fn Neighborhood.fill_row(edit self, links: Links, course: u32, index: Siz
     fill_row_singly(edit @rows[start..start + @width], links, course, @numbers, edit @found)
   }
 
-  prove has_only_gained(
-    @rows[start..start + @width],
-    (old @rows)[start..start + @width],
-    links.row(course),
-    @numbers,
-  )
   prove every b in 0..@courses.size {
     if has_member(@rows, start, b) {
       has_member(old @rows, start, b) or links.join(course, @courses[b])
     }
-  } by {
-    prove has_member(@rows[start..start + @width], 0, b)
-      and not has_member((old @rows)[start..start + @width], 0, b)
-    unfold leads_to(links.row(course), @numbers, b + 1)
-    stored_is_in_row(links, course, @courses[b])
   }
 
   prove every a in 0..@courses.size {
@@ -332,8 +279,6 @@ inline fn Neighborhood.fill_row(edit self, links: Links, course: u32, index: Siz
         or has_member(@rows, start_of(a, @width), b)
           == has_member(old @rows, start_of(a, @width), b)
     }
-  } by {
-    sets_are_apart(a, index, @width)
   }
 
   @rows[start..start + @width].sum(word => word.count_ones())
@@ -372,17 +317,7 @@ inline fn fill_row_by_vectors(edit row: [u64], links: Links, course: u32, number
   claim has_only_gained(row, old row, links.row(course), numbers)
 
   for at in 0..row.size {
-    invariant every done in 0..at {
-      leads_to_all(links.row(course), numbers, done * 64 + 1, row[done])
-    }
-
     row[at] = members_in_word(links, course, numbers, u8(at * 64 + 1))
-  }
-
-  prove every member in 0..64 * row.size {
-    if has_member(row, 0, member) { leads_to(links.row(course), numbers, member + 1) }
-  } by {
-    unfold leads_to_all(links.row(course), numbers, member / 64 * 64 + 1, row[member / 64])
   }
 }
 
@@ -397,32 +332,21 @@ simd fn members_in_word(links: Links, course: u32, numbers: [u32], first: u8) ->
   simd.enable_gathers()
   simd512.enable()
   course_bits = u32(min(numbers.size - 1, max_narrow))
-  prove (course_bits & (course_bits +% 1)) == 0
   (cells, size) = links.padded_cells(course)
   var low = [u32(0); lane_count], high = [u32(0); lane_count], at = 0
-  prove are_halves(list, numbers, first, 0, 0) by { zero_has_no_bits() }
+  prove are_halves(list, numbers, first, 0, 0)
   while at < size {
-    invariant at >= 0
     invariant every k in 0..lane_count { are_halves(list, numbers, first, low[k], high[k]) }
 
     vector = cells[at..at + lane_count]
     left = u32(size - at)
     var found = [u32(0); lane_count]
-    for k in 0..lane_count {
-      invariant every j in 0..k { at + j >= size or found[j] == numbers[list[at + j].course] }
-
-      found[k] = numbers[course_in(vector[k], course_bits)]
-    }
+    for k in 0..lane_count { found[k] = numbers[course_in(vector[k], course_bits)] }
 
     for k in 0..lane_count {
-      invariant every j in 0..lane_count { are_halves(list, numbers, first, low[j], high[j]) }
-
       // A number below the first wraps around, and so is past the last.
       place = found[k] -% u32(first)
       is_link = (u32(k) < left) & (vector[k] > max_narrow)
-      prove if is_link {
-        list[at + k].students != 0 and leads_to(list, numbers, found[k])
-      }
 
       proof place_joins_halves(list, numbers, first, low[k], high[k], place, is_link)
       (low[k], high[k]) = with_place(low[k], high[k], place, is_link)
@@ -433,8 +357,6 @@ simd fn members_in_word(links: Links, course: u32, numbers: [u32], first: u8) ->
 
   var all_low: u32 = 0, all_high: u32 = 0
   for k in 0..lane_count {
-    invariant are_halves(list, numbers, first, all_low, all_high)
-
     proof halves_combine(list, numbers, first, all_low, all_high, low[k], high[k])
     all_low |= low[k]
     all_high |= high[k]
@@ -491,11 +413,6 @@ proof fn halves_combine(
   require are_halves(list, numbers, first, low, high),
     are_halves(list, numbers, first, more_low, more_high)
   claim are_halves(list, numbers, first, low | more_low, high | more_high)
-
-  prove word_of(low | more_low, high | more_high)
-    == (word_of(low, high) | word_of(more_low, more_high)) by bits
-
-  bits_combine(word_of(low, high), word_of(more_low, more_high))
 }
 
 // Which links lead to members is hard to predict, so every number is written and only a member's
@@ -505,20 +422,14 @@ fn fill_row_singly(edit row: [u64], links: Links, course: u32, numbers: [u32], e
 
   var count = 0
   links.each_cell(course, (_, link) => {
-    invariant 0 <= count <= found.size
     invariant every k in 0..count { leads_to(links.row(course), numbers, found[k]) }
 
     number = numbers[link.course]
-    prove if link.students != 0 { leads_to(links.row(course), numbers, number) }
     found[count] = number
     count += Int((number != 0) & (link.students != 0))
   })
 
-  for number in found[..count] {
-    invariant has_only_gained(row, old row, links.row(course), numbers)
-
-    add_member(edit row, Int(number) - 1)
-  }
+  for number in found[..count] { add_member(edit row, Int(number) - 1) }
 }
 
 pub fn Neighborhood.row(self, index: Int) -> [u64] {

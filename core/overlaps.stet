@@ -70,9 +70,6 @@ fn Part.fill(edit self, roster: Roster, start: Size, end: Size) {
 
   var tally = Tally.new(roster.course_count()), links = List<Link>()
   for course in start..end {
-    invariant @covers(start, course, roster.rows, roster.course_count())
-    invariant tally.counts.size == roster.course_count()
-
     tally.find_links(roster, course, edit links)
     @push(links)
   }
@@ -94,12 +91,10 @@ pub fn Overlaps.new(roster: Roster) -> Overlaps fails BadEnrollments {
   var parts =
     List.filled_by(shares.count, share => Part { cells: Cells.new(is_narrow, end_counts[share]) })
   parts.parallel_each((share, edit part) => {
-    invariant every later in share..parts.size { parts[later].lists.is_empty() }
     invariant every done in 0..share {
       parts[done].covers(shares.bound(done), shares.bound(done + 1), roster.rows, course_count)
     }
 
-    proof bounds_rise(shares, share)
     part.fill(roster, shares.start(share), shares.start(share + 1))
   })
 
@@ -136,8 +131,6 @@ fn count_share(roster: Roster, shares: Shares, share: Int, max_links: u32) -> In
 
   proved require shares.item_count == roster.course_count()
   claim result <= shares.bound(share + 1) * others - shares.bound(share) * others
-
-  proof bounds_rise(shares, share)
 
   // This has the last course that was linked to each one, plus 1.
   var marks = List.filled(roster.course_count(), u32(0)), end_count = 0
@@ -234,7 +227,6 @@ pub fn Overlaps.select(self, course: Size, ranks: [u32], first: Int, edit links:
   // Which ones pass is hard to predict, so each is written and only then kept.
   var count = 0
   @parts[share].cells.each(start, end, (at, link) => {
-    invariant 0 <= count <= at
     invariant links[..count] == ranked_from(@list(course)[..at], ranks, first)
 
     links[count] = link
@@ -272,12 +264,8 @@ fn Tally.find_links(edit self, roster: Roster, course: Size, edit links: List<Li
     }
 
     invariant every k in at..seen.size { @counts[seen[k]] == counted[seen[k]] }
-    invariant every k in 0..at { @counts[seen[k]] == 0 }
     invariant every each, count in @counts { count <= counted[each] }
 
     links.push(Link { course: other, students: replace(edit @counts[other], 0) })
   }
-
-  prove every k, other in seen { links[k].course == other }
-  proof unfold are_links_of(links, course, roster.rows, roster.course_count())
 }

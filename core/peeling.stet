@@ -47,9 +47,6 @@ pub fn peel(overlaps: Overlaps) -> Peeled {
     course => later_links(overlaps, order, course),
     proof_only(lists),
   )
-  prove every a in 0..count {
-    is_packing(links.row(a), a, ranked_from(overlaps.list(a), order.ranks, order.ranks[a] + 1))
-  }
 
   prove every a in 0..count { is_forward(links.row(a), a, order.ranks) } by {
     row_has_later_links(links.row(a), overlaps.list(a), overlaps.rows, order.ranks, a, a)
@@ -107,14 +104,6 @@ proof fn row_has_later_links(
   claim is_forward(row, a, ranks)
   claim cells.students_to(row, b)
     == if ranks[a] < ranks[b] { students_in_both(rows, a, b) } else { 0 }
-
-  later = ranked_from(all, ranks, ranks[a] + 1)
-  unfold is_packing(row, a, later)
-  unfold are_links_of(all, a, rows, ranks.size)
-  prove every link in later { all.has(link) and ranks[link.course] > ranks[a] }
-  prove every link in all {
-    if ranks[link.course] > ranks[a] { later.has(link) and row.has(link) }
-  }
 
   cells.students_are_on_one_link(row, b)
 }

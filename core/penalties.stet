@@ -60,12 +60,7 @@ pub fn Penalties.cost_of_lists(self, links: Links, slots: [u32], start: Size, en
   claim result == lists_cost(links, @by_gap, slots, end) - lists_cost(links, @by_gap, slots, start)
 
   var total = 0
-  for course in start..end {
-    invariant total
-      == lists_cost(links, @by_gap, slots, course) - lists_cost(links, @by_gap, slots, start)
-
-    total += @cost_of_list(links, course, slots)
-  }
+  for course in start..end { total += @cost_of_list(links, course, slots) }
 
   total
 }
@@ -80,7 +75,6 @@ inline fn Penalties.cost_of_list(self, links: Links, course: Int, slots: [u32]) 
     invariant total == links.row(course)[..at].sum(done => link_cost(done, @by_gap, slots, slot))
 
     cost = Int(link.students) * @between(slot, slots[link.course])
-    prove cost == link_cost(link, @by_gap, slots, slot)
     total += cost
   })
 
@@ -105,7 +99,6 @@ pub fn Penalties.change_for_links(self, links: Links, course: Size, slots: [u32]
     slot = slots[link.course]
     (before, after) = (@between(from, slot), @between(to, slot))
     change = Int(link.students) * (Int(after) - before)
-    prove link_cost(link, @by_gap, slots, to) == link.students * after
     prove link_cost(link, @by_gap, slots, from) == link.students * before
     total += change
   })

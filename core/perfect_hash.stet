@@ -136,7 +136,6 @@ pub fn Table.lay_out(edit self, owner: u32, links: [Link]) {
   // Even an empty list needs a cell, for lookups to read.
   var size = u32(links.size + links.size / 32 + 1)
   while not @try_size(owner, links, size) {
-    invariant size > 0
     decreases u32.max_value() - size
 
     // The last size that fits in a number of vectors is worth a try, as it's quicker to walk.
@@ -168,32 +167,16 @@ fn Table.try_size(edit self, owner: u32, links: [Link], size: u32) -> Bool {
 
   spec members = @buckets.members
   prove members.size == pilot_count(size)
-  prove every at, list in members {
-    every k in list { k < links.size and bucket_for(links[k].course, size) == at }
-  }
 
   prove every k, link in links { members[bucket_for(link.course, size)].has(u32(k)) }
   var first_attempt = 0
   for count in reverse 1..@buckets.last_of_size.size {
-    invariant @cells.size == size and @wanted_by.size == size
     invariant has_no_strays(@cells, @pilots, size, owner, links)
-    invariant every k, cell in @cells {
-      cell == hole(owner)
-        or (@wanted_by[k] == taken and members[bucket_for(cell.course, size)].size >= count)
-    }
-
-    invariant every link in links {
-      if link != hole(owner) and members[bucket_for(link.course, size)].size >= count {
-        @cells[home(link.course, @pilots, size)] == link
-      }
-    }
 
     edit placing = @placing[..count]
     var at = @buckets.last_of_size[count]
     while at != no_bucket {
-      invariant @cells.size == size and @wanted_by.size == size
       invariant at == no_bucket or (at < members.size and members[at].size == count)
-      invariant has_no_strays(@cells, @pilots, size, owner, links)
       invariant every k, cell in @cells {
         cell == hole(owner)
           or (@wanted_by[k] == taken and is_past(members, bucket_for(cell.course, size), count, at))
@@ -208,28 +191,14 @@ fn Table.try_size(edit self, owner: u32, links: [Link], size: u32) -> Bool {
       decreases if at == no_bucket { 0 } else { Int(at) + 1 }
 
       @buckets.copy_links(at, links, edit placing)
-      prove every link in placing { links.has(link) and bucket_for(link.course, size) == at }
       prove every link in links {
         if bucket_for(link.course, size) == at { placing.has(link) }
       }
 
       pilot = find_pilot(placing, edit @wanted_by, first_attempt, size) else return false
       first_attempt += pilot
-      spec cells_before = @cells
-      spec pilots_before = @pilots
       place(placing, pilot, size, edit @cells, edit @wanted_by)
-      prove every k, cell in cells_before { cell == hole(owner) or @cells[k] == cell }
       @pilots[at] = pilot
-      prove every link in links {
-        if link != hole(owner) and is_past(members, bucket_for(link.course, size), count, at) {
-          home(link.course, @pilots, size) == home(link.course, pilots_before, size)
-            and @cells[home(link.course, @pilots, size)] == link
-        }
-      }
-
-      prove every link in links {
-        if bucket_for(link.course, size) == at { @cells[home(link.course, @pilots, size)] == link }
-      }
 
       at = @buckets.all[at].next
     }
@@ -251,13 +220,7 @@ inline fn place(bucket: [Link], pilot: u8, size: u32, edit cells: [Link], edit w
       or (bucket.has(cell) and cell_for(cell.course, pilot, size) == k and wanted_by[k] == taken)
   }
 
-  for at, link in bucket {
-    invariant every j in 0..at { cells[cell_for(bucket[j].course, pilot, size)] == bucket[j] }
-    invariant every k, cell in cells {
-      (cell == (old cells)[k] and wanted_by[k] == (old wanted_by)[k])
-        or (bucket.has(cell) and cell_for(cell.course, pilot, size) == k and wanted_by[k] == taken)
-    }
-
+  for link in bucket {
     cell = cell_of(link.course, pilot, size)
     cells[cell] = link
     wanted_by[cell] = taken
@@ -288,8 +251,6 @@ inline fn find_pilot(bucket: [Link], edit wanted_by: [Int], first_attempt: Int, 
     attempt = first_attempt + pilot
     var clashes = 0
     for at, link in bucket {
-      invariant every k, wanted in old wanted_by { wanted <= wanted_by[k] }
-      invariant 0 <= clashes <= at
       invariant every j in 0..at {
         wanted_by[cell_for(bucket[j].course, u8(pilot), size)] >= attempt
       }

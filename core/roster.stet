@@ -81,7 +81,6 @@ pub fn Roster.new(course_count: Size, rows: [Enrollment]) -> Roster fails BadEnr
 
   var class_sizes = lists.zeros(course_count), lowest = Int.max_value(), highest = Int.min_value()
   for at, row in rows {
-    invariant class_sizes.size == course_count
     invariant every k in 0..at {
       0 <= rows[k].course < course_count and lowest <= rows[k].student <= highest
     }
@@ -156,9 +155,6 @@ fn Students.by_counting(
   }
 
   classes = filling.finish()
-  prove every course in 0..classes.count() {
-    every student in classes.list(course) { takes(rows, lowest + student, course) }
-  }
 
   prove every row in rows {
     0 <= row.course < classes.count() and includes(classes.list(row.course), row.student - lowest)
@@ -187,7 +183,6 @@ fn Students.by_sorting(rows: [Enrollment]) -> Students {
   var sorted = copy rows
   sorted.sort_by_int(row => row.student)
   students = Students.of_sorted(sorted)
-  proof permutation_has_same_items(sorted, rows)
   students
 }
 
@@ -205,16 +200,13 @@ fn Students.of_sorted(rows: [Enrollment]) -> Students {
       and (start == at or (at < rows.size and rows[start].student == rows[at].student))
     invariant start == 0 or start == rows.size or rows[start - 1].student < rows[start].student
     invariant courses.is_whole() and numbers.size == courses.count()
-    invariant numbers.all_distinct(number => number)
     invariant every number in numbers { start > 0 and number <= rows[start - 1].student }
 
-    invariant every k, number in numbers { are_courses_of(courses.list(k), number, rows) }
     invariant every k in 0..start { numbers.has(rows[k].student) }
 
     if rows.get(at + 1) is some(next) and next.student == row.student { continue }
 
     list_courses(rows[start..at + 1], edit own)
-    proof run_has_all_courses(rows, start, at + 1, row.student, own)
     courses.push(own)
     spec numbers = numbers + [row.student]
     start = at + 1
@@ -243,18 +235,6 @@ fn list_courses(rows: [Enrollment], edit courses: List<u32>) {
 
   courses.sort()
   courses.dedup()
-}
-
-proof fn run_has_all_courses(
-  rows: [Enrollment],
-  start: Int,
-  end: Int,
-  student: Int,
-  courses: [u32],
-) {
-  require 0 <= start <= end <= rows.size, are_courses_in(courses, rows[start..end])
-  require every at, row in rows { (row.student == student) == (start <= at < end) }
-  claim are_courses_of(courses, student, rows)
 }
 
 // Going through the courses of a class's students meets another course once for each who takes
@@ -355,9 +335,8 @@ pub fn Roster.count_shared(self, course: Size, edit counts: [u32], edit seen: [u
 
   spec class = @by_course.list(course)
   var seen_count: Size = 0
-  prove every other in 0..counts.size { times_taken(@by_student, class[..0], other) == 0 }
   @each_student_in(course, (at, courses) => {
-    invariant seen_count <= seen.size
+    // seen has each course that has been met, once.
     invariant are_new(seen[..seen_count], old counts, counts)
     invariant every other, count in counts {
       count == (old counts)[other] + times_taken(@by_student, class[..at], other)
@@ -366,7 +345,6 @@ pub fn Roster.count_shared(self, course: Size, edit counts: [u32], edit seen: [u
     spec before = counts
     for k, other in reverse courses {
       invariant seen_count <= seen.size
-      invariant are_new(seen[..seen_count], old counts, counts)
       invariant every each, count in counts {
         count == before[each] + occurrences(courses[k..], each)
       }
@@ -375,11 +353,6 @@ pub fn Roster.count_shared(self, course: Size, edit counts: [u32], edit seen: [u
       seen[seen_count] = other
       seen_count += Int(counts[other] == 0)
       counts[other] += 1
-    }
-
-    prove every other in 0..counts.size {
-      times_taken(@by_student, class[..at + 1], other)
-        == times_taken(@by_student, class[..at], other) + occurrences(courses, other)
     }
   })
 

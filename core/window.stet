@@ -34,8 +34,6 @@ pub fn Window.of(slot_count: Size, by_gap: [u32]) -> Window? {
   if any gap in max_gap + 1..by_gap.size { by_gap[gap] != 0 } { return none }
   var penalties: [Penalty; lane_count] = [0; lane_count]
   for k in 0..lane_count {
-    invariant every done in 0..k { penalties[done] == penalty(by_gap, max_gap, done) }
-
     penalties[k] = try Penalty.of(by_gap.get((k - max_gap).abs()) else 0)
   }
 
@@ -55,18 +53,6 @@ inline fn first_slot(slot: u32) -> u32 { slot -% max_gap }
 
 inline fn penalty_at(penalties: [Penalty; lane_count], first: u32, slot: u32) -> Penalty {
   penalties[min(slot -% first, lane_count - 1)]
-}
-
-proof fn window_has_penalty(window: Window, own: u32, other: u32) {
-  require own < max_slot_count, other < max_slot_count
-  claim penalty_at(window.penalties, first_slot(own), other) == penalty(window.by_gap, own, other)
-
-  lane = Int(other) - own + max_gap
-  prove min(other -% first_slot(own), lane_count - 1)
-    == if 0 <= lane < lane_count { lane } else { lane_count - 1 }
-  unfold penalty(window.by_gap, own, other)
-  unfold penalty(window.by_gap, max_gap, lane)
-  unfold penalty(window.by_gap, max_gap, lane_count - 1)
 }
 
 // The terms that a sum should have, one for each link.
@@ -104,8 +90,6 @@ proof fn lanes_are_next_terms(lanes: [i32], terms: Terms, at: Int, end: Int) {
 proof fn halves_add_all_lanes(before: [Int; half], after: [Int; half], lanes: [i32; lane_count]) {
   require every k in 0..half { after[k] == before[k] + lanes[k] + lanes[k + half] }
   claim total_of(after) == total_of(before) + lane_sum(lanes, lane_count)
-
-  unfold lane_sum(lanes, lane_count) 17
 }
 
 // Sums take 64 bits, so a vector holds half as many of them.
@@ -196,12 +180,8 @@ pub simd fn Window.cost_of_lists(self, links: Links, slots: [u32], start: Size, 
   penalties = @penalties
   var total = 0
   for course in start..end {
-    invariant total
-      == lists_cost(links, @by_gap, slots, course) - lists_cost(links, @by_gap, slots, start)
-
     first = first_slot(slots[course])
     spec list = links.row(course).map(link => link_cost(link, @by_gap, slots, slots[course]))
-    prove list.sum() == row_cost(links.row(course), @by_gap, slots, slots[course])
     proof window_has_costs(self, links.row(course), slots, slots[course])
     total += sum_over_links(
       [0; lane_count],
@@ -249,14 +229,10 @@ pub simd fn Window.change(
   loads_after = loads.low[row + to..row + to + lane_count]
   var terms = [i32(0); lane_count]
   for k in 0..lane_count {
-    invariant every j in 0..k {
-      terms[j] == lane_cost(low, @by_gap, to, j) - lane_cost(low, @by_gap, from, j)
-    }
-
     lost = if before +% u32(k) < loads.slot_count { i32(loads_before[k]) } else { 0 }
     gained = if after +% u32(k) < loads.slot_count { i32(loads_after[k]) } else { 0 }
-    prove lost == (low.get(Int(from) - max_gap + k) else 0)
-      and gained == (low.get(Int(to) - max_gap + k) else 0)
+
+    // A lane has the same penalty in both windows.
     proof {
       lane_has_cost(self, low, from, k)
       lane_has_cost(self, low, to, k)
@@ -269,9 +245,10 @@ pub simd fn Window.change(
     own.map(link => link_cost(link, @by_gap, slots, to) - link_cost(link, @by_gap, slots, from))
   proof {
     lanes_have_loads(terms, low, @by_gap, from, to, lane_count)
+
+    // No load outside either window costs anything.
     window_suffices(self, low, from)
     window_suffices(self, low, to)
-    changes_add_up(own, @by_gap, slots, from, to)
     window_has_costs(self, own, slots, from)
     window_has_costs(self, own, slots, to)
   }
@@ -286,21 +263,11 @@ pub simd fn Window.change(
   )
 }
 
-proof fn changes_add_up(row: [Link], by_gap: [u32], slots: [u32], from: Int, to: Int) {
-  claim row
-      .map(link => link_cost(link, by_gap, slots, to) - link_cost(link, by_gap, slots, from))
-      .sum()
-    == row_cost(row, by_gap, slots, to) - row_cost(row, by_gap, slots, from)
-}
-
 proof fn window_has_costs(window: Window, row: [Link], slots: [u32], own: u32) {
   require can_gather(row, slots), own < max_slot_count
   claim every link in row {
     link_cost(link, window.by_gap, slots, own)
       == penalty_at(window.penalties, first_slot(own), slots[link.course]) * Int(link.students)
-  } by {
-    window_has_penalty(window, own, slots[link.course])
-    unfold link_cost(link, window.by_gap, slots, own)
   }
 }
 
@@ -313,8 +280,6 @@ proof fn lane_has_cost(window: Window, loads: [u16], slot: Int, lane: Int) {
   require 0 <= lane < lane_count
   claim lane_cost(loads, window.by_gap, slot, lane)
     == Int(loads.get(slot - max_gap + lane) else 0) * window.penalties[lane]
-
-  prove penalty(window.by_gap, slot, slot - max_gap + lane) == penalty(window.by_gap, max_gap, lane)
 }
 
 proof fn lanes_have_loads(lanes: [i32], loads: [u16], by_gap: [u32], from: Int, to: Int, end: Int) {
@@ -326,22 +291,13 @@ proof fn lanes_have_loads(lanes: [i32], loads: [u16], by_gap: [u32], from: Int, 
   claim lane_sum(lanes, end)
     == lanes_cost(loads, by_gap, to, end) - lanes_cost(loads, by_gap, from, end)
 
-  if end > 0 {
-    lanes_have_loads(lanes, loads, by_gap, from, to, end - 1)
-    one_more_lane(loads, by_gap, from, end - 1)
-    one_more_lane(loads, by_gap, to, end - 1)
-  }
+  if end > 0 { lanes_have_loads(lanes, loads, by_gap, from, to, end - 1) }
 }
 
 // The cost of the loads in the lanes below end.
 spec fn lanes_cost(loads: [u16], by_gap: [u32], slot: Int, end: Int) -> Int {
   loads_cost(loads, by_gap, slot, slot - max_gap + end)
     - loads_cost(loads, by_gap, slot, slot - max_gap)
-}
-
-proof fn one_more_lane(loads: [u16], by_gap: [u32], slot: Int, lane: Int) {
-  claim lanes_cost(loads, by_gap, slot, lane + 1)
-    == lanes_cost(loads, by_gap, slot, lane) + lane_cost(loads, by_gap, slot, lane)
 }
 
 proof fn window_suffices(window: Window, loads: [u16], slot: Int) {
