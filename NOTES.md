@@ -1,39 +1,36 @@
 # Notes
 
 ## Open questions about the spec
-- **What is a timetable's score?** The spec doesn't say. Here the caller gives a penalty for each gap
-  between two slots, and each student pays it for each pair of their exams. Lower is better. Rooms
-  and seats aren't counted.
-- **What does "least connected" count?** Here it's the courses that a course is still linked to, as
-  in the usual degeneracy order, and not the students on those links.
-- **Does "stored once" cover working memory too?** Here the graph and a `Timetable` never hold a link
-  at its later end, and only `Graph.new` and `each_group` do, until they return. If a `Timetable`
-  could, a price would be two reads and not a walk of a list, but moving a giant course would visit
-  all its links.
-- **Which groups are wanted?** Here it's a largest group, or every group that no course could join.
-  A group's pairs each share a student, but no one student has to take all of its courses.
-- **Should `max_steps` bound a search's whole time?** Here a step tries adding one course to a group,
-  and ruling a course out beforehand is free. With 5,000 courses and half their pairs linked,
-  `each_group(1000, …, max_steps: 0)` takes 4 s, and that grows with the cube of the courses.
-  Charging for that work would make some searches fail at limits that they now meet.
-- **Should a `Timetable` that can't fit in memory be refused?** Here it isn't, as the spec gives no
-  limit. So 5,000 courses in 30 million slots end the program, even if nearly all the slots are
-  unused. A limit would refuse those, and a sparse table would make each price slower.
-- **Will courses be numbered with gaps?** Here the lists are laid out for numbers that run 0, 1, 2
-  and so on. If every course's number is a multiple of 32, the answers are the same, but the lists
-  take 2.5 times the room and `Graph.new` is over 40 times slower. A better hash would add work to
-  each lookup.
+- **May conditions become part of `Period`?** Here they're a `Conditions` that's passed beside it,
+  with failures of their own, because a program with no conditions has to build unchanged. A new
+  field would break one that takes a `Period` apart, and a new failure of `score` would break one
+  that matches on them all. The cost is a second pair of calls, `score_under` and `new_under`.
 
 ## Rules that must always hold
 1. The shared count is exactly the number of students who take both courses.
 2. The shared count is the same whichever course I name first.
-3. A move's predicted change is the full score after it, minus the full score before it.
+3. A move's predicted change is the full score after it, minus the full score before it, with any
+   seats counted in all three.
 4. Every pair of courses in a reported group really shares a student.
 5. Each link is stored once, with the course that was removed first, and the course removed next is
    always a least connected one. So a giant course's list stays short.
 6. A search never passes off a smaller group as the largest, and never silently misses a group.
+7. No timetable that the package accepts, makes or changes has an exam in a slot that it may not take.
+8. No slot that an exam may take is cheaper than its best slot.
 
 ## Other rules
+- A score is what each student pays for the gap between each pair of their exams, plus the seat
+  penalty for each head over a slot's seats. Lower is better. Rooms aren't counted.
+- "Least connected" counts the courses that a course is still linked to, and not the students on
+  those links.
+- The graph and a `Timetable` never hold a link at its later end. Only `Graph.new` and `each_group`
+  do, until they return.
+- The groups on offer are a largest one, and every group that no course could join. A group's pairs
+  each share a student, but no one student has to take all of its courses.
+- A step of `max_steps` tries adding one course to a group. Setup, such as ruling a course out
+  beforehand, isn't counted.
+- A `Timetable` that's too large for memory isn't refused.
+- Gaps in the course numbers change no answer, but may cost time and room.
 - A course shares its whole class with itself, but has no link to itself.
 - The order depends only on which enrollments there are, and not on the order of their rows. Which
   of two equally connected courses goes first isn't promised, and nor is which largest group is found.
@@ -43,7 +40,26 @@
 - A group's courses are in rising order. The groups themselves come in no promised order.
 - A timetable gives every course a slot, even a course with no students.
 - A gap is the difference between two slots' numbers. To make a night count as a longer gap, leave
-  some numbers unused between the days. `score` takes no memory for those, but a `Timetable` does.
+  some numbers unused between the days. A full score takes no memory for those unless seats are
+  given, but a `Timetable` does.
 - There can be at most 2^32 - 1 each of courses, enrollments, links and slots, and more are refused.
-- Penalties are refused if charging the largest for every pair of exams would overflow a 64-bit score.
-  One for a gap that's too long for the period is ignored.
+- Penalties are refused if charging the largest for every pair of exams, and the seat penalty for
+  every head, would overflow a 64-bit score. One for a gap that's too long for the period is ignored.
+- A slot's headcount is its exams' class sizes added up, so a student with two exams there counts
+  twice. An overfull timetable isn't refused. With no seats given, no slot is overfull, and with a
+  seat penalty of 0, one still can be.
+- No exam may take a closed slot, even one with no students, or one whose list has it. Closed slots
+  still count in gaps.
+- A course with lists of permitted slots may take only the slots that are on all of them.
+- A starting timetable has each exam in the lowest slot that it may take. Asking for one ignores the
+  penalties, but refuses too many slots.
+- An exam's best slot is the cheapest that it may take. A tie goes to the slot it's in, and else to
+  the lowest.
+- Pricing or making a move to a slot that the exam may not take panics. So does asking whether an
+  exam may take a slot that doesn't exist.
+- Of several faults, the first of these is reported: seats that aren't one for each slot; a condition
+  that names an unknown course or slot; the lowest course with nowhere to go; too many slots;
+  penalties too large; a timetable of the wrong size, or with an unknown slot; the lowest course in a
+  slot that it may not take.
+- In a period of no slots, course 0 has nowhere to go. But with no closed or permitted slots, scoring
+  and making a timetable report the timetable's own fault, as they do with no conditions.
