@@ -1,6 +1,6 @@
 // A slow and obvious model, written from the spec's words. It calls none of the package's code.
 
-import clashes { Enrollment }
+import clashes { Conditions, Enrollment }
 
 // A small school, in which generated enrollments often overlap and repeat.
 pub const small_course_count = 8
@@ -54,6 +54,16 @@ pub fn plain_score(enrollments: [Enrollment], penalties: [u32], slots: [Int]) ->
   }
 
   total
+}
+
+pub fn plain_may_take(conditions: Conditions, course: Int, slot: Int) -> Bool {
+  lists = conditions.permitted.filter(permit => permit.course == course)
+  not conditions.closed.has(slot) and lists.all(permit => permit.slots.has(slot))
+}
+
+// The slots that a course may take, in rising order.
+pub fn plain_choices(conditions: Conditions, slot_count: Size, course: Int) -> List<Int> {
+  List.filled_by(slot_count, slot => slot).filter(slot => plain_may_take(conditions, course, slot))
 }
 
 pub fn Model.is_group(self, courses: [Int]) -> Bool {

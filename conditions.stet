@@ -1,0 +1,60 @@
+// The conditions that a period may have.
+//
+// They're passed beside a Period, and have failures of their own. A new field of Period, or a new
+// case of BadTimetable, would stop some programs that give no conditions from building.
+
+part of clashes
+
+pub type Permit = choices.Permit
+
+pub data Conditions {
+  // No exam may take one of these slots, though they still count in gaps.
+  closed: List<Int> = [],
+  // A course that has several lists must meet them all.
+  permitted: List<Permit> = [],
+}
+
+pub type BadConditions = no_such_course(Int) | no_such_slot(Int) | nowhere_to_go(Int)
+
+BadConditions is Shown {
+  fn text(self) -> Text {
+    match self {
+      :no_such_course(course) => "a condition names course {course}, which doesn't exist"
+      :no_such_slot(slot) => "a condition names slot {slot}, which doesn't exist"
+      :nowhere_to_go(course) => "course {course} has no slot that it may take"
+    }
+  }
+}
+
+// A timetable to start from, which has each exam in the lowest slot that it may take.
+pub fn Graph.starting_slots(
+  self,
+  period: Period,
+  conditions: Conditions = Conditions {},
+) -> List<Int> fails BadConditions | BadTimetable {
+  @check_names(period, conditions)
+  slots = @lowest_slots(period, Choices.new(conditions.closed, conditions.permitted))
+  if period.slot_count > roster.max_count { fail BadTimetable.too_many_slots }
+  slots
+}
+
+// The conditions have to be about this graph's courses and this period's slots.
+fn Graph.check_names(self, period: Period, conditions: Conditions) fails BadConditions {
+  check_slots_exist(period, conditions.closed)
+  for permit in conditions.permitted {
+    if not 0 <= permit.course < @course_count() { fail :no_such_course(permit.course) }
+    check_slots_exist(period, permit.slots)
+  }
+}
+
+fn check_slots_exist(period: Period, slots: [Int]) fails BadConditions {
+  for slot in slots {
+    if not 0 <= slot < period.slot_count { fail :no_such_slot(slot) }
+  }
+}
+
+fn Graph.lowest_slots(self, period: Period, choices: Choices) -> List<Int> fails BadConditions {
+  slots = choices.lowest_slots(@course_count(), period.slot_count)
+  if slots.find(period.slot_count) is some(course) { fail :nowhere_to_go(course) }
+  slots
+}

@@ -1,0 +1,103 @@
+import clashes { BadConditions, BadTimetable, Conditions, Graph, Period, Permit }
+import tasks
+import ./plain { SmallCourse, enroll, plain_choices, small_course_count }
+
+fn four_courses() -> Graph { Graph.new(4, enroll([[0, 1, 2], [0, 1], [2, 3]])) }
+
+const five_slots = Period { slot_count: 5, penalties: [1000, 10] }
+
+fn permit(course: Int, slots: [Int]) -> Permit { Permit { course, slots } }
+
+// Course 2 may take only slots 3 and 4.
+const two_lists = Conditions {
+  closed: [0],
+  permitted: [permit(2, [4, 0, 2, 3, 4]), permit(2, [0, 1, 3, 4])],
+}
+
+type SmallSlot = Int where 0 <= it < 5
+
+// Few enough closed slots and lists that every course often has somewhere to go.
+data SmallBars {
+  closed: List<SmallSlot> where it.size <= 3,
+  lists: List<(SmallCourse, List<SmallSlot>)> where it.size <= 4,
+}
+
+fn SmallBars.conditions(self) -> Conditions {
+  Conditions {
+    closed: @closed.map(slot => Int(slot)),
+    permitted: @lists.map(((course, slots)) => permit(course, slots.map(slot => Int(slot)))),
+  }
+}
+
+test "a starting timetable has each exam in the lowest slot that it may take" {
+  graph = four_courses()
+  expect graph.starting_slots(five_slots) == [0, 0, 0, 0]
+  expect graph.starting_slots(five_slots, two_lists) == [1, 1, 3, 1]
+  expect graph.score(five_slots, [1, 1, 3, 1]) == 2000
+}
+
+test "any small starting timetable, or its refusal, agrees with the model" (bars: SmallBars) {
+  graph = Graph.new(small_course_count, [])
+  conditions = bars.conditions()
+  choices = List.filled_by(small_course_count, course => plain_choices(conditions, 5, course))
+  if choices.find_where(slots => slots.is_empty()) is some(lowest) {
+    expect graph.starting_slots(five_slots, conditions) fails BadConditions.nowhere_to_go(course)
+      and course == lowest
+  } else {
+    expect graph.starting_slots(five_slots, conditions) == choices.map(slots => slots[0])
+  }
+}
+
+fn expect_refusal(conditions: Conditions, reason: BadConditions) {
+  graph = four_courses()
+  expect graph.starting_slots(five_slots, conditions) fails BadConditions(e) and e == reason
+}
+
+test "a condition has to name courses and slots that exist" {
+  slot = each(5, -1, 1 << 32)
+  expect_refusal(Conditions { closed: [1, slot] }, :no_such_slot(slot))
+  expect_refusal(Conditions { permitted: [permit(0, [1, slot])] }, :no_such_slot(slot))
+
+  course = each(4, -1)
+  expect_refusal(Conditions { permitted: [permit(course, [0])] }, :no_such_course(course))
+  expect_refusal(
+    Conditions { permitted: [permit(0, []), permit(course, [])] },
+    :no_such_course(course),
+  )
+}
+
+test "the lowest course with nowhere to go is named" {
+  expect_refusal(Conditions { permitted: [permit(3, [])] }, :nowhere_to_go(3))
+  expect_refusal(Conditions { closed: [0], permitted: [permit(3, [0])] }, :nowhere_to_go(3))
+  expect_refusal(
+    Conditions { permitted: [permit(3, []), permit(1, [2]), permit(1, [4])] },
+    :nowhere_to_go(1),
+  )
+  expect_refusal(
+    Conditions { closed: [4, 3, 2, 1, 0], permitted: [permit(3, [])] },
+    :nowhere_to_go(0),
+  )
+}
+
+test "a starting timetable needs a slot if there's a course, and no more slots than are allowed" {
+  no_slots = Period { slot_count: 0, penalties: [] }
+  expect Graph.new(0, []).starting_slots(no_slots) == []
+  expect four_courses().starting_slots(no_slots) fails BadConditions.nowhere_to_go(0)
+  expect four_courses()
+    .starting_slots(Period { ..no_slots, slot_count: 1 << 32 }) fails BadTimetable.too_many_slots
+}
+
+test "conditions on the longest period take little time and memory" {
+  graph = four_courses()
+  period = Period { ..five_slots, slot_count: 4_294_967_295 }
+  conditions = Conditions { closed: [2], permitted: [permit(3, [4_294_967_294])] }
+  limits = tasks.Limits { memory: 1 << 20, cpu: :total(1s) }
+  slots = tasks.isolated(limits: limits, () => graph.starting_slots(period, conditions))
+  expect slots == [0, 0, 0, 4_294_967_294]
+}
+
+test "a refusal says what's wrong with the conditions" {
+  expect "{BadConditions.no_such_course(4)}" == "a condition names course 4, which doesn't exist"
+  expect "{BadConditions.no_such_slot(5)}" == "a condition names slot 5, which doesn't exist"
+  expect "{BadConditions.nowhere_to_go(3)}" == "course 3 has no slot that it may take"
+}
