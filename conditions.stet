@@ -14,7 +14,13 @@ pub data Conditions {
   permitted: List<Permit> = [],
 }
 
-pub type BadConditions = no_such_course(Int) | no_such_slot(Int) | nowhere_to_go(Int)
+fn Conditions.bar_slots(self) -> Bool { not (@closed.is_empty() and @permitted.is_empty()) }
+
+pub type BadConditions =
+  | no_such_course(Int)
+  | no_such_slot(Int)
+  | nowhere_to_go(Int)
+  | barred_slot(Placement)
 
 BadConditions is Shown {
   fn text(self) -> Text {
@@ -22,6 +28,7 @@ BadConditions is Shown {
       :no_such_course(course) => "a condition names course {course}, which doesn't exist"
       :no_such_slot(slot) => "a condition names slot {slot}, which doesn't exist"
       :nowhere_to_go(course) => "course {course} has no slot that it may take"
+      :barred_slot(exam) => "course {exam.course} is in slot {exam.slot}, which it may not take"
     }
   }
 }
@@ -36,6 +43,16 @@ pub fn Graph.starting_slots(
   slots = @lowest_slots(period, Choices.new(conditions.closed, conditions.permitted))
   if period.slot_count > roster.max_count { fail BadTimetable.too_many_slots }
   slots
+}
+
+// Returns none if no slot is closed and no course has a list.
+fn Graph.checked_choices(self, period: Period, conditions: Conditions) -> Choices?
+    fails BadConditions {
+  @check_names(period, conditions)
+  if not conditions.bar_slots() { return none }
+  choices = Choices.new(conditions.closed, conditions.permitted)
+  _ = @lowest_slots(period, choices)
+  choices
 }
 
 // The conditions have to be about this graph's courses and this period's slots.
@@ -57,4 +74,10 @@ fn Graph.lowest_slots(self, period: Period, choices: Choices) -> List<Int> fails
   slots = choices.lowest_slots(@course_count(), period.slot_count)
   if slots.find(period.slot_count) is some(course) { fail :nowhere_to_go(course) }
   slots
+}
+
+fn check_placements(choices: Choices, slots: [Int]) fails BadConditions {
+  for course, slot in slots {
+    if not choices.allows(course, slot) { fail :barred_slot(Placement { course, slot }) }
+  }
 }

@@ -64,6 +64,16 @@ pub fn Graph.score(self, period: Period, slots: [Int]) -> Int fails BadTimetable
   @total_cost(penalties, @window(period), @checked_slots(period, slots))
 }
 
+// The same, for a period that has conditions.
+pub fn Graph.score_under(self, period: Period, conditions: Conditions, slots: [Int]) -> Int
+    fails BadConditions | BadTimetable {
+  choices = @checked_choices(period, conditions)
+  penalties = @checked_penalties(period)
+  exam_slots = @checked_slots(period, slots)
+  if choices is some(given) { check_placements(given, slots) }
+  @total_cost(penalties, @window(period), exam_slots)
+}
+
 // Checking the worst score here means that no later sum, score or price can overflow.
 fn Graph.checked_penalties(self, period: Period) -> Penalties fails BadTimetable {
   claim if succeeds {

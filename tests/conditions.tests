@@ -1,6 +1,8 @@
-import clashes { BadConditions, BadTimetable, Conditions, Graph, Period, Permit }
+import clashes {
+  BadConditions, BadTimetable, Conditions, Graph, Period, Permit, Placement, Timetable,
+}
 import tasks
-import ./plain { SmallCourse, enroll, plain_choices, small_course_count }
+import ./plain { SmallCourse, enroll, plain_choices, plain_may_take, small_course_count }
 
 fn four_courses() -> Graph { Graph.new(4, enroll([[0, 1, 2], [0, 1], [2, 3]])) }
 
@@ -33,7 +35,7 @@ test "a starting timetable has each exam in the lowest slot that it may take" {
   graph = four_courses()
   expect graph.starting_slots(five_slots) == [0, 0, 0, 0]
   expect graph.starting_slots(five_slots, two_lists) == [1, 1, 3, 1]
-  expect graph.score(five_slots, [1, 1, 3, 1]) == 2000
+  expect graph.score_under(five_slots, two_lists, [1, 1, 3, 1]) == 2000
 }
 
 test "any small starting timetable, or its refusal, agrees with the model" (bars: SmallBars) {
@@ -51,6 +53,71 @@ test "any small starting timetable, or its refusal, agrees with the model" (bars
 fn expect_refusal(conditions: Conditions, reason: BadConditions) {
   graph = four_courses()
   expect graph.starting_slots(five_slots, conditions) fails BadConditions(e) and e == reason
+  expect_refused_slots(graph, conditions, [0, 0, 1, 3], reason)
+}
+
+fn expect_refused_slots(graph: Graph, conditions: Conditions, slots: [Int], reason: BadConditions) {
+  expect graph.score_under(five_slots, conditions, slots) fails BadConditions(e) and e == reason
+}
+
+fn barred(course: Int, slot: Int) -> BadConditions { :barred_slot(Placement { course, slot }) }
+
+test "the lowest exam in a slot that it may not take is named" {
+  expect_refused_slots(four_courses(), two_lists, [0, 0, 1, 3], barred(0, 0))
+  expect_refused_slots(four_courses(), two_lists, [1, 1, 2, 0], barred(2, 2))
+}
+
+test "a closed slot is closed to an exam with no students, and still counts in gaps" {
+  graph = Graph.new(3, enroll([[0, 1]]))
+  conditions = Conditions { closed: [1] }
+  expect_refused_slots(graph, conditions, [0, 2, 1], barred(2, 1))
+  expect graph.score_under(five_slots, conditions, [0, 2, 0]) == 0
+}
+
+test "any small timetable is refused just when the model says" (
+  bars: SmallBars,
+  timetable: [SmallSlot; small_course_count],
+) {
+  graph = Graph.new(small_course_count, [])
+  conditions = bars.conditions()
+  slots = timetable.map(slot => Int(slot))
+  courses = List.filled_by(small_course_count, course => course)
+  if courses.find_where(c => plain_choices(conditions, 5, c).is_empty()) is some(stuck) {
+    expect_refused_slots(graph, conditions, slots, :nowhere_to_go(stuck))
+  } else if courses.find_where(c => not plain_may_take(conditions, c, slots[c])) is some(course) {
+    expect_refused_slots(graph, conditions, slots, barred(course, slots[course]))
+  } else {
+    expect graph.score_under(five_slots, conditions, slots) == 0
+  }
+}
+
+test "a timetable's own faults come before a slot that it may not take" {
+  graph = four_courses()
+  expect graph.score_under(five_slots, two_lists, [0, 0, 0]) fails BadTimetable.wrong_size(4)
+  expect graph.score_under(five_slots, two_lists, [0, 0, 5, 0]) fails BadTimetable.unknown_slot(
+    Placement { course: 2, slot: 5 }
+  )
+
+  no_slots = Period { slot_count: 0, penalties: [] }
+  expect graph.score_under(no_slots, Conditions {}, [0, 0, 0, 0]) fails BadTimetable.unknown_slot(
+    Placement { course: 0, slot: 0 }
+  )
+}
+
+// This stops building if Period gets another field, or if either call can fail in another way.
+test "a program that gives no conditions can name every field and every failure" {
+  Period { slot_count, penalties } = five_slots
+  graph = four_courses()
+  score = {
+    _ = Timetable.new(graph, Period { slot_count, penalties }, [0, 0, 1, 3])
+    graph.score(five_slots, [0, 0, 1, 3])
+  } catch e {
+    match e {
+      :wrong_size(_) | :unknown_slot(_) | :too_many_slots | :penalties_too_large => -1
+    }
+  }
+
+  expect score == 2020
 }
 
 test "a condition has to name courses and slots that exist" {
@@ -94,10 +161,12 @@ test "conditions on the longest period take little time and memory" {
   limits = tasks.Limits { memory: 1 << 20, cpu: :total(1s) }
   slots = tasks.isolated(limits: limits, () => graph.starting_slots(period, conditions))
   expect slots == [0, 0, 0, 4_294_967_294]
+  expect tasks.isolated(limits: limits, () => graph.score_under(period, conditions, slots)) == 4000
 }
 
 test "a refusal says what's wrong with the conditions" {
   expect "{BadConditions.no_such_course(4)}" == "a condition names course 4, which doesn't exist"
   expect "{BadConditions.no_such_slot(5)}" == "a condition names slot 5, which doesn't exist"
   expect "{BadConditions.nowhere_to_go(3)}" == "course 3 has no slot that it may take"
+  expect "{barred(2, 0)}" == "course 2 is in slot 0, which it may not take"
 }
