@@ -180,6 +180,8 @@ pub type Timetable {
   window: Window?,
   exam_slots: List<u32>,
   loads: Loads,
+  // This is none if every exam may take every slot.
+  choices: ChoiceTable?,
   pub readonly score: Int,
 }
   claim @graph.can_index(@exam_slots, @penalties.slot_count) and is_window_on(@window, @penalties)
@@ -221,10 +223,39 @@ pub fn Timetable.new(graph: Graph, period: Period, slots: [Int]) -> Timetable fa
 
   penalties = graph.checked_penalties(period)
   exam_slots = graph.checked_slots(period, slots)
+  Timetable.of_parts(graph, penalties, graph.window(period), exam_slots, none)
+}
+
+// The same, for a period that has conditions. Closed or permitted slots take another byte for each
+// slot, and as much again for each course that has a list.
+pub fn Timetable.new_under(
+  graph: Graph,
+  period: Period,
+  conditions: Conditions,
+  slots: [Int],
+) -> Timetable fails BadConditions | BadTimetable {
+  from graph
+
+  choices = graph.checked_choices(period, conditions)
+  penalties = graph.checked_penalties(period)
+  exam_slots = graph.checked_slots(period, slots)
+  if choices is some(given) { check_placements(given, slots) }
+  table = choices.map(given => given.table(graph.course_count(), period.slot_count))
+  Timetable.of_parts(graph, penalties, graph.window(period), exam_slots, table)
+}
+
+fn Timetable.of_parts(
+  graph: Graph,
+  take penalties: Penalties,
+  window: Window?,
+  take exam_slots: List<u32>,
+  take choices: ChoiceTable?,
+) -> Timetable {
+  from graph
+
   loads = graph.loads(exam_slots, penalties.slot_count)
-  window = graph.window(period)
   score = graph.total_cost(penalties, window, exam_slots)
-  Timetable { graph, penalties, window, exam_slots, loads, score }
+  Timetable { graph, penalties, window, exam_slots, loads, choices, score }
 }
 
 fn Graph.loads(self, slots: [u32], slot_count: u32) -> Loads {
@@ -297,9 +328,16 @@ pub fn Timetable.slots(self) -> List<Int> {
   @exam_slots[..@course_count()].map(slot => Int(slot))
 }
 
+// Whether the slot is open, and on each of the course's lists.
+pub inline fn Timetable.may_take(self, course: Int, slot: Int) -> Bool {
+  require 0 <= course < @course_count(), 0 <= slot < @slot_count()
+
+  if @choices is some(table) { table.allows(course, slot) } else { true }
+}
+
 // How much the score would rise if this exam moved to that slot. An improvement is negative.
 pub inline fn Timetable.price_move(self, course: Int, to: Int) -> Int {
-  require 0 <= course < @course_count(), 0 <= to < @slot_count()
+  require 0 <= course < @course_count(), 0 <= to < @slot_count(), @may_take(course, to)
   claim result
     == @graph.full_score(@penalties.by_gap, @exam_slots.with_item_at(course, u32(to))) - @score
 
@@ -367,7 +405,7 @@ fn Timetable.price_any_move(self, course: Size, to: u32) -> Int {
 
 // Moves one exam, and updates the score.
 pub fn Timetable.move_exam(edit self, course: Int, to: Int) {
-  require 0 <= course < @course_count(), 0 <= to < @slot_count()
+  require 0 <= course < @course_count(), 0 <= to < @slot_count(), @may_take(course, to)
   claim @slot_of(course) == to
   claim @score == old @score + (old self).price_move(course, to)
 

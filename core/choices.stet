@@ -39,3 +39,32 @@ fn Choices.first_open(self, slot_count: Size) -> Int {
 
   slot_count
 }
+
+// The same answers, for a timetable that asks on every move and can't wait for two hashes. The
+// courses that have no list share the first row.
+pub type ChoiceTable { rows: List<List<Bool>>, row_of: List<Size> }
+
+pub fn Choices.table(self, course_count: Size, slot_count: Size) -> ChoiceTable {
+  var rows: List<List<Bool>> = [marks(slot_count, @closed, false)], row_of = List<Size>()
+  for course in 0..course_count {
+    if @listed.get(course) is some(slots) {
+      row_of.push(rows.size)
+      rows.push(marks(slot_count, slots, true))
+    } else {
+      row_of.push(0)
+    }
+  }
+
+  ChoiceTable { rows, row_of }
+}
+
+// A row that has this mark for these slots, and the opposite for the rest.
+fn marks(slot_count: Size, slots: Set<Int>, mark: Bool) -> List<Bool> {
+  var row = List.filled(slot_count, not mark)
+  for slot in slots { row[slot] = mark }
+  row
+}
+
+pub inline fn ChoiceTable.allows(self, course: Int, slot: Int) -> Bool {
+  @rows[@row_of[course]][slot]
+}

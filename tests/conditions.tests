@@ -1,6 +1,7 @@
 import clashes {
   BadConditions, BadTimetable, Conditions, Graph, Period, Permit, Placement, Timetable,
 }
+import sim
 import tasks
 import ./plain { SmallCourse, enroll, plain_choices, plain_may_take, small_course_count }
 
@@ -58,6 +59,8 @@ fn expect_refusal(conditions: Conditions, reason: BadConditions) {
 
 fn expect_refused_slots(graph: Graph, conditions: Conditions, slots: [Int], reason: BadConditions) {
   expect graph.score_under(five_slots, conditions, slots) fails BadConditions(e) and e == reason
+  expect Timetable.new_under(graph, five_slots, conditions, slots) fails BadConditions(f)
+    and f == reason
 }
 
 fn barred(course: Int, slot: Int) -> BadConditions { :barred_slot(Placement { course, slot }) }
@@ -88,7 +91,53 @@ test "any small timetable is refused just when the model says" (
     expect_refused_slots(graph, conditions, slots, barred(course, slots[course]))
   } else {
     expect graph.score_under(five_slots, conditions, slots) == 0
+    expect Timetable.new_under(graph, five_slots, conditions, slots).slots() == slots
   }
+}
+
+test "an exam may take just the slots that the model says" (bars: SmallBars) {
+  graph = Graph.new(small_course_count, [])
+  conditions = bars.conditions()
+  start = graph.starting_slots(five_slots, conditions) catch BadConditions.nowhere_to_go(_) {
+    return
+  }
+
+  timetable = Timetable.new_under(graph, five_slots, conditions, start)
+  for course in 0..small_course_count {
+    for slot in 0..5 {
+      expect timetable.may_take(course, slot) == plain_may_take(conditions, course, slot)
+    }
+  }
+}
+
+type Request = price | move | ask
+
+// Makes a request about course 2, in the starting timetable for two_lists.
+fn panics(request: Request, slot: Int) -> Bool {
+  graph = four_courses()
+  tasks.isolated(() => {
+    var timetable = Timetable.new_under(graph, five_slots, two_lists, [1, 1, 3, 1])
+    match request {
+      :price => _ = timetable.price_move(2, slot)
+      :move => timetable.move_exam(2, slot)
+      :ask => _ = timetable.may_take(2, slot)
+    }
+  }) catch tasks.StopReport(_) {
+    return true
+  }
+
+  false
+}
+
+test "pricing or making a move to a slot that the exam may not take panics" {
+  request: Request = each(:price, :move)
+  sim.allow_panics(5)
+  expect [-1, 0, 1, 2, 3, 4, 5].filter(slot => not panics(request, slot)) == [3, 4]
+}
+
+test "asking about a slot panics only if it doesn't exist" {
+  sim.allow_panics(2)
+  expect [-1, 0, 1, 2, 3, 4, 5].filter(slot => panics(:ask, slot)) == [-1, 5]
 }
 
 test "a timetable's own faults come before a slot that it may not take" {
