@@ -33,6 +33,27 @@ test "the largest score that's allowed can be moved away and back" {
   expect timetable.score == 0 and timetable.price_move(course, 0) == 0xffff_ffff << 31
 }
 
+fn no_seats(penalty: u32) -> Conditions {
+  Conditions { seats: Seats { per_slot: [0, 0], penalty } }
+}
+
+test "the seat penalty is refused only if it and the gap penalties could overflow a score" {
+  // There are 2^31 - 1 pairs of exams, and twice as many heads.
+  graph = twin_courses(0x7fff_ffff)
+  period = Period { slot_count: 2, penalties: [0xffff_fffe] }
+  expect graph.score_under(period, no_seats(2), [0, 0]) == Int.max_value() - 1
+  var timetable = Timetable.new_under(graph, period, no_seats(2), [0, 0])
+  timetable.move_exam(0, 1)
+  expect timetable.price_move(0, 0) == 0x7fff_ffff * 0xffff_fffe
+
+  conditions = no_seats(each(3, 0xffff_ffff))
+  expect graph.score_under(period, conditions, [0, 1]) fails BadTimetable.penalties_too_large
+  expect Timetable.new_under(graph, period, conditions, [
+    0, 1,
+  ]) fails BadTimetable.penalties_too_large
+  expect graph.starting_slots(period, conditions) == [0, 0]
+}
+
 // Every pair of the courses has the most students that a narrow cell can hold.
 fn full_courses(count: Size) -> Graph {
   lists = List.filled_by(count, course => {

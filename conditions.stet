@@ -6,8 +6,11 @@
 part of clashes
 
 pub type Permit = choices.Permit
+pub type Seats = seating.Seats
 
 pub data Conditions {
+  // With none, no slot is ever overfull.
+  seats: Seats? = none,
   // No exam may take one of these slots, though they still count in gaps.
   closed: List<Int> = [],
   // A course that has several lists must meet them all.
@@ -17,6 +20,7 @@ pub data Conditions {
 fn Conditions.bar_slots(self) -> Bool { not (@closed.is_empty() and @permitted.is_empty()) }
 
 pub type BadConditions =
+  | wrong_seats_size(Size)
   | no_such_course(Int)
   | no_such_slot(Int)
   | nowhere_to_go(Int)
@@ -25,6 +29,7 @@ pub type BadConditions =
 BadConditions is Shown {
   fn text(self) -> Text {
     match self {
+      :wrong_seats_size(slot_count) => "seats need one number for each of {slot_count} slots"
       :no_such_course(course) => "a condition names course {course}, which doesn't exist"
       :no_such_slot(slot) => "a condition names slot {slot}, which doesn't exist"
       :nowhere_to_go(course) => "course {course} has no slot that it may take"
@@ -39,16 +44,38 @@ pub fn Graph.starting_slots(
   period: Period,
   conditions: Conditions = Conditions {},
 ) -> List<Int> fails BadConditions | BadTimetable {
-  @check_names(period, conditions)
+  @check_fit(period, conditions)
   slots = @lowest_slots(period, Choices.new(conditions.closed, conditions.permitted))
   if period.slot_count > roster.max_count { fail BadTimetable.too_many_slots }
   slots
 }
 
+// A period, its conditions and a timetable, as the code holds them.
+data Checked { penalties: Penalties, exam_slots: List<u32>, choices: Choices?, seating: Seating? }
+
+fn Graph.checked_under(self, period: Period, conditions: Conditions, slots: [Int]) -> Checked
+    fails BadConditions | BadTimetable {
+  choices = @checked_choices(period, conditions)
+  penalties = @checked_penalties(period)
+  if conditions.seats is some(seats) { @check_seat_penalty(penalties, seats.penalty) }
+  exam_slots = @checked_slots(period, slots)
+  if choices is some(given) { check_placements(given, slots) }
+  seating = conditions.seats.map(seats => Seating.new(seats, @class_sizes, exam_slots))
+  Checked { penalties, exam_slots, choices, seating }
+}
+
+// The worst score has to leave room for every head to pay the seat penalty too.
+fn Graph.check_seat_penalty(self, penalties: Penalties, seat_penalty: u32) fails BadTimetable {
+  room = Int.max_value() - @exam_pair_count * penalties.largest()
+  worst =
+    @class_sizes.sum(size => Int(size)).checked_mul(seat_penalty) else fail :penalties_too_large
+  if worst > room { fail :penalties_too_large }
+}
+
 // Returns none if no slot is closed and no course has a list.
 fn Graph.checked_choices(self, period: Period, conditions: Conditions) -> Choices?
     fails BadConditions {
-  @check_names(period, conditions)
+  @check_fit(period, conditions)
   if not conditions.bar_slots() { return none }
   choices = Choices.new(conditions.closed, conditions.permitted)
   _ = @lowest_slots(period, choices)
@@ -56,7 +83,11 @@ fn Graph.checked_choices(self, period: Period, conditions: Conditions) -> Choice
 }
 
 // The conditions have to be about this graph's courses and this period's slots.
-fn Graph.check_names(self, period: Period, conditions: Conditions) fails BadConditions {
+fn Graph.check_fit(self, period: Period, conditions: Conditions) fails BadConditions {
+  if conditions.seats is some(seats) and seats.per_slot.size != period.slot_count {
+    fail :wrong_seats_size(period.slot_count)
+  }
+
   check_slots_exist(period, conditions.closed)
   for permit in conditions.permitted {
     if not 0 <= permit.course < @course_count() { fail :no_such_course(permit.course) }

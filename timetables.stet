@@ -67,11 +67,9 @@ pub fn Graph.score(self, period: Period, slots: [Int]) -> Int fails BadTimetable
 // The same, for a period that has conditions.
 pub fn Graph.score_under(self, period: Period, conditions: Conditions, slots: [Int]) -> Int
     fails BadConditions | BadTimetable {
-  choices = @checked_choices(period, conditions)
-  penalties = @checked_penalties(period)
-  exam_slots = @checked_slots(period, slots)
-  if choices is some(given) { check_placements(given, slots) }
-  @total_cost(penalties, @window(period), exam_slots)
+  checked = @checked_under(period, conditions, slots)
+  @total_cost(checked.penalties, @window(period), checked.exam_slots)
+    + (checked.seating?.cost() else 0)
 }
 
 // Checking the worst score here means that no later sum, score or price can overflow.
@@ -182,6 +180,8 @@ pub type Timetable {
   loads: Loads,
   // This is none if every exam may take every slot.
   choices: ChoiceTable?,
+  // This is none if no seats were given, so that a move then has no headcounts to keep.
+  seating: Seating?,
   pub readonly score: Int,
 }
   claim @graph.can_index(@exam_slots, @penalties.slot_count) and is_window_on(@window, @penalties)
@@ -223,7 +223,7 @@ pub fn Timetable.new(graph: Graph, period: Period, slots: [Int]) -> Timetable fa
 
   penalties = graph.checked_penalties(period)
   exam_slots = graph.checked_slots(period, slots)
-  Timetable.of_parts(graph, penalties, graph.window(period), exam_slots, none)
+  Timetable.of_parts(graph, penalties, graph.window(period), exam_slots, none, none)
 }
 
 // The same, for a period that has conditions. Closed or permitted slots take another byte for each
@@ -236,12 +236,10 @@ pub fn Timetable.new_under(
 ) -> Timetable fails BadConditions | BadTimetable {
   from graph
 
-  choices = graph.checked_choices(period, conditions)
-  penalties = graph.checked_penalties(period)
-  exam_slots = graph.checked_slots(period, slots)
-  if choices is some(given) { check_placements(given, slots) }
+  Checked { penalties, exam_slots, choices, seating } =
+    take graph.checked_under(period, conditions, slots)
   table = choices.map(given => given.table(graph.course_count(), period.slot_count))
-  Timetable.of_parts(graph, penalties, graph.window(period), exam_slots, table)
+  Timetable.of_parts(graph, penalties, graph.window(period), exam_slots, table, seating)
 }
 
 fn Timetable.of_parts(
@@ -250,12 +248,13 @@ fn Timetable.of_parts(
   window: Window?,
   take exam_slots: List<u32>,
   take choices: ChoiceTable?,
+  take seating: Seating?,
 ) -> Timetable {
   from graph
 
   loads = graph.loads(exam_slots, penalties.slot_count)
-  score = graph.total_cost(penalties, window, exam_slots)
-  Timetable { graph, penalties, window, exam_slots, loads, choices, score }
+  score = graph.total_cost(penalties, window, exam_slots) + (seating?.cost() else 0)
+  Timetable { graph, penalties, window, exam_slots, loads, choices, seating, score }
 }
 
 fn Graph.loads(self, slots: [u32], slot_count: u32) -> Loads {
@@ -342,11 +341,14 @@ pub inline fn Timetable.price_move(self, course: Int, to: Int) -> Int {
     == @graph.full_score(@penalties.by_gap, @exam_slots.with_item_at(course, u32(to))) - @score
 
   proof one_exam_gives_price(self, course, u32(to))
-  if @window is some(window) and not @loads.has_high() {
+  for_gaps = if @window is some(window) and not @loads.has_high() {
     window.change(@graph.links, @loads, @exam_slots, u16(course), u32(to))
   } else {
     @price_any_move(course, u32(to))
   }
+
+  seating = @seating else return for_gaps
+  for_gaps + seating.change(@graph.class_sizes[course], @exam_slots[course], u32(to))
 }
 
 // What one exam would cost in a slot, going by its own list and its row of loads.
@@ -415,6 +417,10 @@ pub fn Timetable.move_exam(edit self, course: Int, to: Int) {
 
   @score += @price_move(course, to)
   from = replace(edit @exam_slots[course], u32(to))
+  if edit @seating is some(seating) {
+    seating.move_class(@graph.class_sizes[course], from, u32(to))
+  }
+
   move_students(edit @loads, @graph.links, course, from, u32(to))
   prove every other in 0..@loads.course_count {
     every slot in 0..@loads.slot_count {

@@ -1,9 +1,13 @@
 import clashes {
-  BadConditions, BadTimetable, Conditions, Graph, Period, Permit, Placement, Timetable,
+  BadConditions, BadTimetable, Conditions, Enrollment, Graph, Period, Permit, Placement, Seats,
+  Timetable,
 }
 import sim
 import tasks
-import ./plain { SmallCourse, enroll, plain_choices, plain_may_take, small_course_count }
+import ./plain {
+  SmallSchool, plain_score_under, small_enrollments, SmallCourse, enroll, plain_choices,
+  plain_may_take, small_course_count,
+}
 
 fn four_courses() -> Graph { Graph.new(4, enroll([[0, 1, 2], [0, 1], [2, 3]])) }
 
@@ -213,7 +217,109 @@ test "conditions on the longest period take little time and memory" {
   expect tasks.isolated(limits: limits, () => graph.score_under(period, conditions, slots)) == 4000
 }
 
+fn with_seats(per_slot: [u32], penalty: u32) -> Conditions {
+  Conditions { seats: Seats { per_slot, penalty } }
+}
+
+const few_seats = with_seats([1, 2, 0, 1, 1], 100)
+
+test "each head over a slot's seats pays the seat penalty" {
+  graph = each(four_courses(), Graph.new(4, enroll([[0, 1, 2], [0, 1], [2, 3]]).repeat(2)))
+  expect graph.score_under(five_slots, Conditions {}, [0, 0, 1, 3]) == 2020
+  expect graph.score_under(five_slots, few_seats, [0, 0, 1, 3]) == 2320
+  expect graph.score_under(five_slots, with_seats([1, 2, 0, 1, 1], 0), [0, 0, 1, 3]) == 2020
+}
+
+test "prices and the running score count seats" {
+  graph = four_courses()
+  var timetable = Timetable.new_under(graph, five_slots, few_seats, [0, 0, 1, 3])
+  expect timetable.score == 2320
+  expect List.filled_by(5, to => timetable.price_move(1, to)) == [0, -990, -2000, -2010, -2110]
+
+  timetable.move_exam(1, 4)
+  expect timetable.score == 210
+  expect graph.score_under(five_slots, few_seats, timetable.slots()) == 210
+}
+
+test "seats have to be one number for each slot" {
+  expect_refusal(with_seats(List.filled(each(0, 4, 6), u32(1)), 100), :wrong_seats_size(5))
+}
+
+test "a large class can pay the largest seat penalty" {
+  graph = Graph.new(1, List.filled_by(70_000, student => Enrollment { student, course: 0 }))
+  period = Period { ..five_slots, slot_count: 2 }
+  conditions = with_seats([0, 69_999], 4_294_967_295)
+  expect graph.score_under(period, conditions, [0]) == 300_647_710_650_000
+  expect Timetable.new_under(graph, period, conditions, [0]).price_move(0, 1)
+    == -300_643_415_682_705
+}
+
+// Near a small school's headcounts, so that moves often cross the number of seats.
+type FewSeats = u32 where it <= 6
+
+data SmallCase {
+  school: SmallSchool,
+  penalties: List<u32>,
+  bars: SmallBars,
+  seats: ([FewSeats; 5], u32)?,
+  moves: List<(SmallCourse, SmallSlot)>,
+}
+
+// Makes those of the case's moves that are allowed, from its starting timetable, and then visits
+// the timetable.
+fn SmallCase.after_moves(self, visit: fn(Timetable, Conditions)) {
+  graph = Graph.new(small_course_count, small_enrollments(@school))
+  period = Period { slot_count: 5, penalties: @penalties }
+  seats = @seats.map(((counts, penalty)) => Seats { per_slot: counts.map(n => u32(n)), penalty })
+  conditions = Conditions { ..@bars.conditions(), seats }
+  var slots = graph.starting_slots(period, conditions) catch BadConditions.nowhere_to_go(_) {
+    return
+  }
+
+  var timetable = Timetable.new_under(graph, period, conditions, slots)
+  for (course, to) in @moves {
+    if not plain_may_take(conditions, course, to) { continue }
+    timetable.move_exam(course, to)
+    slots[course] = to
+  }
+
+  expect timetable.slots() == slots
+  expect timetable.score == @score(conditions, slots)
+  expect graph.score_under(period, conditions, slots) == timetable.score
+  visit(timetable, conditions)
+}
+
+fn SmallCase.score(self, conditions: Conditions, slots: [Int]) -> Int {
+  plain_score_under(small_enrollments(@school), @penalties, conditions, slots)
+}
+
+// The model's score if one exam moved.
+fn SmallCase.score_if(
+  self,
+  conditions: Conditions,
+  take slots: List<Int>,
+  course: Int,
+  to: Int,
+) -> Int {
+  slots[course] = to
+  @score(conditions, slots)
+}
+
+test "under any conditions, every price is the difference between the model's two scores" (
+  case: SmallCase,
+) {
+  case.after_moves((timetable, conditions) => {
+    for course in 0..small_course_count {
+      for to in plain_choices(conditions, 5, course) {
+        expect timetable.price_move(course, to)
+          == case.score_if(conditions, timetable.slots(), course, to) - timetable.score
+      }
+    }
+  })
+}
+
 test "a refusal says what's wrong with the conditions" {
+  expect "{BadConditions.wrong_seats_size(5)}" == "seats need one number for each of 5 slots"
   expect "{BadConditions.no_such_course(4)}" == "a condition names course 4, which doesn't exist"
   expect "{BadConditions.no_such_slot(5)}" == "a condition names slot 5, which doesn't exist"
   expect "{BadConditions.nowhere_to_go(3)}" == "course 3 has no slot that it may take"

@@ -56,6 +56,28 @@ pub fn plain_score(enrollments: [Enrollment], penalties: [u32], slots: [Int]) ->
   total
 }
 
+// Counts the different enrollments whose course is in the slot.
+pub fn plain_headcount(enrollments: [Enrollment], slots: [Int], slot: Int) -> Int {
+  seated = enrollments.filter(row => slots[row.course] == slot)
+  Set.of(seated.map(row => (row.student, row.course))).size
+}
+
+pub fn plain_score_under(
+  enrollments: [Enrollment],
+  penalties: [u32],
+  conditions: Conditions,
+  slots: [Int],
+) -> Int {
+  var total = plain_score(enrollments, penalties, slots)
+  seats = conditions.seats else return total
+  for slot, seat_count in seats.per_slot {
+    headcount = plain_headcount(enrollments, slots, slot)
+    if headcount > seat_count { total += (headcount - seat_count) * seats.penalty }
+  }
+
+  total
+}
+
 pub fn plain_may_take(conditions: Conditions, course: Int, slot: Int) -> Bool {
   lists = conditions.permitted.filter(permit => permit.course == course)
   not conditions.closed.has(slot) and lists.all(permit => permit.slots.has(slot))
