@@ -327,6 +327,33 @@ pub fn Timetable.slots(self) -> List<Int> {
   @exam_slots[..@course_count()].map(slot => Int(slot))
 }
 
+// The class sizes of a slot's exams, added up. With no seats given, this visits every course.
+pub fn Timetable.headcount(self, slot: Int) -> Int {
+  require 0 <= slot < @slot_count()
+
+  if @seating is some(seating) { return seating.headcounts[slot] }
+  var total = 0
+  for course, size in @graph.class_sizes {
+    if @exam_slots[course] == slot { total += size }
+  }
+
+  total
+}
+
+pub data Overfull { slot: Int, heads_over: Int }
+
+// The slots that have more heads than seats, in rising order.
+pub fn Timetable.overfull_slots(self) -> List<Overfull> {
+  var overfull = List<Overfull>()
+  seating = @seating else return overfull
+  for slot in 0..@slot_count() {
+    heads_over = seating.heads_over(slot)
+    if heads_over > 0 { overfull.push(Overfull { slot, heads_over }) }
+  }
+
+  overfull
+}
+
 // Whether the slot is open, and on each of the course's lists.
 pub inline fn Timetable.may_take(self, course: Int, slot: Int) -> Bool {
   require 0 <= course < @course_count(), 0 <= slot < @slot_count()

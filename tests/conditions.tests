@@ -1,12 +1,12 @@
 import clashes {
-  BadConditions, BadTimetable, Conditions, Enrollment, Graph, Period, Permit, Placement, Seats,
-  Timetable,
+  BadConditions, BadTimetable, Conditions, Enrollment, Graph, Overfull, Period, Permit, Placement,
+  Seats, Timetable,
 }
 import sim
 import tasks
 import ./plain {
   SmallSchool, plain_score_under, small_enrollments, SmallCourse, enroll, plain_choices,
-  plain_may_take, small_course_count,
+  plain_headcount, plain_may_take, small_course_count,
 }
 
 fn four_courses() -> Graph { Graph.new(4, enroll([[0, 1, 2], [0, 1], [2, 3]])) }
@@ -241,6 +241,26 @@ test "prices and the running score count seats" {
   expect graph.score_under(five_slots, few_seats, timetable.slots()) == 210
 }
 
+fn over(slot: Int, heads_over: Int) -> Overfull { Overfull { slot, heads_over } }
+
+test "a timetable gives its headcounts and its overfull slots, whatever the seat penalty" {
+  graph = each(four_courses(), Graph.new(4, enroll([[0, 1, 2], [0, 1], [2, 3]]).repeat(2)))
+  conditions = with_seats([1, 2, 0, 1, 1], each(100, 0))
+  var timetable = Timetable.new_under(graph, five_slots, conditions, [0, 0, 1, 3])
+  expect List.filled_by(5, slot => timetable.headcount(slot)) == [4, 2, 0, 1, 0]
+  expect timetable.overfull_slots() == [over(0, 3)]
+
+  timetable.move_exam(1, 4)
+  expect timetable.overfull_slots() == [over(0, 1), over(4, 1)]
+}
+
+test "with no seats there are headcounts, but no slot is overfull" {
+  graph = four_courses()
+  timetable = Timetable.new(graph, five_slots, [0, 0, 1, 3])
+  expect List.filled_by(5, slot => timetable.headcount(slot)) == [4, 2, 0, 1, 0]
+  expect timetable.overfull_slots() == []
+}
+
 test "seats have to be one number for each slot" {
   expect_refusal(with_seats(List.filled(each(0, 4, 6), u32(1)), 100), :wrong_seats_size(5))
 }
@@ -315,6 +335,21 @@ test "under any conditions, every price is the difference between the model's tw
           == case.score_if(conditions, timetable.slots(), course, to) - timetable.score
       }
     }
+  })
+}
+
+test "under any conditions, the headcounts and overfull slots are the model's" (case: SmallCase) {
+  case.after_moves((timetable, conditions) => {
+    var overfull = List<Overfull>()
+    for slot in 0..5 {
+      headcount = plain_headcount(small_enrollments(case.school), timetable.slots(), slot)
+      expect timetable.headcount(slot) == headcount
+      if conditions.seats is some(seats) and headcount > seats.per_slot[slot] {
+        overfull.push(over(slot, headcount - seats.per_slot[slot]))
+      }
+    }
+
+    expect timetable.overfull_slots() == overfull
   })
 }
 
