@@ -432,6 +432,23 @@ fn Timetable.price_any_move(self, course: Size, to: u32) -> Int {
   with_high_halves + with_low_halves + with_later
 }
 
+pub data BestSlot { slot: Int, price: Int }
+
+// The cheapest slot that an exam may take, and the price of moving it there. A tie goes to the slot
+// that it's in, and else to the lowest.
+pub fn Timetable.best_slot(self, course: Int) -> BestSlot {
+  require 0 <= course < @course_count()
+
+  var best = BestSlot { slot: @slot_of(course), price: 0 }
+  for slot in 0..@slot_count() {
+    if not @may_take(course, slot) { continue }
+    price = @price_move(course, slot)
+    if price < best.price { best = BestSlot { slot, price } }
+  }
+
+  best
+}
+
 // Moves one exam, and updates the score.
 pub fn Timetable.move_exam(edit self, course: Int, to: Int) {
   require 0 <= course < @course_count(), 0 <= to < @slot_count(), @may_take(course, to)

@@ -1,6 +1,6 @@
 import clashes {
-  BadConditions, BadTimetable, Conditions, Enrollment, Graph, Overfull, Period, Permit, Placement,
-  Seats, Timetable,
+  BadConditions, BadTimetable, BestSlot, Conditions, Enrollment, Graph, Overfull, Period, Permit,
+  Placement, Seats, Timetable,
 }
 import sim
 import tasks
@@ -350,6 +350,38 @@ test "under any conditions, the headcounts and overfull slots are the model's" (
     }
 
     expect timetable.overfull_slots() == overfull
+  })
+}
+
+test "the best slot is the cheapest that the exam may take" {
+  graph = four_courses()
+  seated = Timetable.new_under(graph, five_slots, few_seats, [0, 0, 1, 3])
+  expect seated.best_slot(1) == BestSlot { slot: 4, price: -2110 }
+
+  conditions = Conditions { closed: [4], permitted: [permit(1, [0, 2, 4])] }
+  limited = Timetable.new_under(graph, five_slots, conditions, [0, 0, 1, 3])
+  expect limited.best_slot(1) == BestSlot { slot: 2, price: -2000 }
+}
+
+test "a tie for the best slot goes to the slot that the exam is in, and else to the lowest" {
+  graph = four_courses()
+  expect Timetable.new(graph, five_slots, [0, 0, 1, 3]).best_slot(1)
+    == BestSlot { slot: 3, price: -2010 }
+  expect Timetable.new(graph, five_slots, [0, 4, 1, 3]).best_slot(1)
+    == BestSlot { slot: 4, price: 0 }
+}
+
+test "under any conditions, each exam's best slot is the model's" (case: SmallCase) {
+  case.after_moves((timetable, conditions) => {
+    slots = timetable.slots()
+    for course in 0..small_course_count {
+      ranked = plain_choices(conditions, 5, course).map(to => {
+        (case.score_if(conditions, slots, course, to), to != slots[course], to)
+      })
+
+      (score, _, slot) = ranked.sorted()[0]
+      expect timetable.best_slot(course) == BestSlot { slot, price: score - timetable.score }
+    }
   })
 }
 
