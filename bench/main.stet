@@ -1,6 +1,6 @@
 // Times each operation on made-up campuses, and times lookups beside a Map of pairs.
 
-import clashes { Graph, Period, Timetable }
+import clashes { Conditions, Graph, Period, Permit, Seats, Timetable }
 import random
 import clashes/made_up { Campus }
 
@@ -63,6 +63,37 @@ fn time_timetables(graph: Graph, edit rng: random.Rng) {
     for (course, to) in moves { timetable.move_exam(course, to) }
     timetable.score
   })
+
+  time_conditions(graph, period, slots, moves)
+}
+
+// The same moves with seats, a closed slot, and a list for every other course. The closed slot is
+// a new one at the end, and the lists have all the rest, so that each move is still allowed.
+fn time_conditions(graph: Graph, open: Period, slots: [Int], moves: [(Int, Int)]) {
+  period = Period { ..open, slot_count: open.slot_count + 1 }
+  average = graph.order().sum(course => graph.shared(course, course)) / open.slot_count
+  listed = List.filled_by(open.slot_count, slot => slot)
+  conditions = Conditions {
+    seats: Seats { per_slot: List.filled(period.slot_count, u32(average)), penalty: 1000 },
+    closed: [open.slot_count],
+    permitted: List.filled_by(slots.size / 2, at => Permit { course: 2 * at, slots: listed }),
+  }
+
+  time("score_under", 1, () => graph.score_under(period, conditions, slots))
+  timetable = Timetable.new_under(graph, period, conditions, slots)
+  time("price_move, with conditions", move_count, () => {
+    moves.sum(((course, to)) => timetable.price_move(course, to))
+  })
+
+  time("  for the introductory course", move_count, () => {
+    moves.sum(((_, to)) => timetable.price_move(made_up.introductory_course, to))
+  })
+
+  time(
+    "best_slot",
+    slots.size,
+    () => graph.order().sum(course => timetable.best_slot(course).price),
+  )
 }
 
 fn time_groups(graph: Graph) {

@@ -1,7 +1,7 @@
 // Checks the rules at a large university's size, and on shapes that could make a search slow or
 // deep.
 
-import clashes { Enrollment, Graph, Period, Timetable }
+import clashes { Conditions, Enrollment, Graph, Overfull, Period, Permit, Seats, Timetable }
 import random
 import clashes/made_up { Campus }
 
@@ -70,6 +70,44 @@ fn check_moves(graph: Graph) {
       check(graph.score(period, timetable.slots()) == predicted, "prices add up to the full score")
     }
   }
+}
+
+// Moves each exam in turn to its best slot, from the starting timetable, until none moves.
+fn settled(graph: Graph, seat_penalty: u32) -> Timetable {
+  from graph
+
+  period = Period { slot_count: 41, penalties: [1000, 16, 8, 4, 2, 1] }
+  per_slot = List.filled_by(41, slot => u32(if slot == 0 { 20_000 } else { 7500 }))
+  conditions = Conditions {
+    seats: Seats { per_slot, penalty: seat_penalty },
+    closed: [20],
+    permitted: [Permit { course: 0, slots: [0] }],
+  }
+
+  start = graph.starting_slots(period, conditions)
+  var timetable = Timetable.new_under(graph, period, conditions, start)
+  loop {
+    before = timetable.slots()
+    for course in 0..graph.course_count() {
+      timetable.move_exam(course, timetable.best_slot(course).slot)
+    }
+
+    full_score = graph.score_under(period, conditions, timetable.slots())
+    check(timetable.score == full_score, "the running score counts seats")
+    if timetable.slots() == before { return timetable }
+  }
+}
+
+fn check_conditions(campus: Campus) {
+  graph = Graph.new(campus.course_count, made_up.enrollments(campus, 0))
+  seated = settled(graph, 1000)
+  check(seated.score == 535_177 and seated.overfull_slots().is_empty(), "everyone is seated")
+  check([0, 20, 40].map(slot => seated.headcount(slot)) == [18_355, 0, 7500], "heads are counted")
+
+  crowded = settled(graph, 0)
+  overfull = crowded.overfull_slots()
+  check(crowded.score == 518_530 and overfull.size == 6, "slots overfill if that costs nothing")
+  check(overfull.last() == Overfull { slot: 40, heads_over: 3418 }, "the heads over are counted")
 }
 
 fn check_groups(graph: Graph) {
@@ -192,6 +230,7 @@ fn main() {
   check_order(graph)
   check_shuffled_rows(graph, enrollments)
   check_moves(graph)
+  check_conditions(campus)
   check_groups(graph)
   check_every_group(graph, 15)
   check_many_large_groups()
