@@ -24,7 +24,7 @@ import ./core/overlaps { Overlaps }
 import ./core/peeling { Peeled, leads_forward, peel }
 import ./core/penalties { Penalties }
 import ./core/roster { Roster }
-import ./core/seating { Seating }
+import ./core/seating { Seating, heads_in, heads_over_in, seat_cost }
 import ./core/shares { Shares, bounds_rise }
 import ./core/window { Window, can_gather, max_slot_count }
 

@@ -53,8 +53,20 @@ pub fn Graph.starting_slots(
 // A period, its conditions and a timetable, as the code holds them.
 data Checked { penalties: Penalties, exam_slots: List<u32>, choices: Choices?, seating: Seating? }
 
+spec fn Checked.is_of(self, graph: Graph, period: Period, conditions: Conditions) -> Bool {
+  @penalties.slot_count == period.slot_count
+    and @penalties.by_gap == period.penalties
+    and graph.can_index(@exam_slots, period.slot_count)
+    and graph.is_seating(@seating, conditions.seats, @exam_slots, period.slot_count)
+}
+
 fn Graph.checked_under(self, period: Period, conditions: Conditions, slots: [Int]) -> Checked
     fails BadConditions | BadTimetable {
+  claim if succeeds { @is_timetable(period, slots) }
+  claim if succeeds {
+    result.is_of(self, period, conditions) and result.exam_slots == @padded(slots)
+  }
+
   choices = @checked_choices(period, conditions)
   penalties = @checked_penalties(period)
   if conditions.seats is some(seats) { @check_seat_penalty(penalties, seats.penalty) }
@@ -62,6 +74,21 @@ fn Graph.checked_under(self, period: Period, conditions: Conditions, slots: [Int
   if choices is some(given) { check_placements(given, slots) }
   seating = conditions.seats.map(seats => Seating.new(seats, @class_sizes, exam_slots))
   Checked { penalties, exam_slots, choices, seating }
+}
+
+// There are headcounts just if there are seats, and they're those of this timetable.
+spec fn Graph.is_seating(
+  self,
+  seating: Seating?,
+  seats: Seats?,
+  slots: [u32],
+  slot_count: Int,
+) -> Bool {
+  counted = seating else return seats is none
+  seats == counted.seats
+    and counted.headcounts.size == slot_count
+    and counted.class_sizes == @class_sizes
+    and counted.slots == slots
 }
 
 // The worst score has to leave room for every head to pay the seat penalty too.

@@ -31,6 +31,11 @@ spec fn Graph.full_score(self, by_gap: [u32], slots: [u32]) -> Int {
   lists_cost(@links, by_gap, slots, @course_count())
 }
 
+// The same, plus the seat penalty for each head over a slot's seats.
+spec fn Graph.seated_score(self, by_gap: [u32], seats: Seats?, slots: [u32]) -> Int {
+  @full_score(by_gap, slots) + seat_cost(seats, @class_sizes, slots)
+}
+
 // A timetable's slots as the code holds them, with 0s after the last course's.
 spec fn Graph.padded(self, slots: [Int]) -> List<u32> {
   range_list(0, cells.index_limit(@course_count()))
@@ -67,6 +72,10 @@ pub fn Graph.score(self, period: Period, slots: [Int]) -> Int fails BadTimetable
 // The same, for a period that has conditions.
 pub fn Graph.score_under(self, period: Period, conditions: Conditions, slots: [Int]) -> Int
     fails BadConditions | BadTimetable {
+  claim if succeeds {
+    result == @seated_score(period.penalties, conditions.seats, @padded(slots))
+  }
+
   checked = @checked_under(period, conditions, slots)
   @total_cost(checked.penalties, @window(period), checked.exam_slots)
     + (checked.seating?.cost() else 0)
@@ -182,13 +191,15 @@ pub type Timetable {
   choices: ChoiceTable?,
   // This is none if no seats were given, so that a move then has no headcounts to keep.
   seating: Seating?,
+  conditions: ProofOnly<Conditions>,
   pub readonly score: Int,
 }
   claim @graph.can_index(@exam_slots, @penalties.slot_count) and is_window_on(@window, @penalties)
   claim @loads.course_count == @graph.course_count() and @loads.slot_count == @penalties.slot_count
   claim sums_up(@loads, @graph.links, @exam_slots, @graph.course_count())
+  claim @graph.is_seating(@seating, @conditions.seats, @exam_slots, @penalties.slot_count)
   // The running score is always the full score.
-  claim @score == @graph.full_score(@penalties.by_gap, @exam_slots)
+  claim @score == @graph.seated_score(@penalties.by_gap, @conditions.seats, @exam_slots)
 
 // The loads are those of the lists of the courses below end.
 spec fn sums_up(loads: Loads, links: Links, slots: [u32], end: Int) -> Bool {
@@ -199,9 +210,13 @@ spec fn sums_up(loads: Loads, links: Links, slots: [u32], end: Int) -> Bool {
   }
 }
 
-// Whether the timetable is for this graph and these penalties.
+// Whether the timetable is for this graph and these penalties, with no conditions.
 pub spec fn Timetable.is_for(self, graph: Graph, period: Period) -> Bool {
-  identical(@graph, graph) and @penalties.by_gap == period.penalties
+  @is_under(graph, period, Conditions {})
+}
+
+pub spec fn Timetable.is_under(self, graph: Graph, period: Period, conditions: Conditions) -> Bool {
+  identical(@graph, graph) and @penalties.by_gap == period.penalties and @conditions == conditions
 }
 
 // slots lists each course's slot. This takes 2 bytes for each pair of a course and a slot, or 4
@@ -223,7 +238,8 @@ pub fn Timetable.new(graph: Graph, period: Period, slots: [Int]) -> Timetable fa
 
   penalties = graph.checked_penalties(period)
   exam_slots = graph.checked_slots(period, slots)
-  Timetable.of_parts(graph, penalties, graph.window(period), exam_slots, none, none)
+  checked = Checked { penalties, exam_slots, choices: none, seating: none }
+  Timetable.of_checked(graph, period, proof_only(Conditions {}), checked)
 }
 
 // The same, for a period that has conditions. Closed or permitted slots take another byte for each
@@ -235,26 +251,34 @@ pub fn Timetable.new_under(
   slots: [Int],
 ) -> Timetable fails BadConditions | BadTimetable {
   from graph
+  claim if succeeds {
+    result.is_under(graph, period, conditions)
+      and result.slot_count() == period.slot_count
+      and result.slots() == slots
+  }
 
-  Checked { penalties, exam_slots, choices, seating } =
-    take graph.checked_under(period, conditions, slots)
-  table = choices.map(given => given.table(graph.course_count(), period.slot_count))
-  Timetable.of_parts(graph, penalties, graph.window(period), exam_slots, table, seating)
+  checked = graph.checked_under(period, conditions, slots)
+  Timetable.of_checked(graph, period, proof_only(conditions), checked)
 }
 
-fn Timetable.of_parts(
+fn Timetable.of_checked(
   graph: Graph,
-  take penalties: Penalties,
-  window: Window?,
-  take exam_slots: List<u32>,
-  take choices: ChoiceTable?,
-  take seating: Seating?,
+  period: Period,
+  conditions: ProofOnly<Conditions>,
+  take checked: Checked,
 ) -> Timetable {
   from graph
+  proved require checked.is_of(graph, period, conditions)
+  claim result.is_under(graph, period, conditions)
+    and result.slot_count() == period.slot_count
+    and result.exam_slots == checked.exam_slots
 
+  Checked { penalties, exam_slots, choices: given, seating } = take checked
+  choices = given.map(sets => sets.table(graph.course_count(), period.slot_count))
   loads = graph.loads(exam_slots, penalties.slot_count)
+  window = graph.window(period)
   score = graph.total_cost(penalties, window, exam_slots) + (seating?.cost() else 0)
-  Timetable { graph, penalties, window, exam_slots, loads, choices, seating, score }
+  Timetable { graph, penalties, window, exam_slots, loads, choices, seating, conditions, score }
 }
 
 fn Graph.loads(self, slots: [u32], slot_count: u32) -> Loads {
@@ -361,11 +385,15 @@ pub inline fn Timetable.may_take(self, course: Int, slot: Int) -> Bool {
   if @choices is some(table) { table.allows(course, slot) } else { true }
 }
 
+// The full score that the timetable would have after a move.
+spec fn Timetable.score_if_moved(self, course: Int, to: u32) -> Int {
+  @graph.seated_score(@penalties.by_gap, @conditions.seats, @exam_slots.with_item_at(course, to))
+}
+
 // How much the score would rise if this exam moved to that slot. An improvement is negative.
 pub inline fn Timetable.price_move(self, course: Int, to: Int) -> Int {
   require 0 <= course < @course_count(), 0 <= to < @slot_count(), @may_take(course, to)
-  claim result
-    == @graph.full_score(@penalties.by_gap, @exam_slots.with_item_at(course, u32(to))) - @score
+  claim result == @score_if_moved(course, u32(to)) - @score
 
   proof one_exam_gives_price(self, course, u32(to))
   for_gaps = if @window is some(window) and not @loads.has_high() {
@@ -375,7 +403,7 @@ pub inline fn Timetable.price_move(self, course: Int, to: Int) -> Int {
   }
 
   seating = @seating else return for_gaps
-  for_gaps + seating.change(@graph.class_sizes[course], @exam_slots[course], u32(to))
+  for_gaps + seating.change(course, @graph.class_sizes[course], @exam_slots[course], u32(to))
 }
 
 // What one exam would cost in a slot, going by its own list and its row of loads.
@@ -396,7 +424,8 @@ proof fn one_exam_gives_price(timetable: Timetable, course: Int, to: u32) {
 
   require 0 <= course < timetable.course_count(), to < timetable.slot_count()
 
-  claim timetable.graph.full_score(by_gap, slots.with_item_at(course, to)) - timetable.score
+  claim timetable.graph.full_score(by_gap, slots.with_item_at(course, to))
+      - timetable.graph.full_score(by_gap, slots)
     == timetable.exam_cost(course, to) - timetable.exam_cost(course, slots[course])
 
   (links, limit) = (timetable.graph.links, timetable.slot_count())
@@ -455,14 +484,15 @@ pub fn Timetable.move_exam(edit self, course: Int, to: Int) {
   claim @slot_of(course) == to
   claim @score == old @score + (old self).price_move(course, to)
 
-  // Every other exam stays where it was, and the graph and the period don't change.
+  // Every other exam stays where it was, and the graph, period and conditions don't change.
   claim @slots() == (old self).slots().with_item_at(course, to)
   claim identical(@graph, old @graph) and identical(@penalties, old @penalties)
+  claim @conditions == old @conditions
 
   @score += @price_move(course, to)
   from = replace(edit @exam_slots[course], u32(to))
   if edit @seating is some(seating) {
-    seating.move_class(@graph.class_sizes[course], from, u32(to))
+    seating.move_class(course, @graph.class_sizes[course], from, u32(to))
   }
 
   move_students(edit @loads, @graph.links, course, from, u32(to))
@@ -507,6 +537,32 @@ pub proof fn price_is_difference_of_scores(
 
   claim if graph.score(period, slots) returns before
       and graph.score(period, slots.with_item_at(course, to)) returns after
+      and timetable.price_move(course, to) returns price {
+    price == after - before
+  }
+
+  prove graph.padded(slots) == timetable.exam_slots
+  prove graph.padded(slots.with_item_at(course, to))
+    == timetable.exam_slots.with_item_at(course, u32(to))
+}
+
+// Both of those hold under any conditions too, and so with seats counted.
+pub proof fn scores_agree_under(
+  timetable: Timetable,
+  graph: Graph,
+  period: Period,
+  conditions: Conditions,
+  course: Int,
+  to: Int,
+) {
+  spec slots = timetable.slots()
+
+  require timetable.is_under(graph, period, conditions)
+  require 0 <= course < timetable.course_count(), 0 <= to < timetable.slot_count()
+
+  claim if graph.score_under(period, conditions, slots) returns score { timetable.score == score }
+  claim if graph.score_under(period, conditions, slots) returns before
+      and graph.score_under(period, conditions, slots.with_item_at(course, to)) returns after
       and timetable.price_move(course, to) returns price {
     price == after - before
   }
