@@ -10,7 +10,7 @@ part conditions, groups, timetables
 
 import parallel
 import ./core/cells { students_to }
-import ./core/choices { ChoiceTable, Choices }
+import ./core/choices { ChoiceTable, Choices, is_allowed }
 import ./core/costs { lists_cost, loads_cost, row_cost }
 import ./core/descent
 import ./core/enrollment { sharing_is_symmetric, students_in_both }

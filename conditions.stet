@@ -17,6 +17,23 @@ pub data Conditions {
   permitted: List<Permit> = [],
 }
 
+// Whether a course may take a slot.
+pub spec fn Conditions.allow(self, course: Int, slot: Int) -> Bool {
+  is_allowed(@closed, @permitted, course, slot)
+}
+
+// Whether each exam is in a slot that it may take.
+pub spec fn Conditions.are_met_by(self, slots: [Int]) -> Bool {
+  every course, slot in slots { @allow(course, slot) }
+}
+
+spec fn Conditions.agree_with(self, choices: Choices?) -> Bool {
+  given = choices else return @closed.is_empty() and @permitted.is_empty()
+  every course: Int {
+    every slot: Int { given.allows(course, slot) == @allow(course, slot) }
+  }
+}
+
 fn Conditions.bar_slots(self) -> Bool { not (@closed.is_empty() and @permitted.is_empty()) }
 
 pub type BadConditions =
@@ -58,11 +75,16 @@ spec fn Checked.is_of(self, graph: Graph, period: Period, conditions: Conditions
     and @penalties.by_gap == period.penalties
     and graph.can_index(@exam_slots, period.slot_count)
     and graph.is_seating(@seating, conditions.seats, @exam_slots, period.slot_count)
+    and conditions.agree_with(@choices)
+    and every course in 0..graph.course_count() { conditions.allow(course, @exam_slots[course]) }
 }
 
 fn Graph.checked_under(self, period: Period, conditions: Conditions, slots: [Int]) -> Checked
     fails BadConditions | BadTimetable {
-  claim if succeeds { @is_timetable(period, slots) }
+  claim if succeeds {
+    @is_timetable(period, slots) and conditions.are_met_by(slots)
+  }
+
   claim if succeeds {
     result.is_of(self, period, conditions) and result.exam_slots == @padded(slots)
   }
@@ -102,6 +124,8 @@ fn Graph.check_seat_penalty(self, penalties: Penalties, seat_penalty: u32) fails
 // Returns none if no slot is closed and no course has a list.
 fn Graph.checked_choices(self, period: Period, conditions: Conditions) -> Choices?
     fails BadConditions {
+  claim if succeeds { conditions.agree_with(result) }
+
   @check_fit(period, conditions)
   if not conditions.bar_slots() { return none }
   choices = Choices.new(conditions.closed, conditions.permitted)
@@ -135,6 +159,8 @@ fn Graph.lowest_slots(self, period: Period, choices: Choices) -> List<Int> fails
 }
 
 fn check_placements(choices: Choices, slots: [Int]) fails BadConditions {
+  claim succeeds == every course, slot in slots { choices.allows(course, slot) }
+
   for course, slot in slots {
     if not choices.allows(course, slot) { fail :barred_slot(Placement { course, slot }) }
   }

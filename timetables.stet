@@ -72,6 +72,7 @@ pub fn Graph.score(self, period: Period, slots: [Int]) -> Int fails BadTimetable
 // The same, for a period that has conditions.
 pub fn Graph.score_under(self, period: Period, conditions: Conditions, slots: [Int]) -> Int
     fails BadConditions | BadTimetable {
+  claim if succeeds { conditions.are_met_by(slots) }
   claim if succeeds {
     result == @seated_score(period.penalties, conditions.seats, @padded(slots))
   }
@@ -198,6 +199,9 @@ pub type Timetable {
   claim @loads.course_count == @graph.course_count() and @loads.slot_count == @penalties.slot_count
   claim sums_up(@loads, @graph.links, @exam_slots, @graph.course_count())
   claim @graph.is_seating(@seating, @conditions.seats, @exam_slots, @penalties.slot_count)
+  claim is_table_for(@choices, @conditions, @graph.course_count(), @penalties.slot_count)
+  // No exam is ever in a slot that it may not take.
+  claim every course in 0..@graph.course_count() { @conditions.allow(course, @exam_slots[course]) }
   // The running score is always the full score.
   claim @score == @graph.seated_score(@penalties.by_gap, @conditions.seats, @exam_slots)
 
@@ -207,6 +211,18 @@ spec fn sums_up(loads: Loads, links: Links, slots: [u32], end: Int) -> Bool {
     every slot in 0..loads.slot_count {
       loads.load(course, slot) == load_from(links, slots, course, slot, end)
     }
+  }
+}
+
+spec fn is_table_for(
+  choices: ChoiceTable?,
+  conditions: Conditions,
+  course_count: Int,
+  slot_count: Int,
+) -> Bool {
+  table = choices else return conditions.closed.is_empty() and conditions.permitted.is_empty()
+  every course in 0..course_count {
+    every slot in 0..slot_count { table.cell(course, slot) == conditions.allow(course, slot) }
   }
 }
 
@@ -381,6 +397,7 @@ pub fn Timetable.overfull_slots(self) -> List<Overfull> {
 // Whether the slot is open, and on each of the course's lists.
 pub inline fn Timetable.may_take(self, course: Int, slot: Int) -> Bool {
   require 0 <= course < @course_count(), 0 <= slot < @slot_count()
+  claim result == @conditions.allow(course, slot)
 
   if @choices is some(table) { table.allows(course, slot) } else { true }
 }
