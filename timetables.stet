@@ -370,10 +370,13 @@ pub fn Timetable.slots(self) -> List<Int> {
 // The class sizes of a slot's exams, added up. With no seats given, this visits every course.
 pub fn Timetable.headcount(self, slot: Int) -> Int {
   require 0 <= slot < @slot_count()
+  claim result == heads_in(@graph.class_sizes, @exam_slots, slot, @course_count())
 
   if @seating is some(seating) { return seating.headcounts[slot] }
   var total = 0
   for course, size in @graph.class_sizes {
+    invariant total == heads_in(@graph.class_sizes, @exam_slots, slot, course)
+
     if @exam_slots[course] == slot { total += size }
   }
 
@@ -382,11 +385,31 @@ pub fn Timetable.headcount(self, slot: Int) -> Int {
 
 pub data Overfull { slot: Int, heads_over: Int }
 
+spec fn Timetable.heads_over(self, slot: Int) -> Int {
+  seats = @conditions.seats else return 0
+  heads_over_in(seats, @graph.class_sizes, @exam_slots, slot)
+}
+
+// It has just the overfull slots below end, in rising order, each with its heads over.
+spec fn Timetable.lists_overfull(self, list: [Overfull], end: Int) -> Bool {
+  (every each in list {
+    0 <= each.slot < end and 0 < each.heads_over == @heads_over(each.slot)
+  })
+    and (every slot in 0..end {
+      @heads_over(slot) == 0 or any each in list { each.slot == slot }
+    })
+    and every at in 1..list.size { list[at - 1].slot < list[at].slot }
+}
+
 // The slots that have more heads than seats, in rising order.
 pub fn Timetable.overfull_slots(self) -> List<Overfull> {
+  claim @lists_overfull(result, @slot_count())
+
   var overfull = List<Overfull>()
   seating = @seating else return overfull
   for slot in 0..@slot_count() {
+    invariant @lists_overfull(overfull, slot)
+
     heads_over = seating.heads_over(slot)
     if heads_over > 0 { overfull.push(Overfull { slot, heads_over }) }
   }
@@ -480,13 +503,32 @@ fn Timetable.price_any_move(self, course: Size, to: u32) -> Int {
 
 pub data BestSlot { slot: Int, price: Int }
 
+// The exam may take the slot, at that price, and no slot below end that it may take beats it.
+spec fn Timetable.is_best_below(self, course: Int, best: BestSlot, end: Int) -> Bool {
+  own = @exam_slots.get(course) else return false
+  0 <= best.slot < @slot_count()
+    and @conditions.allow(course, best.slot)
+    and best.price == @score_if_moved(course, u32(best.slot)) - @score
+    and (best.slot == own or (best.price < 0 and best.slot < end))
+    and every slot in 0..min(end, @slot_count()) {
+      price = @score_if_moved(course, u32(slot)) - @score
+      if @conditions.allow(course, slot) {
+        best.price < price or (best.price == price and (best.slot == own or best.slot <= slot))
+      }
+    }
+}
+
 // The cheapest slot that an exam may take, and the price of moving it there. A tie goes to the slot
 // that it's in, and else to the lowest.
 pub fn Timetable.best_slot(self, course: Int) -> BestSlot {
   require 0 <= course < @course_count()
+  claim @is_best_below(course, result, @slot_count())
 
   var best = BestSlot { slot: @slot_of(course), price: 0 }
+  prove @exam_slots.with_item_at(course, @exam_slots[course]) == @exam_slots
   for slot in 0..@slot_count() {
+    invariant @is_best_below(course, best, slot)
+
     if not @may_take(course, slot) { continue }
     price = @price_move(course, slot)
     if price < best.price { best = BestSlot { slot, price } }
@@ -587,4 +629,15 @@ pub proof fn scores_agree_under(
   prove graph.padded(slots) == timetable.exam_slots
   prove graph.padded(slots.with_item_at(course, to))
     == timetable.exam_slots.with_item_at(course, u32(to))
+}
+
+// An exam may take its best slot, and no slot that it may take is cheaper.
+pub proof fn no_slot_beats_the_best(timetable: Timetable, course: Int, slot: Int) {
+  require 0 <= course < timetable.course_count(), 0 <= slot < timetable.slot_count()
+  require timetable.may_take(course, slot)
+
+  claim if timetable.best_slot(course) returns best
+      and timetable.price_move(course, slot) returns price {
+    timetable.may_take(course, best.slot) and best.price <= price
+  }
 }
