@@ -27,6 +27,22 @@ pub spec fn Conditions.are_met_by(self, slots: [Int]) -> Bool {
   every course, slot in slots { @allow(course, slot) }
 }
 
+spec fn Conditions.leave_a_slot(self, course: Int, period: Period) -> Bool {
+  any slot in 0..period.slot_count { @allow(course, slot) }
+}
+
+// It's the lowest course that has nowhere to go.
+spec fn Conditions.is_first_stranded(self, course: Int, period: Period) -> Bool {
+  not @leave_a_slot(course, period) and every lower in 0..course { @leave_a_slot(lower, period) }
+}
+
+// It's the lowest course that's in a slot that it may not take.
+spec fn Conditions.is_first_barred(self, exam: Placement, slots: [Int]) -> Bool {
+  slots.get(exam.course) == exam.slot
+    and not @allow(exam.course, exam.slot)
+    and every lower in 0..exam.course { @allow(lower, slots[lower]) }
+}
+
 spec fn Conditions.agree_with(self, choices: Choices?) -> Bool {
   given = choices else return @closed.is_empty() and @permitted.is_empty()
   every course: Int {
@@ -55,12 +71,65 @@ BadConditions is Shown {
   }
 }
 
+// Any seats are one number for each slot, and each course and slot that's named exists.
+spec fn Graph.is_fit(self, period: Period, conditions: Conditions) -> Bool {
+  (if conditions.seats is some(seats) { seats.per_slot.size == period.slot_count } else { true })
+    and are_slots_of(period, conditions.closed)
+    and every permit in conditions.permitted {
+      0 <= permit.course < @course_count() and are_slots_of(period, permit.slots)
+    }
+}
+
+spec fn are_slots_of(period: Period, slots: [Int]) -> Bool {
+  every slot in slots { 0 <= slot < period.slot_count }
+}
+
+// The conditions fit, and leave each course somewhere to go.
+spec fn Graph.is_sound(self, period: Period, conditions: Conditions) -> Bool {
+  @is_fit(period, conditions)
+    and every course in 0..@course_count() { conditions.leave_a_slot(course, period) }
+}
+
+// No score would overflow, even if every pair of exams paid one of these gap penalties, and every
+// head the seat penalty.
+spec fn Graph.has_room_for(self, seats: Seats?, by_gap: [u32]) -> Bool {
+  given = seats else return true
+  worst = @class_sizes.sum(size => Int(size)) * given.penalty
+  worst <= Int.max_value() and every each in by_gap {
+    students_below(@links, @course_count()) * each + worst <= Int.max_value()
+  }
+}
+
+// Scoring and making a timetable accept just these.
+spec fn Graph.accepts(self, period: Period, conditions: Conditions, slots: [Int]) -> Bool {
+  @is_fit(period, conditions)
+    and @is_within_limits(period)
+    and @has_room_for(conditions.seats, period.penalties.first_items(period.slot_count))
+    and @is_timetable(period, slots)
+    and conditions.are_met_by(slots)
+}
+
 // A timetable to start from, which has each exam in the lowest slot that it may take.
 pub fn Graph.starting_slots(
   self,
   period: Period,
   conditions: Conditions = Conditions {},
 ) -> List<Int> fails BadConditions | BadTimetable {
+  claim succeeds == (@is_sound(period, conditions) and period.slot_count < 1 << 32)
+  claim if fails BadConditions.nowhere_to_go(course) {
+    conditions.is_first_stranded(course, period)
+  }
+
+  claim if succeeds {
+    @is_timetable(period, result) and conditions.are_met_by(result)
+  }
+
+  claim if succeeds {
+    every course, slot in result {
+      every lower in 0..slot { not conditions.allow(course, lower) }
+    }
+  }
+
   @check_fit(period, conditions)
   slots = @lowest_slots(period, Choices.new(conditions.closed, conditions.permitted))
   if period.slot_count > roster.max_count { fail BadTimetable.too_many_slots }
@@ -81,8 +150,13 @@ spec fn Checked.is_of(self, graph: Graph, period: Period, conditions: Conditions
 
 fn Graph.checked_under(self, period: Period, conditions: Conditions, slots: [Int]) -> Checked
     fails BadConditions | BadTimetable {
-  claim if succeeds {
-    @is_timetable(period, slots) and conditions.are_met_by(slots)
+  claim succeeds == @accepts(period, conditions, slots)
+  claim if fails BadConditions.nowhere_to_go(course) {
+    conditions.is_first_stranded(course, period)
+  }
+
+  claim if fails BadConditions.barred_slot(exam) {
+    @is_sound(period, conditions) and conditions.is_first_barred(exam, slots)
   }
 
   claim if succeeds {
@@ -91,7 +165,7 @@ fn Graph.checked_under(self, period: Period, conditions: Conditions, slots: [Int
 
   choices = @checked_choices(period, conditions)
   penalties = @checked_penalties(period)
-  if conditions.seats is some(seats) { @check_seat_penalty(penalties, seats.penalty) }
+  if conditions.seats is some(seats) { @check_seat_penalty(penalties, seats) }
   exam_slots = @checked_slots(period, slots)
   if choices is some(given) { check_placements(given, slots) }
   seating = conditions.seats.map(seats => Seating.new(seats, @class_sizes, exam_slots))
@@ -114,16 +188,27 @@ spec fn Graph.is_seating(
 }
 
 // The worst score has to leave room for every head to pay the seat penalty too.
-fn Graph.check_seat_penalty(self, penalties: Penalties, seat_penalty: u32) fails BadTimetable {
+fn Graph.check_seat_penalty(self, penalties: Penalties, seats: Seats) fails BadTimetable {
+  claim succeeds == @has_room_for(seats, penalties.by_gap.first_items(penalties.slot_count))
+
   room = Int.max_value() - @exam_pair_count * penalties.largest()
   worst =
-    @class_sizes.sum(size => Int(size)).checked_mul(seat_penalty) else fail :penalties_too_large
+    @class_sizes.sum(size => Int(size)).checked_mul(seats.penalty) else fail :penalties_too_large
   if worst > room { fail :penalties_too_large }
 }
 
 // Returns none if no slot is closed and no course has a list.
 fn Graph.checked_choices(self, period: Period, conditions: Conditions) -> Choices?
     fails BadConditions {
+  claim succeeds
+    == if conditions.bar_slots() {
+      @is_sound(period, conditions)
+    } else {
+      @is_fit(period, conditions)
+    }
+
+  claim if fails { never fails :barred_slot(_) }
+  claim if fails :nowhere_to_go(course) { conditions.is_first_stranded(course, period) }
   claim if succeeds { conditions.agree_with(result) }
 
   @check_fit(period, conditions)
@@ -133,8 +218,10 @@ fn Graph.checked_choices(self, period: Period, conditions: Conditions) -> Choice
   choices
 }
 
-// The conditions have to be about this graph's courses and this period's slots.
 fn Graph.check_fit(self, period: Period, conditions: Conditions) fails BadConditions {
+  claim succeeds == @is_fit(period, conditions)
+  claim succeeds or fails :wrong_seats_size(_) or fails :no_such_course(_) or fails :no_such_slot(_)
+
   if conditions.seats is some(seats) and seats.per_slot.size != period.slot_count {
     fail :wrong_seats_size(period.slot_count)
   }
@@ -160,6 +247,12 @@ fn Graph.lowest_slots(self, period: Period, choices: Choices) -> List<Int> fails
 
 fn check_placements(choices: Choices, slots: [Int]) fails BadConditions {
   claim succeeds == every course, slot in slots { choices.allows(course, slot) }
+  claim succeeds or fails :barred_slot(_)
+  claim if fails :barred_slot(exam) {
+    slots.get(exam.course) == exam.slot
+      and not choices.allows(exam.course, exam.slot)
+      and every lower in 0..exam.course { choices.allows(lower, slots[lower]) }
+  }
 
   for course, slot in slots {
     if not choices.allows(course, slot) { fail :barred_slot(Placement { course, slot }) }

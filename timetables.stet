@@ -72,7 +72,12 @@ pub fn Graph.score(self, period: Period, slots: [Int]) -> Int fails BadTimetable
 // The same, for a period that has conditions.
 pub fn Graph.score_under(self, period: Period, conditions: Conditions, slots: [Int]) -> Int
     fails BadConditions | BadTimetable {
-  claim if succeeds { conditions.are_met_by(slots) }
+  claim succeeds == @accepts(period, conditions, slots)
+  claim if fails BadConditions.nowhere_to_go(course) {
+    conditions.is_first_stranded(course, period)
+  }
+
+  claim if fails BadConditions.barred_slot(exam) { conditions.is_first_barred(exam, slots) }
   claim if succeeds {
     result == @seated_score(period.penalties, conditions.seats, @padded(slots))
   }
@@ -267,6 +272,12 @@ pub fn Timetable.new_under(
   slots: [Int],
 ) -> Timetable fails BadConditions | BadTimetable {
   from graph
+  claim succeeds == graph.accepts(period, conditions, slots)
+  claim if fails BadConditions.nowhere_to_go(course) {
+    conditions.is_first_stranded(course, period)
+  }
+
+  claim if fails BadConditions.barred_slot(exam) { conditions.is_first_barred(exam, slots) }
   claim if succeeds {
     result.is_under(graph, period, conditions)
       and result.slot_count() == period.slot_count
