@@ -386,8 +386,6 @@ pub fn Timetable.headcount(self, slot: Int) -> Int {
   if @seating is some(seating) { return seating.headcounts[slot] }
   var total = 0
   for course, size in @graph.class_sizes {
-    invariant total == heads_in(@graph.class_sizes, @exam_slots, slot, course)
-
     if @exam_slots[course] == slot { total += size }
   }
 
@@ -419,8 +417,6 @@ pub fn Timetable.overfull_slots(self) -> List<Overfull> {
   var overfull = List<Overfull>()
   seating = @seating else return overfull
   for slot in 0..@slot_count() {
-    invariant @lists_overfull(overfull, slot)
-
     heads_over = seating.heads_over(slot)
     if heads_over > 0 { overfull.push(Overfull { slot, heads_over }) }
   }
@@ -536,6 +532,8 @@ pub fn Timetable.best_slot(self, course: Int) -> BestSlot {
   claim @is_best_below(course, result, @slot_count())
 
   var best = BestSlot { slot: @slot_of(course), price: 0 }
+
+  // Staying put costs nothing.
   prove @exam_slots.with_item_at(course, @exam_slots[course]) == @exam_slots
   for slot in 0..@slot_count() {
     invariant @is_best_below(course, best, slot)

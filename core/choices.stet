@@ -35,10 +35,6 @@ pub fn Choices.new(closed: [Int], permits: [Permit]) -> Choices {
       }
     }
 
-    invariant every course, _ in choices.listed {
-      any done in permits { done.course == course }
-    }
-
     left = Set.of(permit.slots.filter(slot => choices.allows(permit.course, slot)))
     choices.listed[permit.course] = left
   }

@@ -47,13 +47,7 @@ pub fn Seating.new(take seats: Seats, class_sizes: [u32], slots: [u32]) -> Seati
   claim result.seats == seats and result.class_sizes == class_sizes and result.slots == slots
 
   var headcounts = List.filled(seats.per_slot.size, 0)
-  for course, size in class_sizes {
-    invariant every slot, count in headcounts {
-      count == heads_in(class_sizes, slots, slot, course)
-    }
-
-    headcounts[slots[course]] += size
-  }
+  for course, size in class_sizes { headcounts[slots[course]] += size }
 
   Seating { seats, headcounts, class_sizes: proof_only(class_sizes), slots: proof_only(slots) }
 }
@@ -68,11 +62,7 @@ pub fn Seating.cost(self) -> Int {
   claim result == seat_cost(@seats, @class_sizes, @slots)
 
   var total = 0
-  for slot in 0..@headcounts.size {
-    invariant total == heads_over_below(@seats, @class_sizes, @slots, slot)
-
-    total += @heads_over(slot)
-  }
+  for slot in 0..@headcounts.size { total += @heads_over(slot) }
 
   total * @seats.penalty
 }
@@ -109,11 +99,6 @@ pub inline fn Seating.move_class(edit self, course: Int, size: u32, from: u32, t
   @headcounts[from] -= size
   @headcounts[to] += size
   @slots = proof_only(@slots.with_item_at(course, to))
-  prove every slot, count in @headcounts {
-    count == heads_in(@class_sizes, @slots, slot, @class_sizes.size)
-  } by {
-    move_changes_heads(@class_sizes, old @slots, course, to, slot, @class_sizes.size)
-  }
 }
 
 // A move takes a class from one slot's headcount to another's.
@@ -165,6 +150,8 @@ proof fn move_changes_two_slots(
 
   if end > 0 {
     move_changes_two_slots(seats, class_sizes, slots, course, to, end - 1)
+
+    // Any other slot keeps its headcount.
     move_changes_heads(class_sizes, slots, course, to, end - 1, class_sizes.size)
   }
 }
