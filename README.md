@@ -1,6 +1,7 @@
 # clashes
 A Stet package for timetabling exams. It builds a graph of the students that courses share, scores
-timetables, prices the move of one exam, and finds groups of courses that all clash.
+timetables, prices the move of one exam, and finds groups of courses that all clash. It can count
+each slot's seats, and keep each exam to the slots that it may take.
 
 Add it to your program with `stet add DIR school/clashes`, where DIR is this folder.
 
@@ -35,6 +36,11 @@ fn main() {
 | `Timetable.new(graph, period, slots)` | Makes a timetable that keeps its `score` up to date. `slots()` reads it back. |
 | `timetable.price_move(course, to)` | Says how much a move would change the score. |
 | `timetable.move_exam(course, to)` | Makes the move. |
+| `timetable.best_slot(course)` | Gives the cheapest `slot` that the exam may take, and the `price` of moving there. A tie goes to the slot it's in, and else to the lowest. |
+| `timetable.may_take(course, slot)` | Says whether the exam may take the slot. |
+| `timetable.headcount(slot)`, `timetable.overfull_slots()` | Give a slot's class sizes added up, and each slot with more heads than seats, in rising order. |
+| `graph.starting_slots(period, conditions)` | Puts each exam in the lowest slot that it may take. The conditions may be left out. |
+| `graph.score_under(period, conditions, slots)`, `Timetable.new_under(graph, period, conditions, slots)` | Are `score` and `Timetable.new` for a period that has conditions. |
 | `graph.largest_group()` | Finds a largest group, in which each pair of courses shares a student. |
 | `graph.each_group(min_size, visit)` | Visits each group of at least that size that no other course could join. |
 | `made_up.enrollments(campus, seed)` | Makes up a university. Import it as `school/clashes/made_up`. |
@@ -42,16 +48,53 @@ fn main() {
 Bad enrollments and timetables are refused with a failure that says what's wrong. Asking about a
 course or a slot that doesn't exist is the caller's bug, and panics. On a dense graph a search for
 groups can take very long, so both searches accept `max_steps`, and fail if they reach it. A step
-tries adding one course to a group. Setting up isn't counted, and can take seconds on a dense graph.
+tries adding one course to a group.
 
 demo/main.stet improves a timetable for a made-up university: `stet run demo/main.stet`.
+
+## Seats, closed slots and permitted slots
+A period may have any of these three conditions. Import `Conditions`, `Permit` and `Seats`, and go on
+from the example above:
+
+```stet
+conditions = Conditions {
+  // Each head over a slot's seats costs 100. An overfull timetable isn't refused.
+  seats: Seats { per_slot: [1, 2, 0, 1, 1], penalty: 100 },
+  // No exam may take slot 2, though it still counts in gaps.
+  closed: [2],
+  // Course 3 is pinned. A course that has several lists must meet them all.
+  permitted: [Permit { course: 3, slots: [3] }],
+}
+
+start = graph.starting_slots(period, conditions)  // [0, 0, 0, 3]
+var seated = Timetable.new_under(graph, period, conditions, start)
+Console.print("{seated.score}")  // 4500
+best = seated.best_slot(1)  // Slot 1, at a price of -3170
+seated.move_exam(1, best.slot)
+for each in seated.overfull_slots() {
+  Console.print("slot {each.slot} is over by {each.heads_over}")  // slot 0 is over by 3
+}
+```
+
+Pricing or making a move to a slot that the exam may not take is the caller's bug, and panics, so ask
+`may_take` first. Conditions that don't fit the period or leave a course nowhere to go, and a timetable
+that breaks them, are refused with a `BadConditions`. Penalties that could overflow a score, the seat
+penalty among them, are refused with a `BadTimetable`.
+
+## Limits
+- **`max_steps` doesn't count a search's setup.** With 5,000 courses and half their pairs linked, that
+  takes 4 s, and it grows with the cube of the courses.
+- **A `Timetable` that's too large for memory isn't refused.** It takes 2 bytes for each course and
+  slot, so 5,000 courses in 30 million slots end the program. A full score takes no memory for unused
+  slots, unless seats are given.
+- **Gaps in the course numbers may cost time and room.** If every number is a multiple of 32, the
+  lists take 2.5 times the room, and `Graph.new` is over 40 times slower.
 
 ## How it works
 The courses are ordered by repeatedly removing a least connected one, and each link is stored only
 with the earlier of its two courses. In the demo, the introductory course clashes with 387 others and
 stores 7 links. A graph takes about 4 bytes for each link and 60 for each course. A link takes 8 if
-there are over 65,536 courses, or two with over 65,535 students. Leaving course numbers unused can
-take more room and time, so number the courses without gaps.
+there are over 65,536 courses, or two with over 65,535 students.
 
 - **A lookup** goes to the earlier course, whose list is a perfect hash table, and reads one cell of
   it (core/links.stet).
@@ -60,6 +103,11 @@ take more room and time, so number the courses without gaps.
   short list (timetables.stet). Prices and scores take 16 links at a time if links take 4 bytes, no
   penalty is above 32,767 and no gap above 7 has one (core/window.stet). Otherwise they take one at
   a time, and are about three times slower.
+- **Conditions** add a few reads to a price. With seats, a `Timetable` keeps each slot's headcount
+  (core/seating.stet), and without them `headcount` visits every course. With closed or permitted
+  slots, it keeps a byte for each slot, and as much again for each course that has a list
+  (core/choices.stet). A price with all three takes about a fifth longer. `best_slot` prices each slot
+  that the exam may take.
 - **A search** takes each course's later neighbors in turn, as a matrix of bits
   (core/neighborhood.stet). While it runs, `each_group` also holds a reversed list of the links that
   could extend a large enough group.
@@ -94,11 +142,20 @@ Proved, for calls that return (`stet prove --list-claims` has the exact words):
   put in it, and a lookup finds what a walk of the list would. `stored_links` gives just those links,
   `link_count` counts them all, and `degeneracy` is the longest list's size.
 - **A move's price is the difference between the two full scores,** and a timetable's running score
-  is always the full score. A move puts one exam where it was asked to, and leaves the rest alone.
-- **A score is each link's students times the penalty for its gap,** added up. Scores and prices are
-  the same 16 links at a time as singly.
+  is always the full score, with or without seats. A move puts one exam where it was asked to, and leaves the rest alone.
+- **A score is each link's students times the penalty for its gap,** added up, plus the seat
+  penalty for each head over a slot's seats. Scores and prices are the same 16 links at a time as
+  singly. `headcount` and `overfull_slots` give just those heads.
+- **No exam is ever in a slot that it may not take,** in any timetable that's scored under conditions,
+  made or changed. `may_take` is true just for an open slot that's on all of the course's lists. A
+  starting timetable has each exam in its lowest such slot.
+- **No slot that an exam may take is cheaper than its best slot.** The exam may take that one, its
+  price is the move's, and ties go as the table above says.
 - **A timetable is refused just when it should be:** if it doesn't give each course a slot of the
-  period, or passes the limit on slots or on penalties that NOTES.md gives.
+  period, or passes the limit on slots or on penalties that NOTES.md gives. Under conditions it's
+  also refused if they don't fit the graph and period, or it breaks them. A starting timetable is
+  refused just if they don't fit, a course has nowhere to go, or there are too many slots. A course
+  that's named as having nowhere to go, or as in a slot that it may not take, is the lowest such one.
 - **Every pair in a reported group shares a student,** and its courses are in rising order. That
   covers `largest_group`, even when it runs out of steps, and each list that `each_group` hands to
   `visit`. The proof tries only the `visit`s that this project's programs pass, none of which fails.
@@ -107,12 +164,14 @@ Only tested, against a plain model on generated schools (tests/):
 - Each course removed is a least connected one, and the order doesn't depend on that of the rows.
 - The largest group is a largest one, and `each_group` lists just the groups that it should, once
   each. An empty answer would meet the claims above.
+- Which failure is given for bad conditions, and which comes first if there are several faults.
 - A search stops at just its `max_steps`, however many others run ahead of it.
 
 test/full_size.stet also checks every count, the order, shuffled rows, a million moves and every
-group of 15 or more at 5,000 courses, on real threads.
+group of 15 or more at 5,000 courses, on real threads. It seats that university in 41 slots too.
 
 Checked at run time, with a panic if they fail:
 - The order has each course once, on every call of `Graph.new`.
+- An exam may take the slot that a move is priced for or made to, on every call.
 - Indexes and sums that the compiler can't show to be safe. `stet add` says how many those are. The
   package isn't proved never to panic.
