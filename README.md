@@ -142,7 +142,8 @@ Proved, for calls that return (`stet prove --list-claims` has the exact words):
   put in it, and a lookup finds what a walk of the list would. `stored_links` gives just those links,
   `link_count` counts them all, and `degeneracy` is the longest list's size.
 - **A move's price is the difference between the two full scores,** and a timetable's running score
-  is always the full score, with or without seats. A move puts one exam where it was asked to, and leaves the rest alone.
+  is always the full score, with or without seats. A move puts one exam where it was asked to, and
+  leaves the rest alone.
 - **A score is each link's students times the penalty for its gap,** added up, plus the seat
   penalty for each head over a slot's seats. Scores and prices are the same 16 links at a time as
   singly. `headcount` and `overfull_slots` give just those heads.

@@ -265,6 +265,15 @@ test "seats have to be one number for each slot" {
   expect_refusal(with_seats(List.filled(each(0, 4, 6), u32(1)), 100), :wrong_seats_size(5))
 }
 
+test "the conditions' faults are reported in order, and before the timetable's" {
+  stranded = Conditions { permitted: [permit(3, [])] }
+  unknown = Conditions { ..stranded, closed: [5] }
+  short = Conditions { ..unknown, seats: Seats { per_slot: [1], penalty: 0 } }
+  expect_refusal(short, :wrong_seats_size(5))
+  expect_refusal(unknown, :no_such_slot(5))
+  expect_refused_slots(four_courses(), stranded, [9], :nowhere_to_go(3))
+}
+
 test "a large class can pay the largest seat penalty" {
   graph = Graph.new(1, List.filled_by(70_000, student => Enrollment { student, course: 0 }))
   period = Period { ..five_slots, slot_count: 2 }
