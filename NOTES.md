@@ -1,10 +1,10 @@
 # Notes
 
 ## Open questions about the spec
-- **May conditions become part of `Period`?** Here they're a `Conditions` that's passed beside it,
-  with failures of their own, because a program with no conditions has to build unchanged. A new
-  field would break one that takes a `Period` apart, and a new failure of `score` would break one
-  that matches on them all. The cost is a second pair of calls, `score_under` and `new_under`.
+- **What should a swap do if an exam may not take the other's slot?** The ticket for swaps doesn't
+  mention permitted slots, and making such a swap would break rule 7. So it's treated like a move to
+  that slot: pricing or making it panics, `may_swap` says so beforehand, and a best partner is
+  chosen only from the swaps that are allowed.
 
 ## Rules that must always hold
 1. The shared count is exactly the number of students who take both courses.
@@ -17,6 +17,9 @@
 6. A search never passes off a smaller group as the largest, and never silently misses a group.
 7. No timetable that the package accepts, makes or changes has an exam in a slot that it may not take.
 8. No slot that an exam may take is cheaper than its best slot.
+9. A swap's predicted change is the full score after it, minus the full score before it, with any
+   seats counted in all three.
+10. Making the same swap twice gives back the timetable and the score that it began with.
 
 ## Other rules
 - A score is what each student pays for the gap between each pair of their exams, plus the seat
@@ -45,6 +48,8 @@
 - There can be at most 2^32 - 1 each of courses, enrollments, links and slots, and more are refused.
 - Penalties are refused if charging the largest for every pair of exams, and the seat penalty for
   every head, would overflow a 64-bit score. One for a gap that's too long for the period is ignored.
+- Conditions are passed beside a `Period`, and have failures of their own, so that a program with no
+  conditions builds unchanged.
 - A slot's headcount is its exams' class sizes added up, so a student with two exams there counts
   twice. An overfull timetable isn't refused. With no seats given, no slot is overfull, and with a
   seat penalty of 0, one still can be.
@@ -57,6 +62,14 @@
   the lowest.
 - Pricing or making a move to a slot that the exam may not take panics. So does asking whether an
   exam may take a slot that doesn't exist.
+- In a swap, each of two exams takes the slot that the other was in. It's allowed if each may take
+  that slot, and pricing or making any other swap panics. Its price is the same whichever course is
+  named first, and takes about as long as a few moves' prices, even for a giant course.
+- Swapping an exam with itself, or with another in its slot, is always allowed, is priced 0 and
+  changes nothing.
+- An exam's best partner is the course whose allowed swap with it lowers the score most. A tie goes
+  to the lowest course. If no allowed swap lowers the score, there's none.
+- Naming a course that doesn't exist panics, even in asking whether a swap is allowed.
 - Of several faults, the first of these is reported: seats that aren't one for each slot; a condition
   that names an unknown course or slot; the lowest course with nowhere to go; too many slots;
   penalties too large; a timetable of the wrong size, or with an unknown slot; the lowest course in a
