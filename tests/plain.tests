@@ -88,6 +88,22 @@ pub fn plain_choices(conditions: Conditions, slot_count: Size, course: Int) -> L
   List.filled_by(slot_count, slot => slot).filter(slot => plain_may_take(conditions, course, slot))
 }
 
+// Each of the two takes the slot that the other was in.
+pub fn plain_swapped(slots: [Int], a: Int, b: Int) -> List<Int> {
+  var swapped = copy slots
+  swapped.swap(a, b)
+  swapped
+}
+
+// A swap is allowed if it leaves every exam in a slot that it may take.
+pub fn plain_may_swap(conditions: Conditions, slots: [Int], a: Int, b: Int) -> Bool {
+  for course, slot in plain_swapped(slots, a, b) {
+    if not plain_may_take(conditions, course, slot) { return false }
+  }
+
+  true
+}
+
 pub fn Model.is_group(self, courses: [Int]) -> Bool {
   Set.of(courses).size == courses.size
     and courses.all(a => courses.all(b => a == b or @are_linked(a, b)))

@@ -1,0 +1,171 @@
+import clashes { Conditions, Graph, Overfull, Period, Permit, Seats, Timetable }
+import sim
+import tasks
+import ./plain {
+  SmallCourse, SmallSchool, enroll, plain_headcount, plain_may_swap, plain_score_under,
+  plain_swapped, small_course_count, small_enrollments,
+}
+
+fn four_courses() -> Graph { Graph.new(4, enroll([[0, 1, 2], [0, 1], [2, 3]])) }
+
+const five_slots = Period { slot_count: 5, penalties: [1000, 10] }
+const few_seats = Conditions { seats: Seats { per_slot: [1, 2, 0, 1, 1], penalty: 100 } }
+
+// Course 0 is pinned, and course 3 may not take course 2's slot.
+const two_lists = Conditions {
+  permitted: [Permit { course: 0, slots: [0] }, Permit { course: 3, slots: [0, 3] }],
+}
+
+test "a swap exchanges two exams' slots, and making it again undoes it" {
+  graph = four_courses()
+  var timetable = Timetable.new(graph, five_slots, [0, 0, 1, 3])
+  timetable.swap_exams(1, 2)
+  expect timetable.slots() == [0, 1, 0, 3] and timetable.score == 1030
+  expect graph.score(five_slots, timetable.slots()) == 1030
+
+  timetable.swap_exams(1, 2)
+  expect timetable.slots() == [0, 0, 1, 3] and timetable.score == 2020
+}
+
+test "a swap within one slot changes nothing, even for a pinned exam" {
+  graph = four_courses()
+  (a, b) = each((0, 1), (2, 2), (0, 0))
+  conditions = each(Conditions {}, two_lists)
+  var timetable = Timetable.new_under(graph, five_slots, conditions, [0, 0, 1, 3])
+  timetable.swap_exams(a, b)
+  expect timetable.slots() == [0, 0, 1, 3] and timetable.score == 2020
+}
+
+test "the score, the headcounts and the overfull slots follow a swap" {
+  graph = four_courses()
+  var timetable = Timetable.new_under(graph, five_slots, few_seats, [0, 0, 1, 3])
+  expect timetable.score == 2320
+
+  timetable.swap_exams(2, 3)
+  expect timetable.score == 2400
+  expect List.filled_by(5, slot => timetable.headcount(slot)) == [4, 1, 0, 2, 0]
+  expect timetable.overfull_slots()
+    == [Overfull { slot: 0, heads_over: 3 }, Overfull { slot: 3, heads_over: 1 }]
+}
+
+type Request = ask | swap
+
+fn panics(request: Request, conditions: Conditions, a: Int, b: Int) -> Bool {
+  graph = four_courses()
+  tasks.isolated(() => {
+    var timetable = Timetable.new_under(graph, five_slots, conditions, [0, 0, 1, 3])
+    match request {
+      :ask => _ = timetable.may_swap(a, b)
+      :swap => timetable.swap_exams(a, b)
+    }
+  }) catch tasks.StopReport(_) {
+    return true
+  }
+
+  false
+}
+
+test "naming a course that doesn't exist panics" {
+  request = each(Request.all)
+  course = each(4, -1)
+  sim.allow_panics(3)
+  expect panics(request, Conditions {}, course, 0) and panics(request, Conditions {}, 0, course)
+  expect panics(request, Conditions {}, course, course)
+}
+
+test "a swap panics just if either exam may not take the other's slot, but asking doesn't" {
+  request = each(Request.all)
+  (a, b) = (each(0..4), each(0..4))
+  is_barred = [(0, 2), (0, 3), (2, 3)].has((min(a, b), max(a, b)))
+  sim.allow_panics(1)
+  expect panics(request, two_lists, a, b) == (is_barred and request != :ask)
+}
+
+type SmallSlot = Int where 0 <= it < 5
+
+// Near a small school's headcounts, so that swaps often cross the number of seats.
+type FewSeats = u32 where it <= 6
+
+data SmallCase {
+  school: SmallSchool,
+  // Narrow penalties take the vector code, and wide ones the general code.
+  penalties: List<u32>,
+  is_narrow: Bool,
+  seats: ([FewSeats; 5], u32)?,
+  start: [SmallSlot; small_course_count],
+  // Each of these courses may take the slot that it starts in too.
+  lists: List<(SmallCourse, List<SmallSlot>)> where it.size <= 4,
+  swaps: List<(SmallCourse, SmallCourse)>,
+}
+
+fn SmallCase.period(self) -> Period {
+  penalties = @penalties.map(penalty => if @is_narrow { penalty % 32_768 } else { penalty })
+  Period { slot_count: 5, penalties }
+}
+
+fn SmallCase.conditions(self) -> Conditions {
+  Conditions {
+    seats: @seats.map(((counts, penalty)) => Seats { per_slot: counts.map(n => u32(n)), penalty }),
+    permitted: @lists.map(((course, slots)) => {
+      Permit { course, slots: slots.map(slot => Int(slot)) + [Int(@start[course])] }
+    }),
+  }
+}
+
+// The model's score.
+fn SmallCase.score(self, slots: [Int]) -> Int {
+  plain_score_under(small_enrollments(@school), @period().penalties, @conditions(), slots)
+}
+
+// The courses that the model lets this one swap with, in rising order.
+fn SmallCase.partners(self, slots: [Int], course: Int) -> List<Int> {
+  List
+    .filled_by(small_course_count, other => other)
+    .filter(other => plain_may_swap(@conditions(), slots, course, other))
+}
+
+// Makes those of the case's swaps that are allowed, and then visits the timetable and its slots.
+fn SmallCase.after_swaps(self, visit: fn(Timetable, [Int])) {
+  graph = Graph.new(small_course_count, small_enrollments(@school))
+  var slots = @start.map(slot => Int(slot))
+  var timetable = Timetable.new_under(graph, @period(), @conditions(), slots)
+  for (a, b) in @swaps {
+    if not plain_may_swap(@conditions(), slots, a, b) { continue }
+    timetable.swap_exams(a, b)
+    slots = plain_swapped(slots, a, b)
+  }
+
+  visit(timetable, slots)
+}
+
+test "after any swaps, the slots, score and headcounts are the model's" (case: SmallCase) {
+  case.after_swaps((timetable, slots) => {
+    expect timetable.slots() == slots and timetable.score == case.score(slots)
+    for slot in 0..5 {
+      headcount = plain_headcount(small_enrollments(case.school), slots, slot)
+      expect timetable.headcount(slot) == headcount
+    }
+  })
+}
+
+test "just the swaps that the model allows are allowed" (case: SmallCase, a: SmallCourse) {
+  case.after_swaps((timetable, slots) => {
+    for b in 0..small_course_count {
+      expect timetable.may_swap(a, b) == case.partners(slots, a).has(b)
+    }
+  })
+}
+
+test "making any swap twice gives back the timetable and the score" (
+  case: SmallCase,
+  a: SmallCourse,
+) {
+  case.after_swaps((timetable, slots) => {
+    var again = copy timetable
+    for b in case.partners(slots, a) {
+      again.swap_exams(a, b)
+      again.swap_exams(a, b)
+      expect again.slots() == slots and again.score == timetable.score
+    }
+  })
+}
