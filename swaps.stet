@@ -9,6 +9,23 @@ pub inline fn Timetable.may_swap(self, a: Int, b: Int) -> Bool {
   @may_take(a, @slot_of(b)) and @may_take(b, @slot_of(a))
 }
 
+// How much the score would rise if these two exams swapped. An improvement is negative.
+pub fn Timetable.price_swap(self, a: Int, b: Int) -> Int {
+  require 0 <= a < @course_count(), 0 <= b < @course_count(), @may_swap(a, b)
+
+  (slot_a, slot_b) = (@exam_slots[a], @exam_slots[b])
+  if slot_a == slot_b { return 0 }
+
+  // Either move alone would put the two exams in one slot, where a swap keeps their gap. That's
+  // taken off each price before they're added, since only then is their sum sure to fit.
+  per_student = Int(@penalties.between(slot_a, slot_a)) - @penalties.between(slot_a, slot_b)
+  for_meeting = @graph.shared(a, b) * per_student
+  for_gaps = (@price_gaps(a, slot_b) - for_meeting) + (@price_gaps(b, slot_a) - for_meeting)
+
+  seating = @seating else return for_gaps
+  for_gaps + seating.change_for_swap(@graph.class_sizes[a], slot_a, @graph.class_sizes[b], slot_b)
+}
+
 // Swaps two exams, and updates the score.
 pub fn Timetable.swap_exams(edit self, a: Int, b: Int) {
   require 0 <= a < @course_count(), 0 <= b < @course_count(), @may_swap(a, b)

@@ -442,15 +442,24 @@ pub inline fn Timetable.price_move(self, course: Int, to: Int) -> Int {
   require 0 <= course < @course_count(), 0 <= to < @slot_count(), @may_take(course, to)
   claim result == @score_if_moved(course, u32(to)) - @score
 
-  proof one_exam_gives_price(self, course, u32(to))
-  for_gaps = if @window is some(window) and not @loads.has_high() {
-    window.change(@graph.links, @loads, @exam_slots, u16(course), u32(to))
-  } else {
-    @price_any_move(course, u32(to))
-  }
-
+  for_gaps = @price_gaps(course, u32(to))
   seating = @seating else return for_gaps
   for_gaps + seating.change(course, @graph.class_sizes[course], @exam_slots[course], u32(to))
+}
+
+// A move's price, leaving out seats.
+inline fn Timetable.price_gaps(self, course: Size, to: u32) -> Int {
+  proved require course < @course_count() and to < @slot_count()
+  claim result
+    == @graph.full_score(@penalties.by_gap, @exam_slots.with_item_at(course, to))
+      - @graph.full_score(@penalties.by_gap, @exam_slots)
+
+  proof one_exam_gives_price(self, course, to)
+  if @window is some(window) and not @loads.has_high() {
+    window.change(@graph.links, @loads, @exam_slots, u16(course), to)
+  } else {
+    @price_any_move(course, to)
+  }
 }
 
 // What one exam would cost in a slot, going by its own list and its row of loads.

@@ -43,7 +43,7 @@ pub fn Penalties.largest(self) -> u32 {
   @by_offset.max() else 0
 }
 
-inline fn Penalties.between(self, own: u32, other: u32) -> u32 {
+pub inline fn Penalties.between(self, own: u32, other: u32) -> u32 {
   claim if own < @slot_count and other < @slot_count { result == penalty(@by_gap, own, other) }
 
   @by_offset.get(Int(@span) - 1 - own + other) else 0

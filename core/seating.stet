@@ -91,6 +91,23 @@ pub inline fn Seating.change(self, course: Int, size: u32, from: u32, to: u32) -
   (added - freed) * @seats.penalty
 }
 
+// How the cost changes if two classes in different slots change places.
+pub inline fn Seating.change_for_swap(
+  self,
+  size_a: u32,
+  slot_a: u32,
+  size_b: u32,
+  slot_b: u32,
+) -> Int {
+  gain = Int(size_b) - size_a
+  (@rise_in_heads_over(slot_a, gain) + @rise_in_heads_over(slot_b, -gain)) * @seats.penalty
+}
+
+// How many more heads would be over a slot's seats if it gained this many. Both may be negative.
+inline fn Seating.rise_in_heads_over(self, slot: u32, gain: Int) -> Int {
+  max(@headcounts[slot] + gain - @seats.per_slot[slot], 0) - @heads_over(slot)
+}
+
 pub inline fn Seating.move_class(edit self, course: Int, size: u32, from: u32, to: u32) {
   proved require @has_class(course, size, from)
   claim @slots == (old @slots).with_item_at(course, to)

@@ -1,6 +1,8 @@
 import clashes { Conditions, Graph, Overfull, Period, Permit, Seats, Timetable }
+import random
 import sim
 import tasks
+import clashes/made_up { Campus }
 import ./plain {
   SmallCourse, SmallSchool, enroll, plain_headcount, plain_may_swap, plain_score_under,
   plain_swapped, small_course_count, small_enrollments,
@@ -32,8 +34,35 @@ test "a swap within one slot changes nothing, even for a pinned exam" {
   (a, b) = each((0, 1), (2, 2), (0, 0))
   conditions = each(Conditions {}, two_lists)
   var timetable = Timetable.new_under(graph, five_slots, conditions, [0, 0, 1, 3])
+  expect timetable.price_swap(a, b) == 0
+
   timetable.swap_exams(a, b)
   expect timetable.slots() == [0, 0, 1, 3] and timetable.score == 2020
+}
+
+test "a swap's price isn't the sum of its two moves' prices" {
+  graph = four_courses()
+  timetable = Timetable.new(graph, five_slots, [0, 0, 1, 3])
+  expect timetable.price_swap(1, 2) == -990 and timetable.price_swap(2, 1) == -990
+  expect timetable.price_move(1, 1) == -990 and timetable.price_move(2, 0) == 1980
+}
+
+test "a swap's price counts seats" {
+  graph = four_courses()
+  expect Timetable.new_under(graph, five_slots, few_seats, [0, 0, 1, 3]).price_swap(2, 3) == 80
+  expect Timetable.new(graph, five_slots, [0, 0, 1, 3]).price_swap(2, 3) == -20
+}
+
+test "two large classes can be swapped under the largest penalty" {
+  graph = Graph.new(3, enroll(List.filled_by(70_000, _ => [0, 1])))
+  period = Period { slot_count: 3, penalties: [4_294_967_295, 7] }
+  var timetable = Timetable.new(graph, period, [0, 1, 2])
+  expect timetable.score == 490_000
+  expect timetable.price_swap(0, 1) == 0 and timetable.price_swap(0, 2) == 0
+  expect timetable.price_swap(1, 2) == -490_000
+
+  timetable.swap_exams(0, 1)
+  expect timetable.slots() == [1, 0, 2] and timetable.score == 490_000
 }
 
 test "the score, the headcounts and the overfull slots follow a swap" {
@@ -48,7 +77,7 @@ test "the score, the headcounts and the overfull slots follow a swap" {
     == [Overfull { slot: 0, heads_over: 3 }, Overfull { slot: 3, heads_over: 1 }]
 }
 
-type Request = ask | swap
+type Request = ask | price | swap
 
 fn panics(request: Request, conditions: Conditions, a: Int, b: Int) -> Bool {
   graph = four_courses()
@@ -56,6 +85,7 @@ fn panics(request: Request, conditions: Conditions, a: Int, b: Int) -> Bool {
     var timetable = Timetable.new_under(graph, five_slots, conditions, [0, 0, 1, 3])
     match request {
       :ask => _ = timetable.may_swap(a, b)
+      :price => _ = timetable.price_swap(a, b)
       :swap => timetable.swap_exams(a, b)
     }
   }) catch tasks.StopReport(_) {
@@ -168,4 +198,38 @@ test "making any swap twice gives back the timetable and the score" (
       expect again.slots() == slots and again.score == timetable.score
     }
   })
+}
+
+test "every swap's price is the difference between the model's two scores" (
+  case: SmallCase,
+  a: SmallCourse,
+) {
+  case.after_swaps((timetable, slots) => {
+    for b in case.partners(slots, a) {
+      change = case.score(plain_swapped(slots, a, b)) - case.score(slots)
+      expect timetable.price_swap(a, b) == change and timetable.price_swap(b, a) == change
+    }
+  })
+}
+
+test "prices stay right through swaps and moves on a made-up campus, in periods of any length" {
+  slot_count = each(2, 20, 10_000)
+  clash_penalty: u32 = each(1000, 100_000)
+  campus = Campus { course_count: 60, student_count: 150, department_size: 10 }
+  graph = Graph.new(60, made_up.enrollments(campus, 1))
+  period = Period { slot_count, penalties: [clash_penalty, 16, 8, 0, 2, 1] }
+  conditions = Conditions {
+    seats: Seats { per_slot: List.filled(slot_count, u32(30)), penalty: 7 },
+  }
+
+  var rng = random.new(slot_count)
+  start = List.filled_by(60, _ => rng.below(slot_count))
+  var timetable = Timetable.new_under(graph, period, conditions, start)
+  for _ in 0..100 {
+    timetable.move_exam(rng.below(60), rng.below(slot_count))
+    (a, b) = (rng.below(60), rng.below(60))
+    predicted = timetable.score + timetable.price_swap(a, b)
+    timetable.swap_exams(a, b)
+    expect graph.score_under(period, conditions, timetable.slots()) == predicted
+  }
 }
