@@ -26,6 +26,23 @@ pub fn Timetable.price_swap(self, a: Int, b: Int) -> Int {
   for_gaps + seating.change_for_swap(@graph.class_sizes[a], slot_a, @graph.class_sizes[b], slot_b)
 }
 
+pub data BestPartner { course: Int, price: Int }
+
+// The course whose swap with this one lowers the score most, of those that it may swap with, and
+// that swap's price. A tie goes to the lowest course. It's none if no such swap lowers the score.
+pub fn Timetable.best_partner(self, course: Int) -> BestPartner? {
+  require 0 <= course < @course_count()
+
+  var best: BestPartner? = none
+  for other in 0..@course_count() {
+    if not @may_swap(course, other) { continue }
+    price = @price_swap(course, other)
+    if price < (best?.price else 0) { best = BestPartner { course: other, price } }
+  }
+
+  best
+}
+
 // Swaps two exams, and updates the score.
 pub fn Timetable.swap_exams(edit self, a: Int, b: Int) {
   require 0 <= a < @course_count(), 0 <= b < @course_count(), @may_swap(a, b)

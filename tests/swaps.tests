@@ -1,4 +1,4 @@
-import clashes { Conditions, Graph, Overfull, Period, Permit, Seats, Timetable }
+import clashes { BestPartner, Conditions, Graph, Overfull, Period, Permit, Seats, Timetable }
 import random
 import sim
 import tasks
@@ -75,6 +75,44 @@ test "the score, the headcounts and the overfull slots follow a swap" {
   expect List.filled_by(5, slot => timetable.headcount(slot)) == [4, 1, 0, 2, 0]
   expect timetable.overfull_slots()
     == [Overfull { slot: 0, heads_over: 3 }, Overfull { slot: 3, heads_over: 1 }]
+}
+
+test "the best partner's swap lowers the score most, and a tie goes to the lowest course" {
+  graph = four_courses()
+  var timetable = Timetable.new(graph, five_slots, [0, 0, 1, 3])
+  expect timetable.best_partner(1) == BestPartner { course: 3, price: -2000 }
+  expect timetable.best_partner(3) == BestPartner { course: 0, price: -2000 }
+  expect timetable.price_swap(3, 1) == -2000
+
+  timetable.swap_exams(3, 0)
+  expect timetable.slots() == [3, 0, 1, 0] and timetable.score == 20
+  expect timetable.best_partner(each(0..4)) is none
+}
+
+test "a swap can help where no move does, even with a course that shares no student" {
+  graph = Graph.new(3, enroll([[0, 1], [0], [2], [2]]))
+  period = Period { slot_count: 2, penalties: [10] }
+  conditions = Conditions { seats: Seats { per_slot: [3, 2], penalty: 100 } }
+  timetable = Timetable.new_under(graph, period, conditions, [0, 0, 1])
+  expect timetable.score == 10
+  expect List.filled_by(3, course => timetable.best_slot(course).slot) == [0, 0, 1]
+  expect timetable.best_partner(0) == BestPartner { course: 2, price: -10 }
+  expect timetable.best_partner(1) is none
+}
+
+test "the best partner is one that the exam may swap with" {
+  graph = four_courses()
+  timetable = Timetable.new_under(graph, five_slots, two_lists, [0, 0, 1, 3])
+  expect timetable.best_partner(3) == BestPartner { course: 1, price: -2000 }
+  expect timetable.best_partner(0) is none
+}
+
+test "asking for the best partner of a course that doesn't exist panics" {
+  graph = four_courses()
+  timetable = Timetable.new(graph, five_slots, [0, 0, 1, 3])
+  course = each(4, -1)
+  sim.allow_panics(1)
+  expect tasks.isolated(() => timetable.best_partner(course)) fails tasks.StopReport(_)
 }
 
 type Request = ask | price | swap
@@ -232,4 +270,16 @@ test "prices stay right through swaps and moves on a made-up campus, in periods 
     timetable.swap_exams(a, b)
     expect graph.score_under(period, conditions, timetable.slots()) == predicted
   }
+}
+
+test "each exam's best partner is the model's" (case: SmallCase, a: SmallCourse) {
+  case.after_swaps((timetable, slots) => {
+    ranked = case.partners(slots, a).map(b => (case.score(plain_swapped(slots, a, b)), b))
+    (score, course) = ranked.sorted()[0]
+    if score < timetable.score {
+      expect timetable.best_partner(a) == BestPartner { course, price: score - timetable.score }
+    } else {
+      expect timetable.best_partner(a) is none
+    }
+  })
 }
