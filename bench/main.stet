@@ -65,6 +65,25 @@ fn time_timetables(graph: Graph, edit rng: random.Rng) {
   })
 
   time_conditions(graph, period, slots, moves)
+  time_swaps(edit timetable, moves.map(((course, _)) => course))
+}
+
+// Pairs each of these courses with the next.
+fn time_swaps(edit timetable: Timetable, courses: [Int]) {
+  pairs = List.filled_by(courses.size - 1, at => (courses[at], courses[at + 1]))
+  time("price_swap", pairs.size, () => pairs.sum(((a, b)) => timetable.price_swap(a, b)))
+  time("  for the introductory course", pairs.size, () => {
+    pairs.sum(((_, b)) => timetable.price_swap(made_up.introductory_course, b))
+  })
+
+  time("swap_exams", pairs.size, () => {
+    for (a, b) in pairs { timetable.swap_exams(a, b) }
+    timetable.score
+  })
+
+  time("best_partner", 20, () => {
+    courses[..20].sum(course => timetable.best_partner(course)?.price else 0)
+  })
 }
 
 // The same moves with seats, a closed slot, and a list for every other course. The closed slot is

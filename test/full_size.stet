@@ -1,7 +1,9 @@
 // Checks the rules at a large university's size, and on shapes that could make a search slow or
 // deep.
 
-import clashes { Conditions, Enrollment, Graph, Overfull, Period, Permit, Seats, Timetable }
+import clashes {
+  BestPartner, Conditions, Enrollment, Graph, Overfull, Period, Permit, Seats, Timetable,
+}
 import random
 import clashes/made_up { Campus }
 
@@ -72,8 +74,7 @@ fn check_moves(graph: Graph) {
   }
 }
 
-// Moves each exam in turn to its best slot, from the starting timetable, until none moves.
-fn settled(graph: Graph, seat_penalty: u32) -> Timetable {
+fn settled_in_41_slots(graph: Graph, seat_penalty: u32) -> Timetable {
   from graph
 
   period = Period { slot_count: 41, penalties: [1000, 16, 8, 4, 2, 1] }
@@ -83,6 +84,13 @@ fn settled(graph: Graph, seat_penalty: u32) -> Timetable {
     closed: [20],
     permitted: [Permit { course: 0, slots: [0] }],
   }
+
+  settled(graph, period, conditions)
+}
+
+// Moves each exam in turn to its best slot, from the starting timetable, until none moves.
+fn settled(graph: Graph, period: Period, conditions: Conditions) -> Timetable {
+  from graph
 
   start = graph.starting_slots(period, conditions)
   var timetable = Timetable.new_under(graph, period, conditions, start)
@@ -100,14 +108,35 @@ fn settled(graph: Graph, seat_penalty: u32) -> Timetable {
 
 fn check_conditions(campus: Campus) {
   graph = Graph.new(campus.course_count, made_up.enrollments(campus, 0))
-  seated = settled(graph, 1000)
+  seated = settled_in_41_slots(graph, 1000)
   check(seated.score == 535_177 and seated.overfull_slots().is_empty(), "everyone is seated")
   check([0, 20, 40].map(slot => seated.headcount(slot)) == [18_355, 0, 7500], "heads are counted")
 
-  crowded = settled(graph, 0)
+  crowded = settled_in_41_slots(graph, 0)
   overfull = crowded.overfull_slots()
   check(crowded.score == 518_530 and overfull.size == 6, "slots overfill if that costs nothing")
   check(overfull.last() == Overfull { slot: 40, heads_over: 3418 }, "the heads over are counted")
+}
+
+fn check_swaps(campus: Campus) {
+  graph = Graph.new(campus.course_count, made_up.enrollments(campus, 0))
+  period = Period { slot_count: 40, penalties: [1000, 16, 8, 4, 2, 1] }
+  per_slot = List.filled_by(40, slot => u32(if slot == 0 { 20_000 } else { 7000 }))
+  conditions = Conditions { seats: Seats { per_slot, penalty: 1000 } }
+  var timetable = settled(graph, period, conditions), swaps = List<(Int, Int, Int)>()
+  check(timetable.score == 580_142, "moves alone get this far")
+
+  for course in 4800..5000 {
+    partner = timetable.best_partner(course) else continue
+    predicted = timetable.score + partner.price
+    timetable.swap_exams(course, partner.course)
+    swaps.push((course, partner.course, partner.price))
+    full_score = graph.score_under(period, conditions, timetable.slots())
+    check(full_score == predicted, "a swap's price is the change in the full score")
+  }
+
+  check(swaps.size == 80 and swaps[0] == (4802, 2442, -848), "the best partners are found")
+  check(timetable.score == 575_736 and timetable.overfull_slots().is_empty(), "swaps get further")
 }
 
 fn check_groups(graph: Graph) {
@@ -210,6 +239,16 @@ fn check_everyone_takes_one_course() {
   var group_count = 0
   graph.each_group(1, _ => { group_count += 1 })
   check(graph.degeneracy == 1 and group_count == count, "each course is paired with the giant")
+
+  // This would take hours if a swap's price walked all of the giant's links.
+  start =
+    List.filled_by(count + 1, course => if course < count - 10 or course == count { 0 } else { 1 })
+  timetable = Timetable.new(graph, Period { slot_count: 2, penalties: [1] }, start)
+  partner = timetable.best_partner(count)
+  check(
+    partner == BestPartner { course: count - 10, price: 19 - count },
+    "the giant's partner is found",
+  )
 }
 
 // These are the fewest courses that have 2^32 pairs.
@@ -231,6 +270,7 @@ fn main() {
   check_shuffled_rows(graph, enrollments)
   check_moves(graph)
   check_conditions(campus)
+  check_swaps(campus)
   check_groups(graph)
   check_every_group(graph, 15)
   check_many_large_groups()
