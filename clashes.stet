@@ -11,7 +11,7 @@ part conditions, groups, swaps, timetables
 import parallel
 import ./core/cells { students_to }
 import ./core/choices { ChoiceTable, Choices, is_allowed }
-import ./core/costs { lists_cost, loads_cost, row_cost }
+import ./core/costs { lists_cost, loads_cost, row_cost, slot_at, swapped }
 import ./core/descent
 import ./core/enrollment { sharing_is_symmetric, students_in_both }
 import ./core/largest_group

@@ -13,6 +13,11 @@ pub spec fn penalty(by_gap: [u32], a: Int, b: Int) -> Int {
 
 pub spec fn slot_at(slots: [u32], course: Int) -> Int { Int(slots.get(course) else 0) }
 
+// Each of two exams takes the slot that the other was in.
+pub spec fn swapped(slots: [u32], a: Int, b: Int) -> List<u32> {
+  slots.with_item_at(a, slots.get(b) else 0).with_item_at(b, slots.get(a) else 0)
+}
+
 // What a link costs if its owner's exam is in this slot.
 pub spec fn link_cost(link: Link, by_gap: [u32], slots: [u32], slot: Int) -> Int {
   opaque

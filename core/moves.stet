@@ -1,7 +1,7 @@
 // Why a move can be priced from one list and one row of loads. This is all proof, and no code.
 
 import ./cells { Link, students_to }
-import ./costs { link_cost, lists_cost, load_cost, loads_cost, penalty, row_cost, slot_at }
+import ./costs { link_cost, lists_cost, load_cost, loads_cost, penalty, row_cost, slot_at, swapped }
 import ./links { Links }
 import ./loads { joined }
 
@@ -160,5 +160,48 @@ pub proof fn move_changes_load(
 
   if end > 0 {
     move_changes_load(links, slots, course, to, other, slot, end - 1)
+  }
+}
+
+// A swap changes the cost by as much as its two moves would alone, apart from the link between the
+// two exams. Each move alone would put those in one slot.
+pub proof fn swap_changes_lists(
+  links: Links,
+  by_gap: [u32],
+  slots: [u32],
+  a: Int,
+  b: Int,
+  end: Int,
+) {
+  spec slot_a = slots[a]
+  spec slot_b = slots[b]
+  spec only_a = slots.with_item_at(a, slot_b)
+  spec only_b = slots.with_item_at(b, slot_a)
+  spec per_student = penalty(by_gap, slot_a, slot_a) - penalty(by_gap, slot_a, slot_b)
+
+  require 0 <= a < slots.size, 0 <= b < slots.size, a != b
+  decreases max(end, 0)
+
+  claim lists_cost(links, by_gap, swapped(slots, a, b), end) + lists_cost(links, by_gap, slots, end)
+    == lists_cost(links, by_gap, only_a, end)
+      + lists_cost(links, by_gap, only_b, end)
+      - (if a < end { 2 * (links.stored(a, b) * per_student) } else { 0 })
+      - (if b < end { 2 * (links.stored(b, a) * per_student) } else { 0 })
+
+  if end > 0 {
+    swap_changes_lists(links, by_gap, slots, a, b, end - 1)
+    prove penalty(by_gap, slot_b, slot_b) == penalty(by_gap, slot_a, slot_a)
+    prove penalty(by_gap, slot_b, slot_a) == penalty(by_gap, slot_a, slot_b)
+
+    // Move an exam that doesn't own this list, both before and after the other has moved.
+    row = links.row(end - 1)
+    if end - 1 == b {
+      prove swapped(slots, a, b) == only_b.with_item_at(a, slot_b)
+      move_changes_row(row, by_gap, slots, a, slot_b, slot_b)
+      move_changes_row(row, by_gap, only_b, a, slot_b, slot_a)
+    } else {
+      move_changes_row(row, by_gap, slots, b, slot_a, slot_at(slots, end - 1))
+      move_changes_row(row, by_gap, only_a, b, slot_a, slot_at(only_a, end - 1))
+    }
   }
 }

@@ -1,6 +1,6 @@
 // Each slot's headcount, and what the heads over its seats cost.
 
-import ./costs { slot_at }
+import ./costs { slot_at, swapped }
 
 // The number of seats in each slot, and what the score rises by for each head over them.
 pub data Seats { per_slot: List<u32>, penalty: u32 }
@@ -94,11 +94,30 @@ pub inline fn Seating.change(self, course: Int, size: u32, from: u32, to: u32) -
 // How the cost changes if two classes in different slots change places.
 pub inline fn Seating.change_for_swap(
   self,
+  a: Int,
   size_a: u32,
   slot_a: u32,
+  b: Int,
   size_b: u32,
   slot_b: u32,
 ) -> Int {
+  proved require @has_class(a, size_a, slot_a) and @has_class(b, size_b, slot_b)
+  proved require slot_a != slot_b
+  claim result
+    == seat_cost(@seats, @class_sizes, swapped(@slots, a, b))
+      - seat_cost(@seats, @class_sizes, @slots)
+
+  // The swap is one move and then another, and each changes just these two slots.
+  spec halfway = @slots.with_item_at(a, slot_b)
+  proof {
+    move_changes_two_slots(@seats, @class_sizes, @slots, a, slot_b, @headcounts.size)
+    move_changes_two_slots(@seats, @class_sizes, halfway, b, slot_a, @headcounts.size)
+    move_changes_heads(@class_sizes, @slots, a, slot_b, slot_a, @class_sizes.size)
+    move_changes_heads(@class_sizes, @slots, a, slot_b, slot_b, @class_sizes.size)
+    move_changes_heads(@class_sizes, halfway, b, slot_a, slot_a, @class_sizes.size)
+    move_changes_heads(@class_sizes, halfway, b, slot_a, slot_b, @class_sizes.size)
+  }
+
   gain = Int(size_b) - size_a
   (@rise_in_heads_over(slot_a, gain) + @rise_in_heads_over(slot_b, -gain)) * @seats.penalty
 }
