@@ -25,10 +25,7 @@ pub fn Timetable.price_swap(self, a: Int, b: Int) -> Int {
   claim result == @score_if_swapped(a, b) - @score
 
   (slot_a, slot_b) = (@exam_slots[a], @exam_slots[b])
-  if slot_a == slot_b {
-    prove swapped(@exam_slots, a, b) == @exam_slots
-    return 0
-  }
+  if slot_a == slot_b { return 0 }
 
   proof moves.swap_changes_lists(
     @graph.links,
@@ -83,6 +80,7 @@ pub fn Timetable.best_partner(self, course: Int) -> BestPartner? {
 
   var best: BestPartner? = none
   for other in 0..@course_count() {
+    // It's the best of the courses so far.
     invariant @is_best_partner_below(course, best, other)
 
     if not @may_swap(course, other) { continue }
@@ -148,7 +146,6 @@ pub proof fn swap_price_is_difference_of_scores(
 
   prove graph.padded(slots) == timetable.exam_slots
   prove graph.padded(after_swap) == swapped(timetable.exam_slots, a, b)
-  prove swapped(timetable.exam_slots, a, b) == swapped(timetable.exam_slots, b, a)
 }
 
 // Taking a best partner never breaks a condition or makes things worse, and no swap does better.

@@ -196,7 +196,6 @@ pub proof fn swap_changes_lists(
     // Move an exam that doesn't own this list, both before and after the other has moved.
     row = links.row(end - 1)
     if end - 1 == b {
-      prove swapped(slots, a, b) == only_b.with_item_at(a, slot_b)
       move_changes_row(row, by_gap, slots, a, slot_b, slot_b)
       move_changes_row(row, by_gap, only_b, a, slot_b, slot_a)
     } else {
