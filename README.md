@@ -1,7 +1,7 @@
 # clashes
 A Stet package for timetabling exams. It builds a graph of the students that courses share, scores
-timetables, prices the move of one exam, and finds groups of courses that all clash. It can count
-each slot's seats, and keep each exam to the slots that it may take.
+timetables, prices the move of one exam or the swap of two, and finds groups of courses that all
+clash. It can count each slot's seats, and keep each exam to the slots that it may take.
 
 Add it to your program with `stet add DIR school/clashes`, where DIR is this folder.
 
@@ -38,6 +38,10 @@ fn main() {
 | `timetable.move_exam(course, to)` | Makes the move. |
 | `timetable.best_slot(course)` | Gives the cheapest `slot` that the exam may take, and the `price` of moving there. A tie goes to the slot it's in, and else to the lowest. |
 | `timetable.may_take(course, slot)` | Says whether the exam may take the slot. |
+| `timetable.price_swap(a, b)` | Says how much the score would change if each of two exams took the other's slot. |
+| `timetable.swap_exams(a, b)` | Makes the swap. |
+| `timetable.best_partner(course)` | Gives the `course` whose allowed swap with it lowers the score most, and that swap's `price`, or none if no such swap lowers it. A tie goes to the lowest course. |
+| `timetable.may_swap(a, b)` | Says whether the swap is allowed, which is when each exam may take the other's slot. |
 | `timetable.headcount(slot)`, `timetable.overfull_slots()` | Give a slot's class sizes added up, and each slot with more heads than seats, in rising order. |
 | `graph.starting_slots(period, conditions)` | Puts each exam in the lowest slot that it may take. The conditions may be left out. |
 | `graph.score_under(period, conditions, slots)`, `Timetable.new_under(graph, period, conditions, slots)` | Are `score` and `Timetable.new` for a period that has conditions. |
@@ -81,6 +85,24 @@ Pricing or making a move to a slot that the exam may not take is the caller's bu
 that breaks them, are refused with a `BadConditions`. Penalties that could overflow a score, the seat
 penalty among them, are refused with a `BadTimetable`.
 
+## Swaps
+Once the slots are nearly full, an exam can often get into a better one only if another comes out. A
+swap's price isn't the sum of its two moves' prices, so it has calls of its own:
+
+```stet
+var full = Timetable.new(graph, period, [0, 0, 1, 3])
+Console.print("{full.price_swap(1, 2)}")  // -990
+if full.best_partner(3) is some(partner) {  // Course 0, at a price of -2000
+  full.swap_exams(3, partner.course)
+}
+
+Console.print("{full.slots()} scores {full.score}")  // [3, 0, 1, 0] scores 20
+```
+
+If courses have permitted slots, ask `may_swap` before you price or make a swap, since one that isn't
+allowed panics, as a move does. A best partner is always allowed. So is a swap of an exam with itself
+or with another in its slot, which is priced 0 and changes nothing.
+
 ## Limits
 - **`max_steps` doesn't count a search's setup.** With 5,000 courses and half their pairs linked, that
   takes 4 s, and it grows with the cube of the courses.
@@ -108,6 +130,9 @@ there are over 65,536 courses, or two with over 65,535 students.
   slots, it keeps a byte for each slot, and as much again for each course that has a list
   (core/choices.stet). A price with all three takes about a fifth longer. `best_slot` prices each slot
   that the exam may take.
+- **A swap's price** is its two moves' prices, corrected for the students that the two courses share,
+  with the seats of both slots counted together (swaps.stet). A swap is made as two moves.
+  `best_partner` prices a swap with every course, since one that shares no student can be the best.
 - **A search** takes each course's later neighbors in turn, as a matrix of bits
   (core/neighborhood.stet). While it runs, `each_group` also holds a reversed list of the links that
   could extend a large enough group.
@@ -127,6 +152,9 @@ These times are from four cores of a Xeon server with AVX-512, with 40 slots, an
 | `score` | under 0.1 ms | 3 ms |
 | `price_move` | 45 ns | 400 ns |
 | `move_exam` | 190 ns | 800 ns |
+| `price_swap` | 70 ns | 630 ns |
+| `swap_exams` | 230 ns | 860 ns |
+| `best_partner` | 0.3 ms | 14 ms |
 | `largest_group` | 3 ms | 0.25 s |
 
 bench/terms.stet is a registrar's work for ten terms of the smaller size. The package's part of it
@@ -144,6 +172,13 @@ Proved, for calls that return (`stet prove --list-claims` has the exact words):
 - **A move's price is the difference between the two full scores,** and a timetable's running score
   is always the full score, with or without seats. A move puts one exam where it was asked to, and
   leaves the rest alone.
+- **A swap's price is the difference between the two full scores,** with or without seats, and the
+  same whichever course is named first. A swap exchanges two exams' slots and leaves the rest alone.
+  Making it twice gives back the timetable and the score. `may_swap` is true just when each exam may
+  take the other's slot.
+- **No allowed swap is cheaper than the one with an exam's best partner.** That one is allowed and
+  lowers the score, its price is the swap's, and a tie goes to the lowest course. There's no best
+  partner just when no allowed swap lowers the score.
 - **A score is each link's students times the penalty for its gap,** added up, plus the seat
   penalty for each head over a slot's seats. Scores and prices are the same 16 links at a time as
   singly. `headcount` and `overfull_slots` give just those heads.
@@ -169,10 +204,12 @@ Only tested, against a plain model on generated schools (tests/):
 - A search stops at just its `max_steps`, however many others run ahead of it.
 
 test/full_size.stet also checks every count, the order, shuffled rows, a million moves and every
-group of 15 or more at 5,000 courses, on real threads. It seats that university in 41 slots too.
+group of 15 or more at 5,000 courses, on real threads. It seats that university in 41 slots too, and
+improves a timetable for it by swaps.
 
 Checked at run time, with a panic if they fail:
 - The order has each course once, on every call of `Graph.new`.
 - An exam may take the slot that a move is priced for or made to, on every call.
+- A swap that's priced or made is allowed, on every call.
 - Indexes and sums that the compiler can't show to be safe. `stet add` says how many those are. The
   package isn't proved never to panic.
