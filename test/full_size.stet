@@ -240,15 +240,11 @@ fn check_everyone_takes_one_course() {
   graph.each_group(1, _ => { group_count += 1 })
   check(graph.degeneracy == 1 and group_count == count, "each course is paired with the giant")
 
-  // This would take hours if a swap's price walked all of the giant's links.
-  start =
-    List.filled_by(count + 1, course => if course < count - 10 or course == count { 0 } else { 1 })
+  // This prices 400,000 swaps across the two slots, so none can walk the giant's million links.
+  start = List.filled_by(count + 1, course => if 600_000 <= course < count { 1 } else { 0 })
   timetable = Timetable.new(graph, Period { slot_count: 2, penalties: [1] }, start)
-  partner = timetable.best_partner(count)
-  check(
-    partner == BestPartner { course: count - 10, price: 19 - count },
-    "the giant's partner is found",
-  )
+  expected = BestPartner { course: 600_000, price: 399_999 - 600_000 }
+  check(timetable.best_partner(count) == expected, "the giant's best partner is found")
 }
 
 // These are the fewest courses that have 2^32 pairs.
