@@ -163,45 +163,44 @@ takes 2.1 s, and the whole program peaks at 16 MB.
 ## What's proved and what's tested
 Proved, for calls that return (`stet prove --list-claims` has the exact words):
 - **The shared count is exact.** It's the number of different students who are in both courses, and
-  the same whichever is named first. Enrollments are refused only for an unknown course, or as too
-  many. `too_many_links` never comes with 92,682 courses or fewer. With more, that it comes at just
-  the right number of links is only tested.
-- **Each link is stored once,** with its earlier course. A packed list has just the links that were
-  put in it, and a lookup finds what a walk of the list would. `stored_links` gives just those links,
-  `link_count` counts them all, and `degeneracy` is the longest list's size.
-- **A move's price is the difference between the two full scores,** and a timetable's running score
-  is always the full score, with or without seats. A move puts one exam where it was asked to, and
-  leaves the rest alone.
-- **A swap's price is the difference between the two full scores,** with or without seats, and the
-  same whichever course is named first. A swap exchanges two exams' slots and leaves the rest alone.
-  Making it twice gives back the timetable and the score. `may_swap` is true just when each exam may
-  take the other's slot.
-- **No allowed swap is cheaper than the one with an exam's best partner.** That one is allowed and
-  lowers the score, its price is the swap's, and a tie goes to the lowest course. There's no best
-  partner just when no allowed swap lowers the score.
+  the same whichever is named first.
+- **Each link is stored once,** with whichever of its courses comes first in `order()`.
+  `stored_links` gives just a course's own links, `link_count` counts them all, and `degeneracy` is
+  the most that any course stores.
 - **A score is each link's students times the penalty for its gap,** added up, plus the seat
-  penalty for each head over a slot's seats. Scores and prices are the same 16 links at a time as
-  singly. `headcount` and `overfull_slots` give just those heads.
+  penalty for each head over a slot's seats. A `Timetable`'s running score is always that full score,
+  and its headcounts and overfull slots are exact.
+- **A move's or a swap's price is the difference between the two full scores,** with or without
+  seats. A swap's price is the same whichever course is named first.
+- **A move or a swap changes just the exams that it names,** and puts them where it was asked to.
+  Making a swap twice gives back the timetable and the score.
 - **No exam is ever in a slot that it may not take,** in any timetable that's scored under conditions,
-  made or changed. `may_take` is true just for an open slot that's on all of the course's lists. A
-  starting timetable has each exam in its lowest such slot.
-- **No slot that an exam may take is cheaper than its best slot.** The exam may take that one, its
-  price is the move's, and ties go as the table above says.
+  made or changed. `may_take` is true just for an open slot that's on all of the course's lists, and
+  `may_swap` just when each exam may take the other's slot. A starting timetable has each exam in the
+  lowest slot that it may take.
+- **An exam's best slot is the cheapest that it may take,** at the price given. A tie goes to the slot
+  it's in, and else to the lowest.
+- **An exam's best partner gives the allowed swap that lowers the score most,** at the price given. A
+  tie goes to the lowest course. There's none just when no allowed swap lowers the score.
+- **Every pair in a reported group shares a student,** and its courses are in rising order, even if
+  the search runs out of steps. For `each_group`, the proof covers only the `visit` functions in this
+  project's own programs, none of which fails.
+- **Enrollments are refused just when they should be, for up to 92,682 courses:** if one names an
+  unknown course, or there are over 2^32 - 1 of them.
 - **A timetable is refused just when it should be:** if it doesn't give each course a slot of the
-  period, or passes the limit on slots or on penalties that NOTES.md gives. Under conditions it's
-  also refused if they don't fit the graph and period, or it breaks them. A starting timetable is
-  refused just if they don't fit, a course has nowhere to go, or there are too many slots. A course
-  that's named as having nowhere to go, or as in a slot that it may not take, is the lowest such one.
-- **Every pair in a reported group shares a student,** and its courses are in rising order. That
-  covers `largest_group`, even when it runs out of steps, and each list that `each_group` hands to
-  `visit`. The proof tries only the `visit`s that this project's programs pass, none of which fails.
+  period, passes NOTES.md's limit on slots or on penalties, or breaks its conditions, or if those
+  don't fit the graph and period. A starting timetable is refused just if the conditions don't fit, a
+  course has nowhere to go, or there are too many slots. If a failure names a course as having nowhere
+  to go, or as in a slot that it may not take, that's the lowest such course.
 
-Only tested, against a plain model on generated schools (tests/):
-- Each course removed is a least connected one, and the order doesn't depend on that of the rows.
-- The largest group is a largest one, and `each_group` lists just the groups that it should, once
-  each. An empty answer would meet the claims above.
-- Which failure is given for bad conditions, and which comes first if there are several faults.
-- A search stops at just its `max_steps`, however many others run ahead of it.
+Only tested, by examples or against a plain model on generated schools:
+- Each course removed is a least connected one, which is what keeps a giant course's list short. The
+  order doesn't depend on that of the rows.
+- The largest group is a largest one, and `each_group` lists every group that it should and no other,
+  once each. A search that found nothing would still meet the proof.
+- A search fails if it reaches its `max_steps`, at the same point on any number of cores.
+- With over 92,682 courses, valid enrollments are refused only if they make over 2^32 - 1 links.
+- Which failure a refusal gives, and which comes first if there are several faults.
 
 test/full_size.stet also checks every count, the order, shuffled rows, a million moves and every
 group of 15 or more at 5,000 courses, on real threads. It seats that university in 41 slots too, and
@@ -209,7 +208,7 @@ improves a timetable for it by swaps.
 
 Checked at run time, with a panic if they fail:
 - The order has each course once, on every call of `Graph.new`.
-- An exam may take the slot that a move is priced for or made to, on every call.
-- A swap that's priced or made is allowed, on every call.
+- A move or a swap is allowed, on every call that prices or makes one. The proof that no exam is in a
+  slot that it may not take relies on this.
 - Indexes and sums that the compiler can't show to be safe. `stet add` says how many those are. The
   package isn't proved never to panic.
