@@ -1,10 +1,7 @@
 # Notes
 
 ## Open questions about the spec
-- **What should a swap do if an exam may not take the other's slot?** The ticket for swaps doesn't
-  mention permitted slots, and making such a swap would break rule 7. So it's treated like a move to
-  that slot: pricing or making it panics, `may_swap` says so beforehand, and a best partner is
-  chosen only from the swaps that are allowed.
+None.
 
 ## Rules that must always hold
 1. The shared count is exactly the number of students who take both courses.
