@@ -212,3 +212,25 @@ test "a large listing stops at exactly its limit of steps" {
     expect group_count == max_steps / 15 and is_complete == (group_count == 600)
   }
 }
+
+// Each student picks one course from every block, so no two courses of a block clash.
+fn option_blocks(block_count: Size, block_size: Size, student_count: Size) -> List<Enrollment> {
+  var x = 1
+  enroll(List.filled_by(student_count, _ => List.filled_by(block_count, block => {
+    x = 48_271 * x % 0x7fff_ffff
+    block_size * block + x % block_size
+  })))
+}
+
+test "one student with two courses in a block makes a larger group than there are blocks" {
+  graph = Graph.new(240, option_blocks(12, 20, 500) + [Enrollment { student: 0, course: 0 }])
+  largest = graph.largest_group()
+  expect largest.size == 13 and largest.has(0) and largest.has(11)
+}
+
+test "a largest group can be smaller than the fewest slots that avoid every clash" {
+  graph = Graph.new(5, enroll(List.filled_by(5, student => [student, (student + 1) % 5])))
+  expect graph.largest_group().size == 2
+  expect listed_groups(graph, 2) == [[0, 1], [0, 4], [1, 2], [2, 3], [3, 4]]
+  expect listed_groups(graph, 3).is_empty()
+}
