@@ -1,7 +1,9 @@
 // Checks that the calls which could take minutes don't, on the inputs that are hardest for them.
 
 import clashes { Enrollment, Graph, OutOfSteps, Unconfirmed }
+import random
 import tasks
+import clashes/made_up { Campus }
 
 fn check(holds: Bool, rule: Str) {
   if not holds { panic("{rule}") }
@@ -22,16 +24,20 @@ data School { block_count: Size, block_size: Size, student_count: Size, seed: In
 
 fn School.course_count(self) -> Size { @block_count * @block_size }
 
-fn School.graph(self, renumber: fn(Int) -> Int) -> Graph {
+fn School.rows(self) -> List<Enrollment> {
   var rows = List<Enrollment>(), x = @seed
   for student in 0..@student_count {
     for block in 0..@block_count {
       x = 48_271 * x % 0x7fff_ffff
-      rows.push(Enrollment { student, course: renumber(@block_size * block + x % @block_size) })
+      rows.push(Enrollment { student, course: @block_size * block + x % @block_size })
     }
   }
 
-  Graph.new(@course_count(), rows)
+  rows
+}
+
+fn School.graph(self, renumber: fn(Int) -> Int) -> Graph {
+  Graph.new(@course_count(), @rows().map(row => Enrollment { ..row, course: renumber(row.course) }))
 }
 
 fn count_groups(graph: Graph, min_size: Size, max_steps: Size = 1 << 56) -> Int {
@@ -48,6 +54,10 @@ fn check_searches(graph: Graph, size: Size) {
     _ = count_groups(graph, size, 100) catch OutOfSteps {} { 0 }
     (count_groups(graph, size + 1, 100) catch OutOfSteps {} { 0 }) == 0
   })
+
+  // Isolated work has one core, and the rest has them all.
+  alone = tasks.isolated(() => graph.largest_group())
+  check(graph.largest_group() == alone and count_groups(graph, size + 1) == 0, "cores don't matter")
 }
 
 fn check_option_blocks() {
@@ -63,4 +73,31 @@ fn check_option_blocks() {
   check_searches(School { ..school, seed: 2 }.graph(course => course), 12)
 }
 
-fn main() { check_option_blocks() }
+// Schools of about that size, with their courses in any order, and alone or among other courses.
+fn check_drawn_schools() {
+  var rng = random.new(1)
+  for _ in 0..20 {
+    block_size = rng.between(30, 50)
+    school = School {
+      block_count: rng.between(8, 12),
+      block_size,
+      student_count: block_size * block_size * rng.between(12, 20) / 10,
+      seed: rng.between(1, 1_000_000),
+    }
+
+    campus = Campus { course_count: 1000, student_count: 1000 * rng.below(2) }
+    others = made_up.enrollments(campus, school.seed).map(row => {
+      Enrollment { student: -1 - row.student, course: school.course_count() + row.course }
+    })
+
+    var numbers = List.filled_by(school.course_count() + campus.course_count, course => course)
+    rng.shuffle(edit numbers)
+    rows = (school.rows() + others).map(row => Enrollment { ..row, course: numbers[row.course] })
+    check_searches(Graph.new(numbers.size, rows), school.block_count)
+  }
+}
+
+fn main() {
+  check_drawn_schools()
+  check_option_blocks()
+}
