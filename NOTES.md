@@ -28,13 +28,17 @@ None.
 - The groups on offer are a largest one, and every group that no course could join. A group's pairs
   each share a student, but no one student has to take all of its courses.
 - A step of `max_steps` tries adding one course to a group. Setup, such as ruling a course out
-  beforehand, isn't counted.
+  beforehand, isn't counted, and nor is splitting courses into blocks.
+- Nobody says where a school's option blocks are. With 12 blocks of 40 courses and 2,000 students, or
+  of 50 and 3,000, finding a largest group and listing the groups of 13 or more each take under 10
+  seconds, however the courses are numbered.
 - A `Timetable` that's too large for memory isn't refused.
 - Gaps in the course numbers change no answer, but may cost time and room.
 - A course shares its whole class with itself, but has no link to itself.
 - The order depends only on which enrollments there are, and not on the order of their rows. Which
   of two equally connected courses goes first isn't promised, and nor is which largest group is found.
-- No answer depends on the number of cores, and nor does the point at which `max_steps` runs out.
+- No answer depends on the number of cores or the order of the rows, and nor does the point at which
+  `max_steps` runs out.
 - A course with no links, even one with no students, is a group of one. With no courses, the largest
   group is empty and none is listed.
 - A group's courses are in rising order. The groups themselves come in no promised order.

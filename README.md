@@ -104,6 +104,14 @@ allowed panics, as a move does. A best partner is always allowed. So is a swap o
 or with another in its slot, which is priced 0 and changes nothing.
 
 ## Limits
+- **A few hundred courses can be enough to stall a search.** One rule settles a school with option
+  blocks: if courses split into blocks with no clash inside any, no group has more courses than there
+  are blocks. With 12 blocks of 50 courses and 3,000 students, finding a largest group takes 0.2 s,
+  and so does listing those of 13 or more. The rule only helps if it takes no more blocks than a
+  largest group has courses, and if the search's one greedy try finds them. That's less likely with
+  many small blocks: with 24 blocks of 15 courses and 400 students, each search ran for a minute
+  without finishing. A few students with two courses in one block slow the first school's searches
+  to about 5 s. Pass `max_steps` if you can't wait.
 - **`max_steps` doesn't count a search's setup.** With 5,000 courses and half their pairs linked, that
   takes 4 s, and it grows with the cube of the courses.
 - **A `Timetable` that's too large for memory isn't refused.** It takes 2 bytes for each course and
@@ -134,8 +142,9 @@ there are over 65,536 courses, or two with over 65,535 students.
   with the seats of both slots counted together (swaps.stet). A swap is made as two moves.
   `best_partner` prices a swap with every course, since one that shares no student can be the best.
 - **A search** takes each course's later neighbors in turn, as a matrix of bits
-  (core/neighborhood.stet). While it runs, `each_group` also holds a reversed list of the links that
-  could extend a large enough group.
+  (core/neighborhood.stet). If it spends long on one course, it splits those neighbors into blocks
+  (core/blocks.stet). While it runs, `each_group` also holds a reversed list of the links that could
+  extend a large enough group.
 - **Building, scoring and searching** use several cores on a large graph, with the same answers as on
   one. `visit` always runs on the caller's thread. While it runs, `Graph.new` holds each link at both
   ends.

@@ -1,7 +1,8 @@
 // Lists the maximal cliques whose earliest course is a given center, by Bron and Kerbosch's search
-// with a pivot. A coloring cuts off those that are too small.
+// with a pivot. Colorings cut off those that are too small.
 
 import sorted/numbers { sort_u32s }
+import ./blocks { Ceiling }
 import ./descent { Descent, order_keeps_group }
 import ./links { Links }
 import ./neighborhood { Neighborhood }
@@ -38,6 +39,7 @@ pub inline fn Search.each<E>(
   proved require leads_forward(links, order)
 
   if not @start(links, order, center, outsiders) { return true }
+  var ceiling = Ceiling.new(), has_visited = false
   loop {
     invariant @descent.is_sound(@around) and identical(@around.links, links)
 
@@ -47,11 +49,16 @@ pub inline fn Search.each<E>(
       sort_u32s(edit @sorted)
       proof order_keeps_group(links, @sorted, @descent.group)
       visit(@sorted)
+      has_visited = true
     }
 
     branch = @descent.branches.last() else return true
+    if ceiling.size < @min_size { return true }
     if steps_left == 0 { return false }
     steps_left -= 1
+
+    // The ceiling can only show that there's no group to visit.
+    if not has_visited { ceiling.count_step(@around) }
     @exclude(branch.depth, branch.member)
     @descent.take_branch(@around)
   }

@@ -1,5 +1,6 @@
 // Finds a largest clique by branch and bound, with a coloring as the bound (Tomita and Seki, 2003).
 
+import ./blocks { Ceiling }
 import ./descent { Descent, is_group }
 import ./links { Links }
 import ./neighborhood { Neighborhood }
@@ -92,18 +93,20 @@ fn Search.finish(edit self, edit best: List<u32>, edit steps_left: Size) -> Bool
   proved require @descent.is_sound(@around) and is_group(@around.links, best)
   claim is_group(old @around.links, best)
 
+  var ceiling = Ceiling.new()
   while @descent.branches.last()?.bound is some(bound) {
     // A sound descent's group is real, so it can become the best.
     invariant @descent.is_sound(@around) and is_group(@around.links, best)
     decreases (steps_left, @descent.branches.size)
 
-    if bound <= best.size {
+    if min(bound, ceiling.size) <= best.size {
       @descent.keep_branches(@descent.branches.size - 1)
       continue
     }
 
     if steps_left == 0 { return false }
     steps_left -= 1
+    ceiling.count_step(@around)
     @descent.take_branch(@around)
     if @descent.group.size > best.size { best = copy @descent.group }
     @descent.branch_by_color(@around, best.size)

@@ -234,3 +234,32 @@ test "a largest group can be smaller than the fewest slots that avoid every clas
   expect listed_groups(graph, 2) == [[0, 1], [0, 4], [1, 2], [2, 3], [3, 4]]
   expect listed_groups(graph, 3).is_empty()
 }
+
+// The ways to complete a group with a course from each of these blocks.
+fn completions(graph: Graph, group: [Int], blocks: [List<Int>]) -> List<List<Int>> {
+  block = blocks.first() else return [group.sorted()]
+  block.flat_map(course => {
+    rest = blocks[1..].map(later => later.filter(other => graph.shared(course, other) > 0))
+    completions(graph, group.list() + [course], rest)
+  })
+}
+
+// Courses of different blocks clash just often enough that a few groups have one from every block,
+// or none does. A search then runs long enough to split its courses into blocks before it finds
+// one.
+test "the rare groups that have a course from every block are all found" {
+  (block_count, block_size) = (16, 12)
+  var rng = random.new(each(190..200)), students = List<List<Int>>()
+  for a in 0..block_count * block_size {
+    for b in 0..a {
+      if a / block_size != b / block_size and rng.chance(0.725) { students.push([a, b]) }
+    }
+  }
+
+  graph = Graph.new(block_count * block_size, enroll(students))
+  blocks = List.filled_by(block_count, at => List.filled_by(block_size, k => at * block_size + k))
+  expected = completions(graph, [], blocks).sorted()
+  expect listed_groups(graph, block_count) == expected
+  largest = graph.largest_group()
+  expect if expected.is_empty() { largest.size < block_count } else { expected.has(largest) }
+}

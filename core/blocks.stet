@@ -1,0 +1,69 @@
+// Splits a neighborhood into blocks, in each of which no two members are linked. A group has at
+// most one member from each block, so their number limits its size.
+//
+// The coloring that a search does at each step (candidates.stet) gives the same kind of limit, but
+// it takes the members as they come, and so mixes up a school's option blocks. This picks each
+// member with care, much as Leighton's "recursive largest first" does (1979).
+
+import ./bit_sets { add_member }
+import ./neighborhood { Neighborhood }
+
+// A split takes about as long as a few steps for each member, and seldom helps a short search. So
+// it waits until a search has taken this many for each.
+const steps_per_member = 8
+
+// The size that no group in one neighborhood can exceed, as far as its search knows.
+pub type Ceiling { steps: Int = 0, pub readonly size: Int = Int.max_value() }
+
+pub fn Ceiling.new() -> Ceiling { Ceiling {} }
+
+pub inline fn Ceiling.count_step(edit self, around: Neighborhood) {
+  @steps += 1
+
+  // A group has the center too.
+  if @steps == steps_per_member * around.courses.size { @size = 1 + block_count(around) }
+}
+
+// The neighborhood's rows have to be finished.
+fn block_count(around: Neighborhood) -> Int {
+  var left = List.filled_by(around.courses.size, member => member), count = 0
+  while not left.is_empty() {
+    block = next_block(around, left)
+    left.retain(member => not block.has(member))
+    count += 1
+  }
+
+  count
+}
+
+// A member that could still join a block, and its number of links to all those that are left.
+data Open { member: Int, link_count: Int }
+
+// Starts with the best connected of the members that are left. Two courses of an option block clash
+// with much the same others, so it then keeps adding the member with the most links to those that
+// the block has shut out, less its links to those that could still join.
+fn next_block(around: Neighborhood, left: [Int]) -> List<Int> {
+  all = set_of(around, left)
+  var open = left.map(member => Open { member, link_count: links_to(around, member, all) })
+  var block = List<Int>(), next = open.max_by(each => each.link_count)?.member
+  while next is some(added) {
+    block.push(added)
+    open.retain(each => each.member != added and not around.is_linked(added, each.member))
+    rest = set_of(around, open.map(each => each.member))
+    next = open.max_by(each => each.link_count - 2 * links_to(around, each.member, rest))?.member
+  }
+
+  block
+}
+
+fn set_of(around: Neighborhood, members: [Int]) -> List<u64> {
+  var set = List.filled(around.width, u64(0))
+  for member in members { add_member(edit set, member) }
+  set
+}
+
+fn links_to(around: Neighborhood, member: Int, set: [u64]) -> Int {
+  var count = 0
+  for at, word in around.row(member) { count += (word & set[at]).count_ones() }
+  count
+}
