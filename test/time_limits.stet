@@ -1,6 +1,9 @@
 // Checks that the calls which could take minutes don't, on the inputs that are hardest for them.
 
-import clashes { Enrollment, Graph, OutOfSteps, Unconfirmed }
+import clashes {
+  BestSlot, Conditions, Enrollment, Graph, OutOfSteps, Period, Permit, Seats, Timetable,
+  Unconfirmed,
+}
 import random
 import tasks
 import clashes/made_up { Campus }
@@ -97,7 +100,53 @@ fn check_drawn_schools() {
   }
 }
 
+// Moves each exam in turn to its best slot, and returns how many changed slots.
+fn make_a_pass(edit timetable: Timetable) -> Int {
+  var moved_count = 0
+  for course in 0..timetable.course_count() {
+    best = timetable.best_slot(course)
+    if best.slot != timetable.slot_of(course) { moved_count += 1 }
+    timetable.move_exam(course, best.slot)
+  }
+
+  moved_count
+}
+
+// There's a slot for each minute of two weeks, and a penalty for any gap below two days.
+fn check_long_penalties() {
+  campus = Campus { course_count: 5000, student_count: 60_000 }
+  graph = Graph.new(campus.course_count, made_up.enrollments(campus, 0))
+  period = Period { slot_count: 20_160, penalties: List.filled_by(2880, gap => u32(2880 - gap)) }
+  slots = List.filled_by(5000, course => 7919 * course % 20_160)
+  start = Timetable.new(graph, period, slots)
+  check(start.score == 173_489_774, "the long penalties are added up")
+  for (course, slot, price) in [(0, 0, 0), (1, 20_159, -158_810), (4999, 3668, -2155)] {
+    check(start.best_slot(course) == BestSlot { slot, price }, "the best slots are found")
+  }
+
+  check_within(22s, "a pass moves each exam to its best slot", () => {
+    var timetable = copy start
+    make_a_pass(edit timetable) == 4836 and timetable.score == 121_314_314
+  })
+
+  // Each day's last eight hours are closed, and every tenth course has to be in the first week.
+  first_week = List.filled_by(10_080, slot => slot)
+  conditions = Conditions {
+    seats: Seats { per_slot: List.filled(20_160, u32(300)), penalty: 1000 },
+    closed: List.filled_by(20_160, slot => slot).filter(slot => slot % 1440 >= 960),
+    permitted: List.filled_by(500, at => Permit { course: 10 * at, slots: first_week }),
+  }
+
+  open_slots = List.filled_by(5000, course => course % 7 * 1440 + 7919 * course % 960)
+  seated = Timetable.new_under(graph, period, conditions, open_slots)
+  check_within(22s, "so does a pass under conditions", () => {
+    var timetable = copy seated
+    make_a_pass(edit timetable) == 4898 and timetable.score == 166_887_580
+  })
+}
+
 fn main() {
   check_drawn_schools()
   check_option_blocks()
+  check_long_penalties()
 }

@@ -380,6 +380,26 @@ test "a tie for the best slot goes to the slot that the exam is in, and else to 
     == BestSlot { slot: 4, price: 0 }
 }
 
+test "the best slot is found under a list of penalties that's too long for a vector" {
+  graph = Graph.new(2, enroll([[0, 1]]))
+  period = Period { slot_count: 30, penalties: List.filled_by(10, gap => u32(10 - gap)) }
+  open = Timetable.new(graph, period, [12, 15])
+  expect open.score == 7 and open.best_slot(0) == BestSlot { slot: 0, price: -7 }
+
+  closed = Conditions { closed: [0, 1, 2, 3, 4, 5] }
+  late = Timetable.new_under(graph, period, closed, [12, 15])
+  expect late.best_slot(0) == BestSlot { slot: 25, price: -7 }
+
+  seats = Seats {
+    per_slot: List.filled_by(30, slot => u32(if slot < 25 { 1 } else { 0 })),
+    penalty: 100,
+  }
+
+  seated = Timetable.new_under(graph, period, Conditions { ..closed, seats }, [12, 15])
+  expect seated.score == 7 and seated.best_slot(0) == BestSlot { slot: 6, price: -6 }
+  expect seated.price_move(0, 24) == -6
+}
+
 test "under any conditions, each exam's best slot is the model's" (case: SmallCase) {
   case.after_moves((timetable, conditions) => {
     slots = timetable.slots()
