@@ -132,3 +132,15 @@ test "the largest group is the same under every limit, however many searches rul
 
   expect 20 < cut_short_count < 10_000
 }
+
+test "a best slot counts loads that don't fit in 16 bits, all through a long period" {
+  graph = twin_courses(0x7_0003)
+  course = each(0, 1)
+
+  // Only a gap of 4,999 is free, so the exam has one best slot on either side of the other.
+  penalties = List.filled_by(15_000, gap => u32((gap - 4999).abs()))
+  period = Period { slot_count: 15_000, penalties }
+  (other, best) = each((0, 4999), (4998, 9997), (4999, 0), (14_999, 10_000))
+  timetable = Timetable.new(graph, period, [other, other])
+  expect timetable.best_slot(course) == BestSlot { slot: best, price: -4999 * 0x7_0003 }
+}

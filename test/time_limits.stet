@@ -145,7 +145,51 @@ fn check_long_penalties() {
   })
 }
 
+fn drawn_conditions(edit rng: random.Rng, course_count: Size, slot_count: Size) -> Conditions {
+  all = List.filled_by(slot_count, slot => slot)
+  var conditions = Conditions {}
+  if rng.chance(0.5) {
+    per_slot = all.map(_ => u32(rng.below(30)))
+    conditions.seats = Seats { per_slot, penalty: u32(rng.below(1000)) }
+  }
+
+  if rng.chance(0.5) { conditions.closed = all.filter(_ => rng.chance(0.5)) }
+  if rng.chance(0.5) {
+    slots = all.filter(_ => rng.chance(0.5))
+    conditions.permitted.push(Permit { course: rng.below(course_count), slots })
+  }
+
+  conditions
+}
+
+// A best slot's time may grow with the slots and with the penalties, but not with their product. In
+// these periods that would come to seconds for each exam.
+fn check_drawn_periods() {
+  var rng = random.new(1)
+  for seed in 0..12 {
+    campus = Campus { course_count: 20, student_count: 60 }
+    graph = Graph.new(campus.course_count, made_up.enrollments(campus, seed))
+    slot_count = rng.between(200_000, 400_000)
+    penalties = List.filled_by(rng.between(50_000, 400_000), _ => u32(rng.below(1_000_000)))
+    period = Period { slot_count, penalties }
+    conditions = drawn_conditions(edit rng, campus.course_count, slot_count)
+    start = Timetable.new_under(graph, period, conditions, graph.starting_slots(period, conditions))
+    check_within(10s, "best slots are priced right in any long period", () => {
+      var timetable = copy start, predicted = start.score
+      for course in 0..campus.course_count {
+        best = timetable.best_slot(course)
+        predicted += best.price
+        timetable.move_exam(course, best.slot)
+      }
+
+      predicted < start.score
+        and predicted == graph.score_under(period, conditions, timetable.slots())
+    })
+  }
+}
+
 fn main() {
+  check_drawn_periods()
   check_drawn_schools()
   check_option_blocks()
   check_long_penalties()

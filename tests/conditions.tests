@@ -2,6 +2,7 @@ import clashes {
   BadConditions, BadTimetable, BestSlot, Conditions, Enrollment, Graph, Overfull, Period, Permit,
   Placement, Seats, Timetable,
 }
+import random
 import sim
 import tasks
 import ./plain {
@@ -420,4 +421,33 @@ test "a refusal says what's wrong with the conditions" {
   expect "{BadConditions.no_such_slot(5)}" == "a condition names slot 5, which doesn't exist"
   expect "{BadConditions.nowhere_to_go(3)}" == "course 3 has no slot that it may take"
   expect "{barred(2, 0)}" == "course 2 is in slot 0, which it may not take"
+}
+
+// Periods and lists of penalties of any length, though an exam has far fewer clashes than slots.
+test "in a long period too, the best slot is the first of the cheapest that the exam may take" (
+  school: SmallSchool,
+  seed: Int,
+) {
+  set_time_limit(120s)
+  var rng = random.new(seed)
+  slot_count = if rng.chance(0.9) { rng.between(20, 200) } else { rng.between(4000, 9000) }
+  all = List.filled_by(slot_count, slot => slot)
+  most = if rng.chance(0.5) { 3 } else { 0xffff_ffff }
+  penalties = List.filled_by(rng.below(220), _ => u32(rng.between(0, most)))
+  slots = List.filled_by(small_course_count, _ => rng.below(slot_count))
+  seats = Seats { per_slot: all.map(_ => u32(rng.below(4))), penalty: u32(rng.below(3)) }
+  conditions = Conditions {
+    seats: if rng.chance(0.5) { seats } else { none },
+    closed: all.filter(slot => rng.chance(0.1) and not slots.has(slot)),
+    permitted: [permit(0, all.filter(slot => rng.chance(0.3) or slot == slots[0]))],
+  }
+
+  graph = Graph.new(small_course_count, small_enrollments(school))
+  timetable = Timetable.new_under(graph, Period { slot_count, penalties }, conditions, slots)
+  course = rng.below(small_course_count)
+  ranked = all
+    .filter(to => timetable.may_take(course, to))
+    .map(to => (timetable.price_move(course, to), to != slots[course], to))
+  (price, _, slot) = ranked.sorted()[0]
+  expect timetable.best_slot(course) == BestSlot { slot, price }
 }
