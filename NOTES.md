@@ -61,6 +61,8 @@ None.
   penalties, but refuses too many slots.
 - An exam's best slot is the cheapest that it may take. A tie goes to the slot it's in, and else to
   the lowest.
+- With 20,160 slots and 2,880 penalties, a pass of best slots over the made-up university of 5,000
+  courses takes under 22 seconds, with or without conditions.
 - Pricing or making a move to a slot that the exam may not take panics. So does asking whether an
   exam may take a slot that doesn't exist.
 - In a swap, each of two exams takes the slot that the other was in. It's allowed if each may take

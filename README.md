@@ -136,8 +136,11 @@ there are over 65,536 courses, or two with over 65,535 students.
 - **Conditions** add a few reads to a price. With seats, a `Timetable` keeps each slot's headcount
   (core/seating.stet), and without them `headcount` visits every course. With closed or permitted
   slots, it keeps a byte for each slot, and as much again for each course that has a list
-  (core/choices.stet). A price with all three takes about a fifth longer. `best_slot` prices each slot
-  that the exam may take.
+  (core/choices.stet). A price with all three takes about a fifth longer.
+- **A best slot** comes from pricing each slot that the exam may take. If prices take one link at a
+  time, and those slots are over twice as many as its links and loads, it adds each link's and load's
+  cost to a whole run of slots instead (core/penalties.stet). A run takes 8 bytes for each penalty,
+  or 32 KB if that's more.
 - **A swap's price** is its two moves' prices, corrected for the students that the two courses share,
   with the seats of both slots counted together (swaps.stet). A swap is made as two moves.
   `best_partner` prices a swap with every course, since one that shares no student can be the best.

@@ -442,9 +442,13 @@ pub inline fn Timetable.price_move(self, course: Int, to: Int) -> Int {
   require 0 <= course < @course_count(), 0 <= to < @slot_count(), @may_take(course, to)
   claim result == @score_if_moved(course, u32(to)) - @score
 
-  for_gaps = @price_gaps(course, u32(to))
+  @with_seats(course, u32(to), @price_gaps(course, u32(to)))
+}
+
+// A move's whole price, given its price without seats.
+inline fn Timetable.with_seats(self, course: Size, to: u32, for_gaps: Int) -> Int {
   seating = @seating else return for_gaps
-  for_gaps + seating.change(course, @graph.class_sizes[course], @exam_slots[course], u32(to))
+  for_gaps + seating.change(course, @graph.class_sizes[course], @exam_slots[course], to)
 }
 
 // A move's price, leaving out seats.
@@ -540,6 +544,7 @@ pub fn Timetable.best_slot(self, course: Int) -> BestSlot {
   require 0 <= course < @course_count()
   claim @is_best_below(course, result, @slot_count())
 
+  if @is_quicker_in_runs(course) { return @best_slot_in_runs(course) }
   var best = BestSlot { slot: @slot_of(course), price: 0 }
 
   // Staying put costs nothing.
@@ -553,6 +558,46 @@ pub fn Timetable.best_slot(self, course: Int) -> BestSlot {
   }
 
   best
+}
+
+// Pricing slots singly goes through the penalties for each slot that the exam may take. Pricing
+// them in runs does that for each of its links and loads instead, at about twice the cost.
+inline fn Timetable.is_quicker_in_runs(self, course: Size) -> Bool {
+  if @window is not none { return false }
+  choice_count = @choices?.count_for(course) else @slot_count()
+  load_count = @loads.low_row(course).count(load => load != 0)
+  choice_count > 2 * (@graph.links.count_of(course) + load_count)
+}
+
+// A run is no longer than the table of penalties, so it takes about as much memory as that, however
+// long the period is.
+fn Timetable.best_slot_in_runs(self, course: Size) -> BestSlot {
+  cost_now = @exam_costs(course, @slot_of(course), 1)[0]
+  var best = BestSlot { slot: @slot_of(course), price: 0 }, start = 0, run = List<Int>()
+  for slot in 0..@slot_count() {
+    if not @may_take(course, slot) { continue }
+    if slot >= start + run.size {
+      start = slot
+      run = @exam_costs(course, start, min(@penalties.span, @slot_count() - start))
+    }
+
+    price = @with_seats(course, u32(slot), run[slot - start] - cost_now)
+    if price < best.price { best = BestSlot { slot, price } }
+  }
+
+  best
+}
+
+// What one exam would cost in each of a run of slots, leaving out seats.
+fn Timetable.exam_costs(self, course: Size, start: Size, count: Size) -> List<Int> {
+  var costs = List.filled(count, 0)
+  @penalties.add_links(edit costs, start, @graph.links, course, @exam_slots)
+  @penalties.add_loads(edit costs, start, @loads.low_row(course), 1)
+  if @loads.has_high() {
+    @penalties.add_loads(edit costs, start, @loads.high_row(course), 1 << 16)
+  }
+
+  costs
 }
 
 // Moves one exam, and updates the score.

@@ -123,3 +123,8 @@ pub inline fn ChoiceTable.allows(self, course: Int, slot: Int) -> Bool {
 
   @rows[@row_of[course]][slot]
 }
+
+// How many slots a course may take.
+pub fn ChoiceTable.count_for(self, course: Int) -> Int {
+  @rows[@row_of[course]].count(cell => cell)
+}

@@ -14,7 +14,7 @@ pub type Penalties {
   // The penalty for each signed gap from 1 - span up to span - 1, so that a lookup needs no
   // absolute value. Its size mustn't follow slot_count, since most slots may be unused.
   by_offset: List<u32>,
-  span: u32,
+  pub readonly span: u32,
   pub readonly by_gap: ProofOnly<List<u32>>,
 } where reach <= span and by_offset.size == max(2 * Int(span) - 1, 0)
   claim @reach == min(@by_gap.size, @slot_count) and @span <= @slot_count
@@ -134,4 +134,40 @@ fn Penalties.cost_of_loads(self, loads: [u16], slot: u32) -> Int {
   }
 
   total
+}
+
+// The rest work on a run of slots from start, and add to what an exam would cost in each of them.
+
+// Adds the cost of a course's own links.
+pub fn Penalties.add_links(
+  self,
+  edit costs: [Int],
+  start: Size,
+  links: Links,
+  course: Size,
+  slots: [u32],
+) {
+  links.each_cell(course, (_, link) => {
+    if link.students != 0 {
+      @add_students(edit costs, start, link.students, slots[link.course])
+    }
+  })
+}
+
+// Adds the cost of a row of loads, in which 1 stands for this many students.
+pub fn Penalties.add_loads(self, edit costs: [Int], start: Size, loads: [u16], unit: u32) {
+  for near in max(start - @reach, 0)..min(start + costs.size + @reach, loads.size) {
+    if loads[near] != 0 {
+      @add_students(edit costs, start, loads[near] * unit, u32(near))
+    }
+  }
+}
+
+// Adds the cost of some students who have another exam in this slot.
+fn Penalties.add_students(self, edit costs: [Int], start: Size, students: u32, other: u32) {
+  (first, end) = (max(Int(other) + 1 - @reach, start), min(Int(other) + @reach, start + costs.size))
+  offset = Int(@span) - 1 - other
+  for slot in first..end {
+    costs[slot - start] += Int(students) * @by_offset[offset + slot]
+  }
 }
