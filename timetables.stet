@@ -572,15 +572,26 @@ inline fn Timetable.is_quicker_in_runs(self, course: Size) -> Bool {
 // A run is no longer than the table of penalties, so it takes about as much memory as that, however
 // long the period is.
 fn Timetable.best_slot_in_runs(self, course: Size) -> BestSlot {
+  proved require course < @course_count()
+  claim @is_best_below(course, result, @slot_count())
+
   cost_now = @exam_costs(course, @slot_of(course), 1)[0]
   var best = BestSlot { slot: @slot_of(course), price: 0 }, start = 0, run = List<Int>()
+
+  // Staying put costs nothing.
+  prove @exam_slots.with_item_at(course, @exam_slots[course]) == @exam_slots
   for slot in 0..@slot_count() {
+    invariant @is_best_below(course, best, slot)
+    invariant 0 <= start <= slot
+      and every at, cost in run { cost == @exam_cost(course, start + at) }
+
     if not @may_take(course, slot) { continue }
     if slot >= start + run.size {
       start = slot
       run = @exam_costs(course, start, min(@penalties.span, @slot_count() - start))
     }
 
+    proof one_exam_gives_price(self, course, u32(slot))
     price = @with_seats(course, u32(slot), run[slot - start] - cost_now)
     if price < best.price { best = BestSlot { slot, price } }
   }
@@ -590,6 +601,9 @@ fn Timetable.best_slot_in_runs(self, course: Size) -> BestSlot {
 
 // What one exam would cost in each of a run of slots, leaving out seats.
 fn Timetable.exam_costs(self, course: Size, start: Size, count: Size) -> List<Int> {
+  proved require course < @course_count() and start + count <= @slot_count()
+  claim result.size == count and every at, cost in result { cost == @exam_cost(course, start + at) }
+
   var costs = List.filled(count, 0)
   @penalties.add_links(edit costs, start, @graph.links, course, @exam_slots)
   @penalties.add_loads(edit costs, start, @loads.low_row(course), 1)

@@ -1,6 +1,8 @@
 // What it costs a student to have two exams in given slots.
 
-import ./costs { link_cost, lists_cost, load_cost, loads_cost, penalty, row_cost, slot_at }
+import ./costs {
+  link_cost, lists_cost, load_cost, loads_cost, near_slots_suffice, penalty, row_cost, slot_at,
+}
 import ./links { Links }
 
 // The table goes this far even if the penalties don't. In an ordinary period every lookup is then
@@ -123,7 +125,7 @@ fn Penalties.cost_of_loads(self, loads: [u16], slot: u32) -> Int {
   claim result == loads_cost(loads, @by_gap, slot, loads.size)
 
   (start, end) = ((Int(slot) + 1 - @reach).clamp(0, slot), min(Int(slot) + @reach, loads.size))
-  proof costs.near_slots_suffice(loads, @by_gap, slot, start, end)
+  proof near_slots_suffice(loads, @by_gap, slot, start, end)
   var total = 0
   for near in start..end {
     invariant total == loads_cost(loads, @by_gap, slot, near)
@@ -136,7 +138,7 @@ fn Penalties.cost_of_loads(self, loads: [u16], slot: u32) -> Int {
   total
 }
 
-// The rest work on a run of slots from start, and add to what an exam would cost in each of them.
+// The rest take what an exam would cost in each of a run of slots from start, and add to that.
 
 // Adds the cost of a course's own links.
 pub fn Penalties.add_links(
@@ -147,7 +149,18 @@ pub fn Penalties.add_links(
   course: Size,
   slots: [u32],
 ) {
-  links.each_cell(course, (_, link) => {
+  spec row = links.row(course)
+
+  proved require start + costs.size <= @slot_count and @covers(slots)
+  claim every at, cost in costs {
+    cost == (old costs)[at] + row_cost(row, @by_gap, slots, start + at)
+  }
+
+  links.each_cell(course, (cell, link) => {
+    invariant every at, cost in costs {
+      cost == (old costs)[at] + row_cost(row[..cell], @by_gap, slots, start + at)
+    }
+
     if link.students != 0 {
       @add_students(edit costs, start, link.students, slots[link.course])
     }
@@ -156,7 +169,24 @@ pub fn Penalties.add_links(
 
 // Adds the cost of a row of loads, in which 1 stands for this many students.
 pub fn Penalties.add_loads(self, edit costs: [Int], start: Size, loads: [u16], unit: u32) {
-  for near in max(start - @reach, 0)..min(start + costs.size + @reach, loads.size) {
+  proved require start + costs.size <= @slot_count and loads.size == @slot_count
+  claim every at, cost in costs {
+    cost == (old costs)[at] + loads_cost(loads, @by_gap, start + at, loads.size) * unit
+  }
+
+  (first, end) = (max(start - @reach, 0), min(start + costs.size + @reach, loads.size))
+  prove every slot in start..start + costs.size {
+    loads_cost(loads, @by_gap, slot, first) == 0
+      and loads_cost(loads, @by_gap, slot, end) == loads_cost(loads, @by_gap, slot, loads.size)
+  } by {
+    near_slots_suffice(loads, @by_gap, slot, first, end)
+  }
+
+  for near in first..end {
+    invariant every at, cost in costs {
+      cost == (old costs)[at] + loads_cost(loads, @by_gap, start + at, near) * unit
+    }
+
     if loads[near] != 0 {
       @add_students(edit costs, start, loads[near] * unit, u32(near))
     }
@@ -165,9 +195,20 @@ pub fn Penalties.add_loads(self, edit costs: [Int], start: Size, loads: [u16], u
 
 // Adds the cost of some students who have another exam in this slot.
 fn Penalties.add_students(self, edit costs: [Int], start: Size, students: u32, other: u32) {
+  require start + costs.size <= @slot_count, other < @slot_count
+  claim every at, cost in costs {
+    cost == (old costs)[at] + students * penalty(@by_gap, start + at, other)
+  }
+
   (first, end) = (max(Int(other) + 1 - @reach, start), min(Int(other) + @reach, start + costs.size))
   offset = Int(@span) - 1 - other
   for slot in first..end {
+    invariant every at, cost in costs {
+      cost
+        == (old costs)[at]
+          + if start + at < slot { students * penalty(@by_gap, start + at, other) } else { 0 }
+    }
+
     costs[slot - start] += Int(students) * @by_offset[offset + slot]
   }
 }
