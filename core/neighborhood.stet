@@ -441,5 +441,7 @@ pub fn Neighborhood.row(self, index: Int) -> [u64] {
 }
 
 pub fn Neighborhood.is_linked(self, index: Int, member: Int) -> Bool {
+  claim if member >= 0 { result == has_member(@rows, start_of(index, @width), member) }
+
   ((@rows[row_start(index, @width) + (member >> 6)] >> (member & 63)) & 1) == 1
 }
