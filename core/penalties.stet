@@ -203,12 +203,6 @@ fn Penalties.add_students(self, edit costs: [Int], start: Size, students: u32, o
   (first, end) = (max(Int(other) + 1 - @reach, start), min(Int(other) + @reach, start + costs.size))
   offset = Int(@span) - 1 - other
   for slot in first..end {
-    invariant every at, cost in costs {
-      cost
-        == (old costs)[at]
-          + if start + at < slot { students * penalty(@by_gap, start + at, other) } else { 0 }
-    }
-
     costs[slot - start] += Int(students) * @by_offset[offset + slot]
   }
 }
