@@ -107,11 +107,11 @@ or with another in its slot, which is priced 0 and changes nothing.
 - **A few hundred courses can be enough to stall a search.** One rule settles a school with option
   blocks: if courses split into blocks with no clash inside any, no group has more courses than there
   are blocks. With 12 blocks of 50 courses and 3,000 students, finding a largest group takes 0.2 s,
-  and so does listing those of 13 or more. The rule only helps if it takes no more blocks than a
-  largest group has courses, and if the search's one greedy try finds them. That's less likely with
-  many small blocks: with 24 blocks of 15 courses and 400 students, each search ran for a minute
-  without finishing. A few students with two courses in one block slow the first school's searches
-  to about 5 s. Pass `max_steps` if you can't wait.
+  and so does listing those of 13 or more. The rule only settles a search if the courses fit in as
+  many blocks as a largest group has courses, and if its one greedy try finds those blocks. That's
+  less likely with many small blocks: with 24 blocks of 15 courses and 400 students, each search ran
+  for a minute without finishing. If 30 of the first school's students take two courses in a block,
+  its searches take up to 5 s. Pass `max_steps` if you can't wait.
 - **`max_steps` doesn't count a search's setup.** With 5,000 courses and half their pairs linked, that
   takes 4 s, and it grows with the cube of the courses.
 - **A `Timetable` that's too large for memory isn't refused.** It takes 2 bytes for each course and
@@ -132,11 +132,12 @@ there are over 65,536 courses, or two with over 65,535 students.
   courses store in a table of 2 bytes for each course and slot, so it only walks the course's own
   short list (timetables.stet). Prices and scores take 16 links at a time if links take 4 bytes, no
   penalty is above 32,767 and no gap above 7 has one (core/window.stet). Otherwise they take one at
-  a time, and are about three times slower.
+  a time, and a price reads a load for every slot that's within a penalty's reach of the exam's old
+  slot or its new one.
 - **Conditions** add a few reads to a price. With seats, a `Timetable` keeps each slot's headcount
   (core/seating.stet), and without them `headcount` visits every course. With closed or permitted
   slots, it keeps a byte for each slot, and as much again for each course that has a list
-  (core/choices.stet). A price with all three takes about a fifth longer.
+  (core/choices.stet).
 - **A best slot** comes from pricing each slot that the exam may take. If prices take one link at a
   time, and those slots are over twice as many as its links and loads, it adds each link's and load's
   cost to a whole run of slots instead (core/penalties.stet). A run takes 8 bytes for each penalty,
@@ -171,6 +172,35 @@ These times are from four cores of a Xeon server with AVX-512, with 40 slots, an
 
 bench/terms.stet is a registrar's work for ten terms of the smaller size. The package's part of it
 takes 2.1 s, and the whole program peaks at 16 MB.
+
+### How a price's time grows
+These are for 5,000 courses and random moves, on four cores of an AMD EPYC server with AVX-512. To get
+your own, run `stet build bench/prices.stet -o tmp/prices && tmp/prices`.
+
+| Slots | Penalties | `price_move` | With all three conditions | `best_slot` | `best_partner` | `score` |
+|-:|-:|-:|-:|-:|-:|-:|
+| 63 | 6 | 38 ns | 44 ns | 1.4 µs | 0.25 ms | 0.04 ms |
+| 63 | 9 | 83 ns | 90 ns | 4 µs | 0.7 ms | 0.07 ms |
+| 1,344 | 6 | 40 to 110 ns | 65 to 140 ns | 31 µs | 0.3 to 1 ms | 0.04 ms |
+| 1,344 | 192 | 180 ns | 280 ns | 9 µs | 1.4 ms | 0.07 ms |
+| 20,160 | 6 | 150 ns | | 450 µs | 1 ms | 0.04 ms |
+| 20,160 | 192 | 740 ns | | 45 µs | 4.4 ms | 0.3 ms |
+| 20,160 | 2,880 | 3,100 ns | | 125 µs | 20 ms | 0.3 ms |
+| 20,160 | 10,080 | 5,900 ns | | 265 µs | 43 ms | 0.2 ms |
+
+- **Penalties.** A price takes about twice as long once a gap above 7 has a penalty. From there its
+  time keeps rising with the length of the list, by 0.5 to 1 ns for each penalty, until the list spans
+  the period. So do the times of a move, a swap and `best_partner`, but not a full score's.
+- **Slots.** More slots make the table of loads larger, and a price is up to nine times slower once
+  that's far too large for the processor's cache.
+- **Conditions** add some nanoseconds to a price, and not a fixed share of it. In 63 slots, all three
+  added 6 ns here, and 25 ns for another set of conditions. Another machine took 94 to 116 ns with
+  them and 30 to 63 without, so allow for two or three times as long. Lists cost more as the slots
+  grow, since each has a byte for every slot: 100 ns more in 1,344 slots.
+- **A best slot** under a long list of penalties takes time for each penalty and each course that the
+  exam clashes with, and a little for each slot. With 2,880 penalties, a pass over all 5,000 courses
+  takes under a second, though the introductory course takes 4 ms by itself. An exam with few slots to
+  choose from takes a price's time for each.
 
 ## What's proved and what's tested
 Proved, for calls that return (`stet prove --list-claims` has the exact words):
@@ -209,14 +239,17 @@ Only tested, by examples or against a plain model on generated schools:
 - Each course removed is a least connected one, which is what keeps a giant course's list short. The
   order doesn't depend on that of the rows.
 - The largest group is a largest one, and `each_group` lists every group that it should and no other,
-  once each. A search that found nothing would still meet the proof.
+  once each. A search that found nothing would still meet the proof. Of the rule for blocks, it's
+  proved that no group in a search's matrix of links has more courses than the split has blocks. That
+  the matrix has every link, and that the searches use the count rightly, are only tested.
 - A search fails if it reaches its `max_steps`, at the same point on any number of cores.
 - With over 92,682 courses, valid enrollments are refused only if they make over 2^32 - 1 links.
 - Which failure a refusal gives, and which comes first if there are several faults.
 
 test/full_size.stet also checks every count, the order, shuffled rows, a million moves and every
 group of 15 or more at 5,000 courses, on real threads. It seats that university in 41 slots too, and
-improves a timetable for it by swaps.
+improves a timetable for it by swaps. No time is proved. test/time_limits.stet puts limits on the
+searches in schools with option blocks, and on best slots under long lists of penalties.
 
 Checked at run time, with a panic if they fail:
 - The order has each course once, on every call of `Graph.new`.
