@@ -140,8 +140,8 @@ there are over 65,536 courses, or two with over 65,535 students.
   (core/choices.stet).
 - **A best slot** comes from pricing each slot that the exam may take. If prices take one link at a
   time, and those slots are over twice as many as its links and loads, it adds each link's and load's
-  cost to a whole run of slots instead (core/penalties.stet). A run takes 8 bytes for each penalty,
-  or 32 KB if that's more.
+  cost to a whole run of slots instead (core/penalties.stet). A run takes up to 8 bytes for each
+  penalty, or 32 KB if that's more.
 - **A swap's price** is its two moves' prices, corrected for the students that the two courses share,
   with the seats of both slots counted together (swaps.stet). A swap is made as two moves.
   `best_partner` prices a swap with every course, since one that shares no student can be the best.
@@ -191,7 +191,7 @@ your own, run `stet build bench/prices.stet -o tmp/prices && tmp/prices`.
 - **Penalties.** A price takes about twice as long once a gap above 7 has a penalty. From there its
   time keeps rising with the length of the list, by 0.5 to 1 ns for each penalty, until the list spans
   the period. So do the times of a move, a swap and `best_partner`, but not a full score's.
-- **Slots.** More slots make the table of loads larger, and a price is up to nine times slower once
+- **Slots.** More slots make the table of loads larger, and a price is about four times slower once
   that's far too large for the processor's cache.
 - **Conditions** add some nanoseconds to a price, and not a fixed share of it. In 63 slots, all three
   added 6 ns here, and 25 ns for another set of conditions. Another machine took 94 to 116 ns with
