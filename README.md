@@ -54,6 +54,9 @@ course or a slot that doesn't exist is the caller's bug, and panics. On a dense 
 groups can take very long, so both searches accept `max_steps`, and fail if they reach it. A step
 tries adding one course to a group.
 
+A gap is the difference between two slots' numbers. To make a night count as a longer gap, leave some
+numbers unused between the days.
+
 demo/main.stet improves a timetable for a made-up university: `stet run demo/main.stet`.
 
 ## Seats, closed slots and permitted slots
@@ -104,6 +107,7 @@ allowed panics, as a move does. A best partner is always allowed. So is a swap o
 or with another in its slot, which is priced 0 and changes nothing.
 
 ## Limits
+- **There can be at most 2^32 - 1 each of courses, enrollments, links and slots.** More are refused.
 - **A few hundred courses can be enough to stall a search.** One rule settles a school with option
   blocks: if courses split into blocks with no clash inside any, no group has more courses than there
   are blocks. With 12 blocks of 50 courses and 3,000 students, finding a largest group takes 0.2 s,
@@ -230,7 +234,7 @@ Proved, for calls that return (`stet prove --list-claims` has the exact words):
 - **Enrollments are refused just when they should be, for up to 92,682 courses:** if one names an
   unknown course, or there are over 2^32 - 1 of them.
 - **A timetable is refused just when it should be:** if it doesn't give each course a slot of the
-  period, passes NOTES.md's limit on slots or on penalties, or breaks its conditions, or if those
+  period, has too many slots, passes NOTES.md's limit on penalties, or breaks its conditions, or if those
   don't fit the graph and period. A starting timetable is refused just if the conditions don't fit, a
   course has nowhere to go, or there are too many slots. If a failure names a course as having nowhere
   to go, or as in a slot that it may not take, that's the lowest such course.
