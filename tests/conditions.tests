@@ -1,28 +1,21 @@
 import clashes {
-  BadConditions, BadTimetable, BestSlot, Conditions, Enrollment, Graph, Overfull, Period, Permit,
-  Placement, Seats, Timetable,
+  BadConditions, BadTimetable, BestSlot, Conditions, Enrollment, Graph, Overfull, Period, Placement,
+  Seats, Timetable,
 }
 import random
 import sim
 import tasks
-import ./plain {
-  SmallSchool, plain_score_under, small_enrollments, SmallCourse, enroll, plain_choices,
-  plain_headcount, plain_may_take, small_course_count,
+import ./helpers { enroll, few_seats, five_slots, four_courses, panics, permit, with_seats }
+import ./plain { plain_choices, plain_headcount, plain_may_take, plain_score_under }
+import ./small_cases {
+  FewSeats, SmallCourse, SmallSchool, SmallSlot, small_course_count, small_enrollments,
 }
 
-fn four_courses() -> Graph { Graph.new(4, enroll([[0, 1, 2], [0, 1], [2, 3]])) }
-
-const five_slots = Period { slot_count: 5, penalties: [1000, 10] }
-
-fn permit(course: Int, slots: [Int]) -> Permit { Permit { course, slots } }
-
 // Course 2 may take only slots 3 and 4.
-const two_lists = Conditions {
+const course_2_late = Conditions {
   closed: [0],
   permitted: [permit(2, [4, 0, 2, 3, 4]), permit(2, [0, 1, 3, 4])],
 }
-
-type SmallSlot = Int where 0 <= it < 5
 
 // Few enough closed slots and lists that every course often has somewhere to go.
 data SmallBars {
@@ -40,8 +33,8 @@ fn SmallBars.conditions(self) -> Conditions {
 test "a starting timetable has each exam in the lowest slot that it may take" {
   graph = four_courses()
   expect graph.starting_slots(five_slots) == [0, 0, 0, 0]
-  expect graph.starting_slots(five_slots, two_lists) == [1, 1, 3, 1]
-  expect graph.score_under(five_slots, two_lists, [1, 1, 3, 1]) == 2000
+  expect graph.starting_slots(five_slots, course_2_late) == [1, 1, 3, 1]
+  expect graph.score_under(five_slots, course_2_late, [1, 1, 3, 1]) == 2000
 }
 
 test "any small starting timetable, or its refusal, agrees with the model" (bars: SmallBars) {
@@ -71,8 +64,8 @@ fn expect_refused_slots(graph: Graph, conditions: Conditions, slots: [Int], reas
 fn barred(course: Int, slot: Int) -> BadConditions { :barred_slot(Placement { course, slot }) }
 
 test "the lowest exam in a slot that it may not take is named" {
-  expect_refused_slots(four_courses(), two_lists, [0, 0, 1, 3], barred(0, 0))
-  expect_refused_slots(four_courses(), two_lists, [1, 1, 2, 0], barred(2, 2))
+  expect_refused_slots(four_courses(), course_2_late, [0, 0, 1, 3], barred(0, 0))
+  expect_refused_slots(four_courses(), course_2_late, [1, 1, 2, 0], barred(2, 2))
 }
 
 test "a closed slot is closed to an exam with no students, and still counts in gaps" {
@@ -115,40 +108,31 @@ test "an exam may take just the slots that the model says" (bars: SmallBars) {
   }
 }
 
-type Request = price | move | ask
-
-// Makes a request about course 2, in the starting timetable for two_lists.
-fn panics(request: Request, slot: Int) -> Bool {
-  graph = four_courses()
-  tasks.isolated(() => {
-    var timetable = Timetable.new_under(graph, five_slots, two_lists, [1, 1, 3, 1])
-    match request {
-      :price => _ = timetable.price_move(2, slot)
-      :move => timetable.move_exam(2, slot)
-      :ask => _ = timetable.may_take(2, slot)
-    }
-  }) catch tasks.StopReport(_) {
-    return true
-  }
-
-  false
-}
-
 test "pricing or making a move to a slot that the exam may not take panics" {
-  request: Request = each(:price, :move)
-  sim.allow_panics(5)
-  expect [-1, 0, 1, 2, 3, 4, 5].filter(slot => not panics(request, slot)) == [3, 4]
+  graph = four_courses()
+  start = Timetable.new_under(graph, five_slots, course_2_late, [1, 1, 3, 1])
+  slot = each(-1, 0, 1, 2, 3, 4, 5)
+  is_barred = not [3, 4].has(slot)
+  sim.allow_panics(2)
+  expect panics(() => { _ = start.price_move(2, slot) }) == is_barred
+  expect is_barred == panics(() => {
+    var timetable = copy start
+    timetable.move_exam(2, slot)
+  })
 }
 
 test "asking about a slot panics only if it doesn't exist" {
-  sim.allow_panics(2)
-  expect [-1, 0, 1, 2, 3, 4, 5].filter(slot => panics(:ask, slot)) == [-1, 5]
+  graph = four_courses()
+  timetable = Timetable.new_under(graph, five_slots, course_2_late, [1, 1, 3, 1])
+  slot = each(-1, 0, 1, 2, 3, 4, 5)
+  sim.allow_panics(1)
+  expect panics(() => { _ = timetable.may_take(2, slot) }) == [-1, 5].has(slot)
 }
 
 test "a timetable's own faults come before a slot that it may not take" {
   graph = four_courses()
-  expect graph.score_under(five_slots, two_lists, [0, 0, 0]) fails BadTimetable.wrong_size(4)
-  expect graph.score_under(five_slots, two_lists, [0, 0, 5, 0]) fails BadTimetable.unknown_slot(
+  expect graph.score_under(five_slots, course_2_late, [0, 0, 0]) fails BadTimetable.wrong_size(4)
+  expect graph.score_under(five_slots, course_2_late, [0, 0, 5, 0]) fails BadTimetable.unknown_slot(
     Placement { course: 2, slot: 5 }
   )
 
@@ -218,12 +202,6 @@ test "conditions on the longest period take little time and memory" {
   expect tasks.isolated(limits: limits, () => graph.score_under(period, conditions, slots)) == 4000
 }
 
-fn with_seats(per_slot: [u32], penalty: u32) -> Conditions {
-  Conditions { seats: Seats { per_slot, penalty } }
-}
-
-const few_seats = with_seats([1, 2, 0, 1, 1], 100)
-
 test "each head over a slot's seats pays the seat penalty" {
   graph = each(four_courses(), Graph.new(4, enroll([[0, 1, 2], [0, 1], [2, 3]]).repeat(2)))
   expect graph.score_under(five_slots, Conditions {}, [0, 0, 1, 3]) == 2020
@@ -283,9 +261,6 @@ test "a large class can pay the largest seat penalty" {
   expect Timetable.new_under(graph, period, conditions, [0]).price_move(0, 1)
     == -300_643_415_682_705
 }
-
-// Near a small school's headcounts, so that moves often cross the number of seats.
-type FewSeats = u32 where it <= 6
 
 data SmallCase {
   school: SmallSchool,

@@ -1,7 +1,9 @@
 import clashes { Enrollment, Graph, Overlap }
 import random
 import clashes/made_up { Campus }
-import ./plain { Model, SmallSchool, enroll, small_course_count, small_enrollments }
+import ./helpers { enroll }
+import ./plain { Model }
+import ./small_cases { SmallSchool, small_course_count, small_enrollments }
 
 fn expect_exact_counts(graph: Graph, model: Model) {
   for a in model.courses() {

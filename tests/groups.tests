@@ -1,6 +1,8 @@
 import clashes { Enrollment, Graph, OutOfSteps, Unconfirmed }
 import random
-import ./plain { Model, SmallSchool, enroll, maximal_among, small_course_count, small_enrollments }
+import ./helpers { enroll }
+import ./plain { Model, maximal_among }
+import ./small_cases { SmallSchool, small_course_count, small_enrollments }
 
 // Links each pair of courses by chance, with a student of its own.
 fn random_pairs(course_count: Size, chance: F64, seed: Int) -> List<Enrollment> {

@@ -1,27 +1,7 @@
 // A slow and obvious model, written from the spec's words. It calls none of the package's code.
 
 import clashes { Conditions, Enrollment }
-
-// A small school, in which generated enrollments often overlap and repeat.
-pub const small_course_count = 8
-
-pub type SmallStudent = Int where 0 <= it < 10
-pub type SmallCourse = Int where 0 <= it < small_course_count
-pub type SmallSchool = List<(SmallStudent, SmallCourse)>
-
-pub fn small_enrollments(school: SmallSchool) -> List<Enrollment> {
-  school.map(((student, course)) => Enrollment { student, course })
-}
-
-// Takes each student's courses.
-pub fn enroll(students: [List<Int>]) -> List<Enrollment> {
-  var enrollments = List<Enrollment>()
-  for student, courses in students {
-    for course in courses { enrollments.push(Enrollment { student, course }) }
-  }
-
-  enrollments
-}
+import ./helpers { permit }
 
 // The students in each course.
 pub type Model { classes: List<Set<Int>> }

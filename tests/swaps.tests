@@ -1,22 +1,15 @@
 import clashes { BestPartner, Conditions, Graph, Overfull, Period, Permit, Seats, Timetable }
 import random
 import sim
-import tasks
 import clashes/made_up { Campus }
-import ./plain {
-  SmallCourse, SmallSchool, enroll, plain_headcount, plain_may_swap, plain_score_under,
-  plain_swapped, small_course_count, small_enrollments,
+import ./helpers { enroll, few_seats, five_slots, four_courses, panics, permit }
+import ./plain { plain_headcount, plain_may_swap, plain_score_under, plain_swapped }
+import ./small_cases {
+  FewSeats, SmallCourse, SmallSchool, SmallSlot, small_course_count, small_enrollments,
 }
-
-fn four_courses() -> Graph { Graph.new(4, enroll([[0, 1, 2], [0, 1], [2, 3]])) }
-
-const five_slots = Period { slot_count: 5, penalties: [1000, 10] }
-const few_seats = Conditions { seats: Seats { per_slot: [1, 2, 0, 1, 1], penalty: 100 } }
 
 // Course 0 is pinned, and course 3 may not take course 2's slot.
-const two_lists = Conditions {
-  permitted: [Permit { course: 0, slots: [0] }, Permit { course: 3, slots: [0, 3] }],
-}
+const course_0_pinned = Conditions { permitted: [permit(0, [0]), permit(3, [0, 3])] }
 
 test "a swap exchanges two exams' slots, and making it again undoes it" {
   graph = four_courses()
@@ -32,7 +25,7 @@ test "a swap exchanges two exams' slots, and making it again undoes it" {
 test "a swap within one slot changes nothing, even for a pinned exam" {
   graph = four_courses()
   (a, b) = each((0, 1), (2, 2), (0, 0))
-  conditions = each(Conditions {}, two_lists)
+  conditions = each(Conditions {}, course_0_pinned)
   var timetable = Timetable.new_under(graph, five_slots, conditions, [0, 0, 1, 3])
   expect timetable.price_swap(a, b) == 0
 
@@ -102,7 +95,7 @@ test "a swap can help where no move does, even with a course that shares no stud
 
 test "the best partner is one that the exam may swap with" {
   graph = four_courses()
-  timetable = Timetable.new_under(graph, five_slots, two_lists, [0, 0, 1, 3])
+  timetable = Timetable.new_under(graph, five_slots, course_0_pinned, [0, 0, 1, 3])
   expect timetable.best_partner(3) == BestPartner { course: 1, price: -2000 }
   expect timetable.best_partner(0) is none
 }
@@ -112,33 +105,28 @@ test "asking for the best partner of a course that doesn't exist panics" {
   timetable = Timetable.new(graph, five_slots, [0, 0, 1, 3])
   course = each(4, -1)
   sim.allow_panics(1)
-  expect tasks.isolated(() => timetable.best_partner(course)) fails tasks.StopReport(_)
+  expect panics(() => { _ = timetable.best_partner(course) })
 }
 
 type Request = ask | price | swap
 
-fn panics(request: Request, conditions: Conditions, a: Int, b: Int) -> Bool {
+fn Request.make(self, conditions: Conditions, a: Int, b: Int) {
   graph = four_courses()
-  tasks.isolated(() => {
-    var timetable = Timetable.new_under(graph, five_slots, conditions, [0, 0, 1, 3])
-    match request {
-      :ask => _ = timetable.may_swap(a, b)
-      :price => _ = timetable.price_swap(a, b)
-      :swap => timetable.swap_exams(a, b)
-    }
-  }) catch tasks.StopReport(_) {
-    return true
+  var timetable = Timetable.new_under(graph, five_slots, conditions, [0, 0, 1, 3])
+  match self {
+    :ask => _ = timetable.may_swap(a, b)
+    :price => _ = timetable.price_swap(a, b)
+    :swap => timetable.swap_exams(a, b)
   }
-
-  false
 }
 
 test "naming a course that doesn't exist panics" {
   request = each(Request.all)
   course = each(4, -1)
   sim.allow_panics(3)
-  expect panics(request, Conditions {}, course, 0) and panics(request, Conditions {}, 0, course)
-  expect panics(request, Conditions {}, course, course)
+  for (a, b) in [(course, 0), (0, course), (course, course)] {
+    expect panics(() => request.make(Conditions {}, a, b))
+  }
 }
 
 test "a swap panics just if either exam may not take the other's slot, but asking doesn't" {
@@ -146,13 +134,8 @@ test "a swap panics just if either exam may not take the other's slot, but askin
   (a, b) = (each(0..4), each(0..4))
   is_barred = [(0, 2), (0, 3), (2, 3)].has((min(a, b), max(a, b)))
   sim.allow_panics(1)
-  expect panics(request, two_lists, a, b) == (is_barred and request != :ask)
+  expect panics(() => request.make(course_0_pinned, a, b)) == (is_barred and request != :ask)
 }
-
-type SmallSlot = Int where 0 <= it < 5
-
-// Near a small school's headcounts, so that swaps often cross the number of seats.
-type FewSeats = u32 where it <= 6
 
 data SmallCase {
   school: SmallSchool,

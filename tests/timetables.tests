@@ -2,17 +2,15 @@ import clashes { BadTimetable, Enrollment, Graph, Period, Placement, Timetable }
 import random
 import tasks
 import clashes/made_up { Campus }
-import ./plain {
-  SmallCourse, SmallSchool, enroll, plain_score, small_course_count, small_enrollments,
+import ./helpers { enroll, four_courses }
+import ./plain { plain_score }
+import ./small_cases {
+  SmallCourse, SmallSchool, SmallSlot, SmallTimetable, small_course_count, small_enrollments,
+  small_slot_count,
 }
 
-const small_slot_count = 5
-
-type SmallSlot = Int where 0 <= it < small_slot_count
-type SmallTimetable = [SmallSlot; small_course_count]
-
 test "each student pays for each pair of exams, by their gap" {
-  graph = Graph.new(4, enroll([[0, 1, 2], [0, 1], [2, 3]]))
+  graph = four_courses()
   period = Period { slot_count: 6, penalties: [1000, 16, 8] }
   expect graph.score(period, [0, 0, 1, 5]) == 2 * 1000 + 16 + 16
   expect graph.score(period, [2, 0, 5, 3]) == 2 * 8 + 8

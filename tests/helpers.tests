@@ -1,0 +1,32 @@
+// The examples and helpers that the tests of several jobs use.
+
+import clashes { Conditions, Enrollment, Graph, Period, Permit, Seats }
+import tasks
+
+// Takes each student's courses.
+pub fn enroll(students: [List<Int>]) -> List<Enrollment> {
+  var enrollments = List<Enrollment>()
+  for student, courses in students {
+    for course in courses { enrollments.push(Enrollment { student, course }) }
+  }
+
+  enrollments
+}
+
+pub fn permit(course: Int, slots: [Int]) -> Permit { Permit { course, slots } }
+
+pub fn with_seats(per_slot: [u32], penalty: u32) -> Conditions {
+  Conditions { seats: Seats { per_slot, penalty } }
+}
+
+pub fn four_courses() -> Graph { Graph.new(4, enroll([[0, 1, 2], [0, 1], [2, 3]])) }
+
+pub const five_slots = Period { slot_count: 5, penalties: [1000, 10] }
+pub const few_seats = with_seats([1, 2, 0, 1, 1], 100)
+
+// The test has to allow for each panic, with sim.allow_panics.
+pub fn panics<E: Copy>(work: fn() fails E) -> Bool fails E {
+  tasks.isolated(() => work()) catch tasks.StopReport(_) { return true }
+
+  false
+}
