@@ -6,28 +6,16 @@ import random
 import sim
 import tasks
 import ./helpers { enroll, few_seats, five_slots, four_courses, panics, permit, with_seats }
-import ./plain { plain_choices, plain_headcount, plain_may_take, plain_score_under }
+import ./plain { plain_choices, plain_headcount, plain_may_take, plain_moved }
 import ./small_cases {
-  FewSeats, SmallCourse, SmallSchool, SmallSlot, small_course_count, small_enrollments,
+  SmallBars, SmallCase, SmallSchool, SmallSlot, small_course_count, small_enrollments,
+  small_slot_count,
 }
 
 // Course 2 may take only slots 3 and 4.
 const course_2_late = Conditions {
   closed: [0],
   permitted: [permit(2, [4, 0, 2, 3, 4]), permit(2, [0, 1, 3, 4])],
-}
-
-// Few enough closed slots and lists that every course often has somewhere to go.
-data SmallBars {
-  closed: List<SmallSlot> where it.size <= 3,
-  lists: List<(SmallCourse, List<SmallSlot>)> where it.size <= 4,
-}
-
-fn SmallBars.conditions(self) -> Conditions {
-  Conditions {
-    closed: @closed.map(slot => Int(slot)),
-    permitted: @lists.map(((course, slots)) => permit(course, slots.map(slot => Int(slot)))),
-  }
 }
 
 test "a starting timetable has each exam in the lowest slot that it may take" {
@@ -40,7 +28,10 @@ test "a starting timetable has each exam in the lowest slot that it may take" {
 test "any small starting timetable, or its refusal, agrees with the model" (bars: SmallBars) {
   graph = Graph.new(small_course_count, [])
   conditions = bars.conditions()
-  choices = List.filled_by(small_course_count, course => plain_choices(conditions, 5, course))
+  choices = List.filled_by(
+    small_course_count,
+    course => plain_choices(conditions, small_slot_count, course),
+  )
   if choices.find_where(slots => slots.is_empty()) is some(lowest) {
     expect graph.starting_slots(five_slots, conditions) fails BadConditions.nowhere_to_go(course)
       and course == lowest
@@ -83,7 +74,8 @@ test "any small timetable is refused just when the model says" (
   conditions = bars.conditions()
   slots = timetable.map(slot => Int(slot))
   courses = List.filled_by(small_course_count, course => course)
-  if courses.find_where(c => plain_choices(conditions, 5, c).is_empty()) is some(stuck) {
+  if courses.find_where(c => plain_choices(conditions, small_slot_count, c).is_empty())
+      is some(stuck) {
     expect_refused_slots(graph, conditions, slots, :nowhere_to_go(stuck))
   } else if courses.find_where(c => not plain_may_take(conditions, c, slots[c])) is some(course) {
     expect_refused_slots(graph, conditions, slots, barred(course, slots[course]))
@@ -262,74 +254,26 @@ test "a large class can pay the largest seat penalty" {
     == -300_643_415_682_705
 }
 
-data SmallCase {
-  school: SmallSchool,
-  penalties: List<u32>,
-  bars: SmallBars,
-  seats: ([FewSeats; 5], u32)?,
-  moves: List<(SmallCourse, SmallSlot)>,
-}
-
-// Makes those of the case's moves that are allowed, from its starting timetable, and then visits
-// the timetable.
-fn SmallCase.after_moves(self, visit: fn(Timetable, Conditions)) {
-  graph = Graph.new(small_course_count, small_enrollments(@school))
-  period = Period { slot_count: 5, penalties: @penalties }
-  seats = @seats.map(((counts, penalty)) => Seats { per_slot: counts.map(n => u32(n)), penalty })
-  conditions = Conditions { ..@bars.conditions(), seats }
-  var slots = graph.starting_slots(period, conditions) catch BadConditions.nowhere_to_go(_) {
-    return
-  }
-
-  var timetable = Timetable.new_under(graph, period, conditions, slots)
-  for (course, to) in @moves {
-    if not plain_may_take(conditions, course, to) { continue }
-    timetable.move_exam(course, to)
-    slots[course] = to
-  }
-
-  expect timetable.slots() == slots
-  expect timetable.score == @score(conditions, slots)
-  expect graph.score_under(period, conditions, slots) == timetable.score
-  visit(timetable, conditions)
-}
-
-fn SmallCase.score(self, conditions: Conditions, slots: [Int]) -> Int {
-  plain_score_under(small_enrollments(@school), @penalties, conditions, slots)
-}
-
-// The model's score if one exam moved.
-fn SmallCase.score_if(
-  self,
-  conditions: Conditions,
-  take slots: List<Int>,
-  course: Int,
-  to: Int,
-) -> Int {
-  slots[course] = to
-  @score(conditions, slots)
-}
-
 test "under any conditions, every price is the difference between the model's two scores" (
   case: SmallCase,
 ) {
-  case.after_moves((timetable, conditions) => {
+  case.after_changes((timetable, slots) => {
     for course in 0..small_course_count {
-      for to in plain_choices(conditions, 5, course) {
+      for to in case.choices(course) {
         expect timetable.price_move(course, to)
-          == case.score_if(conditions, timetable.slots(), course, to) - timetable.score
+          == case.score(plain_moved(slots, course, to)) - timetable.score
       }
     }
   })
 }
 
 test "under any conditions, the headcounts and overfull slots are the model's" (case: SmallCase) {
-  case.after_moves((timetable, conditions) => {
+  case.after_changes((timetable, slots) => {
     var overfull = List<Overfull>()
     for slot in 0..5 {
-      headcount = plain_headcount(small_enrollments(case.school), timetable.slots(), slot)
+      headcount = plain_headcount(small_enrollments(case.school), slots, slot)
       expect timetable.headcount(slot) == headcount
-      if conditions.seats is some(seats) and headcount > seats.per_slot[slot] {
+      if case.conditions().seats is some(seats) and headcount > seats.per_slot[slot] {
         overfull.push(over(slot, headcount - seats.per_slot[slot]))
       }
     }
@@ -377,11 +321,10 @@ test "the best slot is found under a list of penalties that's too long for a vec
 }
 
 test "under any conditions, each exam's best slot is the model's" (case: SmallCase) {
-  case.after_moves((timetable, conditions) => {
-    slots = timetable.slots()
+  case.after_changes((timetable, slots) => {
     for course in 0..small_course_count {
-      ranked = plain_choices(conditions, 5, course).map(to => {
-        (case.score_if(conditions, slots, course, to), to != slots[course], to)
+      ranked = case.choices(course).map(to => {
+        (case.score(plain_moved(slots, course, to)), to != slots[course], to)
       })
 
       (score, _, slot) = ranked.sorted()[0]

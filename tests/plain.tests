@@ -1,7 +1,6 @@
 // A slow and obvious model, written from the spec's words. It calls none of the package's code.
 
 import clashes { Conditions, Enrollment }
-import ./helpers { permit }
 
 // The students in each course.
 pub type Model { classes: List<Set<Int>> }
@@ -66,6 +65,12 @@ pub fn plain_may_take(conditions: Conditions, course: Int, slot: Int) -> Bool {
 // The slots that a course may take, in rising order.
 pub fn plain_choices(conditions: Conditions, slot_count: Size, course: Int) -> List<Int> {
   List.filled_by(slot_count, slot => slot).filter(slot => plain_may_take(conditions, course, slot))
+}
+
+pub fn plain_moved(slots: [Int], course: Int, to: Int) -> List<Int> {
+  var moved = copy slots
+  moved[course] = to
+  moved
 }
 
 // Each of the two takes the slot that the other was in.

@@ -1,12 +1,10 @@
-import clashes { BestPartner, Conditions, Graph, Overfull, Period, Permit, Seats, Timetable }
+import clashes { BestPartner, Conditions, Graph, Overfull, Period, Seats, Timetable }
 import random
 import sim
 import clashes/made_up { Campus }
 import ./helpers { enroll, few_seats, five_slots, four_courses, panics, permit }
-import ./plain { plain_headcount, plain_may_swap, plain_score_under, plain_swapped }
-import ./small_cases {
-  FewSeats, SmallCourse, SmallSchool, SmallSlot, small_course_count, small_enrollments,
-}
+import ./plain { plain_headcount, plain_swapped }
+import ./small_cases { SmallCase, SmallCourse, small_course_count, small_enrollments }
 
 // Course 0 is pinned, and course 3 may not take course 2's slot.
 const course_0_pinned = Conditions { permitted: [permit(0, [0]), permit(3, [0, 3])] }
@@ -137,60 +135,8 @@ test "a swap panics just if either exam may not take the other's slot, but askin
   expect panics(() => request.make(course_0_pinned, a, b)) == (is_barred and request != :ask)
 }
 
-data SmallCase {
-  school: SmallSchool,
-  // Narrow penalties take the vector code, and wide ones the general code.
-  penalties: List<u32>,
-  is_narrow: Bool,
-  seats: ([FewSeats; 5], u32)?,
-  start: [SmallSlot; small_course_count],
-  // Each of these courses may take the slot that it starts in too.
-  lists: List<(SmallCourse, List<SmallSlot>)> where it.size <= 4,
-  swaps: List<(SmallCourse, SmallCourse)>,
-}
-
-fn SmallCase.period(self) -> Period {
-  penalties = @penalties.map(penalty => if @is_narrow { penalty % 32_768 } else { penalty })
-  Period { slot_count: 5, penalties }
-}
-
-fn SmallCase.conditions(self) -> Conditions {
-  Conditions {
-    seats: @seats.map(((counts, penalty)) => Seats { per_slot: counts.map(n => u32(n)), penalty }),
-    permitted: @lists.map(((course, slots)) => {
-      Permit { course, slots: slots.map(slot => Int(slot)) + [Int(@start[course])] }
-    }),
-  }
-}
-
-// The model's score.
-fn SmallCase.score(self, slots: [Int]) -> Int {
-  plain_score_under(small_enrollments(@school), @period().penalties, @conditions(), slots)
-}
-
-// The courses that the model lets this one swap with, in rising order.
-fn SmallCase.partners(self, slots: [Int], course: Int) -> List<Int> {
-  List
-    .filled_by(small_course_count, other => other)
-    .filter(other => plain_may_swap(@conditions(), slots, course, other))
-}
-
-// Makes those of the case's swaps that are allowed, and then visits the timetable and its slots.
-fn SmallCase.after_swaps(self, visit: fn(Timetable, [Int])) {
-  graph = Graph.new(small_course_count, small_enrollments(@school))
-  var slots = @start.map(slot => Int(slot))
-  var timetable = Timetable.new_under(graph, @period(), @conditions(), slots)
-  for (a, b) in @swaps {
-    if not plain_may_swap(@conditions(), slots, a, b) { continue }
-    timetable.swap_exams(a, b)
-    slots = plain_swapped(slots, a, b)
-  }
-
-  visit(timetable, slots)
-}
-
 test "after any swaps, the slots, score and headcounts are the model's" (case: SmallCase) {
-  case.after_swaps((timetable, slots) => {
+  case.after_changes((timetable, slots) => {
     expect timetable.slots() == slots and timetable.score == case.score(slots)
     for slot in 0..5 {
       headcount = plain_headcount(small_enrollments(case.school), slots, slot)
@@ -200,7 +146,7 @@ test "after any swaps, the slots, score and headcounts are the model's" (case: S
 }
 
 test "just the swaps that the model allows are allowed" (case: SmallCase, a: SmallCourse) {
-  case.after_swaps((timetable, slots) => {
+  case.after_changes((timetable, slots) => {
     for b in 0..small_course_count {
       expect timetable.may_swap(a, b) == case.partners(slots, a).has(b)
     }
@@ -211,7 +157,7 @@ test "making any swap twice gives back the timetable and the score" (
   case: SmallCase,
   a: SmallCourse,
 ) {
-  case.after_swaps((timetable, slots) => {
+  case.after_changes((timetable, slots) => {
     var again = copy timetable
     for b in case.partners(slots, a) {
       again.swap_exams(a, b)
@@ -225,7 +171,7 @@ test "every swap's price is the difference between the model's two scores" (
   case: SmallCase,
   a: SmallCourse,
 ) {
-  case.after_swaps((timetable, slots) => {
+  case.after_changes((timetable, slots) => {
     for b in case.partners(slots, a) {
       change = case.score(plain_swapped(slots, a, b)) - case.score(slots)
       expect timetable.price_swap(a, b) == change and timetable.price_swap(b, a) == change
@@ -256,7 +202,7 @@ test "prices stay right through swaps and moves on a made-up campus, in periods 
 }
 
 test "each exam's best partner is the model's" (case: SmallCase, a: SmallCourse) {
-  case.after_swaps((timetable, slots) => {
+  case.after_changes((timetable, slots) => {
     ranked = case.partners(slots, a).map(b => (case.score(plain_swapped(slots, a, b)), b))
     (score, course) = ranked.sorted()[0]
     if score < timetable.score {
