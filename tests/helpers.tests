@@ -24,6 +24,12 @@ pub fn four_courses() -> Graph { Graph.new(4, enroll([[0, 1, 2], [0, 1], [2, 3]]
 pub const five_slots = Period { slot_count: 5, penalties: [1000, 10] }
 pub const few_seats = with_seats([1, 2, 0, 1, 1], 100)
 
+// Course 2 may take only slots 3 and 4.
+pub const course_2_late = Conditions {
+  closed: [0],
+  permitted: [permit(2, [4, 0, 2, 3, 4]), permit(2, [0, 1, 3, 4])],
+}
+
 // The test has to allow for each panic, with sim.allow_panics.
 pub fn panics<E: Copy>(work: fn() fails E) -> Bool fails E {
   tasks.isolated(() => work()) catch tasks.StopReport(_) { return true }

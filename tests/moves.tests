@@ -1,53 +1,12 @@
-import clashes { BadTimetable, Enrollment, Graph, Period, Placement, Timetable }
+import clashes { Enrollment, Graph, Period, Timetable }
 import random
-import tasks
+import sim
 import clashes/made_up { Campus }
-import ./helpers { enroll, four_courses }
-import ./plain { plain_score }
+import ./helpers { course_2_late, enroll, few_seats, five_slots, four_courses, panics, with_seats }
+import ./plain { plain_moved, plain_score }
 import ./small_cases {
-  SmallCourse, SmallSchool, SmallSlot, SmallTimetable, small_course_count, small_enrollments,
-  small_slot_count,
-}
-
-test "each student pays for each pair of exams, by their gap" {
-  graph = four_courses()
-  period = Period { slot_count: 6, penalties: [1000, 16, 8] }
-  expect graph.score(period, [0, 0, 1, 5]) == 2 * 1000 + 16 + 16
-  expect graph.score(period, [2, 0, 5, 3]) == 2 * 8 + 8
-  expect graph.score(Period { slot_count: 1, penalties: [1] }, [0, 0, 0, 0]) == 5
-}
-
-test "any small timetable's score agrees with the model" (
-  school: SmallSchool,
-  penalties: List<u32>,
-  timetable: SmallTimetable,
-) {
-  enrollments = small_enrollments(school)
-  slots = timetable.map(slot => Int(slot))
-  period = Period { slot_count: small_slot_count, penalties }
-  graph = Graph.new(small_course_count, enrollments)
-  expect graph.score(period, slots) == plain_score(enrollments, penalties, slots)
-}
-
-test "no courses need no slots" {
-  expect Graph.new(0, []).score(Period { slot_count: 0, penalties: [1] }, []) == 0
-}
-
-test "a timetable has to put each course in a slot of the period" {
-  graph = Graph.new(2, enroll([[0, 1]]))
-  period = Period { slot_count: 3, penalties: [1] }
-  expect graph.score(period, [0]) fails :wrong_size(2)
-  expect graph.score(period, [0, 1, 2]) fails :wrong_size(2)
-  expect graph.score(period, [0, 3]) fails :unknown_slot(Placement { course: 1, slot: 3 })
-  expect graph.score(period, [-1, 0]) fails :unknown_slot(Placement { course: 0, slot: -1 })
-  expect graph.score(Period { ..period, slot_count: 1 << 32 }, [0, 0]) fails :too_many_slots
-}
-
-test "a new Timetable refuses what score does" {
-  graph = Graph.new(2, enroll([[0, 1]]))
-  period = Period { slot_count: 3, penalties: [1] }
-  expect Timetable.new(graph, period, [0]) fails :wrong_size(2)
-  expect Timetable.new(graph, period, [0, 3]) fails :unknown_slot(Placement { course: 1, slot: 3 })
+  SmallCase, SmallCourse, SmallSchool, SmallSlot, SmallTimetable, small_course_count,
+  small_enrollments, small_slot_count,
 }
 
 test "a giant course's price counts the links that other courses store" {
@@ -60,6 +19,39 @@ test "a giant course's price counts the links that other courses store" {
 
   timetable.move_exam(7, 2)
   expect timetable.slot_of(7) == 2 and timetable.price_move(0, 2) == -980
+}
+
+test "prices and the running score count seats" {
+  graph = four_courses()
+  var timetable = Timetable.new_under(graph, five_slots, few_seats, [0, 0, 1, 3])
+  expect timetable.score == 2320
+  expect List.filled_by(5, to => timetable.price_move(1, to)) == [0, -990, -2000, -2010, -2110]
+
+  timetable.move_exam(1, 4)
+  expect timetable.score == 210
+  expect graph.score_under(five_slots, few_seats, timetable.slots()) == 210
+}
+
+test "a large class can pay the largest seat penalty" {
+  graph = Graph.new(1, List.filled_by(70_000, student => Enrollment { student, course: 0 }))
+  period = Period { ..five_slots, slot_count: 2 }
+  conditions = with_seats([0, 69_999], 4_294_967_295)
+  expect graph.score_under(period, conditions, [0]) == 300_647_710_650_000
+  expect Timetable.new_under(graph, period, conditions, [0]).price_move(0, 1)
+    == -300_643_415_682_705
+}
+
+test "pricing or making a move to a slot that the exam may not take panics" {
+  graph = four_courses()
+  start = Timetable.new_under(graph, five_slots, course_2_late, [1, 1, 3, 1])
+  slot = each(-1, 0, 1, 2, 3, 4, 5)
+  is_barred = not [3, 4].has(slot)
+  sim.allow_panics(2)
+  expect panics(() => { _ = start.price_move(2, slot) }) == is_barred
+  expect is_barred == panics(() => {
+    var timetable = copy start
+    timetable.move_exam(2, slot)
+  })
 }
 
 test "after any moves, every move's price is the difference between two full scores" (
@@ -90,6 +82,19 @@ test "after any moves, every move's price is the difference between two full sco
   }
 }
 
+test "under any conditions, every price is the difference between the model's two scores" (
+  case: SmallCase,
+) {
+  case.after_changes((timetable, slots) => {
+    for course in 0..small_course_count {
+      for to in case.choices(course) {
+        expect timetable.price_move(course, to)
+          == case.score(plain_moved(slots, course, to)) - timetable.score
+      }
+    }
+  })
+}
+
 test "prices stay right through a run of moves on a made-up campus" (seed: Int) {
   campus = Campus { course_count: 60, student_count: 150, department_size: 10 }
   enrollments = made_up.enrollments(campus, seed)
@@ -105,12 +110,6 @@ test "prices stay right through a run of moves on a made-up campus" (seed: Int) 
   }
 
   expect timetable.score == plain_score(enrollments, period.penalties, timetable.slots())
-}
-
-test "a refusal says what's wrong with the timetable" {
-  expect "{BadTimetable.wrong_size(2)}" == "a timetable needs one slot for each of 2 courses"
-  misplaced = BadTimetable.unknown_slot(Placement { course: 1, slot: 3 })
-  expect "{misplaced}" == "course 1 is in slot 3, which doesn't exist"
 }
 
 // Makes random moves, and compares each price and score with the model's.
@@ -160,42 +159,6 @@ test "prices are right where a course's number doesn't fit in 16 bits" {
   course_count = each(65_536, 65_537)
   enrollments = enroll([[0, 1, course_count - 1], [1, course_count - 1, course_count - 2]])
   expect_right_prices(course_count, enrollments, Period { slot_count: 2, penalties: [10, 1] }, 1)
-}
-
-test "a score that's worked out in several shares counts every link" {
-  penalty: u32 = each(1000, 100_000)
-  graph = Graph.new(300, enroll([List.filled_by(300, course => course)]))
-  slots = List.filled_by(300, course => course % 2)
-  expect graph.score(Period { slot_count: 2, penalties: [penalty, 1] }, slots)
-    == 150 * 149 * Int(penalty) + 150 * 150
-}
-
-// A score that has to be worked out in a megabyte, so that a test can't fill the machine's memory.
-fn score_in_little_memory(graph: Graph, period: Period, slots: [Int]) -> Int {
-  tasks.isolated(limits: tasks.Limits { memory: 1 << 20 }, () => graph.score(period, slots))
-}
-
-test "two exams can be scored in the longest period that's allowed" {
-  graph = Graph.new(2, enroll([[0, 1]]))
-  period = Period { slot_count: 0xffff_ffff, penalties: [1000, 10] }
-  expect score_in_little_memory(graph, period, [0xffff_fffd, 0xffff_fffe]) == 10
-  expect score_in_little_memory(graph, period, [0, 0xffff_fffe]) == 0
-}
-
-// The exams are in two runs of slots, which may be anywhere in a period of any length.
-test "a score is right, and takes little memory, however many slots are unused" (
-  school: SmallSchool,
-  penalties: List<u32>,
-  places: [(Bool, SmallSlot); small_course_count],
-  unused: [u32; 3],
-) {
-  (before, between, after) = (unused[0] / 4, unused[1] / 4, unused[2] / 4)
-  second_run = before + small_slot_count + between
-  period = Period { slot_count: second_run + small_slot_count + after, penalties }
-  slots = places.map(((is_late, slot)) => slot + if is_late { second_run } else { before })
-  enrollments = small_enrollments(school)
-  graph = Graph.new(small_course_count, enrollments)
-  expect score_in_little_memory(graph, period, slots) == plain_score(enrollments, penalties, slots)
 }
 
 test "prices are right on both sides of the longest period whose gaps are all in one table" {
