@@ -1,17 +1,11 @@
-// These tests reach states that would take too many enrollments to build. The rest are in tests/.
+// These tests need the package's private parts. Some put a graph together by hand, since it would
+// take too many enrollments to build, and others choose how many searches run side by side. The
+// tests that need only its public calls are in tests/.
 
 import ./core/cells { Link, max_narrow }
+import ./core/packing { packed }
 import ./core/shares { ShareCount }
 import ./made_up { Campus }
-
-fn packed(lists: [List<Link>], is_narrow: Bool) -> Links {
-  Links.new(
-    lists.map(list => u32(list.size)),
-    is_narrow,
-    course => lists[course],
-    proof_only(lists),
-  )
-}
 
 // Two courses with the same students.
 fn twin_courses(students: u32) -> Graph {
@@ -80,6 +74,18 @@ test "the largest counts and loads give exact prices, with or without vectors" {
   }
 }
 
+test "a best slot counts loads that don't fit in 16 bits, all through a long period" {
+  graph = twin_courses(0x7_0003)
+  course = each(0, 1)
+
+  // Only a gap of 4,999 is free, so the exam has one best slot on either side of the other.
+  penalties = List.filled_by(15_000, gap => u32((gap - 4999).abs()))
+  period = Period { slot_count: 15_000, penalties }
+  (other, best) = each((0, 4999), (4998, 9997), (4999, 0), (14_999, 10_000))
+  timetable = Timetable.new(graph, period, [other, other])
+  expect timetable.best_slot(course) == BestSlot { slot: best, price: -4999 * 0x7_0003 }
+}
+
 fn crowded_campus(seed: Int) -> Graph {
   Graph.new(
     40,
@@ -131,16 +137,4 @@ test "the largest group is the same under every limit, however many searches rul
   }
 
   expect 20 < cut_short_count < 10_000
-}
-
-test "a best slot counts loads that don't fit in 16 bits, all through a long period" {
-  graph = twin_courses(0x7_0003)
-  course = each(0, 1)
-
-  // Only a gap of 4,999 is free, so the exam has one best slot on either side of the other.
-  penalties = List.filled_by(15_000, gap => u32((gap - 4999).abs()))
-  period = Period { slot_count: 15_000, penalties }
-  (other, best) = each((0, 4999), (4998, 9997), (4999, 0), (14_999, 10_000))
-  timetable = Timetable.new(graph, period, [other, other])
-  expect timetable.best_slot(course) == BestSlot { slot: best, price: -4999 * 0x7_0003 }
 }

@@ -1,4 +1,5 @@
 import ./cells { max_narrow }
+import ./packing { packed }
 
 // Gives each link a count of students that no other link has.
 fn numbered(lists: [List<u32>]) -> List<List<Link>> {
@@ -12,11 +13,6 @@ fn numbered(lists: [List<u32>]) -> List<List<Link>> {
   }
 
   result
-}
-
-fn packed(lists: [List<Link>], is_narrow: Bool) -> Links {
-  counts = lists.map(list => u32(list.size))
-  Links.new(counts, is_narrow, course => lists[course], proof_only(lists))
 }
 
 fn expect_exact_lookups(lists: [List<u32>], probes: [u32], is_narrow: Bool = false) {

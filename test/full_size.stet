@@ -6,10 +6,7 @@ import clashes {
 }
 import random
 import clashes/made_up { Campus }
-
-fn check(holds: Bool, rule: Str) {
-  if not holds { panic("{rule}") }
-}
+import ./checking { check }
 
 fn is_group(graph: Graph, courses: [Int]) -> Bool {
   courses.all(a => courses.all(b => graph.shared(a, b) > 0))

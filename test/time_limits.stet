@@ -7,10 +7,8 @@ import clashes {
 import random
 import tasks
 import clashes/made_up { Campus }
-
-fn check(holds: Bool, rule: Str) {
-  if not holds { panic("{rule}") }
-}
+import ../tests/option_blocks { BlockSchool }
+import ./checking { check }
 
 // The limit is on the processor's time, so that a busy machine doesn't fail the check.
 fn check_within<E: Copy>(limit: Duration, rule: Str, holds: fn() -> Bool fails E) fails E {
@@ -20,27 +18,6 @@ fn check_within<E: Copy>(limit: Duration, rule: Str, holds: fn() -> Bool fails E
   }
 
   check(answer, rule)
-}
-
-// Each student picks one course from every block. The picks follow from the seed.
-data School { block_count: Size, block_size: Size, student_count: Size, seed: Int = 1 }
-
-fn School.course_count(self) -> Size { @block_count * @block_size }
-
-fn School.rows(self) -> List<Enrollment> {
-  var rows = List<Enrollment>(), x = @seed
-  for student in 0..@student_count {
-    for block in 0..@block_count {
-      x = 48_271 * x % 0x7fff_ffff
-      rows.push(Enrollment { student, course: @block_size * block + x % @block_size })
-    }
-  }
-
-  rows
-}
-
-fn School.graph(self, renumber: fn(Int) -> Int) -> Graph {
-  Graph.new(@course_count(), @rows().map(row => Enrollment { ..row, course: renumber(row.course) }))
 }
 
 fn count_groups(graph: Graph, min_size: Size, max_steps: Size = 1 << 56) -> Int {
@@ -64,16 +41,17 @@ fn check_searches(graph: Graph, size: Size) {
 }
 
 fn check_option_blocks() {
-  small = School { block_count: 12, block_size: 40, student_count: 2000 }.graph(course => course)
+  small =
+    BlockSchool { block_count: 12, block_size: 40, student_count: 2000 }.graph(course => course)
   check(small.link_count() == 75_471, "the smaller school has its links")
   check_searches(small, 12)
 
-  school = School { block_count: 12, block_size: 50, student_count: 3000 }
+  school = BlockSchool { block_count: 12, block_size: 50, student_count: 3000 }
   large = school.graph(course => course)
   check(large.link_count() == 115_221, "the larger school has its links")
   check_searches(large, 12)
   check_searches(school.graph(course => 7 * course % 600), 12)
-  check_searches(School { ..school, seed: 2 }.graph(course => course), 12)
+  check_searches(BlockSchool { ..school, seed: 2 }.graph(course => course), 12)
 }
 
 // Schools of about that size, with their courses in any order, and alone or among other courses.
@@ -81,7 +59,7 @@ fn check_drawn_schools() {
   var rng = random.new(1)
   for _ in 0..20 {
     block_size = rng.between(30, 50)
-    school = School {
+    school = BlockSchool {
       block_count: rng.between(8, 12),
       block_size,
       student_count: block_size * block_size * rng.between(12, 20) / 10,

@@ -1,6 +1,7 @@
 import clashes { Enrollment, Graph, OutOfSteps, Unconfirmed }
 import random
 import ./helpers { enroll }
+import ./option_blocks { BlockSchool }
 import ./plain { Model, maximal_among }
 import ./small_cases { SmallSchool, small_course_count, small_enrollments }
 
@@ -215,17 +216,9 @@ test "a large listing stops at exactly its limit of steps" {
   }
 }
 
-// Each student picks one course from every block, so no two courses of a block clash.
-fn option_blocks(block_count: Size, block_size: Size, student_count: Size) -> List<Enrollment> {
-  var x = 1
-  enroll(List.filled_by(student_count, _ => List.filled_by(block_count, block => {
-    x = 48_271 * x % 0x7fff_ffff
-    block_size * block + x % block_size
-  })))
-}
-
 test "one student with two courses in a block makes a larger group than there are blocks" {
-  graph = Graph.new(240, option_blocks(12, 20, 500) + [Enrollment { student: 0, course: 0 }])
+  school = BlockSchool { block_count: 12, block_size: 20, student_count: 500 }
+  graph = Graph.new(school.course_count(), school.rows() + [Enrollment { student: 0, course: 0 }])
   largest = graph.largest_group()
   expect largest.size == 13 and largest.has(0) and largest.has(11)
 }
