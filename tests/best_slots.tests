@@ -1,6 +1,7 @@
 import clashes { BestSlot, Conditions, Graph, Period, Seats, Timetable }
 import random
-import ./helpers { enroll, few_seats, five_slots, four_courses, permit }
+import sim
+import ./helpers { enroll, few_seats, five_slots, four_courses, in_24_slots, panics, permit }
 import ./plain { plain_moved }
 import ./small_cases { SmallCase, SmallSchool, small_course_count, small_enrollments }
 
@@ -40,6 +41,22 @@ test "the best slot is found under a list of penalties that's too long for a vec
   seated = Timetable.new_under(graph, period, Conditions { ..closed, seats }, [12, 15])
   expect seated.score == 7 and seated.best_slot(0) == BestSlot { slot: 6, price: -6 }
   expect seated.price_move(0, 24) == -6
+}
+
+test "best slots heed seats, closed slots and a list together, under long penalties" {
+  graph = four_courses()
+  timetable = in_24_slots(graph)
+  expect timetable.score == 47
+  for course, (slot, price) in [(22, -28), (22, -31), (2, -18), (2, -2)] {
+    expect timetable.best_slot(course) == BestSlot { slot, price }
+  }
+}
+
+test "asking for the best slot of a course that doesn't exist panics" {
+  graph = four_courses()
+  timetable = Timetable.new(graph, five_slots, [0, 0, 1, 3])
+  sim.allow_panics(1)
+  expect panics(() => { _ = timetable.best_slot(4) })
 }
 
 test "under any conditions, each exam's best slot is the model's" (case: SmallCase) {

@@ -22,10 +22,18 @@ test "a new Timetable refuses what score does" {
   expect Timetable.new(graph, period, [0, 3]) fails :unknown_slot(Placement { course: 1, slot: 3 })
 }
 
+test "too many slots are reported before a timetable of the wrong size" {
+  period = Period { ..five_slots, slot_count: 1 << 32 }
+  expect four_courses().score(period, [0]) fails BadTimetable(e)
+    and "{e}" == "there are more than 4294967295 slots"
+}
+
 test "a refusal says what's wrong with the timetable" {
   expect "{BadTimetable.wrong_size(2)}" == "a timetable needs one slot for each of 2 courses"
   misplaced = BadTimetable.unknown_slot(Placement { course: 1, slot: 3 })
   expect "{misplaced}" == "course 1 is in slot 3, which doesn't exist"
+  expect "{BadTimetable.penalties_too_large}"
+    == "with these penalties, a score might not fit in 64 bits"
 }
 
 // This stops building if Period gets another field, or if either call can fail in another way.

@@ -1,7 +1,8 @@
 import clashes { Enrollment, Graph, Overlap }
 import random
+import sim
 import clashes/made_up { Campus }
-import ./helpers { enroll }
+import ./helpers { enroll, four_courses, panics }
 import ./plain { Model }
 import ./small_cases { SmallSchool, small_course_count, small_enrollments }
 
@@ -143,4 +144,11 @@ test "a refusal names the enrollment" {
   }
 
   expect false
+}
+
+test "asking about a course that doesn't exist panics" {
+  graph = four_courses()
+  sim.allow_panics(2)
+  expect panics(() => { _ = graph.shared(0, 4) })
+  expect panics(() => { _ = graph.stored_links(4) })
 }

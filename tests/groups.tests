@@ -65,6 +65,18 @@ test "with no links the largest group is one course, and with no courses it's em
   expect listed_groups(Graph.new(0, []), 0).is_empty()
 }
 
+// Every two of the courses clash, apart from 0 and 1, 2 and 3, and 4 and 5.
+fn three_pairs() -> Graph {
+  Graph.new(6, enroll([[0, 2, 4], [0, 3, 5], [1, 2, 5], [1, 3, 4]]))
+}
+
+test "three pairs of courses make a group for each way to pick one of every pair" {
+  graph = three_pairs()
+  expect graph.link_count() == 12 and graph.degeneracy == 4
+  expect listed_groups(graph, 3)
+    == [[0, 2, 4], [0, 2, 5], [0, 3, 4], [0, 3, 5], [1, 2, 4], [1, 2, 5], [1, 3, 4], [1, 3, 5]]
+}
+
 test "any small school's groups agree with the model" (school: SmallSchool) {
   expect_same_groups(small_course_count, small_enrollments(school))
 }
@@ -131,6 +143,14 @@ test "a listing that runs out of steps says so" {
   graph = Graph.new(60, random_pairs(60, 0.6, 1))
   expect graph.each_group(2, _ => {}, max_steps: 100) fails OutOfSteps {}
   expect graph.each_group(2, _ => {}, max_steps: 100_000) succeeds
+}
+
+test "a search that runs out of steps says what it left open" {
+  expect three_pairs().each_group(3, _ => {}, max_steps: 0) fails OutOfSteps(e)
+    and "{e}" == "the search reached max_steps before it had listed every group"
+
+  unconfirmed = Unconfirmed { largest_found: [0, 2, 4] }
+  expect "{unconfirmed}" == "the search reached max_steps, and there may be a group of more than 3"
 }
 
 data Enough {}

@@ -1,5 +1,6 @@
 import clashes { Graph, Overfull, Timetable }
-import ./helpers { enroll, five_slots, four_courses, with_seats }
+import sim
+import ./helpers { enroll, five_slots, four_courses, panics, with_seats }
 import ./plain { plain_headcount }
 import ./small_cases { SmallCase, small_enrollments }
 
@@ -21,6 +22,14 @@ test "with no seats there are headcounts, but no slot is overfull" {
   timetable = Timetable.new(graph, five_slots, [0, 0, 1, 3])
   expect List.filled_by(5, slot => timetable.headcount(slot)) == [4, 2, 0, 1, 0]
   expect timetable.overfull_slots() == []
+}
+
+test "asking for a headcount panics only if the slot doesn't exist" {
+  graph = four_courses()
+  timetable = Timetable.new(graph, five_slots, [0, 0, 1, 3])
+  sim.allow_panics(1)
+  expect panics(() => { _ = timetable.headcount(5) })
+  expect not panics(() => { _ = timetable.headcount(4) })
 }
 
 test "under any conditions, the headcounts and overfull slots are the model's" (case: SmallCase) {

@@ -1,6 +1,6 @@
 // The examples and helpers that the tests of several jobs use.
 
-import clashes { Conditions, Enrollment, Graph, Period, Permit, Seats }
+import clashes { Conditions, Enrollment, Graph, Period, Permit, Seats, Timetable }
 import tasks
 
 // Takes each student's courses.
@@ -28,6 +28,22 @@ pub const few_seats = with_seats([1, 2, 0, 1, 1], 100)
 pub const course_2_late = Conditions {
   closed: [0],
   permitted: [permit(2, [4, 0, 2, 3, 4]), permit(2, [0, 1, 3, 4])],
+}
+
+// A timetable for four_courses that has every kind of condition, and too many penalties for a
+// vector.
+pub fn in_24_slots(graph: Graph) -> Timetable {
+  from graph
+
+  period = Period { slot_count: 24, penalties: List.filled_by(12, gap => u32(12 - gap)) }
+  per_slot = List.filled_by(24, slot => u32(if slot == 23 { 1 } else { 2 }))
+  conditions = Conditions {
+    seats: Seats { per_slot, penalty: 5 },
+    closed: [0, 1],
+    permitted: [permit(3, [2, 10, 20])],
+  }
+
+  Timetable.new_under(graph, period, conditions, [10, 11, 12, 20])
 }
 
 // The test has to allow for each panic, with sim.allow_panics.

@@ -21,6 +21,15 @@ test "a giant course's price counts the links that other courses store" {
   expect timetable.slot_of(7) == 2 and timetable.price_move(0, 2) == -980
 }
 
+test "a move in a copy of a timetable leaves the first as it was" {
+  graph = four_courses()
+  first = Timetable.new(graph, five_slots, [0, 0, 1, 3])
+  var second = copy first
+  second.move_exam(1, 4)
+  expect second.score == 10
+  expect first.slots() == [0, 0, 1, 3] and first.score == 2020 and first.price_move(1, 4) == -2010
+}
+
 test "prices and the running score count seats" {
   graph = four_courses()
   var timetable = Timetable.new_under(graph, five_slots, few_seats, [0, 0, 1, 3])
@@ -52,6 +61,13 @@ test "pricing or making a move to a slot that the exam may not take panics" {
     var timetable = copy start
     timetable.move_exam(2, slot)
   })
+}
+
+test "asking for the slot of a course that doesn't exist panics" {
+  graph = four_courses()
+  timetable = Timetable.new(graph, five_slots, [0, 0, 1, 3])
+  sim.allow_panics(1)
+  expect panics(() => { _ = timetable.slot_of(4) })
 }
 
 test "after any moves, every move's price is the difference between two full scores" (

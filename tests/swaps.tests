@@ -2,7 +2,7 @@ import clashes { BestPartner, Conditions, Graph, Overfull, Period, Seats, Timeta
 import random
 import sim
 import clashes/made_up { Campus }
-import ./helpers { enroll, few_seats, five_slots, four_courses, panics, permit }
+import ./helpers { enroll, few_seats, five_slots, four_courses, in_24_slots, panics, permit }
 import ./plain { plain_headcount, plain_swapped }
 import ./small_cases { SmallCase, SmallCourse, small_course_count, small_enrollments }
 
@@ -96,6 +96,18 @@ test "the best partner is one that the exam may swap with" {
   timetable = Timetable.new_under(graph, five_slots, course_0_pinned, [0, 0, 1, 3])
   expect timetable.best_partner(3) == BestPartner { course: 1, price: -2000 }
   expect timetable.best_partner(0) is none
+}
+
+test "swaps heed seats, closed slots and a list together, under long penalties" {
+  graph = four_courses()
+  var timetable = in_24_slots(graph)
+  expect [0, 1, 2, 3].filter(other => timetable.may_swap(3, other)) == [0, 3]
+  for own, (course, price) in [(3, -16), (2, -2), (0, -2), (0, -16)] {
+    expect timetable.best_partner(own) == BestPartner { course, price }
+  }
+
+  timetable.swap_exams(3, 0)
+  expect timetable.slots() == [20, 11, 12, 10] and timetable.score == 31
 }
 
 test "asking for the best partner of a course that doesn't exist panics" {
