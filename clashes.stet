@@ -6,7 +6,7 @@
 
 pub module
 
-part conditions, groups, swaps, timetables
+part checks, conditions, groups, swaps, timetables
 
 import parallel
 import ./core/cells { students_to }

@@ -7,25 +7,6 @@ part of clashes
 // Gaps past the end of the list cost nothing, so with [1] the score is the number of clashes.
 pub data Period { slot_count: Size, penalties: List<u32> }
 
-pub type BadTimetable =
-  | wrong_size(Size)
-  | unknown_slot(Placement)
-  | too_many_slots
-  | penalties_too_large
-
-pub data Placement { course: Int, slot: Int }
-
-BadTimetable is Shown {
-  fn text(self) -> Text {
-    match self {
-      :wrong_size(course_count) => "a timetable needs one slot for each of {course_count} courses"
-      :unknown_slot(exam) => "course {exam.course} is in slot {exam.slot}, which doesn't exist"
-      :too_many_slots => "there are more than {roster.max_count} slots"
-      :penalties_too_large => "with these penalties, a score might not fit in 64 bits"
-    }
-  }
-}
-
 // The full score: each link's students, times the penalty for the gap between its two exams.
 spec fn Graph.full_score(self, by_gap: [u32], slots: [u32]) -> Int {
   lists_cost(@links, by_gap, slots, @course_count())
@@ -34,24 +15,6 @@ spec fn Graph.full_score(self, by_gap: [u32], slots: [u32]) -> Int {
 // The same, plus the seat penalty for each head over a slot's seats.
 spec fn Graph.seated_score(self, by_gap: [u32], seats: Seats?, slots: [u32]) -> Int {
   @full_score(by_gap, slots) + seat_cost(seats, @class_sizes, slots)
-}
-
-// A timetable's slots as the code holds them, with 0s after the last course's.
-spec fn Graph.padded(self, slots: [Int]) -> List<u32> {
-  range_list(0, cells.index_limit(@course_count()))
-    .map(course => u32.of(slots.get(course) else 0) else 0)
-}
-
-spec fn Graph.is_timetable(self, period: Period, slots: [Int]) -> Bool {
-  slots.size == @course_count() and every slot in slots { 0 <= slot < period.slot_count }
-}
-
-// The slots can be counted in 32 bits, and no penalty that the period has room for would overflow a
-// score, even if every pair of exams paid it.
-spec fn Graph.is_within_limits(self, period: Period) -> Bool {
-  period.slot_count < 1 << 32 and every each in period.penalties.first_items(period.slot_count) {
-    students_below(@links, @course_count()) * each <= Int.max_value()
-  }
 }
 
 // The total penalty of a timetable, which lists each course's slot. Lower is better.
@@ -65,8 +28,8 @@ pub fn Graph.score(self, period: Period, slots: [Int]) -> Int fails BadTimetable
   claim succeeds == (@is_timetable(period, slots) and @is_within_limits(period))
   claim if succeeds { result == @full_score(period.penalties, @padded(slots)) }
 
-  penalties = @checked_penalties(period)
-  @total_cost(penalties, @window(period), @checked_slots(period, slots))
+  checked = @checked(period, slots)
+  @total_cost(checked.penalties, @window(period), checked.exam_slots)
 }
 
 // The same, for a period that has conditions.
@@ -85,46 +48,6 @@ pub fn Graph.score_under(self, period: Period, conditions: Conditions, slots: [I
   checked = @checked_under(period, conditions, slots)
   @total_cost(checked.penalties, @window(period), checked.exam_slots)
     + (checked.seating?.cost() else 0)
-}
-
-// Checking the worst score here means that no later sum, score or price can overflow.
-fn Graph.checked_penalties(self, period: Period) -> Penalties fails BadTimetable {
-  claim if succeeds {
-    result.slot_count == period.slot_count and result.by_gap == period.penalties
-  }
-
-  claim succeeds or fails :too_many_slots or fails :penalties_too_large
-  claim succeeds == @is_within_limits(period)
-
-  slot_count = u32.of(period.slot_count) else fail :too_many_slots
-  penalties = Penalties.new(slot_count, period.penalties)
-  if @exam_pair_count.checked_mul(penalties.largest()) is none { fail :penalties_too_large }
-  penalties
-}
-
-// Returns the slots, padded for vector code to index.
-fn Graph.checked_slots(self, period: Period, slots: [Int]) -> List<u32> fails BadTimetable {
-  claim succeeds == @is_timetable(period, slots)
-  claim if succeeds { result.size >= @course_count() and result.size > 0 }
-  claim if succeeds {
-    result == @padded(slots) and @can_index(result, period.slot_count)
-  }
-
-  if slots.size != @course_count() { fail :wrong_size(@course_count()) }
-  var padded = List.filled(cells.index_limit(@course_count()), u32(0))
-  for course, slot in slots {
-    if not 0 <= slot < period.slot_count { fail :unknown_slot(Placement { course, slot }) }
-    padded[course] = u32(slot)
-  }
-
-  padded
-}
-
-// The table has a slot of the period for each course, and then its padding.
-spec fn Graph.can_index(self, slots: [u32], slot_count: Int) -> Bool {
-  slots.size == cells.index_limit(@course_count()) and every course, slot in slots {
-    if course < @course_count() { slot < slot_count } else { slot == 0 }
-  }
 }
 
 // The penalties as a vector, or none if this graph and period need the general code.
@@ -257,9 +180,7 @@ pub fn Timetable.new(graph: Graph, period: Period, slots: [Int]) -> Timetable fa
       and result.slots() == slots
   }
 
-  penalties = graph.checked_penalties(period)
-  exam_slots = graph.checked_slots(period, slots)
-  checked = Checked { penalties, exam_slots, choices: none, seating: none }
+  checked = graph.checked(period, slots)
   Timetable.of_checked(graph, period, proof_only(Conditions {}), checked)
 }
 
