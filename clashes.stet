@@ -6,7 +6,7 @@
 
 pub module
 
-part checks, conditions, groups, swaps, timetables
+part checks, conditions, groups, headcounts, scores, swaps, timetables
 
 import parallel
 import ./core/cells { students_to }

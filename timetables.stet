@@ -2,108 +2,6 @@
 
 part of clashes
 
-// The exam period, whose slots are numbered from 0. For each pair of a student's exams, the score
-// rises by penalties[gap], where the gap is 0 in the same slot, 1 in neighboring slots, and so on.
-// Gaps past the end of the list cost nothing, so with [1] the score is the number of clashes.
-pub data Period { slot_count: Size, penalties: List<u32> }
-
-// The full score: each link's students, times the penalty for the gap between its two exams.
-spec fn Graph.full_score(self, by_gap: [u32], slots: [u32]) -> Int {
-  lists_cost(@links, by_gap, slots, @course_count())
-}
-
-// The same, plus the seat penalty for each head over a slot's seats.
-spec fn Graph.seated_score(self, by_gap: [u32], seats: Seats?, slots: [u32]) -> Int {
-  @full_score(by_gap, slots) + seat_cost(seats, @class_sizes, slots)
-}
-
-// The total penalty of a timetable, which lists each course's slot. Lower is better.
-pub fn Graph.score(self, period: Period, slots: [Int]) -> Int fails BadTimetable {
-  claim if @is_timetable(period, slots) {
-    succeeds or fails :too_many_slots or fails :penalties_too_large
-  } else {
-    fails
-  }
-
-  claim succeeds == (@is_timetable(period, slots) and @is_within_limits(period))
-  claim if succeeds { result == @full_score(period.penalties, @padded(slots)) }
-
-  checked = @checked(period, slots)
-  @total_cost(checked.penalties, @window(period), checked.exam_slots)
-}
-
-// The same, for a period that has conditions.
-pub fn Graph.score_under(self, period: Period, conditions: Conditions, slots: [Int]) -> Int
-    fails BadConditions | BadTimetable {
-  claim succeeds == @accepts(period, conditions, slots)
-  claim if fails BadConditions.nowhere_to_go(course) {
-    conditions.is_first_stranded(course, period)
-  }
-
-  claim if fails BadConditions.barred_slot(exam) { conditions.is_first_barred(exam, slots) }
-  claim if succeeds {
-    result == @seated_score(period.penalties, conditions.seats, @padded(slots))
-  }
-
-  checked = @checked_under(period, conditions, slots)
-  @total_cost(checked.penalties, @window(period), checked.exam_slots)
-    + (checked.seating?.cost() else 0)
-}
-
-// The penalties as a vector, or none if this graph and period need the general code.
-fn Graph.window(self, period: Period) -> Window? {
-  if @links.is_narrow() { Window.of(period.slot_count, period.penalties) } else { none }
-}
-
-spec fn is_window_on(window: Window?, penalties: Penalties) -> Bool {
-  if window is some(vector) {
-    vector.by_gap == penalties.by_gap and penalties.slot_count <= max_slot_count
-  } else {
-    true
-  }
-}
-
-fn Graph.total_cost(self, penalties: Penalties, window: Window?, slots: [u32]) -> Int {
-  proved require @can_index(slots, penalties.slot_count) and is_window_on(window, penalties)
-  claim result == @full_score(penalties.by_gap, slots)
-
-  shares = Shares.new(@course_count(), @link_count(), most: 12)
-  parts = parallel.filled_by(
-    shares.count,
-    share => @cost_of_share(penalties, window, slots, shares, share),
-  )
-  var total = 0
-  for share, part in parts {
-    invariant total == lists_cost(@links, penalties.by_gap, slots, shares.bound(share))
-
-    total += part
-  }
-
-  total
-}
-
-// It comes to the same with a window, 16 links at a time, as without one.
-fn Graph.cost_of_share(
-  self,
-  penalties: Penalties,
-  window: Window?,
-  slots: [u32],
-  shares: Shares,
-  share: Int,
-) -> Int {
-  proved require @can_index(slots, penalties.slot_count) and is_window_on(window, penalties)
-  proved require shares.item_count == @course_count()
-  claim result
-    == lists_cost(@links, penalties.by_gap, slots, shares.bound(share + 1))
-      - lists_cost(@links, penalties.by_gap, slots, shares.bound(share))
-
-  (start, end) = (shares.start(share), shares.start(share + 1))
-  match window {
-    some(vector) => vector.cost_of_lists(@links, slots, start, end)
-    none => penalties.cost_of_lists(@links, slots, start, end)
-  }
-}
-
 // A timetable whose exams can be moved one at a time.
 //
 // A move's price depends on all of a course's links, but those from earlier courses are in other
@@ -297,52 +195,6 @@ pub fn Timetable.slots(self) -> List<Int> {
     and every course, slot in result { slot == @exam_slots[course] }
 
   @exam_slots[..@course_count()].map(slot => Int(slot))
-}
-
-// The class sizes of a slot's exams, added up. With no seats given, this visits every course.
-pub fn Timetable.headcount(self, slot: Int) -> Int {
-  require 0 <= slot < @slot_count()
-  claim result == heads_in(@graph.class_sizes, @exam_slots, slot, @course_count())
-
-  if @seating is some(seating) { return seating.headcounts[slot] }
-  var total = 0
-  for course, size in @graph.class_sizes {
-    if @exam_slots[course] == slot { total += size }
-  }
-
-  total
-}
-
-pub data Overfull { slot: Int, heads_over: Int }
-
-spec fn Timetable.heads_over(self, slot: Int) -> Int {
-  seats = @conditions.seats else return 0
-  heads_over_in(seats, @graph.class_sizes, @exam_slots, slot)
-}
-
-// It has just the overfull slots below end, in rising order, each with its heads over.
-spec fn Timetable.lists_overfull(self, list: [Overfull], end: Int) -> Bool {
-  (every each in list {
-    0 <= each.slot < end and 0 < each.heads_over == @heads_over(each.slot)
-  })
-    and (every slot in 0..end {
-      @heads_over(slot) == 0 or any each in list { each.slot == slot }
-    })
-    and every at in 1..list.size { list[at - 1].slot < list[at].slot }
-}
-
-// The slots that have more heads than seats, in rising order.
-pub fn Timetable.overfull_slots(self) -> List<Overfull> {
-  claim @lists_overfull(result, @slot_count())
-
-  var overfull = List<Overfull>()
-  seating = @seating else return overfull
-  for slot in 0..@slot_count() {
-    heads_over = seating.heads_over(slot)
-    if heads_over > 0 { overfull.push(Overfull { slot, heads_over }) }
-  }
-
-  overfull
 }
 
 // Whether the slot is open, and on each of the course's lists.
