@@ -6,7 +6,7 @@
 
 pub module
 
-part checks, conditions, groups, headcounts, scores, swaps, timetables
+part best_slots, checks, conditions, groups, headcounts, moves, scores, swaps, timetables
 
 import parallel
 import ./core/cells { students_to }
@@ -18,7 +18,7 @@ import ./core/largest_group
 import ./core/links { Links, stored_is_in_row }
 import ./core/loads { Loads, halves_make_loads }
 import ./core/maximal_groups
-import ./core/moves { load_from }
+import ./core/move_proofs { load_from }
 import ./core/order { Order }
 import ./core/overlaps { Overlaps }
 import ./core/peeling { Peeled, leads_forward, peel }

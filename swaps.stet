@@ -27,7 +27,7 @@ pub fn Timetable.price_swap(self, a: Int, b: Int) -> Int {
   (slot_a, slot_b) = (@exam_slots[a], @exam_slots[b])
   if slot_a == slot_b { return 0 }
 
-  proof moves.swap_changes_lists(
+  proof move_proofs.swap_changes_lists(
     @graph.links,
     @penalties.by_gap,
     @exam_slots,

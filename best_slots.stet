@@ -1,0 +1,107 @@
+// Finds the cheapest slot that an exam may take.
+
+part of clashes
+
+pub data BestSlot { slot: Int, price: Int }
+
+// The exam may take the slot, at that price, and no slot below end that it may take beats it.
+spec fn Timetable.is_best_below(self, course: Int, best: BestSlot, end: Int) -> Bool {
+  own = @exam_slots.get(course) else return false
+  0 <= best.slot < @slot_count()
+    and @conditions.allow(course, best.slot)
+    and best.price == @score_if_moved(course, u32(best.slot)) - @score
+    and (best.slot == own or (best.price < 0 and best.slot < end))
+    and every slot in 0..min(end, @slot_count()) {
+      price = @score_if_moved(course, u32(slot)) - @score
+      if @conditions.allow(course, slot) {
+        best.price < price or (best.price == price and (best.slot == own or best.slot <= slot))
+      }
+    }
+}
+
+// The cheapest slot that an exam may take, and the price of moving it there. A tie goes to the slot
+// that it's in, and else to the lowest.
+pub fn Timetable.best_slot(self, course: Int) -> BestSlot {
+  require 0 <= course < @course_count()
+  claim @is_best_below(course, result, @slot_count())
+
+  if @is_quicker_in_runs(course) { return @best_slot_in_runs(course) }
+  var best = BestSlot { slot: @slot_of(course), price: 0 }
+
+  // Staying put costs nothing.
+  prove @exam_slots.with_item_at(course, @exam_slots[course]) == @exam_slots
+  for slot in 0..@slot_count() {
+    invariant @is_best_below(course, best, slot)
+
+    if not @may_take(course, slot) { continue }
+    price = @price_move(course, slot)
+    if price < best.price { best = BestSlot { slot, price } }
+  }
+
+  best
+}
+
+// Pricing slots singly goes through the penalties for each slot that the exam may take. Pricing
+// them in runs does that for each of its links and loads instead, at about twice the cost.
+inline fn Timetable.is_quicker_in_runs(self, course: Size) -> Bool {
+  if @window is not none { return false }
+  choice_count = @choices?.count_for(course) else @slot_count()
+  load_count = @loads.low_row(course).count(load => load != 0)
+  choice_count > 2 * (@graph.links.count_of(course) + load_count)
+}
+
+// A run is no longer than the table of penalties, so it takes about as much memory as that, however
+// long the period is.
+fn Timetable.best_slot_in_runs(self, course: Size) -> BestSlot {
+  proved require course < @course_count()
+  claim @is_best_below(course, result, @slot_count())
+
+  cost_now = @exam_costs(course, @slot_of(course), 1)[0]
+  var best = BestSlot { slot: @slot_of(course), price: 0 }, start = 0, run = List<Int>()
+
+  // Staying put costs nothing.
+  prove @exam_slots.with_item_at(course, @exam_slots[course]) == @exam_slots
+  for slot in 0..@slot_count() {
+    invariant @is_best_below(course, best, slot)
+    invariant 0 <= start <= slot
+      and every at, cost in run { cost == @exam_cost(course, start + at) }
+
+    if not @may_take(course, slot) { continue }
+    if slot >= start + run.size {
+      start = slot
+      run = @exam_costs(course, start, min(@penalties.span, @slot_count() - start))
+    }
+
+    proof one_exam_gives_price(self, course, u32(slot))
+    price = @with_seats(course, u32(slot), run[slot - start] - cost_now)
+    if price < best.price { best = BestSlot { slot, price } }
+  }
+
+  best
+}
+
+// What one exam would cost in each of a run of slots, leaving out seats.
+fn Timetable.exam_costs(self, course: Size, start: Size, count: Size) -> List<Int> {
+  proved require course < @course_count() and start + count <= @slot_count()
+  claim result.size == count and every at, cost in result { cost == @exam_cost(course, start + at) }
+
+  var costs = List.filled(count, 0)
+  @penalties.add_links(edit costs, start, @graph.links, course, @exam_slots)
+  @penalties.add_loads(edit costs, start, @loads.low_row(course), 1)
+  if @loads.has_high() {
+    @penalties.add_loads(edit costs, start, @loads.high_row(course), 1 << 16)
+  }
+
+  costs
+}
+
+// An exam may take its best slot, and no slot that it may take is cheaper.
+pub proof fn no_slot_beats_the_best(timetable: Timetable, course: Int, slot: Int) {
+  require 0 <= course < timetable.course_count(), 0 <= slot < timetable.slot_count()
+  require timetable.may_take(course, slot)
+
+  claim if timetable.best_slot(course) returns best
+      and timetable.price_move(course, slot) returns price {
+    timetable.may_take(course, best.slot) and best.price <= price
+  }
+}
