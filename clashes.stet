@@ -9,13 +9,14 @@ pub module
 part best_slots, checks, conditions, groups, headcounts, moves, scores, swaps, timetables
 
 import parallel
-import ./core/cells { students_to }
+import ./core/cells
 import ./core/choices { ChoiceTable, Choices, is_allowed }
 import ./core/costs { lists_cost, loads_cost, row_cost, slot_at, swapped }
 import ./core/descent
 import ./core/enrollment { sharing_is_symmetric, students_in_both }
 import ./core/largest_group
 import ./core/links { Links, stored_is_in_row }
+import ./core/load_upkeep { loads_of, move_students, sums_up }
 import ./core/loads { Loads, halves_make_loads }
 import ./core/maximal_groups
 import ./core/move_proofs { load_from }
