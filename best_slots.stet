@@ -56,7 +56,7 @@ fn Timetable.best_slot_in_runs(self, course: Size) -> BestSlot {
   proved require course < @course_count()
   claim @is_best_below(course, result, @slot_count())
 
-  cost_now = @exam_costs(course, @slot_of(course), 1)[0]
+  cost_now = @costs_in_run(course, @slot_of(course), 1)[0]
   var best = BestSlot { slot: @slot_of(course), price: 0 }, start = 0, run = List<Int>()
 
   // Staying put costs nothing.
@@ -69,7 +69,7 @@ fn Timetable.best_slot_in_runs(self, course: Size) -> BestSlot {
     if not @may_take(course, slot) { continue }
     if slot >= start + run.size {
       start = slot
-      run = @exam_costs(course, start, min(@penalties.span, @slot_count() - start))
+      run = @costs_in_run(course, start, min(@penalties.span, @slot_count() - start))
     }
 
     proof one_exam_gives_price(self, course, u32(slot))
@@ -81,18 +81,11 @@ fn Timetable.best_slot_in_runs(self, course: Size) -> BestSlot {
 }
 
 // What one exam would cost in each of a run of slots, leaving out seats.
-fn Timetable.exam_costs(self, course: Size, start: Size, count: Size) -> List<Int> {
+fn Timetable.costs_in_run(self, course: Size, start: Size, count: Size) -> List<Int> {
   proved require course < @course_count() and start + count <= @slot_count()
   claim result.size == count and every at, cost in result { cost == @exam_cost(course, start + at) }
 
-  var costs = List.filled(count, 0)
-  @penalties.add_links(edit costs, start, @graph.links, course, @exam_slots)
-  @penalties.add_loads(edit costs, start, @loads.low_row(course), 1)
-  if @loads.has_high() {
-    @penalties.add_loads(edit costs, start, @loads.high_row(course), 1 << 16)
-  }
-
-  costs
+  exam_costs.costs_in_run(@penalties, @graph.links, @loads, @exam_slots, course, start, count)
 }
 
 // An exam may take its best slot, and no slot that it may take is cheaper.

@@ -14,6 +14,7 @@ import ./core/choices { ChoiceTable, Choices, is_allowed }
 import ./core/costs { lists_cost, loads_cost, row_cost, slot_at, swapped }
 import ./core/descent
 import ./core/enrollment { sharing_is_symmetric, students_in_both }
+import ./core/exam_costs
 import ./core/largest_group
 import ./core/links { Links, stored_is_in_row }
 import ./core/load_upkeep { loads_of, move_students, sums_up }
@@ -27,7 +28,7 @@ import ./core/penalties { Penalties }
 import ./core/roster { Roster }
 import ./core/seating { Seating, heads_in, heads_over_in, seat_cost }
 import ./core/shares { Shares, bounds_rise }
-import ./core/window { Window, can_gather, max_slot_count }
+import ./core/window { Window, is_window_on }
 
 pub type Enrollment = enrollment.Enrollment
 pub type BadEnrollments = roster.BadEnrollments

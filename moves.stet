@@ -65,23 +65,11 @@ inline fn Timetable.price_gaps(self, course: Size, to: u32) -> Int {
       - @graph.full_score(@penalties.by_gap, @exam_slots)
 
   proof one_exam_gives_price(self, course, to)
-  if @window is some(window) and not @loads.has_high() {
-    window.change(@graph.links, @loads, @exam_slots, u16(course), to)
-  } else {
-    @price_any_move(course, to)
-  }
+  exam_costs.change(@penalties, @window, @graph.links, @loads, @exam_slots, course, to)
 }
 
-// What one exam would cost in a slot, going by its own list and its row of loads.
 spec fn Timetable.exam_cost(self, course: Int, slot: Int) -> Int {
-  by_gap = @penalties.by_gap
-  row_cost(@graph.links.row(course), by_gap, @exam_slots, slot)
-    + loads_cost(@loads.lows(course), by_gap, slot, @slot_count())
-    + if @loads.has_high() {
-      loads_cost(@loads.highs(course), by_gap, slot, @slot_count()) * (1 << 16)
-    } else {
-      0
-    }
+  exam_costs.cost_in(@penalties.by_gap, @graph.links, @loads, @exam_slots, course, slot)
 }
 
 proof fn one_exam_gives_price(timetable: Timetable, course: Int, to: u32) {
@@ -103,28 +91,6 @@ proof fn one_exam_gives_price(timetable: Timetable, course: Int, to: u32) {
   move_proofs.move_changes_lists(links, by_gap, slots, course, to, limit, links.course_count())
   move_proofs.loads_stand_for_links(links, by_gap, slots, course, to, low, high, limit)
   move_proofs.loads_stand_for_links(links, by_gap, slots, course, slots[course], low, high, limit)
-}
-
-fn Timetable.price_any_move(self, course: Size, to: u32) -> Int {
-  proved require course < @course_count() and to < @slot_count()
-  claim result == @exam_cost(course, to) - @exam_cost(course, @exam_slots[course])
-
-  from = @exam_slots[course]
-  if to == from { return 0 }
-
-  with_high_halves = if @loads.has_high() {
-    @penalties.change_for_loads(@loads.high_row(course), from, to) * (1 << 16)
-  } else {
-    0
-  }
-
-  if @window is some(window) {
-    return with_high_halves + window.change(@graph.links, @loads, @exam_slots, u16(course), to)
-  }
-
-  with_low_halves = @penalties.change_for_loads(@loads.low_row(course), from, to)
-  with_later = @penalties.change_for_links(@graph.links, course, @exam_slots, to)
-  with_high_halves + with_low_halves + with_later
 }
 
 // A move's predicted change equals the difference between the two full scores.

@@ -55,14 +55,6 @@ fn Graph.window(self, period: Period) -> Window? {
   if @links.is_narrow() { Window.of(period.slot_count, period.penalties) } else { none }
 }
 
-spec fn is_window_on(window: Window?, penalties: Penalties) -> Bool {
-  if window is some(vector) {
-    vector.by_gap == penalties.by_gap and penalties.slot_count <= max_slot_count
-  } else {
-    true
-  }
-}
-
 fn Graph.total_cost(self, penalties: Penalties, window: Window?, slots: [u32]) -> Int {
   proved require @can_index(slots, penalties.slot_count) and is_window_on(window, penalties)
   claim result == @full_score(penalties.by_gap, slots)

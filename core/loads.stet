@@ -3,6 +3,9 @@
 // Each of those is a different enrollment, so a load fits in 32 bits. Nearly all fit in 16, and the
 // table is quicker for being small, so the high halves are only kept once one isn't 0.
 
+// The students that 1 stands for in a high half.
+pub const high_unit = 1 << 16
+
 // The low halves have this many spare items at each end, so that a vector can be centered on any.
 pub const margin = 8
 
@@ -38,7 +41,7 @@ pub spec fn Loads.highs(self, course: Int) -> List<u16> {
 }
 
 pub spec fn joined(low: [u16], high: [u16], at: Int) -> Int {
-  Int(low.get(at) else 0) + Int(high.get(at) else 0) * (1 << 16)
+  Int(low.get(at) else 0) + Int(high.get(at) else 0) * high_unit
 }
 
 pub spec fn Loads.load(self, course: Int, slot: Int) -> Int {
@@ -119,6 +122,6 @@ fn Loads.carry(edit self, at: Int, sum: Int) {
   require 0 <= at < @low.size
 
   @high.grow_to(@low.size, 0)
-  @low[at] = u16(sum.floor_mod(1 << 16))
-  @high[at] = u16(sum.floor_div(1 << 16) + @high[at])
+  @low[at] = u16(sum.floor_mod(high_unit))
+  @high[at] = u16(sum.floor_div(high_unit) + @high[at])
 }

@@ -3,7 +3,7 @@
 import ./cells { Link, students_to }
 import ./costs { link_cost, lists_cost, load_cost, loads_cost, penalty, row_cost, slot_at, swapped }
 import ./links { Links }
-import ./loads { joined }
+import ./loads { high_unit, joined }
 
 // The students that a course shares with the courses in one slot, in the lists of those below end.
 pub spec fn load_from(links: Links, slots: [u32], course: Int, slot: Int, end: Int) -> Int {
@@ -69,7 +69,7 @@ pub proof fn loads_stand_for_links(
   decreases limit
 
   claim incoming_cost(links, by_gap, slots, course, slot, limit, end)
-    == loads_cost(low, by_gap, slot, limit) + loads_cost(high, by_gap, slot, limit) * (1 << 16)
+    == loads_cost(low, by_gap, slot, limit) + loads_cost(high, by_gap, slot, limit) * high_unit
   claim if high.is_empty() { loads_cost(high, by_gap, slot, limit) == 0 }
 
   one_more_slot(links, by_gap, slots, course, slot, limit - 1, end)

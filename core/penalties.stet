@@ -4,6 +4,7 @@ import ./costs {
   link_cost, lists_cost, load_cost, loads_cost, near_slots_suffice, penalty, row_cost, slot_at,
 }
 import ./links { Links }
+import ./loads { Loads }
 
 // The table goes this far even if the penalties don't. In an ordinary period every lookup is then
 // inside it, which makes the test for that easy to predict.
@@ -51,7 +52,7 @@ pub inline fn Penalties.between(self, own: u32, other: u32) -> u32 {
   @by_offset.get(Int(@span) - 1 - own + other) else 0
 }
 
-spec fn Penalties.covers(self, slots: [u32]) -> Bool {
+pub spec fn Penalties.covers(self, slots: [u32]) -> Bool {
   every slot in slots { slot < @slot_count }
 }
 
@@ -83,8 +84,33 @@ inline fn Penalties.cost_of_list(self, links: Links, course: Int, slots: [u32]) 
   total
 }
 
+// How the cost of a course's own links and of its loads' low halves changes if its exam moves.
+pub fn Penalties.change(
+  self,
+  links: Links,
+  loads: Loads,
+  slots: [u32],
+  course: Size,
+  to: u32,
+) -> Int {
+  spec own = links.row(course)
+  spec low = loads.lows(course)
+
+  require course < slots.size
+  proved require @covers(slots) and to < @slot_count and loads.slot_count == @slot_count
+  claim result
+    == row_cost(own, @by_gap, slots, to)
+      - row_cost(own, @by_gap, slots, slots[course])
+      + loads_cost(low, @by_gap, to, @slot_count)
+      - loads_cost(low, @by_gap, slots[course], @slot_count)
+
+  from = slots[course]
+  if to == from { return 0 }
+  @change_for_loads(loads.low_row(course), from, to) + @change_for_links(links, course, slots, to)
+}
+
 // How the cost of a course's own links changes if its exam moves.
-pub fn Penalties.change_for_links(self, links: Links, course: Size, slots: [u32], to: u32) -> Int {
+fn Penalties.change_for_links(self, links: Links, course: Size, slots: [u32], to: u32) -> Int {
   spec row = links.row(course)
 
   require course < slots.size

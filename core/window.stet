@@ -8,6 +8,7 @@ import ./cells { Link, course_in, is_index_limit, lane_count, max_narrow }
 import ./costs { link_cost, lists_cost, load_cost, loads_cost, penalty, row_cost }
 import ./links { Links }
 import ./loads { Loads }
+import ./penalties { Penalties }
 
 // The largest gap that can have a penalty.
 const max_gap = 7
@@ -38,6 +39,15 @@ pub fn Window.of(slot_count: Size, by_gap: [u32]) -> Window? {
   }
 
   Window { penalties, by_gap: proof_only(by_gap) }
+}
+
+// Any window is one for these penalties.
+pub spec fn is_window_on(window: Window?, penalties: Penalties) -> Bool {
+  if window is some(vector) {
+    vector.by_gap == penalties.by_gap and penalties.slot_count <= max_slot_count
+  } else {
+    true
+  }
 }
 
 // Vector code can look up each link's slot in this table, and its gap from any other.
