@@ -25,24 +25,17 @@ pub fn Timetable.best_slot(self, course: Int) -> BestSlot {
   require 0 <= course < @course_count()
   claim @is_best_below(course, result, @slot_count())
 
-  if @is_quicker_in_runs(course) { return @best_slot_in_runs(course) }
-  var best = BestSlot { slot: @slot_of(course), price: 0 }
-
-  // Staying put costs nothing.
-  prove @exam_slots.with_item_at(course, @exam_slots[course]) == @exam_slots
-  for slot in 0..@slot_count() {
-    invariant @is_best_below(course, best, slot)
-
-    if not @may_take(course, slot) { continue }
-    price = @price_move(course, slot)
-    if price < best.price { best = BestSlot { slot, price } }
+  // Each call inlines the walk, so that it needn't test for runs at every slot.
+  if @is_quicker_in_runs(course) {
+    @cheapest_slot(course, is_in_runs: true)
+  } else {
+    @cheapest_slot(course, is_in_runs: false)
   }
-
-  best
 }
 
-// Pricing slots singly goes through the penalties for each slot that the exam may take. Pricing
-// them in runs does that for each of its links and loads instead, at about twice the cost.
+// Both ways to price the slots are kept for speed. Pricing them singly goes through the penalties
+// for each slot that the exam may take. Pricing them in runs does that for each of its links and
+// loads instead, at about twice the cost.
 inline fn Timetable.is_quicker_in_runs(self, course: Size) -> Bool {
   if @window is not none { return false }
   choice_count = @choices?.count_for(course) else @slot_count()
@@ -50,13 +43,12 @@ inline fn Timetable.is_quicker_in_runs(self, course: Size) -> Bool {
   choice_count > 2 * (@graph.links.count_of(course) + load_count)
 }
 
-// A run is no longer than the table of penalties, so it takes about as much memory as that, however
-// long the period is.
-fn Timetable.best_slot_in_runs(self, course: Size) -> BestSlot {
+// Walks the slots that an exam may take, and prices them singly or in runs.
+inline fn Timetable.cheapest_slot(self, course: Size, is_in_runs: Bool) -> BestSlot {
   proved require course < @course_count()
   claim @is_best_below(course, result, @slot_count())
 
-  cost_now = @costs_in_run(course, @slot_of(course), 1)[0]
+  cost_now = if is_in_runs { @costs_in_run(course, @slot_of(course), 1)[0] } else { 0 }
   var best = BestSlot { slot: @slot_of(course), price: 0 }, start = 0, run = List<Int>()
 
   // Staying put costs nothing.
@@ -67,18 +59,30 @@ fn Timetable.best_slot_in_runs(self, course: Size) -> BestSlot {
       and every at, cost in run { cost == @exam_cost(course, start + at) }
 
     if not @may_take(course, slot) { continue }
-    if slot >= start + run.size {
+    if is_in_runs and slot >= start + run.size {
       start = slot
-      run = @costs_in_run(course, start, min(@penalties.span, @slot_count() - start))
+      run = @costs_in_run(course, start, min(@run_length(), @slot_count() - start))
     }
 
     proof one_exam_gives_price(self, course, u32(slot))
-    price = @with_seats(course, u32(slot), run[slot - start] - cost_now)
+    for_gaps = if is_in_runs {
+      run[slot - start] - cost_now
+    } else {
+      @price_gaps(course, u32(slot))
+    }
+
+    price = @with_seats(course, u32(slot), for_gaps)
     if price < best.price { best = BestSlot { slot, price } }
   }
 
   best
 }
+
+// Each run walks the exam's links again, so even a short list of penalties gets runs this long.
+const least_run_length = 4096
+
+// It follows the penalties and not the period, so a run's memory doesn't grow with the slots.
+fn Timetable.run_length(self) -> Int { max(@penalties.reach, least_run_length) }
 
 // What one exam would cost in each of a run of slots, leaving out seats.
 fn Timetable.costs_in_run(self, course: Size, start: Size, count: Size) -> List<Int> {

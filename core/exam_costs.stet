@@ -60,6 +60,8 @@ fn change_for_high_halves(
   from: u32,
   to: u32,
 ) -> Int {
+  proved require max(from, to) < penalties.slot_count
+
   penalties.change_for_loads(loads.high_row(course), from, to) * high_unit
 }
 

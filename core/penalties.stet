@@ -13,11 +13,11 @@ const least_span = 4096
 pub type Penalties {
   pub readonly slot_count: u32,
   // A gap of this size or more costs nothing, or doesn't fit in the period.
-  reach: u32,
+  pub readonly reach: u32,
   // The penalty for each signed gap from 1 - span up to span - 1, so that a lookup needs no
   // absolute value. Its size mustn't follow slot_count, since most slots may be unused.
   by_offset: List<u32>,
-  pub readonly span: u32,
+  span: u32,
   pub readonly by_gap: ProofOnly<List<u32>>,
 } where reach <= span and by_offset.size == max(2 * Int(span) - 1, 0)
   claim @reach == min(@by_gap.size, @slot_count) and @span <= @slot_count
