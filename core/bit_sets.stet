@@ -1,4 +1,4 @@
-// What proofs need to know about sets that are stored as words of bits.
+// Sets that are stored as words of bits, and what proofs need to know about them.
 
 pub spec fn has_bit(word: u64, bit: Int) -> Bool {
   opaque
@@ -61,6 +61,13 @@ pub proof fn sets_are_apart(a: Int, b: Int, width: Int) {
   require width >= 0
   claim if a < b { start_of(a, width) + width <= start_of(b, width) }
   claim if b < a { start_of(b, width) + width <= start_of(a, width) }
+}
+
+// How many members two sets of one width share.
+pub fn common_count(a: [u64], b: [u64]) -> Int {
+  var count = 0
+  for at, word in a { count += (word & b[at]).count_ones() }
+  count
 }
 
 pub inline fn add_member(edit set: [u64], member: Int) {

@@ -5,7 +5,7 @@
 // it takes the members as they come, and so mixes up a school's option blocks. This picks each
 // member with care, much as Leighton's "recursive largest first" does (1979).
 
-import ./bit_sets { add_member, has_member, start_of }
+import ./bit_sets { add_member, common_count, has_member, start_of }
 import ./neighborhood { Neighborhood }
 
 // A split takes about as long as a few steps for each member, and seldom helps a short search. So
@@ -17,7 +17,9 @@ pub type Ceiling { steps: Int = 0, pub readonly size: Int = Int.max_value() }
 
 pub fn Ceiling.new() -> Ceiling { Ceiling {} }
 
-pub inline fn Ceiling.count_step(edit self, around: Neighborhood) {
+// A search calls this at each step. Once it has taken enough, this runs the whole split into
+// blocks, just once, and lowers the size.
+pub inline fn Ceiling.split_after_enough_steps(edit self, around: Neighborhood) {
   @steps += 1
 
   // A group has the center too.
@@ -86,7 +88,7 @@ fn next_block(around: Neighborhood, left: [Int]) -> List<Int> {
   }
 
   all = set_of(around, left)
-  var open = left.map(member => Open { member, link_count: links_to(around, member, all) })
+  var open = left.map(member => Open { member, link_count: common_count(around.row(member), all) })
   var block = List<Int>(), next = open.max_by(each => each.link_count)?.member
   while next is some(added) {
     invariant every a in block {
@@ -104,7 +106,8 @@ fn next_block(around: Neighborhood, left: [Int]) -> List<Int> {
     block.push(added)
     open.retain(each => each.member != added and not around.is_linked(added, each.member))
     rest = set_of(around, open.map(each => each.member))
-    next = open.max_by(each => each.link_count - 2 * links_to(around, each.member, rest))?.member
+    next =
+      open.max_by(each => each.link_count - 2 * common_count(around.row(each.member), rest))?.member
   }
 
   block
@@ -114,10 +117,4 @@ fn set_of(around: Neighborhood, members: [Int]) -> List<u64> {
   var set = List.filled(around.width, u64(0))
   for member in members { add_member(edit set, member) }
   set
-}
-
-fn links_to(around: Neighborhood, member: Int, set: [u64]) -> Int {
-  var count = 0
-  for at, word in around.row(member) { count += (word & set[at]).count_ones() }
-  count
 }

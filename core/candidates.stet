@@ -1,8 +1,8 @@
 // The sets of members that a search within one neighborhood works on.
 
 import ./bit_sets {
-  common, first_bit, has_bit, has_member, is_within, remove_member, sets_are_apart, start_of,
-  without_first_bit,
+  common, common_count, first_bit, has_bit, has_member, is_within, remove_member, sets_are_apart,
+  start_of, without_first_bit,
 }
 import ./neighborhood { Neighborhood, row_start }
 
@@ -63,7 +63,7 @@ pub inline fn Candidates.best_linked(
     set = @sets[depth]
     @first_best(depth, others, row => (set & around.rows[row]).count_ones())
   } else {
-    @first_best(depth, others, row => @count_in(depth, around.row(row)))
+    @first_best(depth, others, row => common_count(@at(depth), around.row(row)))
   }
 }
 
@@ -82,13 +82,6 @@ inline fn Candidates.first_best(
 inline fn keep_best(edit best: Int, edit most: Int, row: Int, count: Int) {
   best = if count > most { row } else { best }
   most = max(most, count)
-}
-
-// How many candidates are in a row of the neighborhood.
-fn Candidates.count_in(self, depth: Int, row: [u64]) -> Int {
-  var count = 0
-  for at, word in @at(depth) { count += (word & row[at]).count_ones() }
-  count
 }
 
 inline fn Candidates.each(self, depth: Int, visit: fn(Int)) {

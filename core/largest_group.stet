@@ -21,7 +21,7 @@ pub fn search(links: Links, order: Order, max_steps: Size, search_count: ShareCo
   claim is_group(links, result.courses)
 
   var best = greedy_group(links, order), steps_left: Size = max_steps
-  var searches = List.filled_by(search_count, _ => Search.new(links, order))
+  var searches = List.filled_by(search_count, _ => LargestSearch.new(links, order))
 
   // The densest part of the graph comes last, and a large group from it rules out most of the rest.
   centers = order.courses.reversed().into_filtered(center => 1 + links.count_of(center) > best.size)
@@ -49,22 +49,29 @@ pub fn search(links: Links, order: Order, max_steps: Size, search_count: ShareCo
   Outcome { courses: best, is_complete: true }
 }
 
-type Search {
+// Looks for a larger group than the best so far, around one center at a time.
+type LargestSearch {
   around: Neighborhood,
   descent: Descent = Descent.new(),
   // The places in this round of the centers that couldn't be ruled out.
   hopeful: List<Int> = [],
 }
 
-fn Search.new(links: Links, order: Order) -> Search {
+fn LargestSearch.new(links: Links, order: Order) -> LargestSearch {
   proved require leads_forward(links, order)
 
-  Search { around: Neighborhood.new(links, order) }
+  LargestSearch { around: Neighborhood.new(links, order) }
 }
 
 // Sets up the search for the groups whose earliest course is center, or returns false if it's plain
 // that none is larger than size_to_beat.
-fn Search.start(edit self, links: Links, order: Order, center: u32, size_to_beat: Int) -> Bool {
+fn LargestSearch.start(
+  edit self,
+  links: Links,
+  order: Order,
+  center: u32,
+  size_to_beat: Int,
+) -> Bool {
   proved require leads_forward(links, order)
   claim if result {
     @descent.is_sound(@around) and identical(@around.links, links)
@@ -89,7 +96,7 @@ fn Search.start(edit self, links: Links, order: Order, center: u32, size_to_beat
 }
 
 // Replaces best with each larger group that it finds. Returns false if the steps run out.
-fn Search.finish(edit self, edit best: List<u32>, edit steps_left: Size) -> Bool {
+fn LargestSearch.finish(edit self, edit best: List<u32>, edit steps_left: Size) -> Bool {
   proved require @descent.is_sound(@around) and is_group(@around.links, best)
   claim is_group(old @around.links, best)
 
@@ -106,7 +113,7 @@ fn Search.finish(edit self, edit best: List<u32>, edit steps_left: Size) -> Bool
 
     if steps_left == 0 { return false }
     steps_left -= 1
-    ceiling.count_step(@around)
+    ceiling.split_after_enough_steps(@around)
     @descent.take_branch(@around)
     if @descent.group.size > best.size { best = copy @descent.group }
     @descent.branch_by_color(@around, best.size)

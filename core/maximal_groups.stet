@@ -6,7 +6,7 @@
 // is searched in its turn, so what's visited doesn't depend on the cores.
 
 import ./descent { is_group }
-import ./group_search { Search }
+import ./group_lister { GroupLister }
 import ./links { Links }
 import ./lists { Lists, is_in_order }
 import ./order { Order }
@@ -42,8 +42,8 @@ pub fn each<E>(
 
   Screened { centers, outsiders } = take screen(links, order, min_size)
   var scouts =
-    List.filled_by(scout_count, _ => Scout { search: Search.new(links, order, min_size) })
-  var search = Search.new(links, order, min_size), steps_left: Size = max_steps
+    List.filled_by(scout_count, _ => Scout { lister: GroupLister.new(links, order, min_size) })
+  var lister = GroupLister.new(links, order, min_size), steps_left: Size = max_steps
   for round in centers.chunks(round_size) {
     invariant every scout in scouts { are_groups(links, scout.groups) }
 
@@ -56,7 +56,7 @@ pub fn each<E>(
       if scout.reports.get(at / scout_count) is some(report) and report.steps <= steps_left {
         steps_left -= report.steps
         for index in report.first_group..report.end_group { visit(scout.groups.at(index)) }
-      } else if not search.each(
+      } else if not lister.each(
         links,
         order,
         center,
@@ -102,7 +102,7 @@ data Report { first_group: Int, end_group: Int, steps: Size }
 
 data OutOfRoom {}
 
-type Scout { search: Search, reports: List<Report> = [], groups: Lists = Lists.new() }
+type Scout { lister: GroupLister, reports: List<Report> = [], groups: Lists = Lists.new() }
 
 // Searches the first center and those at each stride after it, until its steps or its room run out.
 fn Scout.search_ahead(
@@ -124,7 +124,7 @@ fn Scout.search_ahead(
     invariant are_groups(links, @groups)
 
     (center, first_group, steps_before) = (centers[at], @groups.count(), steps_left)
-    is_finished = @search.each(
+    is_finished = @lister.each(
       links,
       order,
       center,

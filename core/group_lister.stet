@@ -1,5 +1,6 @@
 // Lists the maximal cliques whose earliest course is a given center, by Bron and Kerbosch's search
-// with a pivot. Colorings cut off those that are too small.
+// with a pivot. Colorings cut off those that are too small. maximal_groups.stet runs this for each
+// center.
 
 import sorted/numbers { sort_u32s }
 import ./blocks { Ceiling }
@@ -9,7 +10,7 @@ import ./neighborhood { Neighborhood }
 import ./order { Order }
 import ./peeling { leads_forward }
 
-pub type Search {
+pub type GroupLister {
   min_size: Size,
   around: Neighborhood,
   descent: Descent = Descent.new(),
@@ -19,15 +20,15 @@ pub type Search {
   excluded: List<List<u32>> = [],
 }
 
-pub fn Search.new(links: Links, order: Order, min_size: Size) -> Search {
+pub fn GroupLister.new(links: Links, order: Order, min_size: Size) -> GroupLister {
   proved require leads_forward(links, order)
 
-  Search { min_size, around: Neighborhood.new(links, order) }
+  GroupLister { min_size, around: Neighborhood.new(links, order) }
 }
 
 // Visits each of a center's groups, as its courses in rising order. outsiders has to have every
 // earlier course that could join one. Returns false if the steps run out first.
-pub inline fn Search.each<E>(
+pub inline fn GroupLister.each<E>(
   edit self,
   links: Links,
   order: Order,
@@ -58,7 +59,7 @@ pub inline fn Search.each<E>(
     steps_left -= 1
 
     // The ceiling can only show that there's no group to visit.
-    if not has_visited { ceiling.count_step(@around) }
+    if not has_visited { ceiling.split_after_enough_steps(@around) }
     @exclude(branch.depth, branch.member)
     @descent.take_branch(@around)
   }
@@ -66,7 +67,7 @@ pub inline fn Search.each<E>(
 
 // Sets up the search for the groups whose earliest course is center, or returns false if it's plain
 // that there are none to report.
-fn Search.start(edit self, links: Links, order: Order, center: u32, outsiders: [u32]) -> Bool {
+fn GroupLister.start(edit self, links: Links, order: Order, center: u32, outsiders: [u32]) -> Bool {
   proved require leads_forward(links, order)
   claim if result {
     @descent.is_sound(@around) and identical(@around.links, links)
@@ -88,7 +89,7 @@ fn Search.start(edit self, links: Links, order: Order, center: u32, outsiders: [
 }
 
 // Narrows the excluded rows to those that are linked to a member that has just joined the group.
-fn Search.exclude(edit self, depth: Size, member: Int) {
+fn GroupLister.exclude(edit self, depth: Size, member: Int) {
   @excluded.edit_two(depth, depth + 1, (edit here, edit deeper) => {
     deeper.clear()
     for row in here {
@@ -100,7 +101,7 @@ fn Search.exclude(edit self, depth: Size, member: Int) {
 }
 
 // Returns true if the group is one to report. If it can still grow, this pushes its branches.
-fn Search.examine(edit self) -> Bool {
+fn GroupLister.examine(edit self) -> Bool {
   proved require @descent.is_sound(@around)
   claim @descent.is_sound(@around) and identical(@around, old @around)
 
