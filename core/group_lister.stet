@@ -83,7 +83,7 @@ fn GroupLister.start(edit self, links: Links, order: Order, center: u32, outside
     if 1 + linked_count >= @min_size { @excluded[0].push(u32(@around.row_count - 1)) }
   }
 
-  @around.link_members(links, member_count)
+  @around.link_members(links)
   @descent.start(@around)
   true
 }

@@ -79,17 +79,9 @@ fn LargestSearch.start(
 
   if 1 + links.count_of(center) <= size_to_beat { return false }
   @around.move_to(links, order, center)
+  if not @around.may_have_group(links, size_to_beat + 1, _ => {}) { return false }
 
-  // A larger group's second course is linked to all the rest, which are later members.
-  needed = size_to_beat - 1
-  var most = -1
-  for member in needed..@around.courses.size {
-    most = max(most, @around.link_to_later(links, member))
-  }
-
-  if most < needed { return false }
-
-  @around.link_members(links, needed)
+  @around.link_members(links)
   @descent.start(@around)
   @descent.branch_by_color(@around, size_to_beat)
   not @descent.branches.is_empty()

@@ -29,6 +29,8 @@ pub type Neighborhood {
   // an earlier course, which is never searched but can show that a group isn't maximal.
   pub readonly rows: List<u64> = [],
   pub readonly row_count: Size = 0,
+  // The members from this one up have their links to later members in their rows.
+  linked_from: Size = 0,
   // Scratch space for fill_row_singly.
   found: List<u32> = [],
   // The graph and the course that this is a neighborhood of.
@@ -97,7 +99,7 @@ pub fn Neighborhood.move_to(edit self, links: Links, order: Order, center: u32) 
 
   (@links, @center) = (proof_only(links), center)
   @width = @courses.size.ceil_div(64)
-  @row_count = @courses.size
+  (@row_count, @linked_from) = (@courses.size, @courses.size)
   @rows.clear()
   @rows.grow_by(@row_count * @width, 0)
 }
@@ -162,7 +164,7 @@ proof fn low_keys_come_first(sorted: [u32], limit: Int) {
 }
 
 // Fills in a member's links to later members, which are in its own list, and returns their number.
-pub fn Neighborhood.link_to_later(edit self, links: Links, member: Size) -> Int {
+fn Neighborhood.link_to_later(edit self, links: Links, member: Size) -> Int {
   require member < @courses.size
   proved require identical(links, @links)
   claim @has_same_members(old self)
@@ -170,12 +172,41 @@ pub fn Neighborhood.link_to_later(edit self, links: Links, member: Size) -> Int 
   @fill_row(links, @courses[member], member)
 }
 
-// Finishes the members' rows. Those from linked_from up have to have been through link_to_later.
-pub fn Neighborhood.link_members(edit self, links: Links, linked_from: Int) {
+// Returns false if it's plain that no group of this size has the center as its earliest course.
+// That takes only some of the rows. It also visits each member that may be the earliest of such a
+// group without the center.
+pub inline fn Neighborhood.may_have_group(
+  edit self,
+  links: Links,
+  size: Int,
+  visit: fn(u32),
+) -> Bool {
+  require size >= 2
   proved require identical(links, @links)
   claim @has_same_members(old self)
 
-  for member in 1..linked_from { _ = @link_to_later(links, member) }
+  // A group's second course is linked to all the rest, which are later members. With one more than
+  // that, those are a large enough group without the center.
+  needed = size - 2
+  var most = -1
+  for member in needed..@courses.size {
+    invariant @has_same_members(old self)
+
+    count = @link_to_later(links, member)
+    if count > needed { visit(@courses[member]) }
+    most = max(most, count)
+  }
+
+  @linked_from = min(@linked_from, needed)
+  most >= needed
+}
+
+// Finishes the members' rows.
+pub fn Neighborhood.link_members(edit self, links: Links) {
+  proved require identical(links, @links)
+  claim @has_same_members(old self)
+
+  for member in 1..@linked_from { _ = @link_to_later(links, member) }
 
   // Each link is now in the row of its earlier member, and the later one gets its mirror image.
   for word in 0..@width {

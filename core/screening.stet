@@ -72,16 +72,6 @@ fn examine(
     return true
   }
 
-  // A group's second course is linked to all the rest, which are later members. With one more than
-  // that, those are a large enough group without this course.
   around.move_to(links, order, course)
-  needed = min_size - 2
-  var most = 0
-  for member in needed..around.courses.size {
-    count = around.link_to_later(links, member)
-    if count > needed { joinable.push(around.courses[member]) }
-    most = max(most, count)
-  }
-
-  most >= needed
+  around.may_have_group(links, min_size, center => joinable.push(center))
 }
