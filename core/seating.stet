@@ -86,9 +86,7 @@ pub inline fn Seating.change(self, course: Int, size: u32, from: u32, to: u32) -
   }
 
   if to == from { return 0 }
-  added = (@headcounts[to] + size - @seats.per_slot[to]).clamp(0, size)
-  freed = min(@heads_over(from), size)
-  (added - freed) * @seats.penalty
+  @change_for_heads(size, from, to)
 }
 
 // How the cost changes if two classes in different slots change places.
@@ -118,13 +116,16 @@ pub inline fn Seating.change_for_swap(
     move_changes_heads(@class_sizes, halfway, b, slot_a, slot_b, @class_sizes.size)
   }
 
-  gain = Int(size_b) - size_a
-  (@rise_in_heads_over(slot_a, gain) + @rise_in_heads_over(slot_b, -gain)) * @seats.penalty
+  // In effect, the larger class's extra heads move.
+  (from, to) = if size_a > size_b { (slot_a, slot_b) } else { (slot_b, slot_a) }
+  @change_for_heads(max(size_a, size_b) - min(size_a, size_b), from, to)
 }
 
-// How many more heads would be over a slot's seats if it gained this many. Both may be negative.
-inline fn Seating.rise_in_heads_over(self, slot: u32, gain: Int) -> Int {
-  max(@headcounts[slot] + gain - @seats.per_slot[slot], 0) - @heads_over(slot)
+// How the cost changes if this many heads leave one slot for another.
+inline fn Seating.change_for_heads(self, heads: u32, from: u32, to: u32) -> Int {
+  added = (@headcounts[to] + heads - @seats.per_slot[to]).clamp(0, heads)
+  freed = min(@heads_over(from), heads)
+  (added - freed) * @seats.penalty
 }
 
 pub inline fn Seating.move_class(edit self, course: Int, size: u32, from: u32, to: u32) {
