@@ -175,7 +175,7 @@ fn Graph.checked_under(self, period: Period, conditions: Conditions, slots: [Int
 fn Graph.checked_choices(self, period: Period, conditions: Conditions) -> Choices?
     fails BadConditions {
   claim succeeds
-    == if conditions.bar_slots() {
+    == if conditions.has_closed_or_permitted() {
       @is_sound(period, conditions)
     } else {
       @is_fit(period, conditions)
@@ -186,9 +186,9 @@ fn Graph.checked_choices(self, period: Period, conditions: Conditions) -> Choice
   claim if succeeds { conditions.agree_with(result) }
 
   @check_fit(period, conditions)
-  if not conditions.bar_slots() { return none }
+  if not conditions.has_closed_or_permitted() { return none }
   choices = Choices.new(conditions.closed, conditions.permitted)
-  _ = @lowest_slots(period, choices)
+  check_none_is_stranded(period, choices.lowest_slots(@course_count(), period.slot_count))
   choices
 }
 
@@ -213,10 +213,9 @@ fn check_slots_exist(period: Period, slots: [Int]) fails BadConditions {
   }
 }
 
-fn Graph.lowest_slots(self, period: Period, choices: Choices) -> List<Int> fails BadConditions {
-  slots = choices.lowest_slots(@course_count(), period.slot_count)
-  if slots.find(period.slot_count) is some(course) { fail :nowhere_to_go(course) }
-  slots
+// A course with nowhere to go has the period's slot_count for its lowest slot.
+fn check_none_is_stranded(period: Period, lowest_slots: [Int]) fails BadConditions {
+  if lowest_slots.find(period.slot_count) is some(course) { fail :nowhere_to_go(course) }
 }
 
 // Checking the worst score here means that no later sum, score or price can overflow.

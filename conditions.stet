@@ -50,7 +50,9 @@ spec fn Conditions.agree_with(self, choices: Choices?) -> Bool {
   }
 }
 
-fn Conditions.bar_slots(self) -> Bool { not (@closed.is_empty() and @permitted.is_empty()) }
+fn Conditions.has_closed_or_permitted(self) -> Bool {
+  not (@closed.is_empty() and @permitted.is_empty())
+}
 
 // A timetable to start from, which has each exam in the lowest slot that it may take.
 pub fn Graph.starting_slots(
@@ -74,7 +76,9 @@ pub fn Graph.starting_slots(
   }
 
   @check_fit(period, conditions)
-  slots = @lowest_slots(period, Choices.new(conditions.closed, conditions.permitted))
+  choices = Choices.new(conditions.closed, conditions.permitted)
+  slots = choices.lowest_slots(@course_count(), period.slot_count)
+  check_none_is_stranded(period, slots)
   if period.slot_count > roster.max_count { fail BadTimetable.too_many_slots }
   slots
 }
