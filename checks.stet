@@ -246,7 +246,6 @@ fn Graph.check_seat_penalty(self, penalties: Penalties, seats: Seats) fails BadT
 // Returns the slots, padded for vector code to index.
 fn Graph.checked_slots(self, period: Period, slots: [Int]) -> List<u32> fails BadTimetable {
   claim succeeds == @is_timetable(period, slots)
-  claim if succeeds { result.size >= @course_count() and result.size > 0 }
   claim if succeeds {
     result == @padded(slots) and @can_index(result, period.slot_count)
   }

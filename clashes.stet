@@ -11,7 +11,7 @@ part best_slots, checks, conditions, groups, headcounts, moves, scores, swaps, t
 import parallel
 import ./core/cells
 import ./core/choices { ChoiceTable, Choices, is_allowed }
-import ./core/costs { lists_cost, loads_cost, row_cost, slot_at, swapped }
+import ./core/costs { lists_cost, slot_at, swapped }
 import ./core/descent
 import ./core/enrollment { sharing_is_symmetric, students_in_both }
 import ./core/exam_costs
@@ -27,7 +27,7 @@ import ./core/peeling { Peeled, leads_forward, peel }
 import ./core/penalties { Penalties }
 import ./core/roster { Roster }
 import ./core/seating { Seating, heads_in, heads_over_in, seat_cost }
-import ./core/shares { Shares, bounds_rise }
+import ./core/shares { Shares }
 import ./core/window { Window, is_window_on }
 
 pub type Enrollment = enrollment.Enrollment

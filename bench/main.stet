@@ -8,7 +8,7 @@ const lookup_count = 5_000_000
 const move_count = 1_000_000
 
 // The answer is printed so that the work can't be optimized away.
-fn time<E>(name: Str, call_count: Int, work: fn() -> Int fails E) fails E {
+fn time_once<E>(name: Str, call_count: Int, work: fn() -> Int fails E) fails E {
   start = Clock.monotonic()
   answer = work()
   elapsed = Clock.monotonic() - start
@@ -36,8 +36,8 @@ fn time_lookups(graph: Graph, edit rng: random.Rng) {
   any_pairs = List.filled_by(lookup_count, _ => (u32(rng.below(count)), u32(rng.below(count))))
   linked_pairs = List.filled_by(lookup_count, _ => linked[rng.below(linked.size)])
   for (kind, pairs) in [("any pair", any_pairs), ("a linked pair", linked_pairs)] {
-    time("shared, {kind}", lookup_count, () => pairs.sum(((a, b)) => graph.shared(a, b)))
-    time("  the same from a Map", lookup_count, () => {
+    time_once("shared, {kind}", lookup_count, () => pairs.sum(((a, b)) => graph.shared(a, b)))
+    time_once("  the same from a Map", lookup_count, () => {
       pairs.sum(((a, b)) => Int(by_pair.get((min(a, b), max(a, b))) else 0))
     })
   }
@@ -47,19 +47,19 @@ fn time_timetables(graph: Graph, edit rng: random.Rng) {
   period = Period { slot_count: 40, penalties: [1000, 16, 8, 4, 2, 1] }
   slots = List.filled_by(graph.course_count(), _ => rng.below(period.slot_count))
   moves = List.filled_by(move_count, _ => (rng.below(slots.size), rng.below(period.slot_count)))
-  time("score", 1, () => graph.score(period, slots))
+  time_once("score", 1, () => graph.score(period, slots))
 
   var timetable = Timetable.new(graph, period, slots)
-  time(
+  time_once(
     "price_move",
     move_count,
     () => moves.sum(((course, to)) => timetable.price_move(course, to)),
   )
-  time("  for the introductory course", move_count, () => {
+  time_once("  for the introductory course", move_count, () => {
     moves.sum(((_, to)) => timetable.price_move(made_up.introductory_course, to))
   })
 
-  time("move_exam", move_count, () => {
+  time_once("move_exam", move_count, () => {
     for (course, to) in moves { timetable.move_exam(course, to) }
     timetable.score
   })
@@ -71,17 +71,17 @@ fn time_timetables(graph: Graph, edit rng: random.Rng) {
 // Pairs each of these courses with the next.
 fn time_swaps(edit timetable: Timetable, courses: [Int]) {
   pairs = List.filled_by(courses.size - 1, at => (courses[at], courses[at + 1]))
-  time("price_swap", pairs.size, () => pairs.sum(((a, b)) => timetable.price_swap(a, b)))
-  time("  for the introductory course", pairs.size, () => {
+  time_once("price_swap", pairs.size, () => pairs.sum(((a, b)) => timetable.price_swap(a, b)))
+  time_once("  for the introductory course", pairs.size, () => {
     pairs.sum(((_, b)) => timetable.price_swap(made_up.introductory_course, b))
   })
 
-  time("swap_exams", pairs.size, () => {
+  time_once("swap_exams", pairs.size, () => {
     for (a, b) in pairs { timetable.swap_exams(a, b) }
     timetable.score
   })
 
-  time("best_partner", 20, () => {
+  time_once("best_partner", 20, () => {
     courses[..20].sum(course => timetable.best_partner(course)?.price else 0)
   })
 }
@@ -98,17 +98,17 @@ fn time_conditions(graph: Graph, open: Period, slots: [Int], moves: [(Int, Int)]
     permitted: List.filled_by(slots.size / 2, at => Permit { course: 2 * at, slots: listed }),
   }
 
-  time("score_under", 1, () => graph.score_under(period, conditions, slots))
+  time_once("score_under", 1, () => graph.score_under(period, conditions, slots))
   timetable = Timetable.new_under(graph, period, conditions, slots)
-  time("price_move, with conditions", move_count, () => {
+  time_once("price_move, with conditions", move_count, () => {
     moves.sum(((course, to)) => timetable.price_move(course, to))
   })
 
-  time("  for the introductory course", move_count, () => {
+  time_once("  for the introductory course", move_count, () => {
     moves.sum(((_, to)) => timetable.price_move(made_up.introductory_course, to))
   })
 
-  time(
+  time_once(
     "best_slot",
     slots.size,
     () => graph.order().sum(course => timetable.best_slot(course).price),
@@ -117,12 +117,12 @@ fn time_conditions(graph: Graph, open: Period, slots: [Int], moves: [(Int, Int)]
 
 fn time_groups(graph: Graph) {
   var largest = 0
-  time("largest_group", 1, () => {
+  time_once("largest_group", 1, () => {
     largest = graph.largest_group().size
     largest
   })
 
-  time("each_group, of {largest - 2} or more", 1, () => {
+  time_once("each_group, of {largest - 2} or more", 1, () => {
     var count = 0
     graph.each_group(largest - 2, _ => { count += 1 })
     count
@@ -135,7 +135,7 @@ fn main() {
     Console.print("{course_count.with_commas()} courses, {student_count.with_commas()} students")
     enrollments = made_up.enrollments(Campus { course_count, student_count }, 1)
     var graph = Graph.new(0, [])
-    time("Graph.new", 1, () => {
+    time_once("Graph.new", 1, () => {
       graph = Graph.new(course_count, enrollments)
       graph.link_count()
     })

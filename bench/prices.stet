@@ -7,8 +7,8 @@ import clashes/made_up { Campus }
 
 const move_count = 200_000
 
-// Prints the least of a few times, and the answer so that the work can't be optimized away.
-fn time<E>(name: Str, call_count: Int, work: fn() -> Int fails E) fails E {
+// The answer is printed so that the work can't be optimized away.
+fn time_least_of_five<E>(name: Str, call_count: Int, work: fn() -> Int fails E) fails E {
   var least = 1h, answer = 0
   for _ in 0..5 {
     start = Clock.monotonic()
@@ -43,9 +43,13 @@ fn time_period(graph: Graph, slot_count: Size, penalty_count: Size) {
   slots = List.filled_by(graph.course_count(), _ => rng.below(slot_count - 1))
   moves = List.filled_by(move_count, _ => (rng.below(slots.size), rng.below(slot_count - 1)))
   timetable = Timetable.new(graph, period, slots)
-  time("score", 20, () => moves[..20].sum(_ => graph.score(period, slots)))
-  time("best_slot", 500, () => moves[..500].sum(((course, _)) => timetable.best_slot(course).price))
-  time("best_partner", 20, () => {
+  time_least_of_five("score", 20, () => moves[..20].sum(_ => graph.score(period, slots)))
+  time_least_of_five(
+    "best_slot",
+    500,
+    () => moves[..500].sum(((course, _)) => timetable.best_slot(course).price),
+  )
+  time_least_of_five("best_partner", 20, () => {
     moves[..20].sum(((course, _)) => timetable.best_partner(course)?.price else 0)
   })
 
@@ -59,7 +63,11 @@ fn time_period(graph: Graph, slot_count: Size, penalty_count: Size) {
 }
 
 fn time_moves(name: Str, timetable: Timetable, moves: [(Int, Int)]) {
-  time(name, moves.size, () => moves.sum(((course, to)) => timetable.price_move(course, to)))
+  time_least_of_five(
+    name,
+    moves.size,
+    () => moves.sum(((course, to)) => timetable.price_move(course, to)),
+  )
 }
 
 fn main() {

@@ -1,5 +1,5 @@
-// A registrar's work for ten terms of a large university, which is the load in TICKET.md. It prints
-// each part's answer, and logs the time that the package took for it.
+// A registrar's work for ten terms of a large university. It prints each part's answer, and logs
+// the time that the package took for it.
 //
 // The arguments COURSES STUDENTS TERMS try another size.
 

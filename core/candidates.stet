@@ -1,8 +1,8 @@
 // The sets of members that a search within one neighborhood works on.
 
 import ./bit_sets {
-  common, common_count, first_bit, has_bit, has_member, is_within, remove_member, sets_are_apart,
-  start_of, without_first_bit,
+  common, common_count, first_bit, has_member, is_within, remove_member, sets_are_apart, start_of,
+  without_first_bit,
 }
 import ./neighborhood { Neighborhood, row_start }
 

@@ -1,7 +1,6 @@
 // Where a search within one neighborhood has got to. Both searches grow their groups only through
 // this, so it's where those are proved to be real.
 
-import ./bit_sets { has_member, start_of }
 import ./candidates { Branch, Candidates }
 import ./links { Links }
 import ./neighborhood { Neighborhood }

@@ -5,9 +5,7 @@
 // students from the course to itself. Sums can include those, and needn't test for them.
 
 import ./cells { Cells, Link, Narrow, has_no_repeats, lane_count, students_to, widen }
-import ./perfect_hash {
-  Table, hole, home, is_table_of, max_short_size, pilot_count, short_pilot_count,
-}
+import ./perfect_hash { Table, hole, home, max_short_size, pilot_count, short_pilot_count }
 import ./shares { Shares, bounds_rise }
 
 // A list of n links means that at least n * n / 2 exist in all, so none comes anywhere near this.

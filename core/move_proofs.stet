@@ -1,7 +1,7 @@
 // Why a move can be priced from one list and one row of loads. This is all proof, and no code.
 
 import ./cells { Link, students_to }
-import ./costs { link_cost, lists_cost, load_cost, loads_cost, penalty, row_cost, slot_at, swapped }
+import ./costs { lists_cost, loads_cost, penalty, row_cost, slot_at, swapped }
 import ./links { Links }
 import ./loads { high_unit, joined }
 

@@ -4,7 +4,7 @@
 // None has more members than the graph's degeneracy, and a set of members is a few words of bits.
 
 import sorted/numbers { sort_u32s }
-import ./bit_sets { bits_combine, has_bit, has_member, sets_are_apart, start_of, zero_has_no_bits }
+import ./bit_sets { bits_combine, has_bit, has_member, start_of }
 import ./bit_square { Square, transpose }
 import ./cells { Link, index_limit, is_index_limit }
 import ./links { Links, stored_is_in_row }

@@ -5,7 +5,7 @@ import parallel
 import ./cells { Cells, Link, max_narrow }
 import ./enrollment { Enrollment, students_in_both }
 import ./roster { BadEnrollments, Roster, max_count }
-import ./shares { Shares, bounds_rise }
+import ./shares { Shares }
 
 pub type Overlaps {
   shares: Shares,

@@ -3,9 +3,9 @@
 
 import cpu/simd
 import cpu/simd512
-import ./bit_sets { add_member, bits_combine, has_bit, has_member, zero_has_no_bits }
+import ./bit_sets { add_member, has_bit, has_member }
 import ./cells { Link, course_in, is_index_limit, lane_count, max_narrow }
-import ./links { Links, stored_is_in_row }
+import ./links { Links }
 
 // Vector code reads a list once for each word of a row, which pays only up to this many words.
 const max_vector_width = 3
