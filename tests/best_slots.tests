@@ -23,6 +23,24 @@ test "a tie for the best slot goes to the slot that the exam is in, and else to 
     == BestSlot { slot: 4, price: 0 }
 }
 
+// This is README.md's example.
+test "moving each exam to its best slot, until none moves, gives a good timetable" {
+  graph = four_courses()
+  var timetable = Timetable.new(graph, five_slots, graph.starting_slots(five_slots))
+  expect timetable.slots() == [0, 0, 0, 0] and timetable.score == 5000
+
+  loop {
+    before = timetable.slots()
+    for course in 0..graph.course_count() {
+      timetable.move_exam(course, timetable.best_slot(course).slot)
+    }
+
+    if timetable.slots() == before { break }
+  }
+
+  expect timetable.slots() == [2, 4, 0, 3] and timetable.score == 0
+}
+
 test "the best slot is found under a list of penalties that's too long for a vector" {
   graph = Graph.new(2, enroll([[0, 1]]))
   period = Period { slot_count: 30, penalties: List.filled_by(10, gap => u32(10 - gap)) }
