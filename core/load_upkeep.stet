@@ -23,8 +23,6 @@ pub fn loads_of(links: Links, slots: [u32], course_count: u32, slot_count: u32) 
 
   var loads = Loads.new(course_count, slot_count)
   for course in 0..Int(course_count) {
-    invariant loads.course_count == course_count and loads.slot_count == slot_count
-
     // The loads are those of the lists so far.
     invariant sums_up(loads, links, slots, course)
 

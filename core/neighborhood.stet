@@ -178,8 +178,6 @@ pub inline fn Neighborhood.may_have_group(
   needed = size - 2
   var most = -1
   for member in needed..@courses.size {
-    invariant @has_same_members(old self)
-
     count = @link_to_later(links, member)
     if count > needed { visit(@courses[member]) }
     most = max(most, count)
