@@ -43,13 +43,14 @@ pub inline fn change(
     == cost_in(penalties.by_gap, links, loads, slots, course, to)
       - cost_in(penalties.by_gap, links, loads, slots, course, slots[course])
 
-  for_the_rest = match window {
+  // Either way takes in the links and the low halves.
+  without_high = match window {
     some(vector) => vector.change(links, loads, slots, u16(course), to)
     none => penalties.change(links, loads, slots, course, to)
   }
 
-  if not loads.has_high() { return for_the_rest }
-  for_the_rest + change_for_high_halves(penalties, loads, course, slots[course], to)
+  if not loads.has_high() { return without_high }
+  without_high + change_for_high_halves(penalties, loads, course, slots[course], to)
 }
 
 // Few timetables have high halves, so this is kept out of the code that every price inlines.
